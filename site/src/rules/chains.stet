@@ -1,0 +1,30 @@
+// Measures how long the replies have been going on. There are two counts, since two people could
+// otherwise keep the floor between them by slipping in a new point now and then.
+import ./hands { Turn }
+
+// The points and replies on one topic. Procedural questions neither lengthen a chain nor end it.
+pub fn debate_on(turns: [Turn], topic: Str) -> List<Turn> {
+  turns.filter(turn => turn.hand.topic == topic and turn.kind != :procedure)
+}
+
+// How many replies have followed the latest point, whoever made them.
+pub fn chain_length(debate: [Turn]) -> Size {
+  claim result <= debate.size
+  claim every i in debate.size - result..debate.size { debate[i].kind == :reply }
+  claim result == debate.size or debate[debate.size - result - 1].kind != :reply
+
+  point = debate.find_last_where(turn => turn.kind != :reply) else return debate.size
+  debate.size - point - 1
+}
+
+// How many replies the last two speakers have made since a third person spoke. It's 0 if `person`
+// isn't one of those two.
+pub fn replies_in_duel(debate: [Turn], person: Str) -> Int {
+  latest = (debate.last() else return 0).hand.person
+  rival = (debate.last_where(turn => turn.hand.person != latest) else return 0).hand.person
+  if person != latest and person != rival { return 0 }
+
+  third = debate.find_last_where(turn => turn.hand.person != latest and turn.hand.person != rival)
+  start = if third is some(at) { at + 1 } else { 0 }
+  debate[start..].count(turn => turn.kind == :reply)
+}

@@ -1,0 +1,42 @@
+// What a raised hand is, and what it becomes once it's called.
+import json { Json }
+
+// A reading of the meeting's clock, or a length of time on it.
+pub type Seconds = Size
+
+pub table Kind | label: Str {
+  point        | "New point"
+  reply        | "Direct reply"
+  procedure    | "Procedural question"
+}
+
+pub data Hand is Json {
+  // Hands are numbered as they rise, so two that rise in the same second still have an order.
+  key number: Int,
+  person: Text,
+  kind: Kind,
+  topic: Text,
+  raised_at: Seconds,
+  // How many points had been made when it rose, which says what a reply is answering.
+  points_before: Int,
+}
+
+// A turn has its hand's kind, except that a reply which missed its moment is taken as a new point.
+pub data Turn is Json { hand: Hand, kind: Kind }
+
+pub fn points_made(turns: [Turn]) -> Int { turns.count(turn => turn.kind == :point) }
+
+pub fn has_spoken(turns: [Turn], person: Str) -> Bool {
+  claim result == any turn in turns { turn.hand.person == person }
+
+  turns.any(turn => turn.hand.person == person)
+}
+
+// A reply stops being direct once another point has been made.
+pub fn Hand.is_late_reply(self, turns: [Turn]) -> Bool {
+  @kind == :reply and @points_before < points_made(turns)
+}
+
+pub fn Hand.turn_after(self, turns: [Turn]) -> Turn {
+  Turn { hand: self, kind: if @is_late_reply(turns) { :point } else { @kind } }
+}
