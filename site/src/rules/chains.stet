@@ -1,5 +1,6 @@
 // Measures how long the replies have been going on. There are two counts, since two people could
 // otherwise keep the floor between them by slipping in a new point now and then.
+import ./fairness { is_duel }
 import ./hands { Turn }
 
 // The points and replies on one topic. Procedural questions neither lengthen a chain nor end it.
@@ -20,11 +21,25 @@ pub fn chain_length(debate: [Turn]) -> Size {
 // How many replies the last two speakers have made since a third person spoke. It's 0 if `person`
 // isn't one of those two.
 pub fn replies_in_duel(debate: [Turn], person: Str) -> Int {
+  claim every from in 0..debate.size {
+    every a: Text {
+      every b: Text {
+        if is_duel(debate[from..], a, b) {
+          if person == a or person == b {
+            result >= debate[from..].count(turn => turn.hand.kind == :reply)
+          } else {
+            result == 0
+          }
+        }
+      }
+    }
+  }
+
   latest = (debate.last() else return 0).hand.person
   rival = (debate.last_where(turn => turn.hand.person != latest) else return 0).hand.person
   if person != latest and person != rival { return 0 }
 
   third = debate.find_last_where(turn => turn.hand.person != latest and turn.hand.person != rival)
   start = if third is some(at) { at + 1 } else { 0 }
-  debate[start..].count(turn => turn.kind == :reply)
+  debate[start..].count(turn => turn.hand.kind == :reply)
 }

@@ -1,6 +1,9 @@
 // Decides who speaks next, and who after that.
 import ./chains { chain_length, debate_on, replies_in_duel }
+import ./fairness { is_fair }
 import ./hands { Hand, Turn, has_spoken }
+
+pub type ReplyLimit = Int where 1 <= it <= 9, "Allow from 1 to 9 replies."
 
 // Why a hand is where it is in the queue. An earlier case goes before a later one.
 pub type Standing =
@@ -11,7 +14,7 @@ pub type Standing =
   | chain_cut  // The latest point has had all its replies.
   | duel_cut   // This person and one other have had all theirs.
 
-pub fn standing(hand: Hand, turns: [Turn], reply_limit: Int) -> Standing {
+pub fn standing(hand: Hand, turns: [Turn], reply_limit: ReplyLimit) -> Standing {
   if hand.kind == :procedure { return :procedure }
   if hand.kind == :reply {
     debate = debate_on(turns, hand.topic)
@@ -25,15 +28,40 @@ pub fn standing(hand: Hand, turns: [Turn], reply_limit: Int) -> Standing {
 }
 
 // The position of the hand to call after these turns.
-fn find_next(hands: [Hand], turns: [Turn], reply_limit: Int) -> Int? {
+fn find_next(hands: [Hand], turns: [Turn], reply_limit: ReplyLimit) -> Int? {
+  claim (result is none) == hands.is_empty()
+  claim if result is some(at) {
+    0 <= at < hands.size and every other in hands { is_fair(turns, hands[at], other, reply_limit) }
+  }
+
   hands.find_min_by(hand => (Int(standing(hand, turns, reply_limit)), hand.number))
 }
 
 // Returns the turns so far, and then one for each hand, in the order that they should be called.
 // A sort wouldn't do, since each turn changes who has spoken and how long the chain is.
-pub fn play_out(past: [Turn], hands: [Hand], reply_limit: Int) -> List<Turn> {
+pub fn play_out(past: [Turn], hands: [Hand], reply_limit: ReplyLimit) -> List<Turn> {
+  claim result.size == past.size + hands.size and result[..past.size] == past
+  claim is_permutation(result[past.size..].map(turn => turn.hand), hands)
+  claim every i in past.size..result.size {
+    every j in i + 1..result.size {
+      is_fair(result[..i], result[i].hand, result[j].hand, reply_limit)
+    }
+  }
+
   var turns = past.list(), waiting = hands.list()
   while find_next(waiting, turns, reply_limit) is some(at) {
+    invariant turns.size + waiting.size == past.size + hands.size and turns.starts_with(past)
+    invariant is_permutation(turns[past.size..].map(turn => turn.hand) + waiting, hands)
+    invariant every i in past.size..turns.size {
+      every j in i + 1..turns.size {
+        is_fair(turns[..i], turns[i].hand, turns[j].hand, reply_limit)
+      }
+    }
+
+    invariant every i in past.size..turns.size {
+      every other in waiting { is_fair(turns[..i], turns[i].hand, other, reply_limit) }
+    }
+
     turns.push(waiting.remove(at).turn_after(turns))
   }
 

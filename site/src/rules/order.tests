@@ -14,7 +14,7 @@ fn read_turns(script: Str) -> List<Turn> {
 }
 
 // The order in which the `raised` hands are called, once the `spoken` turns are over.
-fn queue(spoken: Str, raised: Str, limit: Int = 2) -> Text {
+fn queue(spoken: Str, raised: Str, limit: ReplyLimit = 2) -> Text {
   past = read_turns(spoken)
   words = raised.words().list()
   waiting = List.filled_by(words.size, i => read_hand(words[i], i, past))

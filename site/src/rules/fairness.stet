@@ -1,0 +1,59 @@
+// The brief's rules, as someone who's waiting would put them. Each says when `first` may be called
+// after `turns` while `other` is left waiting. They're only for proofs, and order.stet claims them.
+import ./hands { Hand, Turn }
+
+spec fn is_new_voice(person: Str, turns: [Turn]) -> Bool {
+  every turn in turns { turn.hand.person != person }
+}
+
+// Among new points, someone who hasn't spoken goes first, and ties go to the earlier hand.
+pub spec fn puts_new_voices_first(turns: [Turn], first: Hand, other: Hand) -> Bool {
+  is_new = is_new_voice(first.person, turns)
+  is_tie = is_new == is_new_voice(other.person, turns)
+  if first.kind == :point and other.kind == :point {
+    if is_tie { first.number <= other.number } else { is_new }
+  }
+}
+
+pub spec fn puts_procedure_first(first: Hand, other: Hand) -> Bool {
+  if other.kind == :procedure { first.kind == :procedure and first.number <= other.number }
+}
+
+// Whether these turns are all by the same two people, and each has had one.
+pub spec fn is_duel(turns: [Turn], a: Str, b: Str) -> Bool {
+  a != b
+    and (every turn in turns { turn.hand.person == a or turn.hand.person == b })
+    and (any turn in turns { turn.hand.person == a })
+    and (any turn in turns { turn.hand.person == b })
+}
+
+// Once two people have had the floor to themselves for as many replies as the limit, neither gets
+// another while a third person waits, whatever that person is waiting to say.
+pub spec fn ends_duels(debate: [Turn], first: Hand, other: Hand, limit: Int) -> Bool {
+  every start in 0..debate.size {
+    every rival: Text {
+      if first.kind == :reply and is_duel(debate[start..], first.person, rival) {
+        debate[start..].count(turn => turn.hand.kind == :reply) < limit
+          or other.person == first.person
+          or other.person == rival
+      }
+    }
+  }
+}
+
+// However many people join in, a new point never waits for more direct replies than the limit.
+pub spec fn ends_chains(debate: [Turn], first: Hand, other: Hand, limit: Int) -> Bool {
+  if first.kind == :reply and other.kind == :point and 0 <= limit <= debate.size {
+    any i in debate.size - limit..debate.size { debate[i].kind != :reply }
+  }
+}
+
+pub spec fn is_fair(turns: [Turn], first: Hand, other: Hand, limit: Int) -> Bool {
+  debate = turns.filter(turn => turn.hand.topic == first.topic and turn.kind != :procedure)
+  answers_latest_point = first.points_before >= turns.count(turn => turn.kind == :point)
+
+  puts_new_voices_first(turns, first, other)
+    and puts_procedure_first(first, other)
+    and (if first.topic == other.topic { ends_duels(debate, first, other, limit) })
+    and (if answers_latest_point { ends_chains(debate, first, other, limit) })
+}
