@@ -1,0 +1,98 @@
+// Whose hands are up, who is speaking, and who has spoken.
+import json { Json }
+import ./hands { Hand, Kind, Seconds, Turn, points_made }
+
+pub data Speaker is Json { turn: Turn, start: Seconds }
+pub data Speech is Json { turn: Turn, start: Seconds, length: Seconds }
+
+pub fn Speaker.speech_until(self, now: Seconds) -> Speech {
+  // A device's clock can be put back while someone is speaking.
+  Speech { turn: @turn, start: @start, length: max(now - @start, 0) }
+}
+
+pub type Floor {
+  pub readonly topic: Text,
+  // A hand is parked if its topic isn't the current one.
+  pub readonly hands: List<Hand> = [],
+  pub readonly speaker: Speaker? = none,
+  pub readonly finished: List<Speech> = [],
+  next_number: Int = 0,
+}
+  // The earlier hand has the lower number, which is what breaks a tie in the queue.
+  // allow(slow-guard): a room has a few dozen hands up at most.
+  claim every j in 0..@hands.size {
+    every i in 0..j { @hands[i].number < @hands[j].number }
+  }
+  claim every hand in @hands { hand.number < @next_number }
+  // A procedural question is never parked.
+  claim every hand in @hands { hand.kind != :procedure or hand.topic == @topic }
+
+pub Floor is Json
+
+pub fn Floor.new(topic: Str) -> Floor { Floor { topic } }
+
+// Every turn so far, including the one that's going on.
+pub fn Floor.turns(self) -> List<Turn> {
+  var turns = @finished.map(speech => speech.turn)
+  if @speaker is some(speaker) { turns.push(speaker.turn) }
+  turns
+}
+
+pub fn Floor.speeches(self, now: Seconds) -> List<Speech> {
+  var speeches = copy @finished
+  if @speaker is some(speaker) { speeches.push(speaker.speech_until(now)) }
+  speeches
+}
+
+pub fn Floor.is_speaking(self, person: Str) -> Bool {
+  @speaker is some(speaker) and speaker.turn.hand.person == person
+}
+
+pub fn Floor.find_hand(self, person: Str, kind: Kind, topic: Str) -> Hand? {
+  @hands.first_where(hand => hand.person == person and hand.kind == kind and hand.topic == topic)
+}
+
+// Someone may have one hand of each kind up, so that asking a question doesn't cost their place.
+// Only a new point can be raised for another topic.
+pub fn Floor.raise(edit self, person: Str, kind: Kind, topic: Str, now: Seconds) {
+  claim @hands.starts_with(old @hands)
+
+  if kind != :point and topic != @topic { return }
+  if @find_hand(person, kind, topic) is not none { return }
+  points_before = points_made(@turns())
+  @hands.push(Hand { number: @next_number, person, kind, topic, raised_at: now, points_before })
+  @next_number += 1
+}
+
+pub fn Floor.lower(edit self, number: Int) {
+  claim @hands == (old @hands).filter(hand => hand.number != number)
+
+  @hands.retain(hand => hand.number != number)
+}
+
+// Gives the floor to a hand, wherever it is in the queue, since the chair has the last word.
+pub fn Floor.call(edit self, number: Int, now: Seconds) {
+  // Nobody's hand comes down unless they get to speak.
+  claim every hand in old @hands { @hands.has(hand) or @speaker?.turn.hand == hand }
+
+  hand = copy (@hands.first_where(it => it.number == number and it.topic == @topic) else return)
+  @finish(now)
+  @speaker = Speaker { turn: hand.turn_after(@turns()), start: now }
+  @lower(number)
+}
+
+pub fn Floor.finish(edit self, now: Seconds) {
+  if @speaker.take() is some(speaker) { @finished.push(speaker.speech_until(now)) }
+}
+
+// The old topic's hands stay with it, in case the meeting comes back. Procedural questions are
+// about the meeting itself, so they move along.
+pub fn Floor.move_to(edit self, topic: Str) {
+  claim @hands.size == old @hands.size
+  claim every i, hand in old @hands {
+    @hands[i] == if hand.kind == :procedure { Hand { ..hand, topic } } else { hand }
+  }
+
+  @hands = @hands.map(hand => if hand.kind == :procedure { Hand { ..hand, topic } } else { hand })
+  @topic = topic
+}
