@@ -1,0 +1,123 @@
+// A whole meeting, and what each of the chair's taps does to it.
+import json { Json }
+import ./floor { Floor }
+import ./hands { Hand, Kind }
+import ./plan { Plan }
+import ./queue { Place, queue }
+import ./stopwatch { Stopwatch }
+
+// For this long after a name is tapped, Reply or Procedure marks that hand and doesn't add another.
+const marking_time = 5s
+
+pub type Tap =
+  | name(Text)  // Raises this person's hand, or else starts their turn, or else ends it.
+  | toggle(person: Text, kind: Kind, topic: Text)
+  | call(Hand)
+  | lower(Hand)
+  | finish
+  | move_to(Text)
+  | run_clock
+  | stop_clock
+  | replan(Plan)
+  | close
+  | reopen
+
+data Unmarked { hand: Hand, raised: Moment }
+
+pub type Meeting {
+  pub readonly plan: Plan,
+  pub readonly floor: Floor,
+  pub readonly clock: Stopwatch,
+  pub readonly is_over: Bool = false,
+  // The hand that the latest tap raised, if that was a tap on a name.
+  unmarked: Unmarked? = none,
+}
+
+pub Meeting is Json
+
+pub fn Meeting.new(plan: Plan) -> Meeting {
+  topics = plan.agenda()
+  Meeting { floor: Floor(topics[0]), plan: Plan { ..plan, topics }, clock: Stopwatch() }
+}
+
+pub fn Meeting.queue(self) -> List<Place> { queue(@floor, @plan.reply_limit) }
+
+pub fn Meeting.apply(edit self, tap: Tap, now: Moment) {
+  if @is_over and tap is not :reopen { return }
+  unmarked = @unmarked.take()
+
+  match tap {
+    :name(person) => @tap_name(person, now)
+    :toggle(person, kind, topic) => @toggle(person, kind, topic, unmarked, now)
+    :call(hand) => @call(hand, now)
+    :lower(hand) => @floor.lower(hand.number)
+    :finish => @floor.finish(@clock.elapsed(now))
+    :move_to(topic) => if @plan.topics.has(topic) { @floor.move_to(topic) }
+    :run_clock => @clock.start(now)
+    :stop_clock => @clock.stop(now)
+    :replan(plan) => @replan(plan)
+    :close => @close(now)
+    :reopen => @is_over = false
+  }
+}
+
+fn Meeting.tap_name(edit self, person: Text, now: Moment) {
+  if @floor.is_speaking(person) { return @floor.finish(@clock.elapsed(now)) }
+  if @queue().first_where(it => it.turn.hand.person == person) is some(place) {
+    return @call(place.turn.hand, now)
+  }
+
+  topic = copy @floor.topic
+  @raise(person, :point, topic, now)
+  @unmarked = @floor.find_hand(person, :point, topic).map(hand => Unmarked { hand, raised: now })
+}
+
+fn Meeting.toggle(
+  edit self,
+  person: Text,
+  kind: Kind,
+  topic: Text,
+  unmarked: Unmarked?,
+  now: Moment,
+) {
+  if @floor.find_hand(person, kind, topic) is some(hand) { return @floor.lower(hand.number) }
+  if unmarked is some(it) and it.hand.person == person and now - it.raised < marking_time {
+    @floor.lower(it.hand.number)
+  }
+
+  @raise(person, kind, topic, now)
+}
+
+fn Meeting.raise(edit self, person: Text, kind: Kind, topic: Text, now: Moment) {
+  if not @plan.people.has(person) or not @plan.topics.has(topic) { return }
+  @floor.raise(person, kind, topic, @clock.elapsed(now))
+}
+
+// The clock starts too, so that a speech isn't lost because the chair forgot it.
+fn Meeting.call(edit self, hand: Hand, now: Moment) {
+  @clock.start(now)
+  @floor.call(hand.number, @clock.elapsed(now))
+}
+
+fn Meeting.close(edit self, now: Moment) {
+  @clock.stop(now)
+  @floor.finish(@clock.elapsed(now))
+  @is_over = true
+}
+
+// A person or a topic that this plan leaves out, though a hand or a turn belongs to them.
+pub fn Meeting.missing_from(self, plan: Plan) -> Text? {
+  for hand in @floor.hands + @floor.turns().map(turn => turn.hand) {
+    if not plan.people.has(hand.person) { return hand.person }
+    if not plan.agenda().has(hand.topic) { return hand.topic }
+  }
+
+  none
+}
+
+fn Meeting.replan(edit self, plan: Plan) {
+  if @missing_from(plan) is not none { return }
+  topics = plan.agenda()
+  if not topics.has(@floor.topic) { @floor.move_to(topics[0]) }
+  @plan = Plan { ..plan, topics }
+}

@@ -1,0 +1,58 @@
+const start = Moment.epoch()
+const example = Plan { people: ["Ana", "Bo", "Cy"], topics: ["Rent", "Roof"] }
+
+fn after(taps: [(Duration, Tap)]) -> Meeting {
+  var meeting = Meeting(example)
+  for (at, tap) in taps { meeting.apply(tap, start + at) }
+  meeting
+}
+
+fn raised(meeting: Meeting) -> List<Text> {
+  meeting.floor.hands.map(hand => "{hand.person} {hand.kind.name} {hand.topic}")
+}
+
+fn lengths(meeting: Meeting) -> List<Int> {
+  meeting.floor.finished.map(speech => Int(speech.length))
+}
+
+test "three taps on a name raise the hand, start the turn and end it" {
+  meeting = after([(0s, :name("Ana")), (20s, :name("Ana")), (65s, :name("Ana"))])
+  expect lengths(meeting) == [45] and raised(meeting).is_empty()
+  expect meeting.clock.elapsed(start + 80s) == 60
+}
+
+test "a hand that has just risen is marked, and an older one is kept" {
+  reply = Tap.toggle("Ana", :reply, "Rent")
+  expect raised(after([(0s, :name("Ana")), (4s, reply)])) == ["Ana reply Rent"]
+  expect raised(after([(0s, :name("Ana")), (5s, reply)])) == ["Ana point Rent", "Ana reply Rent"]
+  expect raised(after([(0s, :name("Bo")), (1s, reply)])) == ["Bo point Rent", "Ana reply Rent"]
+  expect raised(after([(0s, reply), (1s, reply)])).is_empty()
+}
+
+test "a name with two hands up starts the one that's first in the queue" {
+  meeting = after([(0s, :name("Ana")), (9s, :toggle("Ana", :reply, "Rent")), (10s, :name("Ana"))])
+  expect raised(meeting) == ["Ana point Rent"]
+}
+
+test "a pause isn't speaking time, and closing ends the last speech" {
+  meeting = after([
+    (0s, :name("Ana")),
+    (0s, :name("Ana")),
+    (10s, :stop_clock),
+    (70s, :run_clock),
+    (75s, :close),
+    (80s, :name("Bo")),
+  ])
+  expect lengths(meeting) == [15] and raised(meeting).is_empty()
+  expect meeting.clock.elapsed(start + 1h) == 15
+}
+
+test "a new plan can't drop a person or a topic that's in use" {
+  for plan in [Plan { ..example, people: ["Bo"] }, Plan { ..example, topics: ["Roof"] }] {
+    expect after([(0s, :name("Ana")), (1s, :replan(plan))]).plan == example
+    expect after([(0s, :name("Ana")), (0s, :name("Ana")), (1s, :replan(plan))]).plan == example
+    expect after([(0s, :replan(plan))]).plan == plan
+  }
+
+  expect after([(0s, :replan(Plan { ..example, topics: [] }))]).floor.topic == "Open discussion"
+}

@@ -1,0 +1,54 @@
+// What the chair decides beforehand, and may change as the meeting goes on.
+import json { Json }
+import unicode
+import ./hands { Kind }
+import ./order { ReplyLimit }
+
+pub type Minutes = Int where 1 <= it <= 1440, "Give from 1 to 1,440 minutes."
+pub type Allowance = Int where 5 <= it <= 3600, "Give from 5 to 3,600 seconds."
+
+// People and topics are known by their names.
+pub data Plan is Json {
+  title: Text = "",
+  people: List<Text> = [],
+  topics: List<Text> = [],
+  minutes: Minutes = 40,
+  reply_limit: ReplyLimit = 2,
+  point_seconds: Allowance = 120,
+  reply_seconds: Allowance = 30,
+}
+
+pub fn Plan.heading(self) -> Text {
+  if @title.is_blank() { "Today's discussion" } else { @title }
+}
+
+// The topics, of which a meeting always has at least one.
+pub fn Plan.agenda(self) -> List<Text> {
+  claim not result.is_empty()
+
+  if @topics.is_empty() { ["Open discussion"] } else { @topics }
+}
+
+pub fn Plan.topics_after(self, topic: Text) -> List<Text> {
+  at = @topics.find(topic) else return []
+  @topics[at + 1..].list()
+}
+
+// A procedural question is meant to be as brief as a reply.
+pub fn Plan.allowance(self, kind: Kind) -> Allowance {
+  if kind == :point { @point_seconds } else { @reply_seconds }
+}
+
+// Trims names that were typed, and drops blanks and repeats, however they're capitalized.
+pub fn distinct_names(typed: [Text]) -> List<Text> {
+  var names = List<Text>(), seen = Set<Text>()
+  for text in typed {
+    name = unicode.trim(text)
+    if not name.is_empty() and seen.add(unicode.name_key(name)) { names.push(name) }
+  }
+
+  names
+}
+
+expect distinct_names([" Zoë ", "", "ZOË", "Zoe", "  "]) == ["Zoë", "Zoe"]
+expect Plan { topics: ["a", "b", "c"] }.topics_after("b") == ["c"]

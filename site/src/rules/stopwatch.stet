@@ -1,0 +1,39 @@
+// The meeting's clock. It keeps the time when it was started instead of counting ticks, so it stays
+// right through a reload or a sleeping laptop.
+import json { Json }
+import ./hands { Seconds }
+
+pub type Stopwatch { counted_ms: Size = 0, running_since: Moment? = none }
+pub Stopwatch is Json
+
+pub fn Stopwatch.new() -> Stopwatch { Stopwatch {} }
+
+pub fn Stopwatch.is_running(self) -> Bool { @running_since is not none }
+
+fn Stopwatch.elapsed_ms(self, now: Moment) -> Size {
+  since = @running_since else return @counted_ms
+  @counted_ms + max((now - since).ms(), 0)
+}
+
+pub fn Stopwatch.elapsed(self, now: Moment) -> Seconds { @elapsed_ms(now) / 1000 }
+
+pub fn Stopwatch.start(edit self, now: Moment) {
+  if not @is_running() { @running_since = now }
+}
+
+pub fn Stopwatch.stop(edit self, now: Moment) {
+  @counted_ms = @elapsed_ms(now)
+  @running_since = none
+}
+
+test "only the time between a start and a stop is counted" {
+  noon = Moment.epoch() + 12h
+  var watch = Stopwatch()
+  watch.start(noon)
+  watch.start(noon + 5s)
+  watch.stop(noon + 10.5s)
+  expect watch.elapsed(noon + 1h) == 10
+  watch.start(noon + 1h)
+  expect watch.elapsed(noon + 1h + 1.5s) == 12
+  expect watch.elapsed(noon) == 10
+}
