@@ -1,0 +1,40 @@
+// Taps for generated tests. A few people and topics make collisions and long exchanges likely.
+import ./hands { Kind }
+import ./meeting { Meeting, Tap }
+import ./plan { Plan }
+
+pub const small_plan = Plan {
+  people: ["ana", "bo", "cy", "di"],
+  topics: ["rent", "roof"],
+  minutes: 10,
+}
+
+pub type Person = ana | bo | cy | di
+pub type Topic = rent | roof
+
+pub type Move =
+  | name(Person)
+  | mark(Person, Kind)
+  | park(Person, Topic)
+  | call_next
+  | lower_next
+  | finish
+  | move_to(Topic)
+  | pause
+  | drop(Person)
+
+pub fn tap_for(move: Move, meeting: Meeting) -> Tap {
+  next = meeting.queue().first().map(place => copy place.turn.hand)
+  match move {
+    :name(person) => :name(person.name)
+    :mark(person, kind) => :toggle(person.name, kind, meeting.floor.topic)
+    :park(person, topic) => :toggle(person.name, :point, topic.name)
+    :call_next => :call(next else return :finish)
+    :lower_next => :lower(next else return :finish)
+    :finish => :finish
+    :move_to(topic) => :move_to(topic.name)
+    :pause => :stop_clock
+    :drop(person) =>
+      :replan(Plan { ..small_plan, people: small_plan.people.filter(name => name != person.name) })
+  }
+}
