@@ -22,6 +22,8 @@ pub fn Plan.heading(self) -> Text {
   if @title.is_blank() { "Today's discussion" } else { @title }
 }
 
+pub fn Plan.seconds(self) -> Int { @minutes * 60 }
+
 // The topics, of which a meeting always has at least one.
 pub fn Plan.agenda(self) -> List<Text> {
   claim not result.is_empty()
