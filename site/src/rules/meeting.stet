@@ -1,10 +1,11 @@
 // A whole meeting, and what each of the chair's taps does to it.
 import json { Json }
 import ./floor { Floor }
-import ./hands { Hand, Kind }
+import ./hands { Hand, Kind, Seconds }
 import ./plan { Plan }
 import ./queue { Place, queue }
 import ./stopwatch { Stopwatch }
+import ./tally { Tally, tally }
 
 // For this long after a name is tapped, Reply or Procedure marks that hand and doesn't add another.
 const marking_time = 5s
@@ -41,6 +42,11 @@ pub fn Meeting.new(plan: Plan) -> Meeting {
 }
 
 pub fn Meeting.queue(self) -> List<Place> { queue(@floor, @plan.reply_limit) }
+
+pub fn Meeting.tallies(self, now: Seconds) -> List<Tally> {
+  speeches = @floor.speeches(now)
+  @plan.people.map(person => tally(person, speeches, @floor.hands))
+}
 
 pub fn Meeting.apply(edit self, tap: Tap, now: Moment) {
   if @is_over and tap is not :reopen { return }
