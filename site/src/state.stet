@@ -1,0 +1,46 @@
+// What the page knows, and the only ways to change it.
+import json { Json }
+import storage
+import ./rules/meeting { Meeting, Tap }
+import ./rules/plan { Plan }
+import ./rules/session { Session, Version }
+
+data Saved is Json { meeting: Meeting? = none }
+
+// Another tab's change clears the history, or Undo here would erase what was done there.
+live saved = storage.slot("meeting", Saved {}, area: :unsent, on.outside_change: load())
+live saved_draft = storage.slot("draft", Plan {})
+
+var session = Session(@saved.value.meeting)
+var now = Clock.now()
+
+pub live meeting = @session.current.meeting
+pub live draft = @saved_draft.value
+pub live elapsed = @meeting?.clock.elapsed(@now) else 0
+
+task keep_time {
+  run while @meeting?.clock.is_running() else false
+
+  loop {
+    @now = Clock.now()
+    await sleep(250ms)
+  }
+}
+
+fn load() { @session = Session(@saved.value.meeting) }
+
+fn save() {
+  @now = Clock.now()
+  @saved.set(Saved { meeting: @meeting })
+}
+
+pub fn keep_draft(plan: Plan) { @saved_draft.set(plan) }
+
+pub fn open(opened: Meeting) {
+  @session.advance(Version { meeting: opened, caption: "Opened the meeting" })
+  save()
+}
+
+pub fn tap(tapped: Tap) {
+  if @session.tap(tapped, Clock.now()) { save() }
+}

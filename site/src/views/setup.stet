@@ -1,0 +1,46 @@
+// The first screen, which explains the page and asks who is in the room.
+import icons { Icon }
+import ../rules/meeting { Meeting }
+import ../state
+import ./kinds { KindIcon }
+import ./plan_form { PlanForm }
+
+pub view Setup() {
+  var plan = state.draft
+
+  task remember_draft {
+    restart on @plan
+
+    state.keep_draft(@plan)
+  }
+
+  <main>
+    <div class="pitch">
+      <h1>"Who speaks " <em>"next?"</em></h1>
+      <p class="lead">
+        "Tap a name when a hand goes up, and again when they start talking. "
+        "The queue keeps itself fair, and tells you who will fit before time runs out."
+      </p>
+      <ul>
+        <li class="kind-point">
+          <span><KindIcon kind={:point}/></span>
+          <p><b>"New voices go first."</b>" After them, the earlier hand wins."</p>
+        </li>
+        <li class="kind-reply">
+          <span><KindIcon kind={:reply}/></span>
+          <p><b>"Direct replies jump the queue,"</b>" until they reach your limit."</p>
+        </li>
+        <li class="kind-procedure">
+          <span><KindIcon kind={:procedure}/></span>
+          <p><b>"Procedural questions"</b>" come before everything else."</p>
+        </li>
+      </ul>
+    </div>
+    <div class="panel">
+      <PlanForm plan={edit @plan} on.submit={state.open(Meeting(value))}>
+        <button class="primary">"Open the floor" <Icon name={icons.arrow_right}/></button>
+        <small class="muted">"Nothing leaves this browser."</small>
+      </PlanForm>
+    </div>
+  </main>
+}
