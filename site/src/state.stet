@@ -17,6 +17,8 @@ var now = Clock.now()
 pub live meeting = @session.current.meeting
 pub live draft = @saved_draft.value
 pub live elapsed = @meeting?.clock.elapsed(@now) else 0
+pub live queue = @meeting?.queue() else []
+pub live tallies = @meeting?.tallies(@elapsed) else []
 
 task keep_time {
   run while @meeting?.clock.is_running() else false

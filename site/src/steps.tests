@@ -1,8 +1,26 @@
 // Steps that the page tests share.
-import test_tabs { BrowserTab, css, open_tab }
+import test_tabs { BrowserTab, css, open_tab, wait }
 
 pub fn fill_in(people: Str) -> BrowserTab {
   tab = open_tab("/")
   tab.paste("People", people)
   tab
 }
+
+// Forty minutes, two replies in a row, 2:00 for a point and 0:30 for a reply.
+pub fn open_meeting() -> BrowserTab {
+  tab = fill_in("Di, Ana, Cy, Bo")
+  tab.click("Open the floor")
+  tab
+}
+
+pub fn tap_names(tab: BrowserTab, names: Str) {
+  for name in names.words() { tab.click(css(".tile .name b", text: name)) }
+}
+
+pub fn speak(tab: BrowserTab, name: Str, length: Duration) {
+  tab.click("{name}: start speaking")
+  wait(length)
+}
+
+pub fn queued(tab: BrowserTab) -> Text { tab.texts(css(".queue b")).join(" ") }

@@ -1,0 +1,65 @@
+import test_tabs { css, open_tab, wait }
+import ./steps { open_meeting, queued, speak, tap_names }
+
+with test_tabs
+
+test "the names are in alphabetical order, and the queue starts empty" {
+  tab = open_meeting()
+  expect tab.texts(css(".tile b")) == ["Ana", "Bo", "Cy", "Di"]
+  expect tab.is_visible("No hands are up. Tap a name when one rises.")
+}
+
+test "the queue and the tiles show each place, and why" {
+  tab = open_meeting()
+  tap_names(tab, "Ana")
+  speak(tab, "Ana", 65s)
+  tap_names(tab, "Ana Ana Di")
+  tab.click("Reply: Bo")
+  tab.click("Procedure: Cy")
+  expect queued(tab) == "Cy Bo Di Ana"
+  expect tab.texts(css(".reason"))
+    == ["Procedural question", "Direct reply", "New point · new voice", "New point · another turn"]
+  expect tab.texts(css(".tile .position")) == ["4", "2", "1", "3"]
+  expect tab.texts(css(".tile small"))[..2] == ["Spoke for 1:05", "Not heard yet"]
+}
+
+test "two people who keep replying give way to a third" {
+  tab = open_meeting()
+  tap_names(tab, "Cy Cy Ana Ana")
+  for name in ["Bo", "Ana"] {
+    tab.click("Reply: {name}")
+    speak(tab, name, 10s)
+  }
+
+  tab.click("Reply: Bo")
+  expect tab.texts(css(".reason")) == ["Reply held · same two people"]
+  tap_names(tab, "Cy")
+  expect queued(tab) == "Cy Bo"
+}
+
+test "a name and then Reply is one hand, and Reply again lowers it" {
+  tab = open_meeting()
+  tap_names(tab, "Bo")
+  tab.click("Reply: Bo")
+  expect tab.texts(css(".reason")) == ["Direct reply"]
+  tab.click("Reply: Bo")
+  expect queued(tab) == ""
+}
+
+test "the chair can call or lower any hand in the queue" {
+  tab = open_meeting()
+  tap_names(tab, "Ana Bo Cy")
+  tab.click("Start Cy's new point")
+  wait(1s)
+  tab.click("Lower Ana's new point")
+  expect queued(tab) == "Bo" and tab.is_visible("Cy: finish")
+}
+
+test "two tabs keep one queue" {
+  tab = open_meeting()
+  other = open_tab("/")
+  tap_names(tab, "Cy")
+  tap_names(other, "Ana")
+  tap_names(tab, "Bo")
+  expect queued(tab) == "Cy Ana Bo" and queued(other) == "Cy Ana Bo"
+}

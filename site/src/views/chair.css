@@ -1,0 +1,22 @@
+main {
+  display: grid;
+  grid-template-columns: minmax(0, 1fr);
+  gap: 0.75rem;
+  max-width: 96rem;
+  margin-inline: auto;
+  padding: 0.875rem clamp(0.625rem, 2vw, 1.5rem) 1.5rem;
+}
+
+.desk { display: flex; flex-direction: column; gap: 0.75rem }
+
+@media (min-width: 56rem) {
+  .desk {
+    display: grid;
+    grid-template: "people speaker" auto "people waiting" 1fr / minmax(0, 1fr) clamp(22rem, 34vw, 30rem);
+    align-items: start;
+    column-gap: 1.25rem;
+  }
+
+  .people { grid-area: people }
+  .waiting { grid-area: waiting }
+}

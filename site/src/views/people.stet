@@ -1,0 +1,76 @@
+// A tile for each person. The tiles never move, so the chair's finger learns where everyone is.
+import locale
+import ../rules/floor { Floor }
+import ../rules/hands { Kind }
+import ../rules/meeting { Meeting }
+import ../rules/tally { Tally }
+import ../state
+import ../words { minutes_and_seconds }
+import ./kinds { KindIcon }
+
+pub view People(meeting: Meeting) {
+  <ul aria-label="People">
+    for tally in by_name(state.tallies) {
+      <Tile tally={tally} floor={meeting.floor}/>
+    }
+  </ul>
+}
+
+fn by_name(take tallies: List<Tally>) -> List<Tally> {
+  locale.sort_by(edit tallies, tally => tally.person)
+  tallies
+}
+
+view Tile(tally: Tally, floor: Floor) {
+  live position = state.queue.find_where(place => place.turn.hand.person == tally.person)
+  live kind = state.queue.first_where(place => place.turn.hand.person == tally.person)?.turn.kind
+    else Kind.point
+  live is_speaking = floor.is_speaking(tally.person)
+  live next_tap = if @is_speaking {
+    "finish"
+  } else if @position is none {
+    "raise a new point"
+  } else {
+    "start speaking"
+  }
+
+  <li
+    class="tile kind-{@kind.name}"
+    class.raised={@position is not none}
+    class.speaking={@is_speaking}
+  >
+    <button
+      class="plain name"
+      aria-label="{tally.person}: {@next_tap}"
+      on.click={state.tap(:name(tally.person))}
+    >
+      <b>{tally.person}</b>
+      <small>
+        if @is_speaking {
+          "Speaking now"
+        } else if tally.outcome == :spoke {
+          "Spoke for {minutes_and_seconds(tally.seconds)}"
+        } else {
+          <i></i> "Not heard yet"
+        }
+      </small>
+      if @position is some(at) { <span class="position">"{at + 1}"</span> }
+    </button>
+    <div class="marks">
+      <Mark person={tally.person} kind={:reply} label="Reply" floor={floor}/>
+      <Mark person={tally.person} kind={:procedure} label="Procedure" floor={floor}/>
+    </div>
+  </li>
+}
+
+view Mark(person: Text, kind: Kind, label: Str, floor: Floor) {
+  <button
+    class="plain mark kind-{kind.name}"
+    aria-label="{label}: {person}"
+    aria-pressed={floor.find_hand(person, kind, floor.topic) is not none}
+    on.click={state.tap(:toggle(person, kind, floor.topic))}
+  >
+    <KindIcon kind={kind}/>
+    {label}
+  </button>
+}
