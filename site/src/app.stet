@@ -1,4 +1,5 @@
 import site
+import widgets/tooltips
 import ./state
 import ./views/chair { Chair }
 import ./views/setup { Setup }
@@ -10,4 +11,5 @@ view Page() {
     none => <Setup/>
     some(meeting) => <Chair meeting={meeting}/>
   }
+  <tooltips.Tooltips/>
 }

@@ -15,6 +15,9 @@ var session = Session(@saved.value.meeting)
 var now = Clock.now()
 
 pub live meeting = @session.current.meeting
+pub live caption = @session.current.caption
+pub live can_undo = @session.can_undo()
+pub live can_redo = @session.can_redo()
 pub live draft = @saved_draft.value
 pub live elapsed = @meeting?.clock.elapsed(@now) else 0
 pub live queue = @meeting?.queue() else []
@@ -45,4 +48,19 @@ pub fn open(opened: Meeting) {
 
 pub fn tap(tapped: Tap) {
   if @session.tap(tapped, Clock.now()) { save() }
+}
+
+// This is for buttons in the queue, where a double click's second half would hit the next person.
+pub fn click(pointer: PointerEvent, tapped: Tap) {
+  if pointer.click_count != 2 { tap(tapped) }
+}
+
+pub fn undo() {
+  @session.undo()
+  save()
+}
+
+pub fn redo() {
+  @session.redo()
+  save()
 }

@@ -48,6 +48,11 @@ pub fn Meeting.tallies(self, now: Seconds) -> List<Tally> {
   @plan.people.map(person => tally(person, speeches, @floor.hands))
 }
 
+// The tap that pauses the clock if it's running, and starts it if not.
+pub fn Meeting.clock_tap(self) -> Tap {
+  if @clock.is_running() { :stop_clock } else { :run_clock }
+}
+
 pub fn Meeting.apply(edit self, tap: Tap, now: Moment) {
   if @is_over and tap is not :reopen { return }
   unmarked = @unmarked.take()

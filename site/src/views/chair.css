@@ -17,6 +17,7 @@ main {
     column-gap: 1.25rem;
   }
 
+  .speaker { grid-area: speaker }
   .people { grid-area: people }
   .waiting { grid-area: waiting }
 }

@@ -2,11 +2,14 @@
 import ../rules/meeting { Meeting }
 import ./people { People }
 import ./queue_list { QueueList }
+import ./speaker { SpeakerCard }
+import ./top_bar { TopBar }
 
 pub view Chair(meeting: Meeting) {
   <main>
-    <h1>{meeting.plan.heading()}</h1>
+    <TopBar meeting={meeting}/>
     <div class="desk">
+      <div class="speaker"><SpeakerCard meeting={meeting}/></div>
       <div class="people"><People meeting={meeting}/></div>
       <div class="waiting"><QueueList/></div>
     </div>

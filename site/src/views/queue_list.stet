@@ -24,7 +24,11 @@ view Row(place: Place, position: Int) {
   live whose = "{@hand.person}'s {@hand.kind.label.lower_ascii()}"
 
   <li class="kind-{place.turn.kind.name}">
-    <button class="plain call" aria-label="Start {@whose}" on.click={state.tap(:call(@hand))}>
+    <button
+      class="plain call"
+      aria-label="Start {@whose}"
+      on.click={state.click(event, :call(@hand))}
+    >
       <span class="position">"{position}"</span>
       <span class="who">
         <b>{@hand.person}</b>
@@ -35,7 +39,7 @@ view Row(place: Place, position: Int) {
       class="ghost icon"
       aria-label="Lower {@whose}"
       data-tip="Lower this hand"
-      on.click={state.tap(:lower(@hand))}
+      on.click={state.click(event, :lower(@hand))}
     >
       <Icon name={icons.x}/>
     </button>
