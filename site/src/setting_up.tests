@@ -1,5 +1,5 @@
 import test_tabs { css, open_tab }
-import ./steps { fill_in }
+import ./steps { fill_in, queued }
 
 with test_tabs
 
@@ -33,4 +33,13 @@ test "a number that makes no sense keeps the form open" {
   tab.type(each("Minutes in all", "Replies in a row"), each("0", "", "ten"))
   tab.click("Open the floor")
   expect tab.is_visible("Open the floor")
+}
+
+test "the sample opens in the middle of a discussion, and leaves the form as it was" {
+  tab = fill_in("Ana, Bo")
+  tab.click("Try a sample meeting")
+  expect queued(tab) == "Hugo Femi Ines Kofi Elif Greta Mateo Rosa"
+  expect tab.texts(css(".length")) == ["0:40 of 2:00"]
+  tab.click("Undo")
+  expect tab.count(css(".chip")) == 2
 }

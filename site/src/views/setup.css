@@ -27,3 +27,4 @@ li > span {
 }
 
 .panel { padding: clamp(1rem, 3vw, 1.75rem); box-shadow: 0 18px 50px -24px #14332f55 }
+button { min-height: 2.75rem; padding-inline: 1.25rem; font-size: 1rem }

@@ -1,6 +1,7 @@
 // The first screen, which explains the page and asks who is in the room.
 import icons { Icon }
 import ../rules/meeting { Meeting }
+import ../sample { sample_meeting }
 import ../state
 import ./kinds { KindIcon }
 import ./plan_form { PlanForm }
@@ -35,6 +36,9 @@ pub view Setup() {
           <p><b>"Procedural questions"</b>" come before everything else."</p>
         </li>
       </ul>
+      <button on.click={state.open(sample_meeting(Clock.now()))}>
+        <Icon name={icons.play}/>"Try a sample meeting"
+      </button>
     </div>
     <div class="panel">
       <PlanForm plan={edit @plan} on.submit={state.open(Meeting(value))}>

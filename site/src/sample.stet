@@ -1,0 +1,45 @@
+// A made-up meeting that's well under way, to try the page on.
+import ./rules/meeting { Meeting, Tap }
+import ./rules/plan { Plan }
+
+const courtyard = "The courtyard"
+const bikes = "Bike storage"
+const party = "Summer party"
+
+const example = Plan {
+  title: "Alder Street Co-op",
+  people: [
+    "Amara", "Ben", "Carmen", "Dev", "Elif", "Femi", "Greta", "Hugo", "Ines", "Jun",
+    "Kofi", "Lena", "Mateo", "Noor", "Oskar", "Priya", "Quinn", "Rosa", "Sami", "Tess",
+  ],
+  topics: [courtyard, bikes, party],
+}
+
+fn reply(person: Str) -> Tap { :toggle(person, :reply, courtyard) }
+fn question(person: Str) -> Tap { :toggle(person, :procedure, courtyard) }
+
+// Each of these hands was called at once, and spoke for this long.
+const spoken: List<(Tap, Duration)> = [
+  (:name("Greta"), 185s), (reply("Hugo"), 50s), (reply("Greta"), 40s), (:name("Amara"), 120s),
+  (:name("Mateo"), 135s), (question("Lena"), 25s), (:name("Hugo"), 170s), (reply("Priya"), 35s),
+  (:name("Jun"), 95s), (:name("Rosa"), 140s), (reply("Mateo"), 45s), (:name("Dev"), 115s),
+  (:name("Tess"), 130s), (reply("Amara"), 30s), (:name("Oskar"), 150s), (:name("Noor"), 40s),
+]
+
+const waiting: List<Tap> = [
+  :toggle("Sami", :point, bikes), :toggle("Carmen", :point, party),
+  :name("Greta"), :name("Femi"), :name("Mateo"), :name("Ines"), :name("Kofi"), :name("Elif"),
+  :name("Rosa"), reply("Hugo"),
+]
+
+pub fn sample_meeting(now: Moment) -> Meeting {
+  var meeting = Meeting(example), at = now - spoken.sum(it => it.1)
+  for (tap, length) in spoken {
+    meeting.apply(tap, at)
+    meeting.apply(:call(meeting.floor.hands[0]), at)
+    at += length
+  }
+
+  for tap in waiting { meeting.apply(tap, now) }
+  meeting
+}
