@@ -13,7 +13,14 @@
   --stage-alarm: #ffa08f;
 }
 
-body { background: var(--paper) }
+html, body { background: var(--paper) }
+
+/* Gaps do all the spacing. */
+h1, h2, h3, p { margin: 0 }
+
+/* The look's gray buttons get lost on the paper. */
+button.outlined { background: var(--card); box-shadow: 0 0 0 1px color-mix(in srgb, currentColor 20%, transparent) }
+button.outlined:hover { background: var(--secondary) }
 
 /* The chair taps quickly, and a double tap shouldn't zoom. */
 button { touch-action: manipulation }

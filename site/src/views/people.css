@@ -21,7 +21,15 @@ ul {
 .speaking .name small { color: var(--stage-glow) }
 .tile button { border-radius: 0; outline-offset: -3px; cursor: pointer }
 
-.name { position: relative; display: grid; align-content: center; gap: 0.125rem; padding: 0.625rem 0.75rem; text-align: start }
+.name {
+  position: relative;
+  display: grid;
+  place-content: center stretch;
+  gap: 0.125rem;
+  padding: 0.625rem 0.75rem;
+  text-align: start;
+}
+
 .name b { padding-inline-end: 1.625rem; font-size: 1.1rem; line-height: 1.25; overflow-wrap: anywhere }
 .name small { display: flex; align-items: center; gap: 0.375rem; color: var(--muted-foreground) }
 .name i { width: 0.5rem; height: 0.5rem; border-radius: 50%; background: var(--warning-mark) }

@@ -36,14 +36,14 @@ pub view Setup() {
           <p><b>"Procedural questions"</b>" come before everything else."</p>
         </li>
       </ul>
-      <button on.click={state.open(sample_meeting(Clock.now()))}>
+      <button class="outlined" on.click={state.open(sample_meeting(Clock.now()))}>
         <Icon name={icons.play}/>"Try a sample meeting"
       </button>
     </div>
     <div class="panel">
       <PlanForm plan={edit @plan} on.submit={state.open(Meeting(value))}>
-        <button class="primary">"Open the floor" <Icon name={icons.arrow_right}/></button>
         <small class="muted">"Nothing leaves this browser."</small>
+        <button class="primary">"Open the floor" <Icon name={icons.arrow_right}/></button>
       </PlanForm>
     </div>
   </main>

@@ -22,9 +22,9 @@ h2 { font-size: 2.5em; line-height: 1.2; overflow-wrap: anywhere }
 .bar div { height: 100%; background: var(--timer); transition: width 0.3s }
 
 .buttons { display: flex; gap: 0.5rem }
-button { min-height: 2.875rem; border-color: #fff4; background: none; color: inherit; font-size: 1rem }
+button { min-height: 2.875rem; background: #fff2; color: inherit; font-size: 1rem }
 button:hover:enabled { filter: brightness(1.08) }
 .next { flex: 1; min-width: 0; font-weight: 700 }
 .next span { overflow: hidden; text-overflow: ellipsis; white-space: nowrap }
-.next:enabled { border-color: transparent; background: var(--stage-glow); color: #2b2205 }
+.next:enabled { background: var(--stage-glow); color: #2b2205 }
 button:focus-visible { outline-color: var(--stage-ink) }

@@ -11,7 +11,7 @@ pub view TopBar(meeting: Meeting, children: view()) {
       <TimeLeft meeting={meeting}/>
       label = if meeting.clock.is_running() { "Pause the clock" } else { "Start the clock" }
       <button
-        class="icon"
+        class="outlined icon"
         aria-label={label}
         data-tip={label}
         on.click={state.tap(meeting.clock_tap())}
@@ -21,7 +21,7 @@ pub view TopBar(meeting: Meeting, children: view()) {
     </div>
     <div class="tools">
       <small class="caption" role="status">{state.caption}</small>
-      <button disabled={not state.can_undo} on.click={state.undo()}>
+      <button class="outlined" disabled={not state.can_undo} on.click={state.undo()}>
         <Icon name={icons.undo_2}/>"Undo"
       </button>
       <button
