@@ -4,13 +4,14 @@ import ./people { People }
 import ./queue_list { QueueList }
 import ./speaker { SpeakerCard }
 import ./top_bar { TopBar }
+import ./topics { Topics }
 
 pub view Chair(meeting: Meeting) {
   <main>
     <TopBar meeting={meeting}/>
     <div class="desk">
       <div class="speaker"><SpeakerCard meeting={meeting}/></div>
-      <div class="people"><People meeting={meeting}/></div>
+      <div class="people"><Topics meeting={meeting}><People meeting={meeting}/></Topics></div>
       <div class="waiting"><QueueList/></div>
     </div>
   </main>

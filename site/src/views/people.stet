@@ -1,5 +1,7 @@
 // A tile for each person. The tiles never move, so the chair's finger learns where everyone is.
+import icons { Icon }
 import locale
+import widgets/menus
 import ../rules/floor { Floor }
 import ../rules/hands { Kind }
 import ../rules/meeting { Meeting }
@@ -11,7 +13,7 @@ import ./kinds { KindIcon }
 pub view People(meeting: Meeting) {
   <ul aria-label="People">
     for tally in by_name(state.tallies) {
-      <Tile tally={tally} floor={meeting.floor}/>
+      <Tile tally={tally} floor={meeting.floor} topics={meeting.plan.topics}/>
     }
   </ul>
 }
@@ -21,7 +23,7 @@ fn by_name(take tallies: List<Tally>) -> List<Tally> {
   tallies
 }
 
-view Tile(tally: Tally, floor: Floor) {
+view Tile(tally: Tally, floor: Floor, topics: List<Text>) {
   live position = state.queue.find_where(place => place.turn.hand.person == tally.person)
   live kind = state.queue.first_where(place => place.turn.hand.person == tally.person)?.turn.kind
     else Kind.point
@@ -59,6 +61,7 @@ view Tile(tally: Tally, floor: Floor) {
     <div class="marks">
       <Mark person={tally.person} kind={:reply} label="Reply" floor={floor}/>
       <Mark person={tally.person} kind={:procedure} label="Procedure" floor={floor}/>
+      <TopicMenu person={tally.person} floor={floor} topics={topics}/>
     </div>
   </li>
 }
@@ -73,4 +76,26 @@ view Mark(person: Text, kind: Kind, label: Str, floor: Floor) {
     <KindIcon kind={kind}/>
     {label}
   </button>
+}
+
+// The current topic is here too, for someone who's speaking or already has a reply up.
+view TopicMenu(person: Text, floor: Floor, topics: List<Text>) {
+  live is_parked = floor.hands.any(hand => hand.person == person and hand.topic != floor.topic)
+
+  <menus.Menu class="plain mark" aria-label="Park: {person}" data-tip="Park a point for a topic">
+    view label() {
+      <span class="park" class.parked={@is_parked}><Icon name={icons.bookmark}/></span>
+    }
+    for topic in topics {
+      <menus.CheckboxItem
+        checked={floor.find_hand(person, :point, topic) is not none}
+        on.click={
+          state.tap(:toggle(person, :point, topic))
+          menus.close_menu()
+        }
+      >
+        if topic == floor.topic { "New point on this topic" } else { "Park for “{topic}”" }
+      </menus.CheckboxItem>
+    }
+  </menus.Menu>
 }

@@ -1,12 +1,20 @@
 // The fields of a plan, for setting a meeting up or changing it later.
 import widgets/combobox
 import ../rules/plan { Plan, distinct_names }
+import ./agenda_field { AgendaField }
 
 // The children are the form's buttons.
 pub view PlanForm(edit plan: Plan, on.submit: Plan, children: view()) {
   var was_sent = false
+  var typed_topic = ""
+
+  fn add_topic() {
+    @plan.topics = distinct_names(@plan.topics + [@typed_topic])
+    @typed_topic = ""
+  }
 
   fn submit() {
+    add_topic()
     @was_sent = true
     if @plan.people.is_empty() { return Window.focus("people") }
     on.submit(@plan)
@@ -30,6 +38,7 @@ pub view PlanForm(edit plan: Plan, on.submit: Plan, children: view()) {
         <small class="muted">"Put a comma or a new line between names."</small>
       }
     </div>
+    <AgendaField topics={edit @plan.topics} typed={edit @typed_topic} on.add={add_topic()}/>
     <div class="numbers">
       <label>"Minutes in all" <input inputmode="numeric" value={edit @plan.minutes}/></label>
       <label>"Replies in a row" <input inputmode="numeric" value={edit @plan.reply_limit}/></label>

@@ -1,0 +1,4 @@
+.agenda { display: grid; grid-template-columns: minmax(0, 1fr); gap: 0.375rem }
+.agenda :global(li) { padding-block: 0.125rem }
+.adding { display: flex; gap: 0.5rem }
+.adding input, .topic { flex: 1; min-width: 0; overflow-wrap: anywhere }
