@@ -26,6 +26,7 @@ test "a parked hand stays out of the queue until its topic comes up" {
   tab.click("Park for “Roof”")
   tap_names(tab, "Ana Bo")
   expect queued(tab) == "Ana Bo"
+  expect tab.texts(css(".parked b, .parked .wait")) == ["Cy", "in 4 min"]
   expect tab.texts(css("[role=tab] .badge")) == ["2 hands", "1 hand"]
   tab.click(css("[role=tab] span", text: "Roof"))
   tap_names(tab, "Bo")

@@ -1,6 +1,7 @@
 // What the page knows, and the only ways to change it.
 import json { Json }
 import storage
+import ./rules/forecast { forecast }
 import ./rules/meeting { Meeting, Tap }
 import ./rules/plan { Plan }
 import ./rules/session { Session, Version }
@@ -22,6 +23,10 @@ pub live draft = @saved_draft.value
 pub live elapsed = @meeting?.clock.elapsed(@now) else 0
 pub live queue = @meeting?.queue() else []
 pub live tallies = @meeting?.tallies(@elapsed) else []
+
+// The order only changes at a tap, so it's kept apart from the times, which change every second.
+live places_ahead = @meeting?.places_ahead() else []
+pub live slots = @meeting.map(it => forecast(it, @places_ahead, @elapsed)) else []
 
 task keep_time {
   run while @meeting?.clock.is_running() else false

@@ -1,4 +1,5 @@
 // How the page writes times and reasons.
+import ./rules/forecast { Slot }
 import ./rules/queue { Place }
 
 pub fn minutes_and_seconds(seconds: Int) -> Text { "{seconds / 60}:{(seconds % 60).zero_pad(2)}" }
@@ -14,5 +15,15 @@ pub fn reason_for(place: Place) -> Text {
     :heard_before => "{point} · another turn"
     :chain_cut => "Reply held · limit reached"
     :duel_cut => "Reply held · same two people"
+  }
+}
+
+// A forecast isn't good to the second, so this rounds to the nearest minute.
+pub fn wait_for(slot: Slot, now: Int) -> Text {
+  minutes = (slot.start - now + 30) / 60
+  match slot.fit {
+    :fits => if minutes == 0 { "soon" } else { "in {minutes} min" }
+    :cut_short => "cut short"
+    :too_late => "won't fit"
   }
 }

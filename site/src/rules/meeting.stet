@@ -3,7 +3,7 @@ import json { Json }
 import ./floor { Floor }
 import ./hands { Hand, Kind, Seconds }
 import ./plan { Plan }
-import ./queue { Place, queue }
+import ./queue { Place, queue, queue_through }
 import ./stopwatch { Stopwatch }
 import ./tally { Tally, tally }
 
@@ -42,6 +42,11 @@ pub fn Meeting.new(plan: Plan) -> Meeting {
 }
 
 pub fn Meeting.queue(self) -> List<Place> { queue(@floor, @plan.reply_limit) }
+
+// The queue, and then the hands that are parked for the topics still to come.
+pub fn Meeting.places_ahead(self) -> List<Place> {
+  queue_through(@floor, @plan.topics_after(@floor.topic), @plan.reply_limit)
+}
 
 pub fn Meeting.tallies(self, now: Seconds) -> List<Tally> {
   speeches = @floor.speeches(now)

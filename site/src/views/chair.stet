@@ -12,7 +12,7 @@ pub view Chair(meeting: Meeting) {
     <div class="desk">
       <div class="speaker"><SpeakerCard meeting={meeting}/></div>
       <div class="people"><Topics meeting={meeting}><People meeting={meeting}/></Topics></div>
-      <div class="waiting"><QueueList/></div>
+      <div class="waiting"><QueueList meeting={meeting}/></div>
     </div>
   </main>
 }

@@ -4,7 +4,7 @@ import ../rules/plan { Plan, distinct_names }
 import ./agenda_field { AgendaField }
 
 // The children are the form's buttons.
-pub view PlanForm(edit plan: Plan, on.submit: Plan, children: view()) {
+pub view PlanForm(edit plan: Plan, on.submit, children: view()) {
   var was_sent = false
   var typed_topic = ""
 
@@ -17,7 +17,7 @@ pub view PlanForm(edit plan: Plan, on.submit: Plan, children: view()) {
     add_topic()
     @was_sent = true
     if @plan.people.is_empty() { return Window.focus("people") }
-    on.submit(@plan)
+    on.submit()
   }
 
   <form on.submit={submit()}>

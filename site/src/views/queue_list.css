@@ -18,3 +18,15 @@ li { display: flex; align-items: center; gap: 0.25rem; border-top: 1px solid var
   color: var(--kind);
   font-weight: 700;
 }
+
+.call:disabled { opacity: 1; cursor: default }
+.outlook { display: flex; flex-wrap: wrap; align-items: baseline; justify-content: space-between; gap: 0 1rem }
+.outlook h2 { font-size: 1.25rem }
+.outlook p, .wait { color: var(--muted-foreground); font-variant-numeric: tabular-nums; white-space: nowrap }
+h3 { overflow-wrap: anywhere }
+
+.cutoff { gap: 0.625rem; border: 0; color: var(--destructive) }
+.cutoff::before, .cutoff::after { content: ""; flex: 1; border-top: 2px dashed }
+.cutoff + li { border: 0 }
+.misfit .wait { color: var(--destructive) }
+.misfit .position { border: 1px dashed; background: none; color: var(--muted-foreground) }

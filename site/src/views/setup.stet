@@ -15,6 +15,14 @@ pub view Setup() {
     state.keep_draft(@plan)
   }
 
+  action open_floor() {
+    skip if running
+
+    // This lets the task above save the form's last change.
+    await next_draw()
+    state.open(Meeting(@plan))
+  }
+
   <main>
     <div class="pitch">
       <h1>"Who speaks " <em>"next?"</em></h1>
@@ -41,7 +49,7 @@ pub view Setup() {
       </button>
     </div>
     <div class="panel">
-      <PlanForm plan={edit @plan} on.submit={state.open(Meeting(value))}>
+      <PlanForm plan={edit @plan} on.submit={open_floor()}>
         <small class="muted">"Nothing leaves this browser."</small>
         <button class="primary">"Open the floor" <Icon name={icons.arrow_right}/></button>
       </PlanForm>

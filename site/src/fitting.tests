@@ -1,0 +1,36 @@
+import test_tabs { BrowserTab, css, role, wait }
+import ./steps { fill_in, tap_names }
+
+with test_tabs
+
+// Five minutes. Ana has just begun, Bo has a reply, and Cy and Di have points.
+fn crowded() -> BrowserTab {
+  tab = fill_in("Ana, Bo, Cy, Di")
+  tab.type("Minutes in all", "5")
+  tab.click("Open the floor")
+  tap_names(tab, "Ana Ana Cy Di")
+  tab.click("Reply: Bo")
+  tab
+}
+
+test "the queue says who will fit, and what would let everyone in" {
+  tab = crowded()
+  expect tab.texts(css(".outlook > *")) == ["2 of 3 hands will fit", "All would, at 1:15 a point"]
+  expect tab.texts(css(".wait, .cutoff")) == ["in 2 min", "in 3 min", "Time runs out", "cut short"]
+}
+
+test "people drop out as a speaker runs over" {
+  tab = crowded()
+  wait(160s)
+  expect tab.texts(css(".wait, .cutoff")) == ["soon", "Time runs out", "cut short", "won't fit"]
+  wait(150s)
+  expect tab.texts(css(".outlook > *")) == ["0 of 3 hands will fit"]
+  expect tab.texts(role(:timer)) == ["0:10 over"]
+}
+
+test "a brisk speaker makes room for everyone" {
+  tab = crowded()
+  wait(30s)
+  tab.click("Finish")
+  expect tab.texts(css(".outlook > *")) == ["Everyone will fit", "1:00 to spare"]
+}
