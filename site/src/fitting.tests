@@ -34,3 +34,16 @@ test "a brisk speaker makes room for everyone" {
   tab.click("Finish")
   expect tab.texts(css(".outlook > *")) == ["Everyone will fit", "1:00 to spare"]
 }
+
+test "the timeline draws each turn to scale, and hatches what's past the deadline" {
+  tab = crowded()
+  wait(230s)
+  tab.click("Pause the clock")
+
+  // Ana's 230 seconds, Bo's 30 and two points of 120 make 500.
+  expect tab.attribute(css(".spoken"), "style") == "left: 0%; width: 46%;"
+  expect tab.attribute(css(".expected.kind-reply"), "style") == "left: 46%; width: 6%;"
+  expect tab.attribute(css(".expected.kind-reply"), "data-tip") == "Bo · Direct reply · 0:30"
+  expect tab.attribute(css(".needle"), "style") == "left: 46%;"
+  expect tab.attribute(css(".overtime"), "style") == "left: 60%;"
+}

@@ -1,0 +1,25 @@
+.timeline {
+  position: relative;
+  height: 2.125em;
+  border-radius: 6px;
+  background: color-mix(in srgb, currentColor 7%, transparent);
+  print-color-adjust: exact;
+}
+
+.block, .overtime, .needle { position: absolute; inset-block: 0 }
+.block { container-type: inline-size; display: grid; align-items: center; border-radius: 6px; clip-path: inset(0 2px 0 0 round 5px) }
+.block span { overflow: hidden; padding-inline: 2px; font-size: 0.8em; font-weight: 600; text-align: center; text-overflow: ellipsis; white-space: nowrap }
+.spoken { background: var(--kind); color: var(--card) }
+.expected { background: color-mix(in srgb, var(--kind) 24%, var(--card)); color: var(--foreground) }
+.needle { inset-block: -4px; width: 2px; margin-left: -2px; border-radius: 2px; background: currentColor }
+
+.overtime {
+  right: 0;
+  border-left: 2px solid var(--destructive);
+  background: repeating-linear-gradient(135deg, #d3362840 0 3px, transparent 3px 8px);
+  pointer-events: none;
+}
+
+@container (max-width: 2.25rem) {
+  .block span { display: none }
+}
