@@ -1,7 +1,9 @@
 import site
+import widgets/dialog
 import widgets/tooltips
 import ./state
 import ./views/chair { Chair }
+import ./views/report { Report }
 import ./views/setup { Setup }
 
 const config = site.Config { base: "./" }
@@ -9,7 +11,9 @@ const config = site.Config { base: "./" }
 view Page() {
   match state.meeting {
     none => <Setup/>
+    some(meeting) if meeting.is_over => <Report meeting={meeting}/>
     some(meeting) => <Chair meeting={meeting}/>
   }
+  <dialog.ConfirmDialog/>
   <tooltips.Tooltips/>
 }

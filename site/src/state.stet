@@ -51,6 +51,13 @@ pub fn open(opened: Meeting) {
   save()
 }
 
+// Goes back to the first screen, with this meeting's plan filled in.
+pub fn start_again() {
+  if @meeting is some(ended) { keep_draft(ended.plan) }
+  @session = Session(none)
+  save()
+}
+
 pub fn tap(tapped: Tap) {
   if @session.tap(tapped, Clock.now()) { save() }
 }

@@ -24,3 +24,19 @@ pub fn speak(tab: BrowserTab, name: Str, length: Duration) {
 }
 
 pub fn queued(tab: BrowserTab) -> Text { tab.texts(css(".queue b")).join(" ") }
+
+// Ana speaks for 1:00 and 0:15, and Bo for 1:45. After a silence of 0:20, the meeting ends with
+// Cy's and Bo's hands up. Di never asks.
+pub fn finished_meeting() -> BrowserTab {
+  tab = open_meeting()
+  tap_names(tab, "Ana Bo")
+  speak(tab, "Ana", 60s)
+  tap_names(tab, "Cy")
+  speak(tab, "Bo", 105s)
+  tab.click("Reply: Ana")
+  speak(tab, "Ana", 15s)
+  tap_names(tab, "Ana Bo")
+  wait(20s)
+  tab.click("End meeting")
+  tab
+}

@@ -1,6 +1,8 @@
 // How the page writes times and reasons.
 import ./rules/forecast { Slot }
+import ./rules/hands { Kind }
 import ./rules/queue { Place }
+import ./rules/tally { Tally }
 
 pub fn minutes_and_seconds(seconds: Int) -> Text { "{seconds / 60}:{(seconds % 60).zero_pad(2)}" }
 
@@ -26,4 +28,17 @@ pub fn wait_for(slot: Slot, now: Int) -> Text {
     :cut_short => "cut short"
     :too_late => "won't fit"
   }
+}
+
+pub fn turns_of(tally: Tally) -> Text {
+  if tally.outcome == :never_reached { return "Never reached" }
+  if tally.outcome == :silent { return "Didn't speak" }
+
+  var parts = List<Text>()
+  for kind in Kind.all {
+    count = tally.kinds.count(it => it == kind)
+    if count > 0 { parts.push(count.with_noun(kind.noun, kind.plural)) }
+  }
+
+  parts.join(", ")
 }

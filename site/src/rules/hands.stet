@@ -4,10 +4,10 @@ import json { Json }
 // A reading of the meeting's clock, or a length of time on it.
 pub type Seconds = Size
 
-pub table Kind | label: Str {
-  point        | "New point"
-  reply        | "Direct reply"
-  procedure    | "Procedural question"
+pub table Kind | label: Str            | noun: Str  | plural: Str {
+  point        | "New point"           | "point"    | "points"
+  reply        | "Direct reply"        | "reply"    | "replies"
+  procedure    | "Procedural question" | "question" | "questions"
 }
 
 pub data Hand is Json {

@@ -10,7 +10,9 @@ import ./topics { Topics }
 
 pub view Chair(meeting: Meeting) {
   <main>
-    <TopBar meeting={meeting}/>
+    <TopBar meeting={meeting}>
+      <button class="outlined" on.click={state.tap(:close)}>"End meeting"</button>
+    </TopBar>
     <Timeline meeting={meeting} slots={state.slots}/>
     <div class="desk">
       <div class="speaker"><SpeakerCard meeting={meeting}/></div>

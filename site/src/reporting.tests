@@ -1,0 +1,43 @@
+import test_tabs { css, role, wait }
+import ./steps { finished_meeting, open_meeting, queued }
+
+with test_tabs
+
+test "the report has each person's time, and who was never reached" {
+  tab = finished_meeting()
+  wait(10m)
+  expect tab.texts(css("dd")) == ["2 of 4", "1", "3", "3:20"]
+  expect tab.texts(css(".times b")) == ["Bo", "Ana", "Di", "Cy"]
+  expect tab.texts(css(".figure")) == ["1:45", "1:15", "0:00", "0:00"]
+  expect tab.texts(css(".percent")) == ["58%", "42%", "0%", "0%"]
+  expect tab.texts(css(".detail"))
+    == ["1 point", "1 point, 1 reply", "Didn't speak", "Never reached"]
+  expect tab.count(css(`.track i[style="width: 71%;"]`)) == 1
+  expect tab.texts(css(".unreached b, .unreached small"))
+    == ["Cy", "New point · Open discussion · waited 2:20"]
+  expect tab.texts(css(".had-more b")) == ["Bo"]
+}
+
+test "a meeting in which nobody spoke still has a report" {
+  tab = open_meeting()
+  tab.click("End meeting")
+  expect tab.texts(css("dd")) == ["0 of 4", "0", "0", "0:00"]
+  expect tab.is_visible("Nobody was left waiting for a first turn.")
+}
+
+test "reopening brings back the queue, with the clock where it stopped" {
+  tab = finished_meeting()
+  wait(10m)
+  tab.click("Reopen")
+  expect queued(tab) == "Cy Bo" and tab.texts(role(:timer)) == ["36:40 left, paused"]
+}
+
+test "a new meeting asks first, and keeps the names but not their turns" {
+  tab = finished_meeting()
+  tab.click("New meeting")
+  tab.click("Cancel")
+  tab.click("New meeting")
+  tab.click("Start again")
+  tab.click("Open the floor")
+  expect tab.texts(css(".tile small")) == List.filled(4, "Not heard yet")
+}

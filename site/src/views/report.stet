@@ -1,0 +1,90 @@
+// The last screen: each person's speaking time, and who was never reached.
+import avatar { Avatar }
+import icons { Icon }
+import widgets/dialog
+import ../rules/hands { Hand }
+import ../rules/meeting { Meeting }
+import ../state
+import ../words { minutes_and_seconds }
+import ./speaking_times { SpeakingTimes }
+import ./timeline { Timeline }
+
+action start_again() {
+  skip if running
+
+  detail = "This report will be gone. The names and the settings are kept."
+  if await dialog.confirm("Start a new meeting?", detail: detail, accept: "Start again") {
+    state.start_again()
+  }
+}
+
+pub view Report(meeting: Meeting) {
+  live unreached = state.tallies.filter(it => it.outcome == :never_reached).map(it => it.person)
+  live heard = state.tallies.filter(it => it.outcome == :spoke).map(it => it.person)
+  live had_more = @heard.filter(person => meeting.floor.hands.any(hand => hand.person == person))
+
+  <main>
+    <header>
+      <div>
+        <p class="eyebrow muted">"The meeting has ended"</p>
+        <h1>{meeting.plan.heading()}</h1>
+      </div>
+      <div class="row">
+        <button class="ghost" on.click={state.tap(:reopen)}>
+          <Icon name={icons.undo_2}/>"Reopen"
+        </button>
+        <button class="primary" on.click={start_again()}>"New meeting"</button>
+      </div>
+    </header>
+    <dl class="stats panel">
+      <div><dt>"Voices heard"</dt><dd>"{@heard.size} of {meeting.plan.people.size}"</dd></div>
+      <div><dt>"Never reached"</dt><dd>"{@unreached.size}"</dd></div>
+      <div><dt>"Turns"</dt><dd>"{meeting.floor.finished.size}"</dd></div>
+      <div>
+        <dt>"Time used, of {meeting.plan.minutes} min"</dt>
+        <dd>{minutes_and_seconds(state.elapsed)}</dd>
+      </div>
+    </dl>
+    if not @heard.is_empty() { <Timeline meeting={meeting} slots={[]}/> }
+    <div class="findings">
+      <div class="left-waiting">
+        <section class="panel unreached">
+          <h2>"Never reached"</h2>
+          if @unreached.is_empty() {
+            <p class="muted">"Nobody was left waiting for a first turn."</p>
+          } else {
+            <p class="muted">"They asked for the floor, and didn't get it once."</p>
+            <Waiting people={@unreached} hands={meeting.floor.hands}/>
+          }
+        </section>
+        if not @had_more.is_empty() {
+          <section class="panel had-more">
+            <h2>"Had more to say"</h2>
+            <Waiting people={@had_more} hands={meeting.floor.hands}/>
+          </section>
+        }
+      </div>
+      <section class="panel times">
+        <h2>"Speaking time"</h2>
+        <SpeakingTimes tallies={state.tallies}/>
+      </section>
+    </div>
+  </main>
+}
+
+view Waiting(people: List<Text>, hands: List<Hand>) {
+  <ul>
+    for person in people {
+      <li>
+        <Avatar name={person}/>
+        <div>
+          <b>{person}</b>
+          for hand in hands if hand.person == person {
+            waited = minutes_and_seconds(max(state.elapsed - hand.raised_at, 0))
+            <small class="muted">"{hand.kind.label} · {hand.topic} · waited {waited}"</small>
+          }
+        </div>
+      </li>
+    }
+  </ul>
+}
