@@ -5,6 +5,7 @@ import ./rules/forecast { forecast }
 import ./rules/meeting { Meeting, Tap }
 import ./rules/plan { Plan }
 import ./rules/session { Session, Version }
+import ./rules/stopwatch { Stopwatch }
 
 data Saved is Json { meeting: Meeting? = none }
 
@@ -20,7 +21,9 @@ pub live caption = @session.current.caption
 pub live can_undo = @session.can_undo()
 pub live can_redo = @session.can_redo()
 pub live draft = @saved_draft.value
-pub live elapsed = @meeting?.clock.elapsed(@now) else 0
+
+live clock = @meeting?.clock else Stopwatch()
+pub live elapsed = @clock.elapsed(@now)
 pub live queue = @meeting?.queue() else []
 pub live tallies = @meeting?.tallies(@elapsed) else []
 
@@ -29,11 +32,12 @@ live places_ahead = @meeting?.places_ahead() else []
 pub live slots = @meeting.map(it => forecast(it, @places_ahead, @elapsed)) else []
 
 task keep_time {
-  run while @meeting?.clock.is_running() else false
+  run while @clock.is_running()
+  restart on @clock
 
   loop {
     @now = Clock.now()
-    await sleep(250ms)
+    await sleep(@clock.until_next_second(@now))
   }
 }
 

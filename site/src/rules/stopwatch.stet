@@ -17,6 +17,10 @@ fn Stopwatch.elapsed_ms(self, now: Moment) -> Size {
 
 pub fn Stopwatch.elapsed(self, now: Moment) -> Seconds { @elapsed_ms(now) / 1000 }
 
+pub fn Stopwatch.until_next_second(self, now: Moment) -> Duration {
+  Duration.from_ms(1000 - @elapsed_ms(now) % 1000)
+}
+
 pub fn Stopwatch.start(edit self, now: Moment) {
   if not @is_running() { @running_since = now }
 }
@@ -35,5 +39,6 @@ test "only the time between a start and a stop is counted" {
   expect watch.elapsed(noon + 1h) == 10
   watch.start(noon + 1h)
   expect watch.elapsed(noon + 1h + 1.5s) == 12
+  expect watch.until_next_second(noon + 1h + 200ms) == 300ms
   expect watch.elapsed(noon) == 10
 }
