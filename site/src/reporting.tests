@@ -1,5 +1,5 @@
 import test_tabs { css, role, wait }
-import ./steps { finished_meeting, open_meeting, queued }
+import ./steps { finished_meeting, open_meeting, queued, tap_names }
 
 with test_tabs
 
@@ -7,11 +7,11 @@ test "the report has each person's time, and who was never reached" {
   tab = finished_meeting()
   wait(10m)
   expect tab.texts(css("dd")) == ["2 of 4", "1", "3", "3:20"]
-  expect tab.texts(css(".times b")) == ["Bo", "Ana", "Di", "Cy"]
+  expect tab.texts(css(".times b")) == ["Bo", "Ana", "Cy", "Di"]
   expect tab.texts(css(".figure")) == ["1:45", "1:15", "0:00", "0:00"]
   expect tab.texts(css(".percent")) == ["58%", "42%", "0%", "0%"]
   expect tab.texts(css(".detail"))
-    == ["1 point", "1 point, 1 reply", "Didn't speak", "Never reached"]
+    == ["1 point", "1 point, 1 reply", "Never reached", "Didn't speak"]
   expect tab.count(css(`.track i[style="width: 71%;"]`)) == 1
   expect tab.texts(css(".unreached b, .unreached small"))
     == ["Cy", "New point · Open discussion · waited 2:20"]
@@ -40,4 +40,13 @@ test "a new meeting asks first, and keeps the names but not their turns" {
   tab.click("Start again")
   tab.click("Open the floor")
   expect tab.texts(css(".tile small")) == List.filled(4, "Not heard yet")
+}
+
+test "ending by mistake can be undone, without cutting the speaker off" {
+  tab = open_meeting()
+  tap_names(tab, "Ana Ana Bo")
+  tab.click("End meeting")
+  wait(3s)
+  tab.click("Undo")
+  expect queued(tab) == "Bo" and tab.texts(css(".length")) == ["0:03 of 2:00"]
 }

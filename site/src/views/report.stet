@@ -2,10 +2,11 @@
 import avatar { Avatar }
 import icons { Icon }
 import widgets/dialog
-import ../rules/hands { Hand }
+import ../rules/hands { Hand, Kind }
 import ../rules/meeting { Meeting }
 import ../state
 import ../words { minutes_and_seconds }
+import ./kinds { KindIcon }
 import ./speaking_times { SpeakingTimes }
 import ./timeline { Timeline }
 
@@ -30,8 +31,11 @@ pub view Report(meeting: Meeting) {
         <h1>{meeting.plan.heading()}</h1>
       </div>
       <div class="row">
+        if state.can_undo {
+          <button class="ghost" on.click={state.undo()}><Icon name={icons.undo_2}/>"Undo"</button>
+        }
         <button class="ghost" on.click={state.tap(:reopen)}>
-          <Icon name={icons.undo_2}/>"Reopen"
+          <Icon name={icons.play}/>"Reopen"
         </button>
         <button class="primary" on.click={start_again()}>"New meeting"</button>
       </div>
@@ -45,7 +49,14 @@ pub view Report(meeting: Meeting) {
         <dd>{minutes_and_seconds(state.elapsed)}</dd>
       </div>
     </dl>
-    if not @heard.is_empty() { <Timeline meeting={meeting} slots={[]}/> }
+    if not @heard.is_empty() {
+      <Timeline meeting={meeting} slots={[]}/>
+      <p class="legend">
+        for kind in Kind.all {
+          <small class="kind-{kind.name}"><KindIcon kind={kind}/>{kind.label}</small>
+        }
+      </p>
+    }
     <div class="findings">
       <div class="left-waiting">
         <section class="panel unreached">

@@ -23,10 +23,19 @@ pub view SpeakingTimes(tallies: List<Tally>) {
     data_table.column("percent", "Share", cell_class: "card-top"),
     data_table.column("turns", "Turns", cell_class: "wrap"),
   ]
-  live table =
-    data_table.table(@rows, row => row.person, @columns, default_sort: "-seconds", is_paged: false)
 
-  <data_table.Table table={@table} label="Speaking time">
+  // One page holds everyone, so that the whole report can be read or printed at once.
+  var query = data_table.Query { page_size: tallies.size }
+  live table = data_table.table(
+    @rows,
+    row => row.person,
+    @columns,
+    @query,
+    default_sort: "-seconds,person",
+    on.query: @query = value,
+  )
+
+  <data_table.Table table={@table} label="Speaking time" class="on-panel">
     view cell(row, field) {
       match field {
         "person" => <b>{row.person}</b>
