@@ -26,20 +26,23 @@ const spoken: List<(Tap, Duration)> = [
   (:name("Tess"), 130s), (reply("Amara"), 30s), (:name("Oskar"), 150s), (:name("Noor"), 40s),
 ]
 
+// One of these rises during each of the last speeches, and is still up.
 const waiting: List<Tap> = [
   :toggle("Sami", :point, bikes), :toggle("Carmen", :point, party),
-  :name("Greta"), :name("Femi"), :name("Mateo"), :name("Ines"), :name("Kofi"), :name("Elif"),
-  :name("Rosa"), reply("Hugo"),
+  :name("Greta"), :name("Femi"), :name("Rosa"), :name("Ines"), :name("Kofi"), :name("Elif"),
+  :name("Mateo"), reply("Hugo"),
 ]
+
+pub fn is_sample(meeting: Meeting) -> Bool { meeting.plan.people == example.people }
 
 pub fn sample_meeting(now: Moment) -> Meeting {
   var meeting = Meeting(example), at = now - spoken.sum(it => it.1)
-  for (tap, length) in spoken {
+  for i, (tap, length) in spoken {
     meeting.apply(tap, at)
-    meeting.apply(:call(meeting.floor.hands[0]), at)
+    meeting.apply(:call(meeting.floor.hands.last() else panic("a hand has just risen")), at)
+    if waiting.get(i + waiting.size - spoken.size) is some(raise) { meeting.apply(raise, at + 20s) }
     at += length
   }
 
-  for tap in waiting { meeting.apply(tap, now) }
   meeting
 }

@@ -38,8 +38,10 @@ test "a number that makes no sense keeps the form open" {
 test "the sample opens in the middle of a discussion, and leaves the form as it was" {
   tab = fill_in("Ana, Bo")
   tab.click("Try a sample meeting")
-  expect queued(tab) == "Hugo Femi Ines Kofi Elif Greta Mateo Rosa"
+  expect queued(tab) == "Hugo Femi Ines Kofi Elif Greta Rosa Mateo"
   expect tab.texts(css(".length")) == ["0:40 of 2:00"]
-  tab.click("Undo")
+  for button in ["End meeting", "New meeting"] { tab.click(button) }
+  expect tab.count(css(".chip")) == 2
+  for button in ["Try a sample meeting", "Undo"] { tab.click(button) }
   expect tab.count(css(".chip")) == 2
 }

@@ -6,6 +6,7 @@ import ./rules/meeting { Meeting, Tap }
 import ./rules/plan { Plan }
 import ./rules/session { Session, Version }
 import ./rules/stopwatch { Stopwatch }
+import ./sample { is_sample }
 
 data Saved is Json { meeting: Meeting? = none }
 
@@ -57,7 +58,7 @@ pub fn open(opened: Meeting) {
 
 // Goes back to the first screen, with this meeting's plan filled in.
 pub fn start_again() {
-  if @meeting is some(ended) { keep_draft(ended.plan) }
+  if @meeting is some(ended) and not is_sample(ended) { keep_draft(ended.plan) }
   @session = Session(none)
   save()
 }

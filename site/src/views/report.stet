@@ -4,13 +4,14 @@ import icons { Icon }
 import widgets/dialog
 import ../rules/hands { Hand, Kind }
 import ../rules/meeting { Meeting }
+import ../sample { is_sample }
 import ../state
 import ../words { minutes_and_seconds }
 import ./kinds { KindIcon }
 import ./speaking_times { SpeakingTimes }
 import ./timeline { Timeline }
 
-action start_again() {
+action ask_to_start_again() {
   skip if running
 
   detail = "This report will be gone. The names and the settings are kept."
@@ -37,7 +38,12 @@ pub view Report(meeting: Meeting) {
         <button class="ghost" on.click={state.tap(:reopen)}>
           <Icon name={icons.play}/>"Reopen"
         </button>
-        <button class="primary" on.click={start_again()}>"New meeting"</button>
+        <button
+          class="primary"
+          on.click={if is_sample(meeting) { state.start_again() } else { ask_to_start_again() }}
+        >
+          "New meeting"
+        </button>
       </div>
     </header>
     <dl class="stats panel">
