@@ -42,3 +42,7 @@ button { touch-action: manipulation }
   letter-spacing: 0.09em;
   text-transform: uppercase;
 }
+
+@media print {
+  .screen-only { display: none }
+}

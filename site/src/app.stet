@@ -1,5 +1,6 @@
 import site
 import widgets/dialog
+import widgets/toasts
 import widgets/tooltips
 import ./state
 import ./views/chair { Chair }
@@ -15,5 +16,6 @@ view Page() {
     some(meeting) => <Chair meeting={meeting}/>
   }
   <dialog.ConfirmDialog/>
+  <toasts.ToastList/>
   <tooltips.Tooltips/>
 }

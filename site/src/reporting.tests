@@ -50,3 +50,17 @@ test "ending by mistake can be undone, without cutting the speaker off" {
   tab.click("Undo")
   expect queued(tab) == "Bo" and tab.texts(css(".length")) == ["0:03 of 2:00"]
 }
+
+test "the report can be copied or downloaded" {
+  tab = finished_meeting()
+  tab.click("Copy")
+  expect tab.copied() == """
+    Today's discussion: speaking time
+    Bo: 1:45 (1 point)
+    Ana: 1:15 (1 point, 1 reply)
+    Never reached: Cy
+    Others who didn't speak: Di
+    """
+  tab.click("CSV")
+  expect tab.downloads().size == 1
+}

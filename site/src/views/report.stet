@@ -1,24 +1,13 @@
 // The last screen: each person's speaking time, and who was never reached.
 import avatar { Avatar }
-import icons { Icon }
-import widgets/dialog
 import ../rules/hands { Hand, Kind }
 import ../rules/meeting { Meeting }
-import ../sample { is_sample }
 import ../state
 import ../words { minutes_and_seconds }
 import ./kinds { KindIcon }
+import ./report_buttons { ReportButtons }
 import ./speaking_times { SpeakingTimes }
 import ./timeline { Timeline }
-
-action ask_to_start_again() {
-  skip if running
-
-  detail = "This report will be gone. The names and the settings are kept."
-  if await dialog.confirm("Start a new meeting?", detail: detail, accept: "Start again") {
-    state.start_again()
-  }
-}
 
 pub view Report(meeting: Meeting) {
   live unreached = state.tallies.filter(it => it.outcome == :never_reached).map(it => it.person)
@@ -31,20 +20,7 @@ pub view Report(meeting: Meeting) {
         <p class="eyebrow muted">"The meeting has ended"</p>
         <h1>{meeting.plan.heading()}</h1>
       </div>
-      <div class="row">
-        if state.can_undo {
-          <button class="ghost" on.click={state.undo()}><Icon name={icons.undo_2}/>"Undo"</button>
-        }
-        <button class="ghost" on.click={state.tap(:reopen)}>
-          <Icon name={icons.play}/>"Reopen"
-        </button>
-        <button
-          class="primary"
-          on.click={if is_sample(meeting) { state.start_again() } else { ask_to_start_again() }}
-        >
-          "New meeting"
-        </button>
-      </div>
+      <ReportButtons meeting={meeting}/>
     </header>
     <dl class="stats panel">
       <div><dt>"Voices heard"</dt><dd>"{@heard.size} of {meeting.plan.people.size}"</dd></div>

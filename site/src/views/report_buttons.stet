@@ -1,0 +1,51 @@
+// What the chair can do with a finished meeting.
+import browser
+import icons { Icon }
+import widgets/dialog
+import widgets/toasts
+import ../minutes
+import ../rules/meeting { Meeting }
+import ../sample { is_sample }
+import ../state
+
+pub view ReportButtons(meeting: Meeting) {
+  <div class="row screen-only">
+    if state.can_undo {
+      <button class="ghost" on.click={state.undo()}><Icon name={icons.undo_2}/>"Undo"</button>
+    }
+    <button class="ghost" on.click={state.tap(:reopen)}><Icon name={icons.play}/>"Reopen"</button>
+    <button class="outlined" on.click={copy_report(meeting.plan.heading())}>
+      <Icon name={icons.copy_icon}/>"Copy"
+    </button>
+    <button class="outlined" on.click={download()}><Icon name={icons.download}/>"CSV"</button>
+    <button
+      class="primary"
+      on.click={if is_sample(meeting) { state.start_again() } else { ask_to_start_again() }}
+    >
+      "New meeting"
+    </button>
+  </div>
+}
+
+action ask_to_start_again() {
+  skip if running
+
+  detail = "This report will be gone. The names and the settings are kept."
+  if await dialog.confirm("Start a new meeting?", detail: detail, accept: "Start again") {
+    state.start_again()
+  }
+}
+
+action copy_report(heading: Text) {
+  skip if running
+
+  if await Clipboard.write(minutes.as_text(heading, state.tallies)) {
+    toasts.show("Copied, ready to paste into the minutes.", kind: :success)
+  } else {
+    toasts.show("This browser wouldn't copy it. Try CSV instead.", kind: :error)
+  }
+}
+
+fn download() {
+  Files.download(File([minutes.as_spreadsheet(state.tallies)], "speaking-time.csv"))
+}
