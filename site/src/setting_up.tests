@@ -1,5 +1,5 @@
-import test_tabs { css, open_tab }
-import ./steps { fill_in, queued }
+import test_tabs { css, open_tab, role }
+import ./steps { fill_in, open_meeting, queued, tap_names }
 
 with test_tabs
 
@@ -44,4 +44,30 @@ test "the sample opens in the middle of a discussion, and leaves the form as it 
   expect tab.count(css(".chip")) == 2
   for button in ["Try a sample meeting", "Undo"] { tab.click(button) }
   expect tab.count(css(".chip")) == 2
+}
+
+test "a latecomer and more time can be added without disturbing the queue" {
+  tab = open_meeting()
+  tap_names(tab, "Cy Ana")
+  tab.click("Settings")
+  tab.type("Minutes in all", "50")
+  tab.type(css("#people"), "Bea")
+  tab.click("Save")
+  tap_names(tab, "Bea")
+  expect queued(tab) == "Cy Ana Bea" and tab.texts(role(:timer)) == ["50:00 left"]
+}
+
+test "someone whose hand is up can't be removed, and Cancel forgets the attempt" {
+  tab = open_meeting()
+  tap_names(tab, "Cy")
+  tab.click("Settings")
+
+  tab.click("Remove: Cy")
+  expect tab.is_visible("“Cy” already has a hand or a turn, and has to stay.")
+  expect tab.is_disabled("Save")
+  tab.click("Cancel")
+  tab.click("Settings")
+  tab.click("Remove: Bo")
+  tab.click("Save")
+  expect tab.texts(css(".tile b")) == ["Ana", "Cy", "Di"]
 }

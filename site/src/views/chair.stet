@@ -1,16 +1,28 @@
 // The screen that the chair works from.
+import icons { Icon }
 import ../rules/meeting { Meeting }
 import ../state
 import ./people { People }
 import ./queue_list { QueueList }
+import ./settings { Settings }
 import ./speaker { SpeakerCard }
 import ./timeline { Timeline }
 import ./top_bar { TopBar }
 import ./topics { Topics }
 
 pub view Chair(meeting: Meeting) {
+  var shows_settings = false
+
   <main>
     <TopBar meeting={meeting}>
+      <button
+        class="ghost icon"
+        aria-label="Settings"
+        data-tip="People, topics and time"
+        on.click={@shows_settings = true}
+      >
+        <Icon name={icons.sliders_horizontal}/>
+      </button>
       <button class="outlined" on.click={state.tap(:close)}>"End meeting"</button>
     </TopBar>
     <Timeline meeting={meeting} slots={state.slots}/>
@@ -19,5 +31,8 @@ pub view Chair(meeting: Meeting) {
       <div class="people"><Topics meeting={meeting}><People meeting={meeting}/></Topics></div>
       <div class="waiting"><QueueList meeting={meeting}/></div>
     </div>
+    if @shows_settings {
+      <Settings meeting={meeting} on.close={@shows_settings = false}/>
+    }
   </main>
 }
