@@ -23,6 +23,15 @@ pub view Chair(meeting: Meeting) {
       >
         <Icon name={icons.sliders_horizontal}/>
       </button>
+      <a
+        class="button ghost icon wide-only"
+        href="?view=room"
+        target="_blank"
+        aria-label="Show the room"
+        data-tip="Open a display for the projector"
+      >
+        <Icon name={icons.presentation}/>
+      </a>
       <button class="outlined" on.click={state.tap(:close)}>"End meeting"</button>
     </TopBar>
     <Timeline meeting={meeting} slots={state.slots}/>
