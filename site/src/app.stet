@@ -5,6 +5,7 @@ import widgets/toasts
 import widgets/tooltips
 import ./state
 import ./views/chair { Chair }
+import ./views/keyboard
 import ./views/report { Report }
 import ./views/room { Room }
 import ./views/setup { Setup }
@@ -14,13 +15,19 @@ const config = site.Config { base: "./" }
 live is_room_display = router.query("view") == "room"
 
 view Page() {
+  <div on.keydown={if not @is_room_display { keyboard.press(event) }}>
+    if @is_room_display { <Room/> } else { <ChairsScreen/> }
+    <keyboard.Palette/>
+    <dialog.ConfirmDialog/>
+    <toasts.ToastList/>
+    <tooltips.Tooltips/>
+  </div>
+}
+
+view ChairsScreen() {
   match state.meeting {
-    _ if @is_room_display => <Room/>
     none => <Setup/>
     some(meeting) if meeting.is_over => <Report meeting={meeting}/>
     some(meeting) => <Chair meeting={meeting}/>
   }
-  <dialog.ConfirmDialog/>
-  <toasts.ToastList/>
-  <tooltips.Tooltips/>
 }

@@ -2,6 +2,7 @@
 import icons { Icon }
 import ../rules/meeting { Meeting }
 import ../state
+import ./keyboard
 import ./people { People }
 import ./queue_list { QueueList }
 import ./settings { Settings }
@@ -15,6 +16,15 @@ pub view Chair(meeting: Meeting) {
 
   <main>
     <TopBar meeting={meeting}>
+      <button
+        class="ghost icon wide-only"
+        aria-label="Keyboard"
+        data-tip="Find a name, or see the shortcuts"
+        data-tip-keys="/"
+        on.click={keyboard.open_palette()}
+      >
+        <Icon name={icons.keyboard}/>
+      </button>
       <button
         class="ghost icon"
         aria-label="Settings"

@@ -1,0 +1,36 @@
+import test_tabs { css, open_tab }
+import ./steps { open_meeting, queued, tap_names }
+
+with test_tabs
+
+test "keys start, finish, pause and undo, and a held key counts once" {
+  tab = open_meeting()
+  tap_names(tab, "Bo Ana")
+  tab.key_down("n")
+  tab.key_repeat("n")
+  tab.key_up("n")
+  expect queued(tab) == "Ana"
+  tab.press("f")
+  tab.press("p")
+  expect tab.is_visible("The floor is open") and tab.is_visible("Start the clock")
+  for _ in 0..3 { tab.press("ctrl+z") }
+  expect queued(tab) == "Bo Ana"
+}
+
+test "a hand can be raised by typing a name" {
+  tab = open_meeting()
+  tab.press("/")
+  tab.type(css("dialog input"), "cy reply")
+  tab.press("enter")
+  expect queued(tab) == "Cy" and tab.texts(css(".reason")) == ["Direct reply"]
+}
+
+test "keys do nothing on the room's display, or behind the settings" {
+  tab = open_meeting()
+  tap_names(tab, "Bo")
+  open_tab("/?view=room").press("n")
+  tab.click("Settings")
+  tab.press_in("Cancel", "n")
+  tab.click("Cancel")
+  expect queued(tab) == "Bo"
+}

@@ -1,0 +1,71 @@
+// Chairing from the keyboard: a few shortcuts, and a palette that finds a person by name.
+import widgets/shortcuts { Command }
+import ../rules/hands { Kind }
+import ../rules/meeting { Meeting, Tap }
+import ../state
+
+type Action = tap(Tap) | undo | redo | find
+
+var listener = shortcuts.Listener()
+var shows_palette = false
+
+live commands = match state.meeting {
+  some(meeting) if not meeting.is_over => meeting_commands(meeting) + hand_commands(meeting)
+  else => []
+}
+
+fn meeting_commands(meeting: Meeting) -> List<Command<Action>> {
+  var listed = List<Command<Action>>()
+  if meeting.queue().first() is some(next) {
+    listed.push(Command {
+      id: :tap(:call(next.turn.hand)),
+      label: "Start the next speaker",
+      keys: "n",
+    })
+  }
+
+  listed + [
+    Command { id: Action.tap(:finish), label: "Finish this turn", keys: "f" },
+    Command { id: Action.tap(meeting.clock_tap()), label: "Pause or start the clock", keys: "p" },
+    Command { id: Action.undo, label: "Undo", keys: "mod+z" },
+    Command { id: Action.redo, label: "Redo", keys: "mod+shift+z" },
+    Command { id: Action.find, label: "Find a name", keys: "/" },
+  ]
+}
+
+fn hand_commands(meeting: Meeting) -> List<Command<Action>> {
+  topic = meeting.floor.topic
+  meeting.plan.people.flat_map(person => Kind.all.map(kind => {
+    // The palette looks for what's typed as one phrase, so "cy r" is enough to find Cy's reply.
+    what = "{person} {kind.noun}"
+    match meeting.floor.find_hand(person, kind, topic) {
+      some(hand) => Command { id: Action.tap(:call(hand)), label: "{what}: start speaking" }
+      none => Command {
+        id: Action.tap(:toggle(person, kind, topic)),
+        label: "{what}: raise a hand",
+      }
+    }
+  }))
+}
+
+fn run(chosen: Action) {
+  match chosen {
+    :tap(tap) => state.tap(tap)
+    :undo => state.undo()
+    :redo => state.redo()
+    :find => open_palette()
+  }
+}
+
+pub fn open_palette() { @shows_palette = true }
+
+pub fn press(key: KeyEvent) {
+  // A key that's held down mustn't run through the whole queue.
+  if @listener.press(key, @commands) is some(chosen) and not key.repeat { run(chosen) }
+}
+
+pub view Palette() {
+  if @shows_palette {
+    <shortcuts.Palette commands={@commands} on.run={run(value)} on.close={@shows_palette = false}/>
+  }
+}
