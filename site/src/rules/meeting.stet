@@ -30,7 +30,7 @@ pub type Meeting {
   pub readonly floor: Floor,
   pub readonly clock: Stopwatch,
   pub readonly is_over: Bool = false,
-  // The hand that the latest tap raised, if that was a tap on a name.
+  // The latest hand to be raised by a tap on a name.
   unmarked: Unmarked? = none,
 }
 
@@ -60,11 +60,10 @@ pub fn Meeting.clock_tap(self) -> Tap {
 
 pub fn Meeting.apply(edit self, tap: Tap, now: Moment) {
   if @is_over and tap is not :reopen { return }
-  unmarked = @unmarked.take()
 
   match tap {
     :name(person) => @tap_name(person, now)
-    :toggle(person, kind, topic) => @toggle(person, kind, topic, unmarked, now)
+    :toggle(person, kind, topic) => @toggle(person, kind, topic, now)
     :call(hand) => @call(hand, now)
     :lower(hand) => @floor.lower(hand.number)
     :finish => @floor.finish(@clock.elapsed(now))
@@ -88,16 +87,9 @@ fn Meeting.tap_name(edit self, person: Text, now: Moment) {
   @unmarked = @floor.find_hand(person, :point, topic).map(hand => Unmarked { hand, raised: now })
 }
 
-fn Meeting.toggle(
-  edit self,
-  person: Text,
-  kind: Kind,
-  topic: Text,
-  unmarked: Unmarked?,
-  now: Moment,
-) {
+fn Meeting.toggle(edit self, person: Text, kind: Kind, topic: Text, now: Moment) {
   if @floor.find_hand(person, kind, topic) is some(hand) { return @floor.lower(hand.number) }
-  if unmarked is some(it) and it.hand.person == person and now - it.raised < marking_time {
+  if @unmarked is some(it) and it.hand.person == person and 0s <= now - it.raised < marking_time {
     @floor.lower(it.hand.number)
   }
 

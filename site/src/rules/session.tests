@@ -23,10 +23,12 @@ test "Undo goes back through every queue that there was, and Redo forward" (
   expect session.current == last
 }
 
-test "each step says what it did" {
+test "each step says what it did, and a tap that does nothing is no step" {
   var session = Session(Meeting(small_plan))
   steps: List<(Tap, Text)> = [
     (:name("ana"), "ana has a new point"),
+    (:finish, "ana has a new point"),
+    (:move_to("rent"), "ana has a new point"),
     (:toggle("ana", :reply, "rent"), "ana has a direct reply"),
     (:name("ana"), "ana started speaking"),
     (:name("ana"), "ana finished"),
