@@ -35,6 +35,7 @@ test "two people who keep replying give way to a third" {
   expect tab.texts(css(".reason")) == ["Reply held · same two people"]
   tap_names(tab, "Cy")
   expect queued(tab) == "Cy Bo"
+  expect tab.texts(css(".reason")) == ["New point · another turn", "Reply cut off · now a point"]
 }
 
 test "a name and then Reply is one hand, and Reply again lowers it" {

@@ -9,12 +9,12 @@ pub fn minutes_and_seconds(seconds: Int) -> Text { "{seconds / 60}:{(seconds % 6
 expect [0, 65, 3600].map(minutes_and_seconds) == ["0:00", "1:05", "60:00"]
 
 pub fn reason_for(place: Place) -> Text {
-  point = if place.turn.hand.kind == :reply { "Late reply, now a point" } else { "New point" }
   match place.standing {
     :procedure => "Procedural question"
     :reply => "Direct reply"
-    :new_voice => "{point} · new voice"
-    :heard_before => "{point} · another turn"
+    :new_voice | :heard_before if place.turn.hand.kind == :reply => "Reply cut off · now a point"
+    :new_voice => "New point · new voice"
+    :heard_before => "New point · another turn"
     :chain_cut => "Reply held · limit reached"
     :duel_cut => "Reply held · same two people"
   }

@@ -1,3 +1,5 @@
+import ./random_taps { Move, small_plan, tap_for }
+
 const start = Moment.epoch()
 const example = Plan { people: ["Ana", "Bo", "Cy"], topics: ["Rent", "Roof"] }
 
@@ -55,4 +57,17 @@ test "a new plan can't drop a person or a topic that's in use" {
   }
 
   expect after([(0s, :replan(Plan { ..example, topics: [] }))]).floor.topic == "Open discussion"
+}
+
+test "calling the next hand again and again follows the queue that was shown" (moves: List<Move>) {
+  var meeting = Meeting(small_plan)
+  for i, move in moves { meeting.apply(tap_for(move, meeting), start + 3s * i) }
+
+  shown = meeting.queue()
+  for i, place in shown {
+    expect meeting.queue() == shown[i..]
+    meeting.apply(:call(place.turn.hand), start + 24h)
+  }
+
+  expect meeting.queue().is_empty()
 }

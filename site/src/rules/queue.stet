@@ -49,6 +49,8 @@ pub fn queue(floor: Floor, reply_limit: ReplyLimit) -> List<Place> {
 
 // The queue, followed by the hands that are parked for each of these topics.
 pub fn queue_through(floor: Floor, later_topics: [Text], reply_limit: ReplyLimit) -> List<Place> {
+  claim result.starts_with(queue(floor, reply_limit))
+
   var places = queue(floor, reply_limit)
   for topic in later_topics {
     past = floor.turns() + places.map(place => place.turn)
