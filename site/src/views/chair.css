@@ -9,6 +9,18 @@ main {
 
 .desk { display: flex; flex-direction: column; gap: 0.75rem }
 
+@media (width < 56rem) {
+  main { padding-bottom: 4.5rem }
+  .speaker { display: grid; gap: 0.5rem; padding-block: 0.25rem; background: var(--paper) }
+  .segmented { display: flex; width: 100% }
+  .segmented button { flex: 1; min-height: 2.25rem }
+  .shows-queue .people, .desk:not(.shows-queue) .waiting { display: none }
+}
+
+@media (width < 56rem) and (min-height: 40rem) {
+  .speaker { position: sticky; top: 0; z-index: 2 }
+}
+
 @media (min-width: 56rem) {
   .desk {
     display: grid;
@@ -18,6 +30,7 @@ main {
   }
 
   .speaker { grid-area: speaker }
+  .segmented { display: none }
   .people { grid-area: people }
   .waiting { grid-area: waiting }
 }

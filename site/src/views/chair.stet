@@ -14,6 +14,9 @@ import ./topics { Topics }
 pub view Chair(meeting: Meeting) {
   var shows_settings = false
 
+  // A phone has room for the names or the queue, and not both.
+  var shows_queue = false
+
   <main>
     <TopBar meeting={meeting}>
       <button
@@ -45,8 +48,16 @@ pub view Chair(meeting: Meeting) {
       <button class="outlined" on.click={state.tap(:close)}>"End meeting"</button>
     </TopBar>
     <Timeline meeting={meeting} slots={state.slots}/>
-    <div class="desk">
-      <div class="speaker"><SpeakerCard meeting={meeting}/></div>
+    <div class="desk" class.shows-queue={@shows_queue}>
+      <div class="speaker">
+        <SpeakerCard meeting={meeting}/>
+        <div class="segmented" role="group" aria-label="Show">
+          <button aria-pressed={not @shows_queue} on.click={@shows_queue = false}>"Names"</button>
+          <button aria-pressed={@shows_queue} on.click={@shows_queue = true}>
+            "Queue ({state.queue.size})"
+          </button>
+        </div>
+      </div>
       <div class="people"><Topics meeting={meeting}><People meeting={meeting}/></Topics></div>
       <div class="waiting"><QueueList meeting={meeting}/></div>
     </div>

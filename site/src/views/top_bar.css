@@ -2,7 +2,6 @@ header { display: grid; grid-template-columns: minmax(0, 1fr) auto; align-items:
 h1 { overflow: hidden; font-size: clamp(1.15rem, 3vw, 1.75rem); text-overflow: ellipsis; white-space: nowrap }
 .timing, .tools { display: flex; align-items: center; justify-content: end; gap: 0.375rem }
 .timing { gap: 0.625rem }
-.tools { grid-column: 1 / -1 }
 .tools :global(button) { flex: none }
 .caption { overflow: hidden; color: var(--muted-foreground); text-overflow: ellipsis; white-space: nowrap }
 [role="timer"] { font-variant-numeric: tabular-nums; white-space: nowrap }
@@ -11,5 +10,18 @@ h1 { overflow: hidden; font-size: clamp(1.15rem, 3vw, 1.75rem); text-overflow: e
 
 @media (min-width: 56rem) {
   header { grid-template-columns: minmax(0, 2fr) auto minmax(0, 3fr) }
-  .tools { grid-column: auto }
+}
+
+/* On a phone, Undo stays under the thumb however far the names have been scrolled. */
+@media (width < 56rem) {
+  .tools {
+    position: fixed;
+    inset: auto 0 0;
+    z-index: 3;
+    padding: 0.5rem 0.625rem;
+    border-top: 1px solid var(--border);
+    background: var(--card);
+  }
+
+  .caption { flex: 1; max-height: 2.4em; line-height: 1.2; white-space: normal }
 }
