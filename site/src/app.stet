@@ -15,7 +15,7 @@ const config = site.Config { base: "./" }
 live is_room_display = router.query("view") == "room"
 
 view Page() {
-  <div on.keydown={if not @is_room_display { keyboard.press(event) }}>
+  <div id="top" on.keydown={if not @is_room_display { keyboard.press(event) }}>
     if @is_room_display { <Room/> } else { <ChairsScreen/> }
     <keyboard.Palette/>
     <dialog.ConfirmDialog/>
@@ -25,6 +25,14 @@ view Page() {
 }
 
 view ChairsScreen() {
+  live is_over = state.meeting?.is_over
+
+  task start_at_top {
+    restart on @is_over
+
+    Window.scroll_to("top")
+  }
+
   match state.meeting {
     none => <Setup/>
     some(meeting) if meeting.is_over => <Report meeting={meeting}/>

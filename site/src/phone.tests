@@ -32,3 +32,12 @@ test "every screen fits a phone, even with long names" {
     expect not tab.overflows_horizontally(css("html"))
   }
 }
+
+test "a new screen starts at its top" {
+  tab = open_tab("/")
+  tab.resize(360, 740)
+  tab.click("Try a sample meeting")
+  tab.scroll_by(css("html"), 0, 600)
+  tab.click("End meeting")
+  expect tab.bounding_box(css("h1")).y > 0
+}

@@ -1,5 +1,6 @@
 // What the page knows, and the only ways to change it.
 import json { Json }
+import locale
 import storage
 import ./rules/forecast { forecast }
 import ./rules/meeting { Meeting, Tap }
@@ -7,6 +8,7 @@ import ./rules/plan { Plan }
 import ./rules/session { Session, Version }
 import ./rules/stopwatch { Stopwatch }
 import ./sample { is_sample }
+import ./rules/tally
 
 data Saved is Json { meeting: Meeting? = none }
 
@@ -26,7 +28,7 @@ pub live draft = @saved_draft.value
 live clock = @meeting?.clock else Stopwatch()
 pub live elapsed = @clock.elapsed(@now)
 pub live queue = @meeting?.queue() else []
-pub live tallies = @meeting?.tallies(@elapsed) else []
+pub live tallies = by_name(@meeting?.tallies(@elapsed) else [])
 
 // The order only changes at a tap, so it's kept apart from the times, which change every second.
 live places_ahead = @meeting?.places_ahead() else []
@@ -40,6 +42,11 @@ task keep_time {
     @now = Clock.now()
     await sleep(@clock.until_next_second(@now))
   }
+}
+
+fn by_name(take tallies: List<tally.Tally>) -> List<tally.Tally> {
+  locale.sort_by(edit tallies, tally => tally.person)
+  tallies
 }
 
 fn load() { @session = Session(@saved.value.meeting) }

@@ -30,7 +30,7 @@ pub view AgendaField(edit topics: List<Text>, edit typed: Text, on.add) {
     <div class="adding">
       <input
         id="topic"
-        placeholder="Optional. Hands can be parked for later ones."
+        placeholder="Add a topic, if there are several"
         value={edit @typed}
         on.keydown.enter.prevent={on.add()}
       />

@@ -1,6 +1,5 @@
 // A tile for each person. The tiles never move, so the chair's finger learns where everyone is.
 import icons { Icon }
-import locale
 import widgets/menus
 import ../rules/floor { Floor }
 import ../rules/hands { Kind }
@@ -12,15 +11,10 @@ import ./kinds { KindIcon }
 
 pub view People(meeting: Meeting) {
   <ul aria-label="People">
-    for tally in by_name(state.tallies) {
+    for tally in state.tallies {
       <Tile tally={tally} floor={meeting.floor} topics={meeting.plan.topics}/>
     }
   </ul>
-}
-
-fn by_name(take tallies: List<Tally>) -> List<Tally> {
-  locale.sort_by(edit tallies, tally => tally.person)
-  tallies
 }
 
 view Tile(tally: Tally, floor: Floor, topics: List<Text>) {

@@ -35,7 +35,7 @@ pub view PlanForm(edit plan: Plan, on.submit, children: view()) {
       if @was_sent and @plan.people.is_empty() {
         <small class="danger" role="alert">"Add at least one name."</small>
       } else {
-        <small class="muted">"Put a comma or a new line between names."</small>
+        <small class="muted">"Put commas between names, and give namesakes an initial."</small>
       }
     </div>
     <AgendaField topics={edit @plan.topics} typed={edit @typed_topic} on.add={add_topic()}/>

@@ -1,4 +1,4 @@
-section { display: grid; gap: 0.5rem; outline: none }
+section { container-type: inline-size; display: grid; gap: 0.5rem; outline: none }
 ol { margin: 0; padding: 0 }
 li { display: flex; align-items: center; gap: 0.25rem; border-top: 1px solid var(--border) }
 .nobody { padding-block: 1rem; color: var(--muted-foreground) }
@@ -30,3 +30,7 @@ h3 { overflow-wrap: anywhere }
 .cutoff + li { border: 0 }
 .misfit .wait { color: var(--destructive) }
 .misfit .position { border: 1px dashed; background: none; color: var(--muted-foreground) }
+
+@container (width < 24rem) {
+  .who { display: grid }
+}

@@ -16,6 +16,8 @@ section {
 .chain { justify-self: end; font-size: 0.9em }
 h2 { font-size: 2.5em; line-height: 1.2; overflow-wrap: anywhere }
 .open h2 { grid-column: 1 / -1; color: var(--stage-muted); font-style: italic; font-weight: 400 }
+/* A long name mustn't make the card taller, which would move the buttons. */
+section h2 { overflow: hidden; text-overflow: ellipsis; white-space: nowrap }
 .length { justify-self: end; line-height: 1; font-variant-numeric: tabular-nums }
 .length b { color: var(--timer); font-size: 2.2em }
 .bar { grid-column: 1 / -1; height: 0.4em; overflow: hidden; border-radius: 1em; background: #fff2 }

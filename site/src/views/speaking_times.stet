@@ -31,7 +31,7 @@ pub view SpeakingTimes(tallies: List<Tally>) {
     row => row.person,
     @columns,
     @query,
-    default_sort: "-seconds,person",
+    default_sort: "-seconds",
     on.query: @query = value,
   )
 
