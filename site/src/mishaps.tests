@@ -1,0 +1,42 @@
+import test_tabs { open_tab }
+import ./steps { open_meeting, queued, tap_names }
+
+with test_tabs
+
+test "tapping, typing and reloading at random never breaks the page" {
+  set_time_limit(120s)
+  tab = open_tab("/")
+  tab.click("Try a sample meeting")
+  tab.run_random_steps(80)
+}
+
+test "a saved meeting that can't be read leads to the first screen" {
+  tab = open_meeting()
+  expect tab.stored(:unsent, "meeting") is not none
+  tab.store(:unsent, "meeting", `{"meeting": {"plan": 7}}`)
+  tab.reload()
+  expect tab.is_visible("Open the floor")
+}
+
+test "the meeting carries on when the browser's storage is full" {
+  tab = open_meeting()
+  tab.set_storage_full(true)
+  tap_names(tab, "Cy Ana")
+  expect queued(tab) == "Cy Ana"
+}
+
+test "Undo can't erase what another tab has done" {
+  tab = open_meeting()
+  tap_names(tab, "Cy")
+  expect not tab.is_disabled("Undo")
+  tap_names(open_tab("/"), "Ana")
+  expect tab.is_disabled("Undo")
+}
+
+test "opening the room's display leaves Undo as it was" {
+  tab = open_meeting()
+  tap_names(tab, "Cy Ana")
+  open_tab("/?view=room").reload()
+  tab.click("Undo")
+  expect queued(tab) == "Cy"
+}
