@@ -20,7 +20,11 @@ h1, h2, h3, p { margin: 0 }
 dialog h2 { margin-bottom: 1rem }
 
 /* The look's gray buttons get lost on the paper. */
-button.outlined { background: var(--card); box-shadow: 0 0 0 1px color-mix(in srgb, currentColor 20%, transparent) }
+button.outlined {
+  background: var(--card);
+  box-shadow: 0 0 0 1px color-mix(in srgb, currentColor 20%, transparent);
+}
+
 button.outlined:hover { background: var(--secondary) }
 
 /* The chair taps quickly, and a double tap shouldn't zoom. */

@@ -15,7 +15,7 @@ const config = site.Config { base: "./" }
 live is_room_display = router.query("view") == "room"
 
 view Page() {
-  <div id="top" on.keydown={if not @is_room_display { keyboard.press(event) }}>
+  <div on.keydown={if not @is_room_display { keyboard.press(event) }}>
     if @is_room_display { <Room/> } else { <ChairsScreen/> }
     <keyboard.Palette/>
     <dialog.ConfirmDialog/>
@@ -30,7 +30,7 @@ view ChairsScreen() {
   task start_at_top {
     restart on @is_over
 
-    Window.scroll_to("top")
+    Window.scroll("html", 0, 0)
   }
 
   match state.meeting {

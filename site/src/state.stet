@@ -8,7 +8,7 @@ import ./rules/plan { Plan }
 import ./rules/session { Session, Version }
 import ./rules/stopwatch { Stopwatch }
 import ./sample { is_sample }
-import ./rules/tally
+import ./rules/tally { Tally }
 
 data Saved is Json { meeting: Meeting? = none }
 
@@ -44,7 +44,7 @@ task keep_time {
   }
 }
 
-fn by_name(take tallies: List<tally.Tally>) -> List<tally.Tally> {
+fn by_name(take tallies: List<Tally>) -> List<Tally> {
   locale.sort_by(edit tallies, tally => tally.person)
   tallies
 }

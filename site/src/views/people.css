@@ -30,7 +30,13 @@ ul {
   text-align: start;
 }
 
-.name b { padding-inline-end: 1.625rem; font-size: 1.1rem; line-height: 1.25; overflow-wrap: anywhere }
+.name b {
+  padding-inline-end: 1.625rem;
+  font-size: 1.1rem;
+  line-height: 1.25;
+  overflow-wrap: anywhere;
+}
+
 .name small { display: flex; align-items: center; gap: 0.375rem; color: var(--muted-foreground) }
 .name i { width: 0.5rem; height: 0.5rem; border-radius: 50%; background: var(--warning-mark) }
 

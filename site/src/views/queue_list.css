@@ -2,7 +2,17 @@ section { container-type: inline-size; display: grid; gap: 0.5rem; outline: none
 ol { margin: 0; padding: 0 }
 li { display: flex; align-items: center; gap: 0.25rem; border-top: 1px solid var(--border) }
 .nobody { padding-block: 1rem; color: var(--muted-foreground) }
-.call { display: flex; flex: 1; align-items: center; gap: 0.75rem; min-width: 0; padding-block: 0.3rem; text-align: start }
+
+.call {
+  display: flex;
+  flex: 1;
+  align-items: center;
+  gap: 0.75rem;
+  min-width: 0;
+  padding-block: 0.3rem;
+  text-align: start;
+}
+
 .who { display: flex; flex: 1; flex-wrap: wrap; align-items: center; gap: 0 0.5rem }
 .who b { min-width: 4.25rem; font-size: 1rem; overflow-wrap: anywhere }
 .reason { display: flex; align-items: center; gap: 0.3rem; color: var(--kind) }
@@ -20,9 +30,23 @@ li { display: flex; align-items: center; gap: 0.25rem; border-top: 1px solid var
 }
 
 .call:disabled { opacity: 1; cursor: default }
-.outlook { display: flex; flex-wrap: wrap; align-items: baseline; justify-content: space-between; gap: 0 1rem }
+
+.outlook {
+  display: flex;
+  flex-wrap: wrap;
+  align-items: baseline;
+  justify-content: space-between;
+  gap: 0 1rem;
+}
+
 .outlook h2 { font-size: 1.25rem }
-.outlook p, .wait { color: var(--muted-foreground); font-variant-numeric: tabular-nums; white-space: nowrap }
+
+.outlook p, .wait {
+  color: var(--muted-foreground);
+  font-variant-numeric: tabular-nums;
+  white-space: nowrap;
+}
+
 h3 { overflow-wrap: anywhere }
 
 .cutoff { gap: 0.625rem; border: 0; color: var(--destructive) }

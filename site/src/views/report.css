@@ -7,7 +7,14 @@ main {
   padding: 2rem clamp(0.625rem, 3vw, 2rem);
 }
 
-header { display: flex; flex-wrap: wrap; align-items: end; justify-content: space-between; gap: 1rem }
+header {
+  display: flex;
+  flex-wrap: wrap;
+  align-items: end;
+  justify-content: space-between;
+  gap: 1rem;
+}
+
 h1 { font-size: clamp(1.75rem, 5vw, 2.5rem); line-height: 1.2 }
 h1, li { overflow-wrap: anywhere }
 h2 { font-size: 1.35rem }

@@ -19,7 +19,15 @@ h1 { font-size: 2em }
 section { display: grid; gap: 0.5em }
 h2.eyebrow { font-size: 0.9em }
 ol { margin: 0; padding: 0 }
-li { display: grid; grid-template-columns: minmax(0, 1fr) auto; align-items: baseline; padding-block: 0.4em; border-top: 1px solid #fff2 }
+
+li {
+  display: grid;
+  grid-template-columns: minmax(0, 1fr) auto;
+  align-items: baseline;
+  padding-block: 0.4em;
+  border-top: 1px solid #fff2;
+}
+
 b { font-size: 1.7em; overflow-wrap: anywhere }
 small { display: flex; align-items: center; gap: 0.4em; color: var(--kind); font-size: 0.9em }
 footer { font-size: 0.7em }

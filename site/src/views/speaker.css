@@ -9,7 +9,14 @@ section {
 }
 
 /* Sizes are in ems, so that one font size scales the whole display. */
-.now { --timer: var(--stage-glow); display: grid; grid-template-columns: minmax(0, 1fr) auto; align-items: baseline; gap: 0.3em 0.75em }
+.now {
+  --timer: var(--stage-glow);
+  display: grid;
+  grid-template-columns: minmax(0, 1fr) auto;
+  align-items: baseline;
+  gap: 0.3em 0.75em;
+}
+
 .now.over { --timer: var(--stage-alarm) }
 .now p { color: var(--stage-muted) }
 .eyebrow { font-size: 0.8em }

@@ -7,11 +7,34 @@
 }
 
 .block, .overtime, .needle { position: absolute; inset-block: 0 }
-.block { container-type: inline-size; display: grid; align-items: center; clip-path: inset(0 1px 0 0 round min(5px, 0.4vw)) }
-.block span { overflow: hidden; padding-inline: 2px; font-size: 0.8em; font-weight: 600; text-align: center; text-overflow: ellipsis; white-space: nowrap }
+
+.block {
+  container-type: inline-size;
+  display: grid;
+  align-items: center;
+  clip-path: inset(0 1px 0 0 round min(5px, 0.4vw));
+}
+
+.block span {
+  overflow: hidden;
+  padding-inline: 2px;
+  font-size: 0.8em;
+  font-weight: 600;
+  text-align: center;
+  text-overflow: ellipsis;
+  white-space: nowrap;
+}
+
 .spoken { background: var(--kind); color: var(--card) }
 .expected { background: color-mix(in srgb, var(--kind) 24%, var(--card)); color: var(--foreground) }
-.needle { inset-block: -4px; width: 2px; margin-left: -2px; border-radius: 2px; background: currentColor }
+
+.needle {
+  inset-block: -4px;
+  width: 2px;
+  margin-left: -2px;
+  border-radius: 2px;
+  background: currentColor;
+}
 
 .overtime {
   right: 0;

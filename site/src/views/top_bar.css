@@ -1,9 +1,28 @@
-header { display: grid; grid-template-columns: minmax(0, 1fr) auto; align-items: center; gap: 0.25rem 1rem }
-h1 { overflow: hidden; font-size: clamp(1.15rem, 3vw, 1.75rem); text-overflow: ellipsis; white-space: nowrap }
+header {
+  display: grid;
+  grid-template-columns: minmax(0, 1fr) auto;
+  align-items: center;
+  gap: 0.25rem 1rem;
+}
+
+h1 {
+  overflow: hidden;
+  font-size: clamp(1.15rem, 3vw, 1.75rem);
+  text-overflow: ellipsis;
+  white-space: nowrap;
+}
+
 .timing, .tools { display: flex; align-items: center; justify-content: end; gap: 0.375rem }
 .timing { gap: 0.625rem }
 .tools :global(button) { flex: none }
-.caption { overflow: hidden; color: var(--muted-foreground); text-overflow: ellipsis; white-space: nowrap }
+
+.caption {
+  overflow: hidden;
+  color: var(--muted-foreground);
+  text-overflow: ellipsis;
+  white-space: nowrap;
+}
+
 [role="timer"] { font-variant-numeric: tabular-nums; white-space: nowrap }
 [role="timer"] b { font-size: 2em; letter-spacing: -0.02em }
 .over { color: var(--destructive) }
