@@ -1,5 +1,5 @@
 import test_tabs { css, open_tab, wait }
-import ./steps { open_meeting, queued, speak, tap_names }
+import ./steps { fill_in, open_meeting, queued, speak, tap_names }
 
 with test_tabs
 
@@ -43,6 +43,7 @@ test "a name and then Reply is one hand, and Reply again lowers it" {
   tap_names(tab, "Bo")
   tab.click("Reply: Bo")
   expect tab.texts(css(".reason")) == ["Direct reply"]
+  expect tab.attribute("Reply: Bo", "aria-pressed") == "true"
   tab.click("Reply: Bo")
   expect queued(tab) == ""
 }
@@ -63,4 +64,19 @@ test "two tabs keep one queue" {
   tap_names(other, "Ana")
   tap_names(tab, "Bo")
   expect queued(tab) == "Cy Ana Bo" and queued(other) == "Cy Ana Bo"
+}
+
+test "the chair's own limit and allowances are the ones that count" {
+  tab = fill_in("Ana, Bo, Cy, Di")
+  tab.type("Replies in a row", "1")
+  tab.type("Seconds for a point", "90")
+  tab.type("Seconds for a reply", "20")
+  tab.click("Open the floor")
+  tap_names(tab, "Ana Ana")
+  expect tab.texts(css(".length")) == ["0:00 of 1:30"]
+
+  for name in ["Bo", "Cy"] { tab.click("Reply: {name}") }
+  expect tab.texts(css(".reason")) == ["Direct reply", "Reply held · limit reached"]
+  tap_names(tab, "Di Bo")
+  expect tab.texts(css(".length")) == ["0:00 of 0:20"] and tab.is_visible("Next: Di")
 }

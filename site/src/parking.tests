@@ -34,3 +34,11 @@ test "a parked hand stays out of the queue until its topic comes up" {
   for _ in 0..2 { tab.click("Undo") }
   expect queued(tab) == "Ana Bo"
 }
+
+test "the agenda can be put in another order" {
+  tab = with_topics()
+  tab.click("Settings")
+  tab.drag(css(".topic", text: "Roof"), css(".topic", text: "Rent"))
+  tab.click("Save")
+  expect tab.texts(css("[role=tab]")) == ["Roof", "Rent"]
+}

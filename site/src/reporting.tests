@@ -15,6 +15,7 @@ test "the report has each person's time, and who was never reached" {
   expect tab.count(css(`.track i[style="width: 71%;"]`)) == 1
   expect tab.texts(css(".unreached b, .unreached small"))
     == ["Cy", "New point · Open discussion · waited 2:20"]
+  expect tab.attribute(css(".spoken.kind-reply"), "style") == "left: 82.5%; width: 7.5%;"
   expect tab.texts(css(".had-more b")) == ["Bo"]
 }
 
