@@ -40,3 +40,10 @@ test "opening the room's display leaves Undo as it was" {
   tab.click("Undo")
   expect queued(tab) == "Cy"
 }
+
+test "one Undo too many doesn't lose the meeting" {
+  tab = open_meeting()
+  tap_names(tab, "Cy")
+  for button in ["Undo", "Undo", "Back to the meeting", "Redo"] { tab.click(button) }
+  expect queued(tab) == "Cy"
+}

@@ -7,8 +7,8 @@ import ./rules/meeting { Meeting, Tap }
 import ./rules/plan { Plan }
 import ./rules/session { Session, Version }
 import ./rules/stopwatch { Stopwatch }
-import ./sample { is_sample }
 import ./rules/tally { Tally }
+import ./sample { is_sample }
 
 data Saved is Json { meeting: Meeting? = none }
 

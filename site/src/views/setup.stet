@@ -47,6 +47,11 @@ pub view Setup() {
       <button class="outlined" on.click={state.open(sample_meeting(Clock.now()))}>
         <Icon name={icons.play}/>"Try a sample meeting"
       </button>
+      if state.can_redo {
+        <button class="ghost" on.click={state.redo()}>
+          <Icon name={icons.redo_2}/>"Back to the meeting"
+        </button>
+      }
     </div>
     <div class="panel">
       <PlanForm plan={edit @plan} on.submit={open_floor()}>
