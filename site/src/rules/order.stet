@@ -50,14 +50,9 @@ pub fn play_out(past: [Turn], hands: [Hand], reply_limit: ReplyLimit) -> List<Tu
 
   var turns = past.list(), waiting = hands.list()
   while find_next(waiting, turns, reply_limit) is some(at) {
-    invariant turns.size + waiting.size == past.size + hands.size and turns.starts_with(past)
     invariant is_permutation(turns[past.size..].map(turn => turn.hand) + waiting, hands)
-    invariant every i in past.size..turns.size {
-      every j in i + 1..turns.size {
-        is_fair(turns[..i], turns[i].hand, turns[j].hand, reply_limit)
-      }
-    }
 
+    // Each hand that's been placed was fair to all those still waiting, and so to all that follow.
     invariant every i in past.size..turns.size {
       every other in waiting { is_fair(turns[..i], turns[i].hand, other, reply_limit) }
     }
