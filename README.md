@@ -74,7 +74,7 @@ that keeps them. They're proved for every place in any queue, supposing that tho
 ## What's only tested
 
 - That a reply within the limit does go before the points, and where a cut-off reply ends up.
-- What each tap does, the clock, and the recording of speeches.
+- What each tap does, the clock, and the recording of speeches and of which point a reply answers.
 - Undoing several taps in a row, and Redo.
 - The expected lengths, the order of parked hands, and the advice on how short points should be.
 - Saving, sharing between tabs, and all that the page draws, copies or downloads.
