@@ -14,6 +14,19 @@ pub fn open_meeting() -> BrowserTab {
   tab
 }
 
+// Seven people, the topics Rent and Roof, and the same settings. `speaker` has just begun a point.
+pub fn meeting_led_by(speaker: Str) -> BrowserTab {
+  tab = fill_in("Ana, Bo, Cy, Di, Ed, Flo, Gus")
+  for topic in ["Rent", "Roof"] {
+    tab.type("Topics", topic)
+    tab.press("enter")
+  }
+
+  tab.click("Open the floor")
+  tap_names(tab, "{speaker} {speaker}")
+  tab
+}
+
 pub fn tap_names(tab: BrowserTab, names: Str) {
   for name in names.words() { tab.click(css(".tile .name b", text: name)) }
 }
@@ -24,6 +37,11 @@ pub fn speak(tab: BrowserTab, name: Str, length: Duration) {
 }
 
 pub fn queued(tab: BrowserTab) -> Text { tab.texts(css(".queue b")).join(" ") }
+
+// Each place in the queue, with the reason for it.
+pub fn places(tab: BrowserTab) -> List<Text> {
+  tab.texts(css(".queue b, .queue .reason")).chunks(2).map(pair => pair.join(": "))
+}
 
 // Ana speaks for 1:00 and 0:15, and Bo for 1:45. After a silence of 0:20, the meeting ends with
 // Cy's and Bo's hands up. Di never asks.
