@@ -2,8 +2,9 @@
 // after `turns` while `other` is left waiting. They're only for proofs, and order.stet claims them.
 import ./hands { Hand, Turn }
 
+// Only a point or a direct reply counts as having spoken.
 spec fn is_new_voice(person: Str, turns: [Turn]) -> Bool {
-  every turn in turns { turn.hand.person != person }
+  every turn in turns { turn.hand.person != person or turn.kind == :procedure }
 }
 
 // Among new points, someone who hasn't spoken goes first, and ties go to the earlier hand.

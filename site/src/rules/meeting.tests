@@ -17,6 +17,10 @@ fn lengths(meeting: Meeting) -> List<Int> {
   meeting.floor.finished.map(speech => Int(speech.length))
 }
 
+fn points_and_replies(meeting: Meeting) -> List<Place> {
+  meeting.places_ahead().filter(place => place.turn.hand.kind != :procedure)
+}
+
 test "three taps on a name raise the hand, start the turn and end it" {
   meeting = after([(0s, :name("Ana")), (20s, :name("Ana")), (65s, :name("Ana"))])
   expect lengths(meeting) == [45] and raised(meeting).is_empty()
@@ -70,4 +74,23 @@ test "calling the next hand again and again follows the queue that was shown" (m
   }
 
   expect meeting.queue().is_empty()
+}
+
+test "a question moves no point or reply on any topic, whether it's waiting, going on or over" (
+  moves: List<Move>,
+) {
+  var before = Meeting(small_plan)
+  for i, move in moves { before.apply(tap_for(move, before), start + 3s * i) }
+
+  for person in before.plan.people {
+    var meeting = copy before
+    meeting.apply(:toggle(person, :procedure, before.floor.topic), start + 24h)
+    expect points_and_replies(meeting) == points_and_replies(before)
+
+    calls = meeting.floor.hands.filter(hand => hand.kind == :procedure).map(hand => Tap.call(hand))
+    for tap in calls + [Tap.finish] {
+      meeting.apply(tap, start + 24h)
+      expect points_and_replies(meeting) == points_and_replies(before)
+    }
+  }
 }

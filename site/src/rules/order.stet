@@ -27,6 +27,17 @@ pub fn standing(hand: Hand, turns: [Turn], reply_limit: ReplyLimit) -> Standing 
   if has_spoken(turns, hand.person) { :heard_before } else { :new_voice }
 }
 
+// Whoever asks a procedural question, and whenever, every hand stands as if they hadn't.
+pub proof fn questions_cost_nothing(
+  hand: Hand,
+  turns: [Turn],
+  without_questions: [Turn],
+  reply_limit: ReplyLimit,
+) {
+  require without_questions == turns.filter(turn => turn.kind != :procedure)
+  claim standing(hand, turns, reply_limit) == standing(hand, without_questions, reply_limit)
+}
+
 // The position of the hand to call after these turns.
 fn find_next(hands: [Hand], turns: [Turn], reply_limit: ReplyLimit) -> Int? {
   claim (result is none) == hands.is_empty()

@@ -7,7 +7,10 @@ pub type Outcome = spoke | never_reached | silent
 pub data Tally { key person: Text, seconds: Int, kinds: List<Kind>, outcome: Outcome }
 
 pub fn tally(person: Text, speeches: [Speech], hands: [Hand]) -> Tally {
-  spec spoke = any speech in speeches { speech.turn.hand.person == person }
+  spec spoke = any speech in speeches {
+    speech.turn.hand.person == person and speech.turn.kind is :point | :reply
+  }
+
   claim result.seconds == speeches.sum(speech => if speech.turn.hand.person == person {
     Int(speech.length)
   } else {
