@@ -31,7 +31,8 @@ change made in another tab.
 
 1. **Procedural questions** go first, then **direct replies**, then **new points**.
 2. **Among new points, someone who hasn't spoken goes before someone who has.** Ties go to the
-   earlier hand.
+   earlier hand. Only a point or a direct reply counts as having spoken, here and in the report, so
+   asking a procedural question never changes the order of anyone's points and replies.
 3. **A point gets only so many replies,** two unless you change it. Further ones are held, and once
    another point is made, they wait among the new points.
 4. **Two people can't exceed the reply limit while others wait.** A new point from one of the two
@@ -44,12 +45,13 @@ counted as two of them. It runs through the queue, and then the hands parked for
 
 Where the brief is silent, these were decided:
 
-- Any turn in this meeting counts as having spoken, even a procedural question.
 - The rules order the queue, but the chair can start anyone, since the page has to record who
   really spoke. Nobody is stopped at their allowance, though their timer turns red.
 - Someone may have one hand of each kind up, so a question doesn't cost them their place.
 - Hands that are left on a topic stay there, in case the meeting comes back to it.
 - "Never reached" means that someone had a hand up at the end, parked or not, and hadn't spoken.
+- A question's time and turn are in its asker's line of the report. So someone who only asked one
+  has speaking time, and is also listed as never reached or, with no hand up, as not having spoken.
 - People are known by their names, so namesakes need an initial. A person or a topic that has a
   hand or a turn can't be removed or renamed.
 
@@ -61,6 +63,8 @@ that keeps them. They're proved for every place in any queue, supposing that tho
 - Each hand on the current topic has exactly one place, and a parked hand has none.
 - Procedural questions come first, in the order raised.
 - Rule 2 holds between any two hands that were raised as new points.
+- Questions that have been asked change no hand's standing: whether it's a new voice, a direct reply
+  or a held one.
 - Once the latest point has had its limit of replies, no other reply to it goes before a new point.
 - Once two people have made the limit of replies with nobody else's point or reply between, no reply
   of theirs goes before a third person's hand of any kind.
@@ -69,11 +73,12 @@ that keeps them. They're proved for every place in any queue, supposing that tho
 - Given a start and each turn's expected length, a hand is said to fit just when it would end by the
   deadline, and never when one ahead of it doesn't.
 - Given the recorded speeches and hands, a person's time is the sum of their speeches, and they're
-  "never reached" just when they have a hand up and no speech.
+  "never reached" just when they have a hand up and have made no point or reply.
 
 ## What's only tested
 
 - That a reply within the limit does go before the points, and where a cut-off reply ends up.
+- That a question leaves the whole order of points and replies as it was, on every topic.
 - What each tap does, the clock, and the recording of speeches and of which point a reply answers.
 - Undoing several taps in a row, and Redo.
 - The expected lengths, the order of parked hands, and the advice on how short points should be.

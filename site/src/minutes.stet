@@ -1,11 +1,11 @@
 // The report in forms that can leave the page: text for the minutes, and a spreadsheet.
 import csv
 import ./rules/tally { Tally }
-import ./words { minutes_and_seconds, turns_of }
+import ./words { detail_of, minutes_and_seconds, turns_of }
 
 pub fn as_text(heading: Str, tallies: [Tally]) -> Text {
   var lines: List<Text> = ["{heading}: speaking time"]
-  for tally in tallies.filter(it => it.outcome == :spoke).sorted_by(it => -it.seconds) {
+  for tally in tallies.filter(it => not it.kinds.is_empty()).sorted_by(it => -it.seconds) {
     lines.push("{tally.person}: {minutes_and_seconds(tally.seconds)} ({turns_of(tally)})")
   }
 
@@ -22,7 +22,7 @@ pub fn as_spreadsheet(tallies: [Tally]) -> Text {
   var sheet = csv.Writer.for_people(',')
   sheet.write_row(["Name", "Seconds", "Turns", "Detail"])
   for tally in tallies {
-    sheet.write_row([tally.person, "{tally.seconds}", "{tally.kinds.size}", turns_of(tally)])
+    sheet.write_row([tally.person, "{tally.seconds}", "{tally.kinds.size}", detail_of(tally)])
   }
 
   // Without this mark, Excel misreads accented names.

@@ -31,9 +31,6 @@ pub fn wait_for(slot: Slot, now: Int) -> Text {
 }
 
 pub fn turns_of(tally: Tally) -> Text {
-  if tally.outcome == :never_reached { return "Never reached" }
-  if tally.outcome == :silent { return "Didn't speak" }
-
   var parts = List<Text>()
   for kind in Kind.all {
     count = tally.kinds.count(it => it == kind)
@@ -41,4 +38,14 @@ pub fn turns_of(tally: Tally) -> Text {
   }
 
   parts.join(", ")
+}
+
+// Someone who only asked questions has turns, and may still never have been reached.
+pub fn detail_of(tally: Tally) -> Text {
+  turns = turns_of(tally)
+  match tally.outcome {
+    :never_reached => if turns.is_empty() { "Never reached" } else { "{turns} · Never reached" }
+    :silent if turns.is_empty() => "Didn't speak"
+    else => turns
+  }
 }

@@ -8,6 +8,12 @@ pub fn debate_on(turns: [Turn], topic: Str) -> List<Turn> {
   turns.filter(turn => turn.hand.topic == topic and turn.kind != :procedure)
 }
 
+pub proof fn debate_ignores_questions(turns: [Turn], topic: Str) {
+  claim debate_on(turns.filter(turn => turn.kind != :procedure), topic) == debate_on(turns, topic)
+
+  if turns.size > 0 { debate_ignores_questions(turns[..turns.size - 1], topic) }
+}
+
 // How many replies have followed the latest point, whoever made them.
 pub fn chain_length(debate: [Turn]) -> Size {
   claim result <= debate.size

@@ -26,10 +26,12 @@ pub data Turn is Json { hand: Hand, kind: Kind }
 
 pub fn points_made(turns: [Turn]) -> Int { turns.count(turn => turn.kind == :point) }
 
-pub fn has_spoken(turns: [Turn], person: Str) -> Bool {
-  claim result == any turn in turns { turn.hand.person == person }
+pub fn Kind.counts_as_speaking(self) -> Bool { self != :procedure }
 
-  turns.any(turn => turn.hand.person == person)
+pub fn has_spoken(turns: [Turn], person: Str) -> Bool {
+  claim result == any turn in turns { turn.hand.person == person and turn.kind is :point | :reply }
+
+  turns.any(turn => turn.hand.person == person and turn.kind.counts_as_speaking())
 }
 
 // A reply stops being direct once another point has been made.

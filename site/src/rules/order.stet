@@ -1,5 +1,5 @@
 // Decides who speaks next, and who after that.
-import ./chains { chain_length, debate_on, replies_in_duel }
+import ./chains { chain_length, debate_ignores_questions, debate_on, replies_in_duel }
 import ./fairness { is_fair }
 import ./hands { Hand, Turn, has_spoken }
 
@@ -36,6 +36,10 @@ pub proof fn questions_cost_nothing(
 ) {
   require without_questions == turns.filter(turn => turn.kind != :procedure)
   claim standing(hand, turns, reply_limit) == standing(hand, without_questions, reply_limit)
+
+  debate_ignores_questions(turns, hand.topic)
+  prove hand.is_late_reply(turns) == hand.is_late_reply(without_questions)
+  prove has_spoken(turns, hand.person) == has_spoken(without_questions, hand.person)
 }
 
 // The position of the hand to call after these turns.

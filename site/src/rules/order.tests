@@ -28,8 +28,9 @@ test "new voices go first, and ties go to the earlier hand" {
   expect queue("A B A C A", "A B") == "A B"
 }
 
-test "any kind of turn counts as having spoken, even one that's still to come" {
-  expect queue("A? B<", "A B C") == "C A B"
+test "only a point or a reply counts as having spoken, even one that's still to come" {
+  expect queue("A? B<", "A B C") == "A C B"
+  expect queue("A", "B C B?") == "B? B C"
   expect queue("A", "B C B<") == "B< C B"
 }
 

@@ -4,6 +4,7 @@ import ./hands { Hand, Kind }
 
 pub type Outcome = spoke | never_reached | silent
 
+// The time and the kinds cover every turn, so someone who only asked questions has them too.
 pub data Tally { key person: Text, seconds: Int, kinds: List<Kind>, outcome: Outcome }
 
 pub fn tally(person: Text, speeches: [Speech], hands: [Hand]) -> Tally {
@@ -28,7 +29,8 @@ pub fn tally(person: Text, speeches: [Speech], hands: [Hand]) -> Tally {
     kinds.push(speech.turn.kind)
   }
 
-  outcome = outcome_of(not kinds.is_empty(), hands.any(hand => hand.person == person))
+  has_spoken = kinds.any(kind => kind.counts_as_speaking())
+  outcome = outcome_of(has_spoken, hands.any(hand => hand.person == person))
   Tally { person, seconds, kinds, outcome }
 }
 

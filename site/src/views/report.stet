@@ -31,7 +31,7 @@ pub view Report(meeting: Meeting) {
         <dd>{minutes_and_seconds(state.elapsed)}</dd>
       </div>
     </dl>
-    if not @heard.is_empty() {
+    if not meeting.floor.finished.is_empty() {
       <Timeline meeting={meeting} slots={[]}/>
       <p class="legend">
         for kind in Kind.all {
@@ -46,7 +46,9 @@ pub view Report(meeting: Meeting) {
           if @unreached.is_empty() {
             <p class="muted">"Nobody was left waiting for a first turn."</p>
           } else {
-            <p class="muted">"They asked for the floor, and didn't get it once."</p>
+            <p class="muted">
+              "They asked for the floor, and never got to make a point or a reply."
+            </p>
             <Waiting people={@unreached} hands={meeting.floor.hands}/>
           }
         </section>

@@ -2,7 +2,7 @@
 import fields
 import extra/data_table
 import ../rules/tally { Tally, share }
-import ../words { minutes_and_seconds, turns_of }
+import ../words { detail_of, minutes_and_seconds }
 
 data Row is fields.Fields { person: Text, seconds: Int, percent: Int, turns: Int, detail: Text }
 
@@ -14,7 +14,7 @@ pub view SpeakingTimes(tallies: List<Tally>) {
     seconds: tally.seconds,
     percent: share(tally.seconds, @total),
     turns: tally.kinds.size,
-    detail: turns_of(tally),
+    detail: detail_of(tally),
   })
 
   live columns = [
