@@ -1,4 +1,4 @@
-import ./random_taps { Move, small_plan, tap_for }
+import ./random_taps { Move, Person, small_plan, tap_for }
 
 const start = Moment.epoch()
 const example = Plan { people: ["Ana", "Bo", "Cy"], topics: ["Rent", "Roof"] }
@@ -15,6 +15,11 @@ fn raised(meeting: Meeting) -> List<Text> {
 
 fn lengths(meeting: Meeting) -> List<Int> {
   meeting.floor.finished.map(speech => Int(speech.length))
+}
+
+fn hands_after(take meeting: Meeting, tap: Tap, now: Moment) -> List<Hand> {
+  meeting.apply(tap, now)
+  meeting.floor.hands
 }
 
 fn points_and_replies(meeting: Meeting) -> List<Place> {
@@ -91,6 +96,47 @@ test "a question moves no point or reply on any topic, whether it's waiting, goi
     for tap in calls + [Tap.finish] {
       meeting.apply(tap, start + 24h)
       expect points_and_replies(meeting) == points_and_replies(before)
+    }
+  }
+}
+
+test "a mark in time changes only what that hand is for, whatever was tapped in between" (
+  earlier: List<Move>,
+  person: Person,
+  between: List<Move>,
+) {
+  var before = Meeting(small_plan)
+  for move in earlier { before.apply(tap_for(move, before), start) }
+  already_up = copy before.floor.hands
+  tapped = start + 1s
+  before.apply(:name(person.name), tapped)
+  risen = copy (before.floor.hands.first_where(hand => not already_up.has(hand)) else return)
+
+  for move in between {
+    hands_up = before.floor.hands.size
+    before.apply(tap_for(move, before), tapped + 1s)
+    hands = copy before.floor.hands
+
+    // The five seconds end if the hand comes down, or if another tap on the name raises a new one.
+    is_replaced = move == :name(person) and hands.size > hands_up
+    if is_replaced or not hands.has(risen) { return }
+
+    here = copy before.floor.topic
+    for (kind, topic) in [
+      (Kind.reply, here),
+      (Kind.procedure, here),
+      (:point, "rent"),
+      (:point, "roof"),
+    ] {
+      mark = Tap.toggle(person.name, kind, topic)
+      in_time = hands_after(before, mark, tapped + 4999ms)
+      too_late = hands_after(before, mark, tapped + 5s)
+      if before.floor.find_hand(person.name, kind, topic) is some(on) {
+        expect in_time == hands.filter(hand => hand != on) and too_late == in_time
+      } else {
+        expect in_time == hands.map(it => if it == risen { Hand { ..it, kind, topic } } else { it })
+        expect too_late.size == hands.size + 1 and too_late.starts_with(hands)
+      }
     }
   }
 }
