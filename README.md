@@ -17,7 +17,8 @@ Paste in the names and open the floor, or press **Try a sample meeting**.
 - **Tap a name** when a hand rises, again when they start talking, and once more when they stop.
   **Next** starts whoever is first, and ends the turn before.
 - **Reply** and **Procedure** raise those kinds of hand, and the bookmark parks a point for another
-  topic. Within five seconds of tapping that name, they mark the hand just raised instead.
+  topic. Just after a tap on that name, they mark its hand instead (rule 6). Pressing one that's
+  already on lowers that hand.
 - **The tabs** move the meeting to another topic. **Settings** adds people, topics or time.
 - **Undo** takes back the tap that's named beside it.
 - **The projector button** opens a display for the room, in another tab of the same browser.
@@ -39,6 +40,10 @@ change made in another tab.
    doesn't restart their count, and nor does anyone's procedural question. Each topic has its own
    count.
 5. **Undoing a tap restores the exact previous queue.** The clock is as if the tap never happened.
+6. **Each name has its own five seconds,** from the tap on it that raised its hand, whatever is
+   tapped in between. Before they're up, Reply, Procedure or the bookmark marks that hand, if it's
+   still up and unmarked. Otherwise they add another. A marked hand keeps the moment that it rose,
+   both for its order and for which point a reply answers.
 
 The forecast expects a turn to take the average of today's turns of its kind, with the allowance
 counted as two of them. It runs through the queue, and then the hands parked for later topics.
@@ -48,6 +53,7 @@ Where the brief is silent, these were decided:
 - The rules order the queue, but the chair can start anyone, since the page has to record who
   really spoke. Nobody is stopped at their allowance, though their timer turns red.
 - Someone may have one hand of each kind up, so a question doesn't cost them their place.
+- If the topic changes within a name's five seconds, Reply or Procedure brings that hand along.
 - Hands that are left on a topic stay there, in case the meeting comes back to it.
 - "Never reached" means that someone had a hand up at the end, parked or not, and hadn't spoken.
 - A question's time and turn are in its asker's line of the report. So someone who only asked one
@@ -70,7 +76,9 @@ that keeps them. They're proved for every place in any queue, supposing that tho
   of theirs goes before a third person's hand of any kind.
 - Undo straight after a tap that changed something restores the whole meeting, and so its queue.
 - Calling someone takes down no other hand, and changing the topic takes down none.
-- Given a start and each turn's expected length, a hand is said to fit just when it would end by the
+- Given which hand to mark, marking changes only its kind or topic. It stays as early as it was, and
+  no other hand is added, lowered or changed.
+ and each turn's expected length, a hand is said to fit just when it would end by the
   deadline, and never when one ahead of it doesn't.
 - Given the recorded speeches and hands, a person's time is the sum of their speeches, and they're
   "never reached" just when they have a hand up and have made no point or reply.
@@ -79,6 +87,7 @@ that keeps them. They're proved for every place in any queue, supposing that tho
 
 - That a reply within the limit does go before the points, and where a cut-off reply ends up.
 - That a question leaves the whole order of points and replies as it was, on every topic.
+- Which hand a mark applies to, and the five seconds.
 - What each tap does, the clock, and the recording of speeches and of which point a reply answers.
 - Undoing several taps in a row, and Redo.
 - The expected lengths, the order of parked hands, and the advice on how short points should be.

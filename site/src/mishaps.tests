@@ -1,5 +1,5 @@
-import test_tabs { open_tab }
-import ./steps { open_meeting, queued, tap_names }
+import test_tabs { css, open_tab, wait }
+import ./steps { open_meeting, places, queued, tap_names }
 
 with test_tabs
 
@@ -16,6 +16,24 @@ test "a saved meeting that can't be read leads to the first screen" {
   tab.store(:unsent, "meeting", `{"meeting": {"plan": 7}}`)
   tab.reload()
   expect tab.is_visible("Open the floor")
+}
+
+// The first version of the page wrote this. Cy has asked a question, and Di has been speaking since
+// 0:10, when Cy raised a point. It's 0:30, and Ana's name has just been tapped.
+const saved_by_version_1: Str = embed "saved_by_version_1.json"
+
+test "a meeting that the first version saved opens, and its last hand can still be marked" {
+  tab = open_tab("/")
+  wait(31s)
+  tab.store(:unsent, "meeting", saved_by_version_1)
+  tab.reload()
+  expect tab.texts(css(".now h2, .length")) == ["Di", "0:21 of 2:00"]
+  expect places(tab) == ["Cy: New point · new voice", "Ana: New point · new voice"]
+  tab.click("Reply: Ana")
+  tap_names(tab, "Bo")
+  tab.reload()
+  tab.click("Reply: Bo")
+  expect places(tab) == ["Ana: Direct reply", "Bo: Direct reply", "Cy: New point · new voice"]
 }
 
 test "the meeting carries on when the browser's storage is full" {

@@ -10,7 +10,8 @@ import ./rules/stopwatch { Stopwatch }
 import ./rules/tally { Tally }
 import ./sample { is_sample }
 
-data Saved is Json { meeting: Meeting? = none }
+data Saved { meeting: Meeting? = none }
+Saved is Json { is_saved = true }
 
 // Another tab's change clears the history, or Undo here would erase what was done there.
 live saved = storage.slot("meeting", Saved {}, area: :unsent, on.outside_change: load())

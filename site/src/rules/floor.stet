@@ -64,6 +64,20 @@ pub fn Floor.raise(edit self, person: Str, kind: Kind, topic: Str, now: Seconds)
   @next_number += 1
 }
 
+// Changes what a hand is up for. Here too, only a new point can be for another topic.
+pub fn Floor.mark(edit self, number: Int, kind: Kind, topic: Str) {
+  // No hand comes or goes, each is as early as it was, and the others aren't touched.
+  claim @hands.size == old @hands.size
+  claim every i, hand in old @hands {
+    is_marked = hand.number == number and (kind == :point or topic == @topic)
+    @hands[i] == if is_marked { Hand { ..hand, kind, topic } } else { hand }
+  }
+
+  if kind != :point and topic != @topic { return }
+  at = @hands.find_where(hand => hand.number == number) else return
+  @hands[at] = Hand { ..@hands[at], kind, topic }
+}
+
 pub fn Floor.lower(edit self, number: Int) {
   claim @hands == (old @hands).filter(hand => hand.number != number)
 

@@ -7,7 +7,7 @@ import ./queue { Place, queue, queue_through }
 import ./stopwatch { Stopwatch }
 import ./tally { Tally, tally }
 
-// For this long after a name is tapped, Reply or Procedure marks that hand and doesn't add another.
+// For this long after a tap on a name raises a hand, a mark changes it and doesn't add another.
 const marking_time = 5s
 
 pub type Tap =
@@ -30,11 +30,29 @@ pub type Meeting {
   pub readonly floor: Floor,
   pub readonly clock: Stopwatch,
   pub readonly is_over: Bool = false,
-  // The latest hand to be raised by a tap on a name.
+  // For each name, the latest hand that a tap on it raised, as it was then.
+  tapped: Map<Text, Unmarked> = Map(),
+}
+
+pub Meeting is Json {
+  version = 2
+  fn upgrade(take old: MeetingV1) -> Meeting {
+    var tapped = Map<Text, Unmarked>()
+    if old.unmarked is some(it) { tapped[it.hand.person] = it }
+    Meeting { plan: old.plan, floor: old.floor, clock: old.clock, is_over: old.is_over, tapped }
+  }
+}
+
+// A meeting as it was saved when only the last name to be tapped could be marked.
+data MeetingV1 {
+  plan: Plan,
+  floor: Floor,
+  clock: Stopwatch,
+  is_over: Bool = false,
   unmarked: Unmarked? = none,
 }
 
-pub Meeting is Json
+pub MeetingV1 is Json
 
 pub fn Meeting.new(plan: Plan) -> Meeting {
   topics = plan.agenda()
@@ -84,16 +102,23 @@ fn Meeting.tap_name(edit self, person: Text, now: Moment) {
 
   topic = copy @floor.topic
   @raise(person, :point, topic, now)
-  @unmarked = @floor.find_hand(person, :point, topic).map(hand => Unmarked { hand, raised: now })
+  hand = @floor.find_hand(person, :point, topic) else return
+  @tapped[person] = Unmarked { hand, raised: now }
 }
 
 fn Meeting.toggle(edit self, person: Text, kind: Kind, topic: Text, now: Moment) {
   if @floor.find_hand(person, kind, topic) is some(hand) { return @floor.lower(hand.number) }
-  if @unmarked is some(it) and it.hand.person == person and 0s <= now - it.raised < marking_time {
-    @floor.lower(it.hand.number)
+  if @hand_to_mark(person, now) is some(hand) and @plan.topics.has(topic) {
+    return @floor.mark(hand.number, kind, topic)
   }
 
   @raise(person, kind, topic, now)
+}
+
+// A hand that's been called, lowered or marked is no longer on the floor as it rose.
+fn Meeting.hand_to_mark(self, person: Text, now: Moment) -> Hand? {
+  it = try @tapped.get(person)
+  if 0s <= now - it.raised < marking_time and @floor.hands.has(it.hand) { it.hand } else { none }
 }
 
 fn Meeting.raise(edit self, person: Text, kind: Kind, topic: Text, now: Moment) {

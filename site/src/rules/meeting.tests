@@ -40,6 +40,25 @@ test "a hand that has just risen is marked, and an older one is kept" {
   expect raised(after([(0s, reply), (1s, reply)])).is_empty()
 }
 
+test "a hand that's been marked, lowered or called isn't marked again" {
+  ask = Tap.toggle("Ana", :procedure, "Rent")
+  cases: List<(Tap, List<Text>)> = [
+    (:toggle("Ana", :reply, "Rent"), ["Ana reply Rent", "Ana procedure Rent"]),
+    (:toggle("Ana", :point, "Roof"), ["Ana point Roof", "Ana procedure Rent"]),
+    (:toggle("Ana", :point, "Rent"), ["Ana procedure Rent"]),
+    (:name("Ana"), ["Ana procedure Rent"]),
+  ]
+  for (tap, hands) in cases {
+    expect raised(after([(0s, :name("Ana")), (1s, tap), (2s, ask)])) == hands
+  }
+}
+
+test "a mark that can't be made leaves the hand up" {
+  for mark in [Tap.toggle("Ana", :reply, "Roof"), :toggle("Ana", :point, "Bins")] {
+    expect raised(after([(0s, :name("Ana")), (1s, mark)])) == ["Ana point Rent"]
+  }
+}
+
 test "a name with two hands up starts the one that's first in the queue" {
   meeting = after([(0s, :name("Ana")), (9s, :toggle("Ana", :reply, "Rent")), (10s, :name("Ana"))])
   expect raised(meeting) == ["Ana point Rent"]
