@@ -1,5 +1,5 @@
 import test_tabs { css, open_tab, wait }
-import ./steps { fill_in, open_meeting, queued, speak, tap_names }
+import ./steps { fill_in, meeting_led_by, open_meeting, places, queued, speak, tap_names }
 
 with test_tabs
 
@@ -36,6 +36,24 @@ test "two people who keep replying give way to a third" {
   tap_names(tab, "Cy")
   expect queued(tab) == "Cy Bo"
   expect tab.texts(css(".reason")) == ["New point · another turn", "Reply cut off · now a point"]
+}
+
+test "two people whose cut-off replies were taken as points still have all their replies" {
+  tab = meeting_led_by("Ana")
+  tap_names(tab, "Flo")
+  for name in ["Bo", "Cy", "Di", "Ed"] { tab.click("Reply: {name}") }
+  for name in ["Bo", "Cy", "Flo", "Di", "Ed"] { tab.click("Next: {name}") }
+  expect tab.texts(css(".now p"))[..2] == ["New point", "Replies: 0 of 2"]
+
+  tap_names(tab, "Gus")
+  for name in ["Di", "Ed"] {
+    tab.click("Reply: {name}")
+    expect places(tab) == ["{name}: Direct reply", "Gus: New point · new voice"]
+    tab.click("Next: {name}")
+  }
+
+  tab.click("Reply: Di")
+  expect queued(tab) == "Gus Di"
 }
 
 test "a name and then Reply is one hand, and Reply again lowers it" {
