@@ -29,12 +29,13 @@ pub spec fn is_duel(turns: [Turn], a: Str, b: Str) -> Bool {
 }
 
 // Once two people have had the floor to themselves for as many replies as the limit, neither gets
-// another while a third person waits, whatever that person is waiting to say.
+// another while a third person waits, whatever that person is waiting to say. A cut-off reply that
+// was taken as a point isn't one of those replies.
 pub spec fn ends_duels(debate: [Turn], first: Hand, other: Hand, limit: Int) -> Bool {
   every start in 0..debate.size {
     every rival: Text {
       if first.kind == :reply and is_duel(debate[start..], first.person, rival) {
-        debate[start..].count(turn => turn.hand.kind == :reply) < limit
+        debate[start..].count(turn => turn.kind == :reply) < limit
           or other.person == first.person
           or other.person == rival
       }
@@ -49,12 +50,34 @@ pub spec fn ends_chains(debate: [Turn], first: Hand, other: Hand, limit: Int) ->
   }
 }
 
+// Nobody is cut off early. While neither limit has been reached, a reply to the latest point waits
+// only for procedural questions, and for earlier replies to that point.
+pub spec fn allows_replies(turns: [Turn], first: Hand, other: Hand, limit: Int) -> Bool {
+  debate = turns.filter(turn => turn.hand.topic == other.topic and turn.kind != :procedure)
+  points = turns.count(turn => turn.kind == :point)
+  chain_has_room = not (0 <= limit <= debate.size)
+    or any i in debate.size - limit..debate.size { debate[i].kind != :reply }
+  duel_has_room = every start in 0..debate.size {
+    every rival: Text {
+      if is_duel(debate[start..], other.person, rival) {
+        debate[start..].count(turn => turn.kind == :reply) < limit
+      }
+    }
+  }
+
+  if other.kind == :reply and other.points_before >= points and chain_has_room and duel_has_room {
+    first.kind == :procedure
+      or (first.kind == :reply and first.points_before >= points and first.number <= other.number)
+  }
+}
+
 pub spec fn is_fair(turns: [Turn], first: Hand, other: Hand, limit: Int) -> Bool {
   debate = turns.filter(turn => turn.hand.topic == first.topic and turn.kind != :procedure)
   answers_latest_point = first.points_before >= turns.count(turn => turn.kind == :point)
 
   puts_new_voices_first(turns, first, other)
     and puts_procedure_first(first, other)
+    and allows_replies(turns, first, other, limit)
     and (if first.topic == other.topic { ends_duels(debate, first, other, limit) })
     and (if answers_latest_point { ends_chains(debate, first, other, limit) })
 }
