@@ -35,7 +35,8 @@ change made in another tab.
    earlier hand. Only a point or a direct reply counts as having spoken, here and in the report, so
    asking a procedural question never changes the order of anyone's points and replies.
 3. **A point gets only so many replies,** two unless you change it. Further ones are held, and once
-   another point is made, they wait among the new points.
+   another point is made, they wait among the new points. One that's taken as a point is a point in
+   every count: it doesn't add to a pair's replies, and doesn't restart their count.
 4. **Two people can't exceed the reply limit while others wait.** A new point from one of the two
    doesn't restart their count, and nor does anyone's procedural question. Each topic has its own
    count.
@@ -52,6 +53,8 @@ Where the brief is silent, these were decided:
 
 - The rules order the queue, but the chair can start anyone, since the page has to record who
   really spoke. Nobody is stopped at their allowance, though their timer turns red.
+- While a pair are at their limit, any reply of theirs is held for a third person, even one that's
+  been cut off and will be taken as a point.
 - Someone may have one hand of each kind up, so a question doesn't cost them their place.
 - If the topic changes within a name's five seconds, Reply or Procedure brings that hand along.
 - Hands that are left on a topic stay there, in case the meeting comes back to it.
@@ -72,8 +75,10 @@ that keeps them. They're proved for every place in any queue, supposing that tho
 - Questions that have been asked change no hand's standing: whether it's a new voice, a direct reply
   or a held one.
 - Once the latest point has had its limit of replies, no other reply to it goes before a new point.
-- Once two people have made the limit of replies with nobody else's point or reply between, no reply
-  of theirs goes before a third person's hand of any kind.
+- Once two people have made the limit of direct replies with nobody else's point or reply between,
+  no reply of theirs goes before a third person's hand of any kind.
+- Until one of those limits is reached, a reply to the latest point waits only for questions and
+  for earlier replies to it.
 - Undo straight after a tap that changed something restores the whole meeting, and so its queue.
 - Calling someone takes down no other hand, and changing the topic takes down none.
 - Given which hand to mark, marking changes only its kind or topic. It stays as early as it was, and
@@ -85,7 +90,7 @@ that keeps them. They're proved for every place in any queue, supposing that tho
 
 ## What's only tested
 
-- That a reply within the limit does go before the points, and where a cut-off reply ends up.
+- Where a cut-off reply ends up, and that its turn is recorded as a point.
 - That a question leaves the whole order of points and replies as it was, on every topic.
 - Which hand a mark applies to, and the five seconds.
 - What each tap does, the clock, and the recording of speeches and of which point a reply answers.

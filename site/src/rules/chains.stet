@@ -25,19 +25,26 @@ pub fn chain_length(debate: [Turn]) -> Size {
 }
 
 // How many replies the last two speakers have made since a third person spoke. It's 0 if `person`
-// isn't one of those two.
+// isn't one of those two. A cut-off reply that was taken as a point doesn't count.
 pub fn replies_in_duel(debate: [Turn], person: Str) -> Int {
   claim every from in 0..debate.size {
     every a: Text {
       every b: Text {
         if is_duel(debate[from..], a, b) {
           if person == a or person == b {
-            result >= debate[from..].count(turn => turn.hand.kind == :reply)
+            result >= debate[from..].count(turn => turn.kind == :reply)
           } else {
             result == 0
           }
         }
       }
+    }
+  }
+
+  claim result == 0 or any from in 0..debate.size {
+    any other: Text {
+      is_duel(debate[from..], person, other)
+        and result == debate[from..].count(turn => turn.kind == :reply)
     }
   }
 
@@ -47,5 +54,7 @@ pub fn replies_in_duel(debate: [Turn], person: Str) -> Int {
 
   third = debate.find_last_where(turn => turn.hand.person != latest and turn.hand.person != rival)
   start = if third is some(at) { at + 1 } else { 0 }
-  debate[start..].count(turn => turn.hand.kind == :reply)
+  prove is_duel(debate[start..], latest, rival)
+  prove is_duel(debate[start..], rival, latest)
+  debate[start..].count(turn => turn.kind == :reply)
 }

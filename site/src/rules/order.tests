@@ -1,10 +1,12 @@
 import ./hands { Kind, points_made }
 
-// "A" is a new point from A, "A<" is a reply, and "A?" is a procedural question.
+// "A" is a new point from A, "A<" is a reply, and "A?" is a procedural question. "A<<" is a reply
+// to the point before the latest, so it's been cut off.
 fn read_hand(word: Str, number: Int, turns: [Turn]) -> Hand {
   kind: Kind = if word.has('<') { :reply } else if word.has('?') { :procedure } else { :point }
   person = word.first_bytes(1)
-  Hand { number, person, kind, topic: "Rent", raised_at: 0, points_before: points_made(turns) }
+  points_before = points_made(turns) - (if word.ends_with("<<") { 1 } else { 0 })
+  Hand { number, person, kind, topic: "Rent", raised_at: 0, points_before }
 }
 
 fn read_turns(script: Str) -> List<Turn> {
@@ -51,6 +53,16 @@ test "a procedural question doesn't start the count again" {
 test "two people can't start the count again with a point of their own" {
   expect queue("C A B< A< B", "A< C") == "C A<"
   expect queue("C A B< A< B", "A< C D<") == "D< A< C"
+}
+
+test "a cut-off reply that's taken as a point neither adds to a pair's count nor restarts it" {
+  expect queue("C A<< B<<", "D A<") == "A< D"
+  expect queue("C A<< B<< A<", "D B<") == "B< D"
+  expect queue("C A B< A< B<<", "A< D") == "D A<"
+}
+
+test "a pair who have had their replies wait for a third person, even with a cut-off one" {
+  expect queue("C A B< A< A", "B<< C") == "C B<<"
 }
 
 test "when only replies are left, a third person's goes before the pair's" {
