@@ -1,0 +1,36 @@
+import test_tabs { BrowserTab, css, role }
+import ./steps { fill_in }
+
+with test_tabs
+
+fn is_in_view(tab: BrowserTab, target: Str, window_height: Int) -> Bool {
+  box = tab.bounding_box(target)
+  box.height > 0.0 and box.y >= 0.0 and box.y + box.height <= F64(window_height)
+}
+
+test "the time left, the speaker, Next and Undo stay in view among a hundred names" {
+  set_time_limit(120s)
+  (width, height) = each((1366, 650), (910, 430))
+  names = List.filled_by(100, i => "Guest {i.zero_pad(2)}")
+  tab = fill_in(names.join(", "))
+  tab.resize(width, height)
+  tab.click("Open the floor")
+  for name in names[..15] { tab.click("{name}: raise a new point") }
+
+  // These have to be scrolled to: a name in the middle, the last name, and the end of the queue.
+  for button in [
+    "Guest 50: raise a new point",
+    "Guest 99: raise a new point",
+    "Start Guest 99's new point",
+  ] {
+    expect not is_in_view(tab, button, height)
+    tab.click(button)
+    for target in [role(:timer), css(".now h2"), css("button.next"), "Undo"] {
+      expect is_in_view(tab, target, height)
+    }
+  }
+
+  expect tab.texts(css(".now h2")) == ["Guest 99"]
+  for button in ["Park: Guest 98", "New point on this topic"] { tab.click(button) }
+  expect tab.texts(css(".queue b")).last() == "Guest 98"
+}
