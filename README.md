@@ -25,6 +25,9 @@ Paste in the names and open the floor, or press **Try a sample meeting**.
 - **End meeting** shows each person's speaking time and who was never reached, to copy or download.
 - **Keys:** N is next, F is finish, P is pause, Ctrl+Z is undo, and / finds a name.
 
+In a laptop's window, the names and the queue each scroll by themselves, so the time left, the
+speaker, Next and Undo stay in view.
+
 The meeting and its clock outlast a reload. Undo goes back 500 taps, but not past a reload or a
 change made in another tab.
 
@@ -106,4 +109,5 @@ meeting, and site/src/views/ draws it. The page tests are in site/src/.
 It uses Stet's look, icons, avatar, data_table, sortable, undo, dialog, toasts, tabs, menus,
 tooltips, shortcuts and MultiSelect. The queue isn't a sortable list or a data table, because its
 order comes from the rules and mustn't be dragged or sorted. The shortcuts' help sheet is left out,
-since their palette already shows each key.
+since their palette already shows each key. So are panes, since dragging a divider would move the
+tiles, and a phone shows only one side at a time.

@@ -34,3 +34,16 @@ main {
   .people { grid-area: people }
   .waiting { grid-area: waiting }
 }
+
+/* The names and the queue scroll by themselves, so the clock, the speaker and Undo stay in view. */
+@media screen and (min-width: 56rem) {
+  main {
+    grid-template-rows: auto auto minmax(0, 1fr);
+    height: 100dvh;
+    min-height: 24rem;
+    padding-bottom: 0;
+  }
+
+  .desk { grid-template-rows: auto minmax(0, 1fr) }
+  .people, .waiting { align-self: stretch; overflow-y: auto; padding-bottom: 1.5rem }
+}
