@@ -38,8 +38,6 @@ pub proof fn questions_cost_nothing(
   claim standing(hand, turns, reply_limit) == standing(hand, without_questions, reply_limit)
 
   debate_ignores_questions(turns, hand.topic)
-  prove hand.is_late_reply(turns) == hand.is_late_reply(without_questions)
-  prove has_spoken(turns, hand.person) == has_spoken(without_questions, hand.person)
 }
 
 // The position of the hand to call after these turns.
