@@ -74,7 +74,8 @@ that keeps them. They're proved for every place in any queue, supposing that tho
 
 - Each hand on the current topic has exactly one place, and a parked hand has none.
 - Procedural questions come first, in the order raised.
-- Rule 2 holds between any two hands that were raised as new points.
+- Between any two hands that are up for new points, someone who has made no point or reply goes
+  before someone who has, and ties go to the earlier hand.
 - Questions that have been asked change no hand's standing: whether it's a new voice, a direct reply
   or a held one.
 - Once the latest point has had its limit of replies, no other reply to it goes before a new point.
@@ -86,7 +87,7 @@ that keeps them. They're proved for every place in any queue, supposing that tho
 - Calling someone takes down no other hand, and changing the topic takes down none.
 - Given which hand to mark, marking changes only its kind or topic. It stays as early as it was, and
   no other hand is added, lowered or changed.
- and each turn's expected length, a hand is said to fit just when it would end by the
+- Given a start and each turn's expected length, a hand is said to fit just when it would end by the
   deadline, and never when one ahead of it doesn't.
 - Given the recorded speeches and hands, a person's time is the sum of their speeches, and they're
   "never reached" just when they have a hand up and have made no point or reply.
