@@ -1,6 +1,16 @@
 // The brief's rules, as someone who's waiting would put them. Each says when `first` may be called
 // after `turns` while `other` is left waiting. They're only for proofs, and order.stet claims them.
-import ./hands { Hand, Turn }
+import ./hands { Hand, Kind, Turn }
+
+// A reply is cut off once a point has been made since its hand rose.
+pub spec fn is_cut_off(hand: Hand, turns: [Turn]) -> Bool {
+  hand.kind == :reply and turns.count(turn => turn.kind == :point) > hand.points_before
+}
+
+// The kind that a hand's turn counts as. Both limits go by this, so it has to be claimed too.
+pub spec fn kind_taken(hand: Hand, turns: [Turn]) -> Kind {
+  if is_cut_off(hand, turns) { :point } else { hand.kind }
+}
 
 // Only a point or a direct reply counts as having spoken.
 spec fn is_new_voice(person: Str, turns: [Turn]) -> Bool {

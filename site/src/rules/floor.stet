@@ -1,5 +1,6 @@
 // Whose hands are up, who is speaking, and who has spoken.
 import json { Json }
+import ./fairness { kind_taken }
 import ./hands { Hand, Kind, Seconds, Turn, points_made }
 
 pub data Speaker is Json { turn: Turn, start: Seconds }
@@ -88,6 +89,13 @@ pub fn Floor.lower(edit self, number: Int) {
 pub fn Floor.call(edit self, number: Int, now: Seconds) {
   // Nobody's hand comes down unless they get to speak.
   claim every hand in old @hands { @hands.has(hand) or @speaker?.turn.hand == hand }
+
+  // The turn is recorded as the kind that the queue took it for.
+  claim every hand in old @hands {
+    if hand.number == number and hand.topic == @topic {
+      @speaker == Speaker { turn: Turn { hand, kind: kind_taken(hand, old @turns()) }, start: now }
+    }
+  }
 
   hand = copy (@hands.first_where(it => it.number == number and it.topic == @topic) else return)
   @finish(now)

@@ -1,5 +1,6 @@
 // What a raised hand is, and what it becomes once it's called.
 import json { Json }
+import ./fairness { kind_taken }
 
 // A reading of the meeting's clock, or a length of time on it.
 pub type Seconds = Size
@@ -40,5 +41,7 @@ pub fn Hand.is_late_reply(self, turns: [Turn]) -> Bool {
 }
 
 pub fn Hand.turn_after(self, turns: [Turn]) -> Turn {
+  claim result.hand == self and result.kind == kind_taken(self, turns)
+
   Turn { hand: self, kind: if @is_late_reply(turns) { :point } else { @kind } }
 }

@@ -1,6 +1,6 @@
 // Decides who speaks next, and who after that.
 import ./chains { chain_length, debate_ignores_questions, debate_on, replies_in_duel }
-import ./fairness { is_fair }
+import ./fairness { is_fair, kind_taken }
 import ./hands { Hand, Turn, has_spoken }
 
 pub type ReplyLimit = Int where 1 <= it <= 9, "Allow from 1 to 9 replies."
@@ -55,6 +55,10 @@ fn find_next(hands: [Hand], turns: [Turn], reply_limit: ReplyLimit) -> Int? {
 pub fn play_out(past: [Turn], hands: [Hand], reply_limit: ReplyLimit) -> List<Turn> {
   claim result.size == past.size + hands.size and result[..past.size] == past
   claim is_permutation(result[past.size..].map(turn => turn.hand), hands)
+  claim every i in past.size..result.size {
+    result[i].kind == kind_taken(result[i].hand, result[..i])
+  }
+
   claim every i in past.size..result.size {
     every j in i + 1..result.size {
       is_fair(result[..i], result[i].hand, result[j].hand, reply_limit)

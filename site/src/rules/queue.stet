@@ -1,5 +1,5 @@
 // The queue as the chair sees it: each hand in its place, with the reason that it's there.
-import ./fairness { is_fair }
+import ./fairness { is_fair, kind_taken }
 import ./floor { Floor }
 import ./hands { Turn }
 import ./order { ReplyLimit, Standing, play_out, standing }
@@ -13,6 +13,7 @@ fn line_up(floor: Floor, topic: Str, past: [Turn], reply_limit: ReplyLimit) -> L
     turns.map(turn => turn.hand),
     floor.hands.filter(hand => hand.topic == topic),
   )
+  claim every i, turn in turns { turn.kind == kind_taken(turn.hand, past + turns[..i]) }
   claim every j in 0..turns.size {
     every i in 0..j {
       is_fair(past + turns[..i], turns[i].hand, turns[j].hand, reply_limit)
@@ -36,6 +37,9 @@ pub fn queue(floor: Floor, reply_limit: ReplyLimit) -> List<Place> {
     turns.map(turn => turn.hand),
     floor.hands.filter(hand => hand.topic == floor.topic),
   )
+
+  // Each hand is taken as what it was raised for, unless it's a reply that's been cut off by then.
+  claim every i, turn in turns { turn.kind == kind_taken(turn.hand, past + turns[..i]) }
 
   // Each place is fair to everyone behind it, once those in front have spoken.
   claim every j in 0..turns.size {
