@@ -17,12 +17,18 @@ spec fn is_new_voice(person: Str, turns: [Turn]) -> Bool {
   every turn in turns { turn.hand.person != person or turn.kind == :procedure }
 }
 
-// Among new points, someone who hasn't spoken goes first, and ties go to the earlier hand.
-pub spec fn puts_new_voices_first(turns: [Turn], first: Hand, other: Hand) -> Bool {
+// Among new points, someone who hasn't spoken goes first, and ties go to the earlier hand. A
+// cut-off reply waits as one of them, except that it may lose a tie while its pair are at their
+// limit.
+pub spec fn puts_new_voices_first(turns: [Turn], first: Hand, other: Hand, limit: Int) -> Bool {
   is_new = is_new_voice(first.person, turns)
   is_tie = is_new == is_new_voice(other.person, turns)
-  if first.kind == :point and other.kind == :point {
-    if is_tie { first.number <= other.number } else { is_new }
+  if kind_taken(first, turns) == :point and kind_taken(other, turns) == :point {
+    if is_tie {
+      first.number <= other.number or is_pair_at_limit(other, turns, limit)
+    } else {
+      is_new
+    }
   }
 }
 
@@ -36,6 +42,17 @@ pub spec fn is_duel(turns: [Turn], a: Str, b: Str) -> Bool {
     and (every turn in turns { turn.hand.person == a or turn.hand.person == b })
     and (any turn in turns { turn.hand.person == a })
     and (any turn in turns { turn.hand.person == b })
+}
+
+// Whether this is a reply from one of two people who have had all theirs on its topic.
+pub spec fn is_pair_at_limit(hand: Hand, turns: [Turn], limit: Int) -> Bool {
+  debate = turns.filter(turn => turn.hand.topic == hand.topic and turn.kind != :procedure)
+  hand.kind == :reply and any start in 0..debate.size {
+    any rival: Text {
+      is_duel(debate[start..], hand.person, rival)
+        and debate[start..].count(turn => turn.kind == :reply) >= limit
+    }
+  }
 }
 
 // Once two people have had the floor to themselves for as many replies as the limit, neither gets
@@ -85,7 +102,7 @@ pub spec fn is_fair(turns: [Turn], first: Hand, other: Hand, limit: Int) -> Bool
   debate = turns.filter(turn => turn.hand.topic == first.topic and turn.kind != :procedure)
   answers_latest_point = first.points_before >= turns.count(turn => turn.kind == :point)
 
-  puts_new_voices_first(turns, first, other)
+  puts_new_voices_first(turns, first, other, limit)
     and puts_procedure_first(first, other)
     and allows_replies(turns, first, other, limit)
     and (if first.topic == other.topic { ends_duels(debate, first, other, limit) })

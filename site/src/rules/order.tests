@@ -46,6 +46,13 @@ test "a chain is cut at the limit, and what's left of it then waits among the po
   expect queue("A B< A<", "B< C", limit: 3) == "B< C"
 }
 
+test "a cut-off reply takes its place among the points by its voice, and then by its hand" {
+  expect queue("A B C", "A D<<") == "D<< A"
+  expect queue("A B C", "A<< D") == "D A<<"
+  expect queue("A B C", "D E<< F") == "D E<< F"
+  expect queue("A B C", "C B<< A") == "C B<< A"
+}
+
 test "a procedural question doesn't start the count again" {
   expect queue("C A B< A< D?", "B< C") == "C B<"
 }
