@@ -1,6 +1,8 @@
 // The brief's rules, as someone who's waiting would put them. Each says when `first` may be called
 // after `turns` while `other` is left waiting. They're only for proofs, and order.stet claims them.
 import ./hands { Hand, Kind, Turn }
+import ./order { Standing }
+import ./queue { Place }
 
 // A reply is cut off once a point has been made since its hand rose.
 pub spec fn is_cut_off(hand: Hand, turns: [Turn]) -> Bool {
@@ -107,4 +109,41 @@ pub spec fn is_fair(turns: [Turn], first: Hand, other: Hand, limit: Int) -> Bool
     and allows_replies(turns, first, other, limit)
     and (if first.topic == other.topic { ends_duels(debate, first, other, limit) })
     and (if answers_latest_point { ends_chains(debate, first, other, limit) })
+}
+
+// Whether the reason that's shown beside a hand is so.
+pub spec fn is_true_of(standing: Standing, hand: Hand, turns: [Turn], limit: Int) -> Bool {
+  kind = kind_taken(hand, turns)
+  debate = turns.filter(turn => turn.hand.topic == hand.topic and turn.kind != :procedure)
+  is_pair_held = is_pair_at_limit(hand, turns, limit)
+  is_chain_full = 0 <= limit <= debate.size
+    and every i in debate.size - limit..debate.size { debate[i].kind == :reply }
+
+  match standing {
+    :procedure => kind == :procedure
+    :reply => kind == :reply and not is_pair_held and not is_chain_full
+    :new_voice => kind == :point and not is_pair_held and is_new_voice(hand.person, turns)
+    :heard_before => kind == :point and not is_pair_held and not is_new_voice(hand.person, turns)
+    :chain_cut => kind == :reply and not is_pair_held and is_chain_full
+    :duel_cut => is_pair_held
+  }
+}
+
+// Whether `places` is the queue for these hands, if they're taken after the turns in `past`.
+pub spec fn is_queue_for(places: [Place], hands: [Hand], past: [Turn], limit: Int) -> Bool {
+  turns = places.map(place => place.turn)
+  has_each_hand_once = is_permutation(turns.map(turn => turn.hand), hands)
+  has_right_kinds = every i, turn in turns { turn.kind == kind_taken(turn.hand, past + turns[..i]) }
+  gives_true_reasons = every i, place in places {
+    is_true_of(place.standing, place.turn.hand, past + turns[..i], limit)
+  }
+
+  // Each place is fair to everyone behind it, once those in front have spoken.
+  is_in_order = every j in 0..turns.size {
+    every i in 0..j {
+      is_fair(past + turns[..i], turns[i].hand, turns[j].hand, limit)
+    }
+  }
+
+  has_each_hand_once and has_right_kinds and gives_true_reasons and is_in_order
 }

@@ -33,7 +33,18 @@ pub Floor is Json
 pub fn Floor.new(topic: Str) -> Floor { Floor { topic } }
 
 // Every turn so far, including the one that's going on.
+pub spec fn Floor.record(self) -> [Turn] {
+  @finished.map(speech => speech.turn)
+    + (if @speaker is some(speaker) { [speaker.turn] } else { [] })
+}
+
+pub spec fn Floor.hands_on(self, topic: Str) -> [Hand] {
+  @hands.filter(hand => hand.topic == topic)
+}
+
 pub fn Floor.turns(self) -> List<Turn> {
+  claim result == @record()
+
   var turns = @finished.map(speech => speech.turn)
   if @speaker is some(speaker) { turns.push(speaker.turn) }
   turns
@@ -93,7 +104,7 @@ pub fn Floor.call(edit self, number: Int, now: Seconds) {
   // The turn is recorded as the kind that the queue took it for.
   claim every hand in old @hands {
     if hand.number == number and hand.topic == @topic {
-      @speaker == Speaker { turn: Turn { hand, kind: kind_taken(hand, old @turns()) }, start: now }
+      @speaker == Speaker { turn: Turn { hand, kind: kind_taken(hand, old @record()) }, start: now }
     }
   }
 

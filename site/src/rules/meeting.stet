@@ -1,5 +1,6 @@
 // A whole meeting, and what each of the chair's taps does to it.
 import json { Json }
+import ./fairness { is_queue_for }
 import ./floor { Floor }
 import ./hands { Hand, Kind, Seconds }
 import ./plan { Plan }
@@ -59,7 +60,12 @@ pub fn Meeting.new(plan: Plan) -> Meeting {
   Meeting { floor: Floor(topics[0]), plan: Plan { ..plan, topics }, clock: Stopwatch() }
 }
 
-pub fn Meeting.queue(self) -> List<Place> { queue(@floor, @plan.reply_limit) }
+pub fn Meeting.queue(self) -> List<Place> {
+  // It's for the hands on this topic, after the turns so far, and under the chair's own limit.
+  claim is_queue_for(result, @floor.hands_on(@floor.topic), @floor.record(), @plan.reply_limit)
+
+  queue(@floor, @plan.reply_limit)
+}
 
 // The queue, and then the hands that are parked for the topics still to come.
 pub fn Meeting.places_ahead(self) -> List<Place> {

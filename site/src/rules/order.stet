@@ -1,6 +1,6 @@
 // Decides who speaks next, and who after that.
 import ./chains { chain_length, debate_ignores_questions, debate_on, replies_in_duel }
-import ./fairness { is_fair, kind_taken }
+import ./fairness { is_fair, is_true_of, kind_taken }
 import ./hands { Hand, Turn, has_spoken }
 
 pub type ReplyLimit = Int where 1 <= it <= 9, "Allow from 1 to 9 replies."
@@ -15,6 +15,8 @@ pub type Standing =
   | duel_cut   // This person and one other have had all theirs.
 
 pub fn standing(hand: Hand, turns: [Turn], reply_limit: ReplyLimit) -> Standing {
+  claim is_true_of(result, hand, turns, reply_limit)
+
   if hand.kind == :procedure { return :procedure }
   if hand.kind == :reply {
     debate = debate_on(turns, hand.topic)
