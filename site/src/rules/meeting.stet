@@ -4,7 +4,7 @@ import ./fairness { is_queue_for }
 import ./floor { Floor }
 import ./hands { Hand, Kind, Seconds }
 import ./plan { Plan }
-import ./queue { Place, queue, queue_through }
+import ./queue { Place, is_queue_through, queue, queue_through }
 import ./stopwatch { Stopwatch }
 import ./tally { Tally, tally }
 
@@ -69,6 +69,9 @@ pub fn Meeting.queue(self) -> List<Place> {
 
 // The queue, and then the hands that are parked for the topics still to come.
 pub fn Meeting.places_ahead(self) -> List<Place> {
+  claim result.starts_with(@queue())
+  claim is_queue_through(result, @floor, @plan.topics_after(@floor.topic), @plan.reply_limit)
+
   queue_through(@floor, @plan.topics_after(@floor.topic), @plan.reply_limit)
 }
 

@@ -32,6 +32,12 @@ pub fn Plan.agenda(self) -> List<Text> {
 }
 
 pub fn Plan.topics_after(self, topic: Text) -> List<Text> {
+  claim every at in 0..@topics.size {
+    if @topics[at] == topic and not @topics[..at].has(topic) { result == @topics[at + 1..] }
+  }
+
+  claim @topics.has(topic) or result.is_empty()
+
   at = @topics.find(topic) else return []
   @topics[at + 1..].list()
 }

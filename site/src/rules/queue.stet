@@ -28,12 +28,33 @@ pub fn queue(floor: Floor, reply_limit: ReplyLimit) -> List<Place> {
   line_up(floor, floor.topic, floor.turns(), reply_limit)
 }
 
+// Whether `places` is the current topic's queue, and then the queue that each of these topics would
+// have once everyone in front had spoken.
+pub spec fn is_queue_through(
+  places: [Place],
+  floor: Floor,
+  later_topics: [Text],
+  limit: Int,
+) -> Bool {
+  topic = later_topics.last()
+    else return is_queue_for(places, floor.hands_on(floor.topic), floor.record(), limit)
+
+  start = places.size - floor.hands_on(topic).size
+  if start < 0 { return false }
+  past = floor.record() + places[..start].map(place => place.turn)
+  is_queue_for(places[start..], floor.hands_on(topic), past, limit)
+    and is_queue_through(places[..start], floor, later_topics[..later_topics.size - 1], limit)
+}
+
 // The queue, followed by the hands that are parked for each of these topics.
 pub fn queue_through(floor: Floor, later_topics: [Text], reply_limit: ReplyLimit) -> List<Place> {
   claim result.starts_with(queue(floor, reply_limit))
+  claim is_queue_through(result, floor, later_topics, reply_limit)
 
   var places = queue(floor, reply_limit)
-  for topic in later_topics {
+  for done, topic in later_topics {
+    invariant is_queue_through(places, floor, later_topics[..done], reply_limit)
+
     past = floor.turns() + places.map(place => place.turn)
     places.append(line_up(floor, topic, past, reply_limit))
   }
