@@ -7,6 +7,9 @@ pub data Speaker is Json { turn: Turn, start: Seconds }
 pub data Speech is Json { turn: Turn, start: Seconds, length: Seconds }
 
 pub fn Speaker.speech_until(self, now: Seconds) -> Speech {
+  claim result.turn == @turn and result.start == @start
+  claim if now >= @start { @start + result.length == now } else { result.length == 0 }
+
   // A device's clock can be put back while someone is speaking.
   Speech { turn: @turn, start: @start, length: max(now - @start, 0) }
 }
@@ -51,6 +54,8 @@ pub fn Floor.turns(self) -> List<Turn> {
 }
 
 pub fn Floor.speeches(self, now: Seconds) -> List<Speech> {
+  claim result == @finished + (if @speaker is some(it) { [it.speech_until(now)] } else { [] })
+
   var speeches = copy @finished
   if @speaker is some(speaker) { speeches.push(speaker.speech_until(now)) }
   speeches

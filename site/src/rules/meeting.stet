@@ -6,7 +6,7 @@ import ./hands { Hand, Kind, Seconds }
 import ./plan { Plan }
 import ./queue { Place, is_queue_through, queue, queue_through }
 import ./stopwatch { Stopwatch }
-import ./tally { Tally, tally }
+import ./tally { Tally, is_tally_of, tally }
 
 // For this long after a tap on a name raises a hand, a mark changes it and doesn't add another.
 const marking_time = 5s
@@ -76,6 +76,12 @@ pub fn Meeting.places_ahead(self) -> List<Place> {
 }
 
 pub fn Meeting.tallies(self, now: Seconds) -> List<Tally> {
+  // Everyone has a line, which counts the turn that's going on, and the hands on every topic.
+  claim result.size == @plan.people.size
+  claim every i, line in result {
+    is_tally_of(line, @plan.people[i], @floor.speeches(now), @floor.hands)
+  }
+
   speeches = @floor.speeches(now)
   @plan.people.map(person => tally(person, speeches, @floor.hands))
 }

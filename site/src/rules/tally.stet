@@ -7,20 +7,21 @@ pub type Outcome = spoke | never_reached | silent
 // The time and the kinds cover every turn, so someone who only asked questions has them too.
 pub data Tally { key person: Text, seconds: Int, kinds: List<Kind>, outcome: Outcome }
 
+// Whether this is the person's line of the report, after these speeches and with these hands up.
+pub spec fn is_tally_of(line: Tally, person: Str, speeches: [Speech], hands: [Hand]) -> Bool {
+  theirs = speeches.filter(speech => speech.turn.hand.person == person)
+  spoke = any speech in theirs { speech.turn.kind is :point | :reply }
+  has_hand_up = any hand in hands { hand.person == person }
+
+  line.person == person
+    and line.seconds == theirs.sum(speech => Int(speech.length))
+    and line.kinds == theirs.map(speech => speech.turn.kind)
+    and (line.outcome == :spoke) == spoke
+    and (line.outcome == :never_reached) == (has_hand_up and not spoke)
+}
+
 pub fn tally(person: Text, speeches: [Speech], hands: [Hand]) -> Tally {
-  spec spoke = any speech in speeches {
-    speech.turn.hand.person == person and speech.turn.kind is :point | :reply
-  }
-
-  claim result.seconds == speeches.sum(speech => if speech.turn.hand.person == person {
-    Int(speech.length)
-  } else {
-    0
-  })
-
-  claim (result.outcome == :spoke) == spoke
-  claim (result.outcome == :never_reached)
-    == (not spoke and any hand in hands { hand.person == person })
+  claim is_tally_of(result, person, speeches, hands)
 
   var seconds = 0, kinds = List<Kind>()
   for speech in speeches {
