@@ -30,10 +30,22 @@ pub type Floor {
   claim every hand in @hands { hand.number < @next_number }
   // A procedural question is never parked.
   claim every hand in @hands { hand.kind != :procedure or hand.topic == @topic }
+  // Nothing but calling a hand adds a turn, and nothing changes or removes one.
+  claim every method except [call] { @record() == old @record() }
+  claim every method except [call, finish] {
+    @speaker == old @speaker and @finished == old @finished
+  }
+  claim every method except [move_to] { @topic == old @topic }
+  // No number is given out twice.
+  claim every method { @next_number >= old @next_number }
 
 pub Floor is Json
 
-pub fn Floor.new(topic: Str) -> Floor { Floor { topic } }
+pub fn Floor.new(topic: Str) -> Floor {
+  claim result.topic == topic and result.hands.is_empty() and result.record().is_empty()
+
+  Floor { topic }
+}
 
 // Every turn so far, including the one that's going on.
 pub spec fn Floor.record(self) -> [Turn] {
@@ -72,7 +84,23 @@ pub fn Floor.find_hand(self, person: Str, kind: Kind, topic: Str) -> Hand? {
 // Someone may have one hand of each kind up, so that asking a question doesn't cost their place.
 // Only a new point can be raised for another topic.
 pub fn Floor.raise(edit self, person: Str, kind: Kind, topic: Str, now: Seconds) {
+  spec is_up = any hand in old @hands {
+    hand.person == person and hand.kind == kind and hand.topic == topic
+  }
+
+  spec rises = not is_up and (kind == :point or topic == old @topic)
   claim @hands.starts_with(old @hands)
+  claim @hands.size == old @hands.size + (if rises { 1 } else { 0 })
+  claim every hand in @hands[old @hands.size..] {
+    hand.person == person and hand.kind == kind and hand.topic == topic and hand.raised_at == now
+  }
+
+  // The new hand is later than all the others. It answers the latest point, even one that's going
+  // on.
+  claim every hand in @hands[old @hands.size..] {
+    hand.points_before == @record().count(turn => turn.kind == :point)
+      and every earlier in old @hands { earlier.number < hand.number }
+  }
 
   if kind != :point and topic != @topic { return }
   if @find_hand(person, kind, topic) is not none { return }
@@ -106,12 +134,17 @@ pub fn Floor.call(edit self, number: Int, now: Seconds) {
   // Nobody's hand comes down unless they get to speak.
   claim every hand in old @hands { @hands.has(hand) or @speaker?.turn.hand == hand }
 
-  // The turn is recorded as the kind that the queue took it for.
+  // The last speech ends, and this hand comes down and is recorded as the queue took it.
   claim every hand in old @hands {
     if hand.number == number and hand.topic == @topic {
       @speaker == Speaker { turn: Turn { hand, kind: kind_taken(hand, old @record()) }, start: now }
+        and @finished == old @speeches(now)
+        and @hands == (old @hands).filter(other => other.number != number)
     }
   }
+
+  claim self == old self
+    or any hand in old @hands { hand.number == number and hand.topic == @topic }
 
   hand = copy (@hands.first_where(it => it.number == number and it.topic == @topic) else return)
   @finish(now)
@@ -120,6 +153,8 @@ pub fn Floor.call(edit self, number: Int, now: Seconds) {
 }
 
 pub fn Floor.finish(edit self, now: Seconds) {
+  claim @speaker is none and @finished == old @speeches(now) and @hands == old @hands
+
   if @speaker.take() is some(speaker) { @finished.push(speaker.speech_until(now)) }
 }
 
