@@ -36,13 +36,15 @@ pub type Floor {
     @speaker == old @speaker and @finished == old @finished
   }
   claim every method except [move_to] { @topic == old @topic }
-  // No number is given out twice.
-  claim every method { @next_number >= old @next_number }
+  claim every method except [mark] {
+    if old @is_consistent() { @is_consistent() }
+  }
 
 pub Floor is Json
 
 pub fn Floor.new(topic: Str) -> Floor {
   claim result.topic == topic and result.hands.is_empty() and result.record().is_empty()
+  claim result.is_consistent()
 
   Floor { topic }
 }
@@ -51,6 +53,39 @@ pub fn Floor.new(topic: Str) -> Floor {
 pub spec fn Floor.record(self) -> [Turn] {
   @finished.map(speech => speech.turn)
     + (if @speaker is some(speaker) { [speaker.turn] } else { [] })
+}
+
+// A new floor is like this, and every method keeps it so. As claims on the type, these would be
+// tested on each load, and would need a new version of what's saved.
+pub spec fn Floor.is_consistent(self) -> Bool {
+  turns = @record()
+
+  // No hand has had two turns or is still up after its turn, and its number isn't given out again.
+  has_each_hand_once = every j, turn in turns {
+    turn.hand.number < @next_number
+      and (every hand in @hands { hand.number != turn.hand.number })
+      and (every i in 0..j { turns[i].hand.number != turn.hand.number })
+  }
+
+  // Nobody has two hands of one kind up on a topic.
+  has_no_doubles = every a in @hands {
+    every b in @hands {
+      if a.person == b.person and a.kind == b.kind and a.topic == b.topic { a.number == b.number }
+    }
+  }
+
+  // No hand answers a point that's still to come, so the next point cuts off every reply.
+  answers_past_points = every hand in @hands {
+    hand.points_before <= turns.count(turn => turn.kind == :point)
+  }
+
+  has_each_hand_once and has_no_doubles and answers_past_points
+}
+
+pub spec fn Floor.has_hand(self, person: Str, kind: Kind, topic: Str) -> Bool {
+  any hand in @hands {
+    hand.person == person and hand.kind == kind and hand.topic == topic
+  }
 }
 
 pub spec fn Floor.hands_on(self, topic: Str) -> [Hand] {
@@ -84,11 +119,7 @@ pub fn Floor.find_hand(self, person: Str, kind: Kind, topic: Str) -> Hand? {
 // Someone may have one hand of each kind up, so that asking a question doesn't cost their place.
 // Only a new point can be raised for another topic.
 pub fn Floor.raise(edit self, person: Str, kind: Kind, topic: Str, now: Seconds) {
-  spec is_up = any hand in old @hands {
-    hand.person == person and hand.kind == kind and hand.topic == topic
-  }
-
-  spec rises = not is_up and (kind == :point or topic == old @topic)
+  spec rises = not old @has_hand(person, kind, topic) and (kind == :point or topic == old @topic)
   claim @hands.starts_with(old @hands)
   claim @hands.size == old @hands.size + (if rises { 1 } else { 0 })
   claim every hand in @hands[old @hands.size..] {
@@ -111,6 +142,12 @@ pub fn Floor.raise(edit self, person: Str, kind: Kind, topic: Str, now: Seconds)
 
 // Changes what a hand is up for. Here too, only a new point can be for another topic.
 pub fn Floor.mark(edit self, number: Int, kind: Kind, topic: Str) {
+  spec makes_a_double = any hand in old @hands {
+    hand.number == number and (old self).has_hand(hand.person, kind, topic)
+  }
+
+  claim if old @is_consistent() and not makes_a_double { @is_consistent() }
+
   // No hand comes or goes, each is as early as it was, and the others aren't touched.
   claim @hands.size == old @hands.size
   claim every i, hand in old @hands {

@@ -34,6 +34,9 @@ pub type Meeting {
   // For each name, the latest hand that a tap on it raised, as it was then.
   tapped: Map<Text, Unmarked> = Map(),
 }
+  claim every method {
+    if old @is_consistent() { @is_consistent() }
+  }
 
 pub Meeting is Json {
   version = 2
@@ -55,7 +58,24 @@ data MeetingV1 {
 
 pub MeetingV1 is Json
 
+// Each hand and turn belongs to a listed person and topic, so none can drop out of the report.
+pub spec fn Meeting.is_consistent(self) -> Bool {
+  @floor.is_consistent()
+    and @plan.topics.has(@floor.topic)
+    and @fits_in(@plan.people, @plan.topics)
+    and every name, it in @tapped { it.hand.person == name }
+}
+
+pub spec fn Meeting.fits_in(self, people: [Text], topics: [Text]) -> Bool {
+  (every hand in @floor.hands { people.has(hand.person) and topics.has(hand.topic) })
+    and every turn in @floor.record() {
+      people.has(turn.hand.person) and topics.has(turn.hand.topic)
+    }
+}
+
 pub fn Meeting.new(plan: Plan) -> Meeting {
+  claim result.is_consistent()
+
   topics = plan.agenda()
   Meeting { floor: Floor(topics[0]), plan: Plan { ..plan, topics }, clock: Stopwatch() }
 }
@@ -155,6 +175,8 @@ fn Meeting.close(edit self, now: Moment) {
 
 // A person or a topic that this plan leaves out, though a hand or a turn belongs to them.
 pub fn Meeting.missing_from(self, plan: Plan) -> Text? {
+  claim (result is none) == @fits_in(plan.people, plan.agenda())
+
   for hand in @floor.hands + @floor.turns().map(turn => turn.hand) {
     if not plan.people.has(hand.person) { return hand.person }
     if not plan.agenda().has(hand.topic) { return hand.topic }

@@ -27,6 +27,7 @@ pub fn Plan.seconds(self) -> Int { @minutes * 60 }
 // The topics, of which a meeting always has at least one.
 pub fn Plan.agenda(self) -> List<Text> {
   claim not result.is_empty()
+  claim @topics.is_empty() or result == @topics
 
   if @topics.is_empty() { ["Open discussion"] } else { @topics }
 }
