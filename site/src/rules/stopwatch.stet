@@ -6,7 +6,19 @@ import ./hands { Seconds }
 pub type Stopwatch { counted_ms: Size = 0, running_since: Moment? = none }
 pub Stopwatch is Json
 
-pub fn Stopwatch.new() -> Stopwatch { Stopwatch {} }
+// What the clock reads at any moment, in milliseconds.
+pub spec fn Stopwatch.reading(self, at: Moment) -> Int {
+  match @running_since {
+    some(since) if at >= since => @counted_ms + (at - since).ms()
+    else => @counted_ms
+  }
+}
+
+pub fn Stopwatch.new() -> Stopwatch {
+  claim not result.is_running() and every at: Moment { result.reading(at) == 0 }
+
+  Stopwatch {}
+}
 
 pub fn Stopwatch.is_running(self) -> Bool { @running_since is not none }
 
@@ -15,17 +27,33 @@ fn Stopwatch.elapsed_ms(self, now: Moment) -> Size {
   @counted_ms + max((now - since).ms(), 0)
 }
 
-pub fn Stopwatch.elapsed(self, now: Moment) -> Seconds { @elapsed_ms(now) / 1000 }
+pub fn Stopwatch.elapsed(self, now: Moment) -> Seconds {
+  claim result == @reading(now) / 1000
+
+  @elapsed_ms(now) / 1000
+}
 
 pub fn Stopwatch.until_next_second(self, now: Moment) -> Duration {
   Duration.from_ms(1000 - @elapsed_ms(now) % 1000)
 }
 
 pub fn Stopwatch.start(edit self, now: Moment) {
+  // It carries on from where it stopped, and starting it again changes nothing.
+  claim @is_running()
+  claim if old @is_running() {
+    self == old self
+  } else {
+    every later: Moment {
+      if later >= now { @reading(later) == old @reading(now) + (later - now).ms() }
+    }
+  }
+
   if not @is_running() { @running_since = now }
 }
 
 pub fn Stopwatch.stop(edit self, now: Moment) {
+  claim not @is_running() and every at: Moment { @reading(at) == old @reading(now) }
+
   @counted_ms = @elapsed_ms(now)
   @running_since = none
 }
