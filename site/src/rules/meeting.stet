@@ -1,5 +1,6 @@
 // A whole meeting, and what each of the chair's taps does to it.
 import json { Json }
+import ./effects
 import ./fairness { is_queue_for }
 import ./floor { Floor }
 import ./hands { Hand, Kind, Seconds }
@@ -73,6 +74,12 @@ pub spec fn Meeting.fits_in(self, people: [Text], topics: [Text]) -> Bool {
     }
 }
 
+// When a tap on its name raised this hand, if it's that name's latest and is still as it rose.
+pub spec fn Meeting.tapped_at(self, hand: Hand) -> Moment? {
+  it = try @tapped.get(hand.person)
+  if it.hand == hand { it.raised } else { none }
+}
+
 pub fn Meeting.new(plan: Plan) -> Meeting {
   claim result.is_consistent()
 
@@ -83,6 +90,13 @@ pub fn Meeting.new(plan: Plan) -> Meeting {
 pub fn Meeting.queue(self) -> List<Place> {
   // It's for the hands on this topic, after the turns so far, and under the chair's own limit.
   claim is_queue_for(result, @floor.hands_on(@floor.topic), @floor.record(), @plan.reply_limit)
+  claim every place in result {
+    @floor.hands.has(place.turn.hand) and place.turn.hand.topic == @floor.topic
+  }
+
+  claim every hand in @floor.hands {
+    hand.topic != @floor.topic or any place in result { place.turn.hand == hand }
+  }
 
   queue(@floor, @plan.reply_limit)
 }
@@ -112,6 +126,42 @@ pub fn Meeting.clock_tap(self) -> Tap {
 }
 
 pub fn Meeting.apply(edit self, tap: Tap, now: Moment) {
+  spec before = old self
+  spec time = before.clock.elapsed(now)
+  spec is_open = not before.is_over and before.is_consistent()
+
+  claim if is_open and tap is :name(person) and before.plan.people.has(person) {
+    effects.taps_name(before, self, person, now)
+  }
+
+  claim if is_open and tap is :toggle(person, kind, topic) and before.plan.people.has(person) {
+    can_be_up = topic == before.floor.topic or (kind == :point and before.plan.topics.has(topic))
+    if can_be_up { effects.toggles(before, self, person, kind, topic, now) }
+  }
+
+  claim if is_open and tap is :call(hand) and before.floor.hands_on(before.floor.topic).has(hand) {
+    effects.calls(before.floor, @floor, hand, time)
+  }
+
+  claim if is_open and tap is :lower(hand) { effects.lowers(before.floor, @floor, hand) }
+  claim if is_open and tap is :finish | :close { effects.finishes(before.floor, @floor, time) }
+  claim if tap is not :name(_) | :call(_) | :finish | :close {
+    effects.keeps_speeches(before.floor, @floor)
+  }
+
+  claim if before.is_over and tap != :reopen { identical(self, before) }
+
+  // Whatever is tapped in between, each name keeps its five seconds.
+  claim every hand: Hand {
+    if tap != :name(hand.person) { @tapped_at(hand) == before.tapped_at(hand) }
+  }
+
+  // No tap moves the clock, and no turn begins with it stopped.
+  claim @clock.reading(now) == before.clock.reading(now)
+  claim if @floor.record() != before.floor.record() { @clock.is_running() }
+
+  claim effects.loses_no_hand(before.floor, @floor, tap)
+
   if @is_over and tap is not :reopen { return }
 
   match tap {
@@ -130,6 +180,12 @@ pub fn Meeting.apply(edit self, tap: Tap, now: Moment) {
 }
 
 fn Meeting.tap_name(edit self, person: Text, now: Moment) {
+  claim if old @is_consistent() and @plan.people.has(person) {
+    effects.taps_name(old self, self, person, now)
+  }
+
+  claim effects.loses_no_hand(old @floor, @floor, :name(person))
+
   if @floor.is_speaking(person) { return @floor.finish(@clock.elapsed(now)) }
   if @queue().first_where(it => it.turn.hand.person == person) is some(place) {
     return @call(place.turn.hand, now)
@@ -163,6 +219,10 @@ fn Meeting.raise(edit self, person: Text, kind: Kind, topic: Text, now: Moment) 
 
 // The clock starts too, so that a speech isn't lost because the chair forgot it.
 fn Meeting.call(edit self, hand: Hand, now: Moment) {
+  claim if old @floor.hands.has(hand) and hand.topic == @floor.topic {
+    effects.calls(old @floor, @floor, hand, old @clock.elapsed(now))
+  }
+
   @clock.start(now)
   @floor.call(hand.number, @clock.elapsed(now))
 }

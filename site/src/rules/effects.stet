@@ -1,0 +1,103 @@
+// What each tap does, as the README tells the chair. These are only for proofs, and Meeting.apply
+// claims them. `time` is what the meeting's clock reads.
+import ./fairness { kind_taken }
+import ./floor { Floor }
+import ./hands { Hand, Kind, Seconds }
+import ./meeting { Meeting, Tap }
+
+// One hand is added, which is later than the others and answers the latest point.
+spec fn raises(
+  before: Floor,
+  after: Floor,
+  person: Str,
+  kind: Kind,
+  topic: Str,
+  time: Seconds,
+) -> Bool {
+  hand = after.hands.last() else return false
+  after.hands == before.hands + [hand]
+    and hand.person == person
+    and hand.kind == kind
+    and hand.topic == topic
+    and hand.raised_at == time
+    and hand.points_before == before.record().count(turn => turn.kind == :point)
+    and keeps_speeches(before, after)
+}
+
+spec fn marks(before: Floor, after: Floor, hand: Hand, kind: Kind, topic: Text) -> Bool {
+  after.hands == before.hands.map(it => if it == hand { Hand { ..it, kind, topic } } else { it })
+    and keeps_speeches(before, after)
+}
+
+pub spec fn lowers(before: Floor, after: Floor, hand: Hand) -> Bool {
+  after.hands == before.hands.filter(it => it.number != hand.number)
+    and keeps_speeches(before, after)
+}
+
+pub spec fn calls(before: Floor, after: Floor, hand: Hand, time: Seconds) -> Bool {
+  speaker = after.speaker else return false
+  speaker.turn.hand == hand
+    and speaker.turn.kind == kind_taken(hand, before.record())
+    and speaker.start == time
+    and after.finished == before.speeches(time)
+    and after.hands == before.hands.filter(it => it.number != hand.number)
+}
+
+pub spec fn finishes(before: Floor, after: Floor, time: Seconds) -> Bool {
+  after.speaker is none and after.finished == before.speeches(time) and after.hands == before.hands
+}
+
+pub spec fn keeps_speeches(before: Floor, after: Floor) -> Bool {
+  after.speaker == before.speaker and after.finished == before.finished
+}
+
+// A name ends that person's turn, or else calls their first hand in the queue, or else raises a
+// point and starts its five seconds.
+pub spec fn taps_name(before: Meeting, after: Meeting, person: Text, now: Moment) -> Bool {
+  time = before.clock.elapsed(now)
+  if before.floor.speaker?.turn.hand.person == person {
+    finishes(before.floor, after.floor, time)
+  } else if before.queue().first_where(it => it.turn.hand.person == person) is some(place) {
+    calls(before.floor, after.floor, place.turn.hand, time)
+  } else {
+    raises(before.floor, after.floor, person, :point, before.floor.topic, time)
+      and after.floor.hands.last() is some(hand)
+      and after.tapped_at(hand) == now
+  }
+}
+
+// Reply, Procedure or the bookmark lowers such a hand if it's up, or else marks one that's within
+// its five seconds, or else raises another.
+pub spec fn toggles(
+  before: Meeting,
+  after: Meeting,
+  person: Text,
+  kind: Kind,
+  topic: Text,
+  now: Moment,
+) -> Bool {
+  hands = before.floor.hands
+  if hands.first_where(it => it.person == person and it.kind == kind and it.topic == topic)
+      is some(hand) {
+    lowers(before.floor, after.floor, hand)
+  } else if hands.first_where(it => it.person == person and is_fresh(it, before, now))
+      is some(hand) {
+    marks(before.floor, after.floor, hand, kind, topic)
+  } else {
+    raises(before.floor, after.floor, person, kind, topic, before.clock.elapsed(now))
+  }
+}
+
+spec fn is_fresh(hand: Hand, meeting: Meeting, now: Moment) -> Bool {
+  meeting.tapped_at(hand) is some(tapped) and 0s <= now - tapped < 5s
+}
+
+// A hand stays up, as early as it was, until it gets its turn or the chair lowers that very hand.
+pub spec fn loses_no_hand(before: Floor, after: Floor, tap: Tap) -> Bool {
+  every hand in before.hands {
+    (any it in after.hands { Hand { ..it, kind: hand.kind, topic: hand.topic } == hand })
+      or after.speaker?.turn.hand == hand
+      or (tap is :lower(lowered) and lowered.number == hand.number)
+      or tap == :toggle(hand.person, hand.kind, hand.topic)
+  }
+}
