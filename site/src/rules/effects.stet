@@ -4,6 +4,7 @@ import ./fairness { kind_taken }
 import ./floor { Floor }
 import ./hands { Hand, Kind, Seconds }
 import ./meeting { Meeting, Tap }
+import ./plan { Plan }
 
 // One hand is added, which is later than the others and answers the latest point.
 spec fn raises(
@@ -51,6 +52,14 @@ pub spec fn keeps_speeches(before: Floor, after: Floor) -> Bool {
   after.speaker == before.speaker and after.finished == before.finished
 }
 
+// Only procedural questions follow the meeting to another topic.
+pub spec fn keeps_hands(before: Floor, after: Floor) -> Bool {
+  after.hands.size == before.hands.size and every i, hand in before.hands {
+    after.hands[i]
+      == if hand.kind == :procedure { Hand { ..hand, topic: after.topic } } else { hand }
+  }
+}
+
 // A name ends that person's turn, or else calls their first hand in the queue, or else raises a
 // point and starts its five seconds.
 pub spec fn taps_name(before: Meeting, after: Meeting, person: Text, now: Moment) -> Bool {
@@ -90,6 +99,32 @@ pub spec fn toggles(
 
 spec fn is_fresh(hand: Hand, meeting: Meeting, now: Moment) -> Bool {
   meeting.tapped_at(hand) is some(tapped) and 0s <= now - tapped < 5s
+}
+
+// The plan, the topic, the clock and the meeting's end each change at their own taps, and no
+// others.
+pub spec fn steers(before: Meeting, after: Meeting, tap: Tap) -> Bool {
+  is_plan_right = match tap {
+    :replan(plan) if before.fits_in(plan.people, plan.agenda()) => after.plan
+      == Plan { ..plan, topics: plan.agenda() }
+    else => after.plan == before.plan
+  }
+
+  is_topic_right = match tap {
+    :move_to(topic) if before.plan.topics.has(topic) => after.floor.topic == topic
+    :replan(_) if not after.plan.topics.has(before.floor.topic) =>
+      after.plan.topics.first() == after.floor.topic
+    else => after.floor.topic == before.floor.topic
+  }
+
+  is_clock_right = match tap {
+    :run_clock | :call(_) => after.clock.is_running()
+    :stop_clock | :close => not after.clock.is_running()
+    :name(_) if after.floor.record().size > before.floor.record().size => after.clock.is_running()
+    else => after.clock == before.clock
+  }
+
+  is_plan_right and is_topic_right and is_clock_right and after.is_over == (tap == :close)
 }
 
 // A hand stays up, as early as it was, until it gets its turn or the chair lowers that very hand.

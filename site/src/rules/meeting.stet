@@ -81,7 +81,7 @@ pub spec fn Meeting.tapped_at(self, hand: Hand) -> Moment? {
 }
 
 pub fn Meeting.new(plan: Plan) -> Meeting {
-  claim result.is_consistent()
+  claim result.is_consistent() and result.plan == Plan { ..plan, topics: plan.agenda() }
 
   topics = plan.agenda()
   Meeting { floor: Floor(topics[0]), plan: Plan { ..plan, topics }, clock: Stopwatch() }
@@ -149,16 +149,22 @@ pub fn Meeting.apply(edit self, tap: Tap, now: Moment) {
     effects.keeps_speeches(before.floor, @floor)
   }
 
-  claim if before.is_over and tap != :reopen { identical(self, before) }
+  claim if tap is :move_to(_) | :replan(_) | :run_clock | :stop_clock | :reopen {
+    effects.keeps_hands(before.floor, @floor)
+  }
+
+  claim if is_open { effects.steers(before, self, tap) }
+  claim if before.is_over {
+    identical(self, Meeting { ..before, is_over: tap != :reopen })
+  }
 
   // Whatever is tapped in between, each name keeps its five seconds.
   claim every hand: Hand {
     if tap != :name(hand.person) { @tapped_at(hand) == before.tapped_at(hand) }
   }
 
-  // No tap moves the clock, and no turn begins with it stopped.
+  // No tap adds time to the clock, or takes any off.
   claim @clock.reading(now) == before.clock.reading(now)
-  claim if @floor.record() != before.floor.record() { @clock.is_running() }
 
   claim effects.loses_no_hand(before.floor, @floor, tap)
 
