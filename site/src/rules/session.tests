@@ -23,6 +23,56 @@ test "Undo goes back through every queue that there was, and Redo forward" (
   expect session.current == last
 }
 
+type Press = tap(Move) | undo | redo
+
+test "any mix of taps, Undo and Redo moves along a plain list of versions" (presses: List<Press>) {
+  var session = Session(Meeting(small_plan))
+  var versions: List<Version> = [session.current], at = 0
+  for i, press in presses {
+    match press {
+      :tap(move) => {
+        before = copy (versions[at].meeting else panic("no tap removes the meeting"))
+        if session.tap(tap_for(move, before), Moment.epoch() + 3s * i) {
+          at += 1
+          versions.truncate(at)
+          versions.push(session.current)
+        }
+      }
+      :undo => {
+        session.undo()
+        at = max(at - 1, 0)
+      }
+      :redo => {
+        session.redo()
+        at = min(at + 1, versions.size - 1)
+      }
+    }
+
+    expect session.current == versions[at]
+    expect session.can_undo() == (at > 0) and session.can_redo() == (at < versions.size - 1)
+  }
+}
+
+test "in a long meeting, Undo goes back through just the last 500 taps, and Redo forward" {
+  var session = Session(Meeting(small_plan)), versions = List<Version>()
+  for i in 0..520 {
+    versions.push(session.current)
+    session.tap(:name(small_plan.people[i % 4]), Moment.epoch() + 7s * i)
+  }
+
+  last = copy session.current
+  for version in reverse versions[20..] {
+    session.undo()
+    expect session.current == version
+  }
+
+  expect not session.can_undo()
+  for version in versions[21..].list() + [last] {
+    session.redo()
+    expect session.current == version
+  }
+}
+
 test "each step says what it did, and a tap that does nothing is no step" {
   var session = Session(Meeting(small_plan))
   steps: List<(Tap, Text)> = [
