@@ -147,3 +147,39 @@ pub spec fn is_queue_for(places: [Place], hands: [Hand], past: [Turn], limit: In
 
   has_each_hand_once and has_right_kinds and gives_true_reasons and is_in_order
 }
+
+// What the rules are for: wherever a new point is in a queue, no more direct replies than the limit
+// are ahead of it.
+pub proof fn replies_ahead_are_few(
+  places: [Place],
+  hands: [Hand],
+  past: [Turn],
+  limit: Size,
+  at: Size,
+  ahead: Size,
+) {
+  require is_queue_for(places, hands, past, limit)
+  require ahead <= at < places.size and places[at].turn.hand.kind == :point
+  require every place in places {
+    place.turn.hand.topic == places[at].turn.hand.topic
+      and place.turn.hand.points_before <= past.count(turn => turn.kind == :point)
+  }
+
+  claim places[..ahead].count(place => place.turn.kind == :reply) <= limit
+
+  if ahead == 0 { return }
+  replies_ahead_are_few(places, hands, past, limit, at, ahead - 1)
+  turns = places.map(place => place.turn)
+  front = turns[..ahead - 1]
+  latest = turns[ahead - 1]
+  if latest.kind == :reply {
+    prove latest.kind == kind_taken(latest.hand, past + front)
+    prove front.count(turn => turn.kind == :point) == 0
+    prove every turn in front { turn.kind != :point and turn.hand.topic == latest.hand.topic }
+    prove is_fair(past + front, latest.hand, turns[at].hand, limit)
+    chain = front.filter(turn => turn.hand.topic == latest.hand.topic and turn.kind != :procedure)
+    prove every turn in chain { turn.kind == :reply }
+    prove chain.size == front.count(turn => turn.kind == :reply)
+    prove chain.size < limit
+  }
+}

@@ -1,7 +1,7 @@
 // A whole meeting, and what each of the chair's taps does to it.
 import json { Json }
 import ./effects
-import ./fairness { is_queue_for }
+import ./fairness { is_queue_for, replies_ahead_are_few }
 import ./floor { Floor }
 import ./hands { Hand, Kind, Seconds }
 import ./plan { Plan }
@@ -96,6 +96,22 @@ pub fn Meeting.queue(self) -> List<Place> {
 
   claim every hand in @floor.hands {
     hand.topic != @floor.topic or any place in result { place.turn.hand == hand }
+  }
+
+  // Nobody with a new point waits behind more direct replies than the chair allows.
+  claim every at in 0..result.size {
+    if @is_consistent() and result[at].turn.hand.kind == :point {
+      result[..at].count(place => place.turn.kind == :reply) <= @plan.reply_limit
+    }
+  } by {
+    replies_ahead_are_few(
+      result,
+      @floor.hands_on(@floor.topic),
+      @floor.record(),
+      @plan.reply_limit,
+      at,
+      at,
+    )
   }
 
   queue(@floor, @plan.reply_limit)

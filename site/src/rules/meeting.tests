@@ -87,6 +87,30 @@ test "a new plan can't drop a person or a topic that's in use" {
   expect after([(0s, :replan(Plan { ..example, topics: [] }))]).floor.topic == "Open discussion"
 }
 
+test "two people who always answer back get just the limit of replies while a third waits" {
+  (limit, have_points_too) = (each(1..=9), each(false, true))
+  var meeting = Meeting(Plan { ..example, reply_limit: limit })
+
+  // Cy has spoken already and has the latest hand, so nothing but the limit is on Cy's side.
+  for name in ["Cy", "Cy", "Bo", "Bo", "Ana", "Ana"] { meeting.apply(:name(name), start) }
+  for name in ["Ana", "Bo"] {
+    if have_points_too { meeting.apply(:toggle(name, :point, "Rent"), start) }
+  }
+
+  meeting.apply(:name("Cy"), start)
+  for _ in 0..=limit + (if have_points_too { 2 } else { 0 }) {
+    listener = if meeting.floor.is_speaking("Ana") { "Bo" } else { "Ana" }
+    if meeting.floor.find_hand(listener, :reply, "Rent") is none {
+      meeting.apply(:toggle(listener, :reply, "Rent"), start)
+    }
+
+    meeting.apply(:call(meeting.queue()[0].turn.hand), start)
+  }
+
+  expect meeting.floor.is_speaking("Cy")
+  expect meeting.floor.turns().count(turn => turn.hand.kind == :reply) == limit
+}
+
 test "calling the next hand again and again follows the queue that was shown" (moves: List<Move>) {
   var meeting = Meeting(small_plan)
   for i, move in moves { meeting.apply(tap_for(move, meeting), start + 3s * i) }

@@ -11,6 +11,7 @@ pub const small_plan = Plan {
 
 pub type Person = ana | bo | cy | di
 pub type Topic = rent | roof
+pub type SmallLimit = Int where 1 <= it <= 3
 
 pub type Move =
   | name(Person)
@@ -21,7 +22,9 @@ pub type Move =
   | finish
   | move_to(Topic)
   | pause
+  | resume
   | drop(Person)
+  | limit_replies(SmallLimit)
 
 pub fn tap_for(move: Move, meeting: Meeting) -> Tap {
   next = meeting.queue().first().map(place => copy place.turn.hand)
@@ -34,6 +37,8 @@ pub fn tap_for(move: Move, meeting: Meeting) -> Tap {
     :finish => :finish
     :move_to(topic) => :move_to(topic.name)
     :pause => :stop_clock
+    :resume => :run_clock
+    :limit_replies(limit) => :replan(Plan { ..meeting.plan, reply_limit: limit })
     :drop(person) =>
       :replan(Plan { ..small_plan, people: small_plan.people.filter(name => name != person.name) })
   }
