@@ -1,0 +1,99 @@
+Every reply is taken as a point | rules/hands.stet | prove
+- kind: if @is_late_reply(turns) {
++ kind: if @is_late_reply(turns) or @kind == :reply {
+
+A reply is late as soon as it rises | rules/hands.stet | prove
+- @points_before < points_made(turns)
++ @points_before <= points_made(turns)
+
+A cut-off reply is never a new voice | rules/order.stet | prove
+- if has_spoken(turns, hand.person) {
++ if hand.kind == :reply or has_spoken(turns, hand.person) {
+
+A cut-off reply loses every tie with a point | rules/order.stet | prove
+- reply_limit)), hand.number))
++ reply_limit)), Int(hand.kind), hand.number))
+
+A reason leaves out those in front | rules/queue.stet | prove
+- standing(turn.hand, all[..past.size + i], reply_limit)
++ standing(turn.hand, past, reply_limit)
+
+The queue ignores the chair's limit | rules/meeting.stet | prove
+- queue(@floor, @plan.reply_limit)
++ queue(@floor, 9)
+
+Earlier topics are forecast too | rules/meeting.stet | prove
+- queue_through(@floor, @plan.topics_after(@floor.topic),
++ queue_through(@floor, @plan.topics.filter(it => it != @floor.topic),
+
+A later topic forgets who speaks before it | rules/queue.stet | prove
+- past = floor.turns() + places.map(place => place.turn)
++ past = floor.turns()
+
+The forecast doesn't wait for the speaker | rules/forecast.stet | prove
+- schedule(timed, floor_free_at(meeting, now),
++ schedule(timed, now,
+
+A cut-off reply is expected to be brief | rules/forecast.stet | prove
+- (place, expected_length(place.turn.kind,
++ (place, expected_length(place.turn.hand.kind,
+
+A question has a point's allowance | rules/plan.stet | prove
+- if kind == :point {
++ if kind != :reply {
+
+The advice is shorter than it needs to be | rules/forecast.stet | prove
+- share - share % 5
++ share - share % 10
+
+The report forgets parked hands | rules/meeting.stet | prove
+- tally(person, speeches, @floor.hands)
++ tally(person, speeches, @floor.hands.filter(it => it.topic == @floor.topic))
+
+A reply answers the last finished point | rules/floor.stet | prove
+- points_made(@turns())
++ points_made(@finished.map(it => it.turn))
+
+Calling someone drops the speech before | rules/floor.stet | prove
+-   @finish(now)
++   @speaker = none
+
+A finished speech goes on | rules/floor.stet | prove
+- if @speaker.take() is
++ if @speaker is
+
+A speech is timed from when its hand rose | rules/floor.stet | prove
+- max(now - @start, 0)
++ max(now - @turn.hand.raised_at, 0)
+
+Numbers start again when no hand is up | rules/floor.stet | prove
+-   @topic = topic
++   @topic = topic; if @hands.is_empty() { @next_number = 0 }
+
+A name has six seconds | rules/meeting.stet | prove
+- marking_time = 5s
++ marking_time = 6s
+
+A name calls that person's last hand | rules/meeting.stet | prove
+- @queue().first_where(
++ @queue().last_where(
+
+Someone who has spoken can be removed | rules/meeting.stet | prove
+- @floor.hands + @floor.turns().map(turn => turn.hand)
++ @floor.hands
+
+Each call restarts a running clock | rules/stopwatch.stet | prove
+- if not @is_running() { @running_since = now }
++ @running_since = now
+
+Only the last tap can be undone | rules/session.stet | prove
+-   @history.record(replace(
++   @history.clear(); @history.record(replace(
+
+Undo goes back only 499 taps | rules/session.stet | prove
+- max_steps: 500
++ max_steps: 499
+
+Redo goes forward twice | rules/session.stet | prove
+- { @history.redo(edit @current) }
++ { for _ in 0..2 { @history.redo(edit @current) } }
