@@ -40,7 +40,7 @@ pub fn queued(tab: BrowserTab) -> Text { tab.texts(css(".queue b")).join(" ") }
 
 // Each place in the queue, with the reason for it.
 pub fn places(tab: BrowserTab) -> List<Text> {
-  tab.texts(css(".queue b, .queue .reason")).chunks(2).map(pair => pair.join(": "))
+  tab.texts(css(".queue b, .queue small:not(.wait)")).chunks(2).map(pair => pair.join(": "))
 }
 
 // Ana speaks for 1:00 and 0:15, and Bo for 1:45. After a silence of 0:20, the meeting ends with

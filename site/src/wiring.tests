@@ -1,0 +1,110 @@
+// The proofs stop at the rules. This makes the same moves on the page and on a bare Meeting, and
+// checks that what the chair and the room see is what was proved.
+import random
+import test_tabs { BrowserTab, css, open_tab, wait }
+import ./rules/forecast { forecast }
+import ./rules/hands { Kind }
+import ./rules/meeting { Meeting }
+import ./rules/random_taps { Move, Person, small_plan, tap_for }
+import ./steps { fill_in, places, tap_names }
+import ./words { reason_for, wait_for }
+
+with test_tabs
+
+fn open_small_plan() -> BrowserTab {
+  tab = fill_in(small_plan.people.join(", "))
+  tab.type("Minutes in all", "{small_plan.minutes}")
+  for topic in small_plan.topics {
+    tab.type("Topics", topic)
+    tab.press("enter")
+  }
+
+  tab.click("Open the floor")
+  tab
+}
+
+fn toggle_point(tab: BrowserTab, person: Str, topic: Str, here: Str) {
+  tab.click("Park: {person}")
+  tab.click(if topic == here { "New point on this topic" } else { "Park for “{topic}”" })
+}
+
+// Returns false if the page has no control for the move, or it isn't tried here.
+fn make(move: Move, tab: BrowserTab, meeting: Meeting) -> Bool {
+  here = meeting.floor.topic
+  match move {
+    :name(person) => tap_names(tab, person.name)
+    :mark(person, :reply) => tab.click("Reply: {person.name}")
+    :mark(person, :procedure) => tab.click("Procedure: {person.name}")
+    :mark(person, :point) => toggle_point(tab, person.name, here, here)
+    :park(person, topic) => toggle_point(tab, person.name, topic.name, here)
+    :call_next | :lower_next if meeting.queue().is_empty() => return false
+    :call_next => tab.press("n")
+    :lower_next => {
+      hand = meeting.queue()[0].turn.hand
+      tab.click("Lower {hand.person}'s {hand.kind.label.lower_ascii()}")
+    }
+    :finish => tab.press("f")
+    :move_to(topic) => tab.click(css("[role=tab] span", text: topic.name))
+    :pause | :resume => if meeting.clock.is_running() == (move == :pause) { tab.press("p") }
+    :drop(_) => return false
+    :limit_replies(limit) => {
+      tab.click("Settings")
+      tab.type("Replies in a row", "{limit}")
+      tab.click("Save")
+    }
+  }
+
+  true
+}
+
+fn expect_shown(meeting: Meeting, now: Moment, chair: BrowserTab, room: BrowserTab) {
+  queue = meeting.queue()
+  lines = queue.map(place => "{place.turn.hand.person}: {reason_for(place)}")
+  elapsed = meeting.clock.elapsed(now)
+  slots = forecast(meeting, meeting.places_ahead(), elapsed)
+  waits = slots.map(slot => wait_for(slot, elapsed))
+  speaker = meeting.floor.speaker?.turn.hand.person else "The floor is open"
+  next = queue.first().map(place => "Next: {place.turn.hand.person}") else "Nobody is waiting"
+
+  expect places(chair) == lines and chair.texts(css(".wait")) == waits
+  expect chair.texts(css(".parked b")) == slots[queue.size..].map(it => it.place.turn.hand.person)
+  expect chair.texts(css(".now h2, button.next")) == [speaker, next]
+
+  shown = min(queue.size, 5)
+  expect places(room) == lines[..shown] and room.texts(css(".wait")) == waits[..shown]
+  expect room.texts(css("h1, .now h2")) == [meeting.floor.topic, speaker]
+}
+
+// The moves that raise a hand are the likeliest, so that the queue fills.
+fn choices() -> List<Move> {
+  var moves: List<Move> = [
+    :call_next, :call_next, :call_next, :lower_next, :finish, :pause, :resume,
+    :move_to(:rent), :move_to(:roof), :limit_replies(1), :limit_replies(2),
+  ]
+  for person in Person.all {
+    moves += [Move.name(person), :park(person, :roof), :mark(person, :reply)]
+    moves += Kind.all.map(kind => Move.mark(person, kind))
+  }
+
+  moves
+}
+
+// This is one long meeting, since opening the page for each of many generated ones takes minutes.
+test "through a long meeting, the chair and the room see the rules' queue and forecast" {
+  set_time_limit(120s)
+  room = open_tab("/?view=room")
+  chair = open_small_plan()
+  moves = choices()
+  var meeting = Meeting(small_plan), dice = random.new(3), reasons = Set<Text>()
+  for _ in 0..80 {
+    move = moves[dice.below(moves.size)]
+    if not make(move, chair, meeting) { continue }
+    meeting.apply(tap_for(move, meeting), Clock.now())
+    wait(2s)
+    expect_shown(meeting, Clock.now(), chair, room)
+    for place in meeting.queue() { reasons.add(reason_for(place)) }
+  }
+
+  // The seed was picked so that every reason comes up.
+  expect reasons.size == 7
+}
