@@ -19,6 +19,7 @@ test "the queue and the tiles show each place, and why" {
   expect queued(tab) == "Cy Bo Di Ana"
   expect tab.texts(css(".reason"))
     == ["Procedural question", "Direct reply", "New point · new voice", "New point · another turn"]
+  expect tab.texts(css(".queue .position")) == ["1", "2", "3", "4"]
   expect tab.texts(css(".tile .position")) == ["4", "2", "1", "3"]
   expect tab.texts(css(".tile small"))[..2] == ["Spoke for 1:05", "Not heard yet"]
 }
@@ -43,7 +44,7 @@ test "two people whose cut-off replies were taken as points still have all their
   tap_names(tab, "Flo")
   for name in ["Bo", "Cy", "Di", "Ed"] { tab.click("Reply: {name}") }
   for name in ["Bo", "Cy", "Flo", "Di", "Ed"] { tab.click("Next: {name}") }
-  expect tab.texts(css(".now p"))[..2] == ["New point", "Replies: 0 of 2"]
+  expect tab.texts(css(".now p")) == ["New point", "Replies: 0 of 2", "0:00 of 2:00"]
 
   tap_names(tab, "Gus")
   for name in ["Di", "Ed"] {
@@ -97,4 +98,5 @@ test "the chair's own limit and allowances are the ones that count" {
   expect tab.texts(css(".reason")) == ["Direct reply", "Reply held · limit reached"]
   tap_names(tab, "Di Bo")
   expect tab.texts(css(".length")) == ["0:00 of 0:20"] and tab.is_visible("Next: Di")
+  expect tab.is_visible("Replies: 1 of 1")
 }

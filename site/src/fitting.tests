@@ -23,6 +23,7 @@ test "people drop out as a speaker runs over" {
   tab = crowded()
   wait(160s)
   expect tab.texts(css(".wait, .cutoff")) == ["soon", "Time runs out", "cut short", "won't fit"]
+  expect tab.texts(css(".misfit b")) == ["Cy", "Di"]
   wait(150s)
   expect tab.texts(css(".outlook > *")) == ["0 of 3 hands will fit"]
   expect tab.texts(role(:timer)) == ["0:10 over"]

@@ -1,5 +1,5 @@
 import test_tabs { css, open_tab }
-import ./steps { open_meeting, queued, tap_names }
+import ./steps { meeting_led_by, move_to, open_meeting, queued, tap_names }
 
 with test_tabs
 
@@ -33,4 +33,24 @@ test "keys do nothing on the room's display, or behind the settings" {
   tab.press_in("Cancel", "n")
   tab.click("Cancel")
   expect queued(tab) == "Bo"
+}
+
+test "N follows the queue and not the order of the hands, and can be undone and redone" {
+  tab = meeting_led_by("Ana")
+  tap_names(tab, "Ana Ana Bo")
+  for (key, left) in [("n", "Ana"), ("ctrl+z", "Bo Ana"), ("ctrl+shift+z", "Ana")] {
+    tab.press(key)
+    expect queued(tab) == left
+  }
+}
+
+test "typing a name raises a hand on the current topic, and typing it again starts the turn" {
+  tab = meeting_led_by("Ana")
+  move_to(tab, "Roof")
+  for (speaker, waiting) in [("Ana", "Cy"), ("Cy", "")] {
+    tab.press("/")
+    tab.type(css("dialog input"), "cy point")
+    tab.press("enter")
+    expect tab.texts(css(".now h2")) == [speaker] and queued(tab) == waiting
+  }
 }

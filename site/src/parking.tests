@@ -1,5 +1,5 @@
 import test_tabs { BrowserTab, css }
-import ./steps { fill_in, queued, tap_names }
+import ./steps { fill_in, meeting_led_by, move_to, queued, tap_names }
 
 with test_tabs
 
@@ -28,7 +28,7 @@ test "a parked hand stays out of the queue until its topic comes up" {
   expect queued(tab) == "Ana Bo"
   expect tab.texts(css(".parked b, .parked .wait")) == ["Cy", "in 4 min"]
   expect tab.texts(css("[role=tab] .badge")) == ["2 hands", "1 hand"]
-  tab.click(css("[role=tab] span", text: "Roof"))
+  move_to(tab, "Roof")
   tap_names(tab, "Bo")
   expect queued(tab) == "Cy Bo"
   for _ in 0..2 { tab.click("Undo") }
@@ -41,4 +41,24 @@ test "the agenda can be put in another order" {
   tab.drag(css(".topic", text: "Roof"), css(".topic", text: "Rent"))
   tab.click("Save")
   expect tab.texts(css("[role=tab]")) == ["Roof", "Rent"]
+}
+
+test "a parked hand shows on its bookmark, and can't be started" {
+  tab = meeting_led_by("Ana")
+  for button in ["Park: Cy", "Park for “Roof”"] { tab.click(button) }
+  expect tab.is_disabled("Start Cy's point on Roof") and tab.is_disabled("Nobody is waiting")
+
+  tap_names(tab, "Bo")
+  expect tab.count(css(".park.parked")) == 1
+  tab.click("Park: Cy")
+  expect tab.is_checked("Park for “Roof”") and not tab.is_checked("New point on this topic")
+}
+
+test "each topic shows its own count of replies" {
+  tab = meeting_led_by("Ana")
+  for button in ["Reply: Bo", "Next: Bo"] { tab.click(button) }
+  for (topic, count) in [("Roof", 0), ("Rent", 1)] {
+    move_to(tab, topic)
+    expect tab.is_visible("Replies: {count} of 2")
+  }
 }

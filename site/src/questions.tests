@@ -25,6 +25,7 @@ test "a newcomer keeps her place before, during and after her question" {
   tab = with_a_question()
   points = ["Ana", "Bo", "Cy"].map(name => "{name}: New point · new voice")
   expect places(tab) == ["Ana: Procedural question"] + points
+  expect tab.texts(css(".tile .position")) == ["1", "3", "4"]
   for button in ["Next: Ana", "Finish"] {
     tab.click(button)
     expect places(tab) == points

@@ -71,3 +71,14 @@ test "someone whose hand is up can't be removed, and Cancel forgets the attempt"
   tab.click("Save")
   expect tab.texts(css(".tile b")) == ["Ana", "Cy", "Di"]
 }
+
+test "a new limit on replies reorders the queue at once, and can be undone" {
+  tab = open_meeting()
+  tap_names(tab, "Ana Ana Di")
+  for button in ["Reply: Bo", "Reply: Cy", "Settings"] { tab.click(button) }
+  tab.type("Replies in a row", "1")
+  tab.click("Save")
+  expect queued(tab) == "Bo Di Cy"
+  tab.click("Undo")
+  expect queued(tab) == "Bo Cy Di"
+}

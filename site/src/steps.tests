@@ -31,6 +31,8 @@ pub fn tap_names(tab: BrowserTab, names: Str) {
   for name in names.words() { tab.click(css(".tile .name b", text: name)) }
 }
 
+pub fn move_to(tab: BrowserTab, topic: Str) { tab.click(css("[role=tab] span", text: topic)) }
+
 pub fn speak(tab: BrowserTab, name: Str, length: Duration) {
   tab.click("{name}: start speaking")
   wait(length)

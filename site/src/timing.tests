@@ -54,3 +54,11 @@ test "undoing a wrong start puts the hand back, and the old speaker carries on" 
   tab.reload()
   expect queued(tab) == "Cy Bo Di"
 }
+
+test "what's been redone outlasts a reload" {
+  tab = open_meeting()
+  tap_names(tab, "Cy Ana Bo")
+  for button in ["Undo", "Undo", "Redo"] { tab.click(button) }
+  tab.reload()
+  expect queued(tab) == "Cy Ana"
+}

@@ -6,7 +6,7 @@ import ./rules/forecast { forecast }
 import ./rules/hands { Kind }
 import ./rules/meeting { Meeting }
 import ./rules/random_taps { Move, Person, small_plan, tap_for }
-import ./steps { fill_in, places, tap_names }
+import ./steps { fill_in, move_to, places, tap_names }
 import ./words { reason_for, wait_for }
 
 with test_tabs
@@ -44,7 +44,7 @@ fn make(move: Move, tab: BrowserTab, meeting: Meeting) -> Bool {
       tab.click("Lower {hand.person}'s {hand.kind.label.lower_ascii()}")
     }
     :finish => tab.press("f")
-    :move_to(topic) => tab.click(css("[role=tab] span", text: topic.name))
+    :move_to(topic) => move_to(tab, topic.name)
     :pause | :resume => if meeting.clock.is_running() == (move == :pause) { tab.press("p") }
     :drop(_) => return false
     :limit_replies(limit) => {
