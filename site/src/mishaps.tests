@@ -36,6 +36,14 @@ test "a meeting that the first version saved opens, and its last hand can still 
   expect places(tab) == ["Ana: Direct reply", "Bo: Direct reply", "Cy: New point · new voice"]
 }
 
+test "a saved meeting whose hands are misnumbered isn't opened" {
+  (right, wrong) = each((`"number":2`, `"number":3`), (`"next_number":4`, `"next_number":3`))
+  tab = open_tab("/")
+  tab.store(:unsent, "meeting", saved_by_version_1.replace(right, wrong))
+  tab.reload()
+  expect tab.is_visible("Open the floor")
+}
+
 test "the meeting carries on when the browser's storage is full" {
   tab = open_meeting()
   tab.set_storage_full(true)

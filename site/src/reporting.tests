@@ -1,5 +1,5 @@
 import test_tabs { css, role, wait }
-import ./steps { finished_meeting, open_meeting, queued, tap_names }
+import ./steps { finished_meeting, meeting_led_by, move_to, open_meeting, queued, tap_names }
 
 with test_tabs
 
@@ -17,6 +17,21 @@ test "the report has each person's time, and who was never reached" {
     == ["Cy", "New point · Open discussion · waited 2:20"]
   expect tab.attribute(css(".spoken.kind-reply"), "style") == "left: 82.5%; width: 7.5%;"
   expect tab.texts(css(".had-more b")) == ["Bo"]
+}
+
+test "the report counts hands that are parked, or were left on another topic" {
+  tab = meeting_led_by("Ana")
+  tap_names(tab, "Bo")
+  for button in ["Park: Ana", "Park for “Roof”", "Park: Cy", "Park for “Roof”"] {
+    tab.click(button)
+  }
+
+  wait(45s)
+  move_to(tab, each("Rent", "Roof"))
+  tab.click("End meeting")
+  expect tab.texts(css(".unreached b, .unreached small"))
+    == ["Bo", "New point · Rent · waited 0:45", "Cy", "New point · Roof · waited 0:45"]
+  expect tab.texts(css(".had-more b, .had-more small")) == ["Ana", "New point · Roof · waited 0:45"]
 }
 
 test "a meeting in which nobody spoke still has a report" {
@@ -41,6 +56,17 @@ test "a new meeting asks first, and keeps the names but not their turns" {
   tab.click("Start again")
   tab.click("Open the floor")
   expect tab.texts(css(".tile small")) == List.filled(4, "Not heard yet")
+}
+
+test "time that was added is in the report and in the next meeting's form" {
+  tab = open_meeting()
+  tab.click("Settings")
+  tab.type("Minutes in all", "55")
+  for button in ["Save", "End meeting"] { tab.click(button) }
+  expect tab.is_visible("Time used, of 55 min")
+
+  for button in ["New meeting", "Start again"] { tab.click(button) }
+  expect tab.value("Minutes in all") == "55"
 }
 
 test "ending by mistake can be undone, without cutting the speaker off" {

@@ -1,3 +1,4 @@
+import ./plan { Plan }
 import ./random_taps { Move, small_plan, tap_for }
 
 test "Undo goes back through every queue that there was, and Redo forward" (
@@ -85,6 +86,16 @@ test "each step says what it did, and a tap that does nothing is no step" {
     (:toggle("bo", :point, "roof"), "bo is parked for “roof”"),
     (:toggle("bo", :point, "roof"), "bo lowered a hand"),
     (:finish, "bo lowered a hand"),
+    (:name("bo"), "bo has a new point"),
+    (:name("bo"), "bo started speaking"),
+    (:toggle("cy", :procedure, "rent"), "cy has a procedural question"),
+    (:name("cy"), "cy started speaking"),
+    (:stop_clock, "Paused the clock"),
+    (:run_clock, "Started the clock"),
+    (:move_to("roof"), "Moved to “roof”"),
+    (:replan(Plan { ..small_plan, minutes: 20 }), "Changed the settings"),
+    (:close, "Ended the meeting"),
+    (:reopen, "Reopened the meeting"),
   ]
   for (tap, caption) in steps {
     session.tap(tap, Moment.epoch())
