@@ -45,6 +45,7 @@ test "two people whose cut-off replies were taken as points still have all their
   for name in ["Bo", "Cy", "Di", "Ed"] { tab.click("Reply: {name}") }
   for name in ["Bo", "Cy", "Flo", "Di", "Ed"] { tab.click("Next: {name}") }
   expect tab.texts(css(".now p")) == ["New point", "Replies: 0 of 2", "0:00 of 2:00"]
+  expect tab.count(css(".spoken.kind-reply")) == 2 and tab.count(css(".spoken.kind-point")) == 4
 
   tap_names(tab, "Gus")
   for name in ["Di", "Ed"] {

@@ -1,5 +1,5 @@
 import test_tabs { BrowserTab, css, role, wait }
-import ./steps { fill_in, tap_names }
+import ./steps { fill_in, meeting_led_by, tap_names }
 
 with test_tabs
 
@@ -34,6 +34,17 @@ test "a brisk speaker makes room for everyone" {
   wait(30s)
   tab.click("Finish")
   expect tab.texts(css(".outlook > *")) == ["Everyone will fit", "1:00 to spare"]
+}
+
+test "a parked hand that won't fit is counted in the outlook" {
+  tab = meeting_led_by("Ana")
+  for button in ["Bo: raise a new point", "Park: Cy", "Park for “Roof”", "Settings"] {
+    tab.click(button)
+  }
+
+  tab.type("Minutes in all", "5")
+  tab.click("Save")
+  expect tab.texts(css(".outlook > *")) == ["1 of 2 hands will fit", "All would, at 1:30 a point"]
 }
 
 test "the timeline draws each turn to scale, and hatches what's past the deadline" {

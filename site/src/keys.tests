@@ -44,6 +44,12 @@ test "N follows the queue and not the order of the hands, and can be undone and 
   }
 }
 
+test "P starts a clock that's stopped" {
+  tab = open_meeting()
+  tab.press("p")
+  expect tab.is_visible("Pause the clock")
+}
+
 test "typing a name raises a hand on the current topic, and typing it again starts the turn" {
   tab = meeting_led_by("Ana")
   move_to(tab, "Roof")

@@ -1,5 +1,7 @@
 import test_tabs { css, role, wait }
-import ./steps { finished_meeting, meeting_led_by, move_to, open_meeting, queued, tap_names }
+import ./steps {
+  fill_in, finished_meeting, meeting_led_by, move_to, open_meeting, queued, tap_names,
+}
 
 with test_tabs
 
@@ -90,4 +92,12 @@ test "the report can be copied or downloaded" {
     """
   tab.click("CSV")
   expect tab.downloads().size == 1
+}
+
+test "a meeting as large as the sample is copied under its own title, and not erased unasked" {
+  tab = fill_in(List.filled_by(20, i => "Guest {i}").join(", "))
+  tab.type("Meeting", "Tenants")
+  for button in ["Open the floor", "End meeting", "Copy", "New meeting"] { tab.click(button) }
+  expect tab.copied()?.lines().first() == "Tenants: speaking time"
+  expect tab.is_visible("Start a new meeting?")
 }

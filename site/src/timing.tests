@@ -39,6 +39,13 @@ test "a double click doesn't use up the next person's turn" {
   expect queued(tab) == "Bo" and tab.is_visible("Ana: finish")
 }
 
+test "a double click in the queue doesn't reach the hand that moves up" {
+  tab = open_meeting()
+  tap_names(tab, "Di Di Ana Bo Cy")
+  tab.double_click(each("Start Ana's new point", "Lower Ana's new point"))
+  expect queued(tab) == "Bo Cy"
+}
+
 test "undoing a wrong start puts the hand back, and the old speaker carries on" {
   tab = open_meeting()
   tap_names(tab, "Ana Cy Bo Di")

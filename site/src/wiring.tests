@@ -5,7 +5,7 @@ import test_tabs { BrowserTab, css, open_tab, wait }
 import ./rules/forecast { forecast }
 import ./rules/hands { Kind }
 import ./rules/meeting { Meeting }
-import ./rules/random_taps { Move, Person, small_plan, tap_for }
+import ./rules/random_taps { Move, Person, Topic, small_plan, tap_for }
 import ./steps { fill_in, move_to, places, tap_names }
 import ./words { reason_for, wait_for }
 
@@ -75,18 +75,24 @@ fn expect_shown(meeting: Meeting, now: Moment, chair: BrowserTab, room: BrowserT
   expect room.texts(css("h1, .now h2")) == [meeting.floor.topic, speaker]
 }
 
-// The moves that raise a hand are the likeliest, so that the queue fills.
-fn choices() -> List<Move> {
-  var moves: List<Move> = [
-    :call_next, :call_next, :call_next, :lower_next, :finish, :pause, :resume,
-    :move_to(:rent), :move_to(:roof), :limit_replies(1), :limit_replies(2),
+// Each move is made on each topic, in a shuffled order.
+fn shuffled_moves(seed: u64) -> List<Move> {
+  var deck: List<Move> = [
+    :lower_next, :finish, :pause, :resume, :limit_replies(1), :limit_replies(2),
   ]
   for person in Person.all {
-    moves += [Move.name(person), :park(person, :roof), :mark(person, :reply)]
-    moves += Kind.all.map(kind => Move.mark(person, kind))
+    deck += [Move.call_next, :name(person), :park(person, :roof), :mark(person, :reply)]
+    deck += Kind.all.map(kind => Move.mark(person, kind))
   }
 
-  moves
+  var moves = List<Move>(), dice = random.new(seed)
+  for topic in Topic.all {
+    dice.shuffle(edit deck)
+    moves.push(:move_to(topic))
+    moves.extend(deck)
+  }
+
+  moves + [Move.move_to(:rent)]
 }
 
 // This is one long meeting, since opening the page for each of many generated ones takes minutes.
@@ -94,10 +100,8 @@ test "through a long meeting, the chair and the room see the rules' queue and fo
   set_time_limit(120s)
   room = open_tab("/?view=room")
   chair = open_small_plan()
-  moves = choices()
-  var meeting = Meeting(small_plan), dice = random.new(3), reasons = Set<Text>()
-  for _ in 0..80 {
-    move = moves[dice.below(moves.size)]
+  var meeting = Meeting(small_plan), reasons = Set<Text>()
+  for move in shuffled_moves(1) {
     if not make(move, chair, meeting) { continue }
     meeting.apply(tap_for(move, meeting), Clock.now())
     wait(2s)
