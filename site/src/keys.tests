@@ -38,9 +38,13 @@ test "keys do nothing on the room's display, or behind the settings" {
 test "N follows the queue and not the order of the hands, and can be undone and redone" {
   tab = meeting_led_by("Ana")
   tap_names(tab, "Ana Ana Bo")
-  for (key, left) in [("n", "Ana"), ("ctrl+z", "Bo Ana"), ("ctrl+shift+z", "Ana")] {
+  for (key, speaker, waiting) in [
+    ("n", "Bo", "Ana"),
+    ("ctrl+z", "The floor is open", "Bo Ana"),
+    ("ctrl+shift+z", "Bo", "Ana"),
+  ] {
     tab.press(key)
-    expect queued(tab) == left
+    expect tab.texts(css(".now h2")) == [speaker] and queued(tab) == waiting
   }
 }
 

@@ -1,0 +1,191 @@
+The queue takes in parked hands | state.stet | parking.tests
+- queue = @meeting?.queue()
++ queue = @meeting?.places_ahead()
+
+The forecast leaves out parked hands | state.stet | parking.tests
+- forecast(it, @places_ahead, @elapsed)
++ forecast(it, @places_ahead[..@queue.size], @elapsed)
+
+The forecast ignores the clock | state.stet | fitting.tests
+- @places_ahead, @elapsed)
++ @places_ahead, 0)
+
+Undo isn't saved | state.stet | timing.tests
+-   @session.undo()
++   @session.undo(); if @can_redo { return }
+
+Redo isn't saved | state.stet | timing.tests
+-   @session.redo()
++   @session.redo(); if @can_undo { return }
+
+A new meeting forgets changes to the settings | state.stet | reporting.tests
+- and not is_sample(ended) {
++ and not is_sample(ended) and not ended.is_over {
+
+Next calls the earliest hand | views/speaker.stet | chairing.tests
+- state.queue.first()?.turn.hand
++ meeting.floor.hands.first()
+
+Next offers a parked hand | views/speaker.stet | parking.tests
+- state.queue.first()?.turn.hand
++ state.slots.first()?.place.turn.hand
+
+The count of replies is the first topic's | views/speaker.stet | parking.tests
+- meeting.floor.turns(), meeting.floor.topic)
++ meeting.floor.turns(), meeting.plan.topics[0])
+
+The speaker's card ignores the chair's limit | views/speaker.stet | chairing.tests
+- of {meeting.plan.reply_limit}
++ of 2
+
+A cut-off reply gets a reply's allowance | views/speaker.stet | chairing.tests
+- @speech?.turn.kind else
++ @speech?.turn.hand.kind else
+
+N calls the earliest hand | views/keyboard.stet | keys.tests
+- meeting.queue().first()
++ meeting.queue().min_by(it => it.turn.hand.number)
+
+The key for Redo undoes | views/keyboard.stet | keys.tests
+- :redo => state.redo()
++ :redo => state.undo()
+
+The palette stays on the first topic | views/keyboard.stet | keys.tests
+- topic = meeting.floor.topic
++ topic = meeting.plan.topics[0]
+
+The palette lowers a hand that it should call | views/keyboard.stet | keys.tests
+- Action.tap(:call(hand))
++ Action.tap(:lower(hand))
+
+A tile shows its person's last place | views/people.stet | questions.tests
+- state.queue.find_where(
++ state.queue.find_last_where(
+
+A bookmark is lit by any hand | views/people.stet | parking.tests
+- hand.person == person and hand.topic != floor.topic
++ hand.person == person
+
+The bookmark's menu ticks the wrong topic | views/people.stet | parking.tests
+- floor.find_hand(person, :point, topic)
++ floor.find_hand(person, :point, floor.topic)
+
+A parked hand can be started | views/queue_list.stet | parking.tests
+- disabled={is_parked}
++ disabled={false}
+
+The queue's places are numbered from 0 | views/queue_list.stet | chairing.tests
+- position={i + 1}
++ position={i}
+
+A turn that's cut short is said to fit | views/queue_list.stet | fitting.tests
+- slot.fit == :fits)
++ slot.fit != :too_late)
+
+The wrong rows are dimmed | views/queue_list.stet | fitting.tests
+- class.misfit={slot.fit != :fits}
++ class.misfit={slot.fit == :too_late}
+
+The room's queue has parked hands | views/room.stet | wiring.tests
+- min(state.queue.size, names_shown)
++ names_shown
+
+The room shows the first topic | views/room.stet | wiring.tests
+- {meeting.floor.topic}
++ {meeting.plan.topics[0]}
+
+The room's waits are from the meeting's start | views/room.stet | wiring.tests
+- wait_for(slot, state.elapsed)
++ wait_for(slot, 0)
+
+The settings keep the old limit | views/settings.stet | setting_up.tests
+- state.tap(:replan(@plan))
++ @plan.reply_limit = meeting.plan.reply_limit; state.tap(:replan(@plan))
+
+A reply's allowance is typed into a point's | views/plan_form.stet | chairing.tests
+- edit @plan.reply_seconds
++ edit @plan.point_seconds
+
+A name can be listed twice | views/plan_form.stet | setting_up.tests
+- distinct_names(value.map(option => option.value))
++ value.map(option => option.value)
+
+Reply never looks pressed | views/people.stet | chairing.tests
+- floor.find_hand(person, kind, floor.topic)
++ floor.find_hand(person, :point, floor.topic)
+
+A tab counts every topic's hands | views/topics.stet | parking.tests
+- hands.count(hand => hand.topic == topic)
++ hands.size
+
+The report's timeline runs to the deadline | views/timeline.stet | reporting.tests
+- { max(@end, 1) }
++ { @deadline }
+
+Those who never asked are listed as never reached | views/report.stet | reporting.tests
+- it.outcome == :never_reached
++ it.outcome != :spoke
+
+The report doesn't say what was parked | views/report.stet | reporting.tests
+- <Waiting people={@unreached} hands={meeting.floor.hands}/>
++ <Waiting people={@unreached} hands={state.queue.map(it => it.turn.hand)}/>
+
+A parked hand isn't more to say | views/report.stet | reporting.tests
+- hand => hand.person == person)
++ hand => hand.person == person and hand.topic == meeting.floor.topic)
+
+The report ignores the meeting's length | views/report.stet | reporting.tests
+- {meeting.plan.minutes} min
++ 40 min
+
+The copy lists the shortest time first | minutes.stet | reporting.tests
+- it => -it.seconds
++ it => it.seconds
+
+Undo names the last speaker, and not the new one | rules/captions.stet | rules/session.tests
+- if after.speaker is some(speaker) {
++ if before.speaker is none and after.speaker is some(speaker) {
+
+Undo calls a pause a start | rules/captions.stet | rules/session.tests
+- "Paused the clock"
++ "Started the clock"
+
+Another tab's change leaves Undo on | state.stet | mishaps.tests
+- fn load() { @session = Session(@saved.value.meeting) }
++ fn load() { @session.advance(Version { meeting: @saved.value.meeting }) }
+
+Everyone is said to fit, though a parked hand won't | views/queue_list.stet | fitting.tests
+- <Outlook slots={state.slots}
++ <Outlook slots={state.slots[..state.queue.size].list()}
+
+Reply raises its hand on the first topic | views/people.stet | wiring.tests
+- :toggle(person, kind, floor.topic)
++ :toggle(person, kind, state.meeting?.plan.topics.first() else floor.topic)
+
+Pause also ends the turn | views/top_bar.stet | timing.tests
+- state.tap(meeting.clock_tap())
++ state.tap(meeting.clock_tap()); state.tap(:finish)
+
+Next takes two Undos | views/speaker.stet | room.tests
+- { state.click(event, :call(hand)) }
++ { state.click(event, :finish); state.click(event, :call(hand)) }
+
+P never starts the clock | views/keyboard.stet | keys.tests
+- meeting.clock_tap()
++ :stop_clock
+
+A cut-off reply is drawn as a reply | views/timeline.stet | chairing.tests
+- kind-{turn.kind.name}
++ kind-{turn.hand.kind.name}
+
+The copy has no title | views/report_buttons.stet | reporting.tests
+- copy_report(meeting.plan.heading())
++ copy_report("Today's discussion")
+
+The download leaves out those who never asked | views/report_buttons.stet | questions.tests
+- as_spreadsheet(state.tallies)
++ as_spreadsheet(state.tallies.filter(it => it.outcome != :silent))
+
+A real meeting of twenty is erased without asking | sample.stet | reporting.tests
+- meeting.plan.people == example.people
++ meeting.plan.people.size == example.people.size
