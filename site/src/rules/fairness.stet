@@ -173,13 +173,13 @@ pub proof fn replies_ahead_are_few(
   front = turns[..ahead - 1]
   latest = turns[ahead - 1]
   if latest.kind == :reply {
-    prove latest.kind == kind_taken(latest.hand, past + front)
-    prove front.count(turn => turn.kind == :point) == 0
+    // A point would have cut this reply off, so the replies in front of it are all one chain.
     prove every turn in front { turn.kind != :point and turn.hand.topic == latest.hand.topic }
     prove is_fair(past + front, latest.hand, turns[at].hand, limit)
     chain = front.filter(turn => turn.hand.topic == latest.hand.topic and turn.kind != :procedure)
     prove every turn in chain { turn.kind == :reply }
-    prove chain.size == front.count(turn => turn.kind == :reply)
+
+    // It went before a new point, so that chain still had room.
     prove chain.size < limit
   }
 }

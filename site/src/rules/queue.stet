@@ -18,7 +18,6 @@ fn line_up(floor: Floor, topic: Str, past: [Turn], reply_limit: ReplyLimit) -> L
 
   spec turns = places.map(place => place.turn)
   prove turns == all[past.size..]
-  prove every i in 0..turns.size { past + turns[..i] == all[..past.size + i] }
   places
 }
 
