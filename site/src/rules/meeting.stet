@@ -174,9 +174,10 @@ pub fn Meeting.apply(edit self, tap: Tap, now: Moment) {
     identical(self, Meeting { ..before, is_over: tap != :reopen })
   }
 
-  // Whatever is tapped in between, each name keeps its five seconds.
+  // Whatever is tapped in between, a name keeps its five seconds until it raises another hand.
   claim every hand: Hand {
-    if tap != :name(hand.person) { @tapped_at(hand) == before.tapped_at(hand) }
+    raises_another = tap == :name(hand.person) and @floor.hands.size > before.floor.hands.size
+    if not raises_another { @tapped_at(hand) == before.tapped_at(hand) }
   }
 
   // No tap adds time to the clock, or takes any off.
