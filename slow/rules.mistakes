@@ -14,6 +14,10 @@ A cut-off reply loses every tie with a point | rules/order.stet | prove
 - reply_limit)), hand.number))
 + reply_limit)), Int(hand.kind), hand.number))
 
+A held reply goes before a cut-off one | rules/order.stet | prove
+- (Int(standing(hand, turns, reply_limit)),
++ (if standing(hand, turns, reply_limit) == :chain_cut and hands.all(it => it.kind == :reply) { 1 } else { Int(standing(hand, turns, reply_limit)) },
+
 A reason leaves out those in front | rules/queue.stet | prove
 - standing(turn.hand, all[..past.size + i], reply_limit)
 + standing(turn.hand, past, reply_limit)

@@ -100,6 +100,20 @@ pub spec fn allows_replies(turns: [Turn], first: Hand, other: Hand, limit: Int) 
   }
 }
 
+// Held replies come last, in the order raised, with those of a pair at their limit last of all.
+pub spec fn holds_replies_back(turns: [Turn], first: Hand, other: Hand, limit: Int) -> Bool {
+  is_first_held = is_true_of(:chain_cut, first, turns, limit)
+  is_other_held = is_true_of(:chain_cut, other, turns, limit)
+  is_earlier = first.number <= other.number
+  if is_pair_at_limit(first, turns, limit) {
+    is_pair_at_limit(other, turns, limit) and is_earlier
+  } else {
+    if is_first_held {
+      is_pair_at_limit(other, turns, limit) or (is_other_held and is_earlier)
+    }
+  }
+}
+
 pub spec fn is_fair(turns: [Turn], first: Hand, other: Hand, limit: Int) -> Bool {
   debate = turns.filter(turn => turn.hand.topic == first.topic and turn.kind != :procedure)
   answers_latest_point = first.points_before >= turns.count(turn => turn.kind == :point)
@@ -107,6 +121,7 @@ pub spec fn is_fair(turns: [Turn], first: Hand, other: Hand, limit: Int) -> Bool
   puts_new_voices_first(turns, first, other, limit)
     and puts_procedure_first(first, other)
     and allows_replies(turns, first, other, limit)
+    and holds_replies_back(turns, first, other, limit)
     and (if first.topic == other.topic { ends_duels(debate, first, other, limit) })
     and (if answers_latest_point { ends_chains(debate, first, other, limit) })
 }
