@@ -69,38 +69,82 @@ Where the brief is silent, these were decided:
 
 ## What's proved
 
-The queue's rules are stated in [fairness.stet](site/src/rules/fairness.stet), apart from the code
-that keeps them. They're proved for every place in any queue, supposing that those in front speak.
+These are proved of the functions that the page calls, with the meeting's own hands, turns and
+settings. The queue's rules are stated in [fairness.stet](site/src/rules/fairness.stet) and the
+taps' in [effects.stet](site/src/rules/effects.stet), apart from the code that keeps them.
+
+**The queue,** for every place in it, supposing that those in front speak:
 
 - Each hand on the current topic has exactly one place, and a parked hand has none.
+- A turn counts as the kind that its hand was up for, except that a reply counts as a point if a
+  point has been made since it rose.
 - Procedural questions come first, in the order raised.
-- Between any two hands that are up for new points, someone who has made no point or reply goes
-  before someone who has, and ties go to the earlier hand.
+- Among new points and cut-off replies, someone who has made no point or reply goes before someone
+  who has. Ties go to the earlier hand, unless it's a reply from a pair who are at their limit.
 - Questions that have been asked change no hand's standing: whether it's a new voice, a direct reply
-  or a held one.
-- Once the latest point has had its limit of replies, no other reply to it goes before a new point.
+  or a held one. The standing that's given for each place is the true one.
+- No new point has more direct replies ahead of it than the chair's limit. Once the latest point has
+  had that many, further replies to it are held. While it's held, a reply goes before no hand that
+  isn't.
 - Once two people have made the limit of direct replies with nobody else's point or reply between,
   no reply of theirs goes before a third person's hand of any kind.
 - Until one of those limits is reached, a reply to the latest point waits only for questions and
   for earlier replies to it.
+- Hands parked for later topics follow, in the agenda's order, and each topic's keep these rules.
+
+**The taps, and what they record:**
+
+- A tap on a name raises a point, calls that person's first hand or ends their turn. Reply,
+  Procedure and the bookmark lower, mark or raise a hand as rule 6 says, five seconds included.
+- A new hand is later than all that are up, and answers the latest point, even one that's going on.
+  It stays up, as early as it was, until it gets its turn or the chair lowers that very hand.
+- A hand that's called is recorded once, for its own person, and from that tap to the one that ends
+  the turn. No later tap changes a finished speech.
+- The clock counts just the time that it runs, and no tap adds to it or takes any off.
+- Nobody has two hands of one kind up on a topic. New settings are refused just when they leave out
+  a person or a topic that has a hand or a turn.
+
+**Undo:**
+
 - Undo straight after a tap that changed something restores the whole meeting, and so its queue.
-- Calling someone takes down no other hand, and changing the topic takes down none.
-- Given which hand to mark, marking changes only its kind or topic. It stays as early as it was, and
-  no other hand is added, lowered or changed.
-- Given a start and each turn's expected length, a hand is said to fit just when it would end by the
-  deadline, and never when one ahead of it doesn't.
-- Given the recorded speeches and hands, a person's time is the sum of their speeches, and they're
-  "never reached" just when they have a hand up and have made no point or reply.
+  A tap that changed nothing is no step.
+- Undoing a run of taps restores the meeting as it was before each, so long as the history didn't
+  fill up during the run. It has room for 500 steps.
+- After any run of undos, each Redo brings back what an Undo took. A new tap leaves nothing to redo.
+
+**The forecast and the report:**
+
+- Each expected length is the average described above. The first hand starts once the speaker has
+  had that long, or now if that's later, and each other starts as the one before it ends.
+- A hand is said to fit just when it would end by the deadline, and never when one ahead doesn't.
+- The suggested length for points is the longest multiple of five seconds at which everyone fits.
+  There's none just when no point is waiting, or 20 seconds would be too long.
+- Everyone has a line in the report. Their time is the sum of their speeches, and they're "never
+  reached" just when they have a hand up, on any topic, and have made no point or reply.
+
+**Where the proofs stop.** They cover site/src/rules/, and calls that return. The claims on taps,
+and the count of replies ahead of a point, are for a meeting whose records agree with each other
+(`Meeting.is_consistent`). It's proved that a new meeting's do and that every tap keeps them so,
+but a saved one is taken on trust. All times go by the device's clock.
+
+## What's checked as it runs
+
+- A saved meeting isn't opened unless its settings are in range, its hands are numbered in order,
+  and no question is parked.
+- The page loads from and sends to no site but its own.
 
 ## What's only tested
 
-- Where a cut-off reply ends up, and that its turn is recorded as a point.
+- That each control makes the right tap, and that the page draws, copies and downloads what the
+  rules give. [wiring.tests](site/src/wiring.tests) compares the two through a long meeting.
 - That a question leaves the whole order of points and replies as it was, on every topic.
-- Which hand a mark applies to, and the five seconds.
-- What each tap does, the clock, and the recording of speeches and of which point a reply answers.
-- Undoing several taps in a row, and Redo.
-- The expected lengths, the order of parked hands, and the advice on how short points should be.
-- Saving, sharing between tabs, and all that the page draws, copies or downloads.
+- A run of undos once the history is full, and the words beside Undo.
+- That a name or a topic is listed only once.
+- Saving, and sharing between tabs.
+
+`slow/plant_mistakes.py` checks the checks. It plants each mistake that's listed in slow/ in a copy
+of the project, and fails unless a proof or a test catches it. It takes about ten minutes, so the
+gate doesn't run it.
 
 ## The code
 
