@@ -39,6 +39,18 @@ test "two people who keep replying give way to a third" {
   expect tab.texts(css(".reason")) == ["New point · another turn", "Reply cut off · now a point"]
 }
 
+test "with nobody else waiting, one of a pair can't keep the other out by making new points" {
+  tab = meeting_led_by("Ana")
+  for button in ["Reply: Bo", "Next: Bo", "Reply: Ana", "Next: Ana", "Reply: Bo"] {
+    tab.click(button)
+  }
+
+  // Ana finishes and makes a point, which cuts off Bo's reply. Then she asks for another.
+  tap_names(tab, "Ana Ana Ana")
+  tap_names(tab, "Ana Ana")
+  expect places(tab) == ["Bo: Reply cut off · now a point", "Ana: New point · another turn"]
+}
+
 test "two people whose cut-off replies were taken as points still have all their replies" {
   tab = meeting_led_by("Ana")
   tap_names(tab, "Flo")
