@@ -46,15 +46,28 @@ pub spec fn is_duel(turns: [Turn], a: Str, b: Str) -> Bool {
     and (any turn in turns { turn.hand.person == b })
 }
 
-// Whether this is a reply from one of two people who have had all theirs on its topic.
-pub spec fn is_pair_at_limit(hand: Hand, turns: [Turn], limit: Int) -> Bool {
-  debate = turns.filter(turn => turn.hand.topic == hand.topic and turn.kind != :procedure)
-  hand.kind == :reply and any start in 0..debate.size {
+// Whether this is one of two people who have had all their replies on the topic.
+pub spec fn is_in_spent_pair(person: Str, topic: Str, turns: [Turn], limit: Int) -> Bool {
+  debate = turns.filter(turn => turn.hand.topic == topic and turn.kind != :procedure)
+  any start in 0..debate.size {
     any rival: Text {
-      is_duel(debate[start..], hand.person, rival)
+      is_duel(debate[start..], person, rival)
         and debate[start..].count(turn => turn.kind == :reply) >= limit
     }
   }
+}
+
+// Whether this is a reply from one of them.
+pub spec fn is_pair_at_limit(hand: Hand, turns: [Turn], limit: Int) -> Bool {
+  hand.kind == :reply and is_in_spent_pair(hand.person, hand.topic, turns, limit)
+}
+
+// Whether someone who has spoken would make a point ahead of an earlier point or cut-off reply.
+pub spec fn jumps_ahead(turns: [Turn], first: Hand, other: Hand) -> Bool {
+  kind_taken(first, turns) == :point
+    and kind_taken(other, turns) == :point
+    and other.number < first.number
+    and not is_new_voice(first.person, turns)
 }
 
 // Once two people have had the floor to themselves for as many replies as the limit, neither gets
@@ -160,7 +173,23 @@ pub spec fn is_queue_for(places: [Place], hands: [Hand], past: [Turn], limit: In
     }
   }
 
-  has_each_hand_once and has_right_kinds and gives_true_reasons and is_in_order
+  // An earlier hand is only passed over while a third person waits, so one of a pair can't keep the
+  // other out.
+  holds_only_for_others = every j in 0..turns.size {
+    every i in 0..j {
+      if jumps_ahead(past + turns[..i], turns[i].hand, turns[j].hand) {
+        any k in i..turns.size {
+          not is_in_spent_pair(turns[k].hand.person, turns[j].hand.topic, past + turns[..i], limit)
+        }
+      }
+    }
+  }
+
+  has_each_hand_once
+    and has_right_kinds
+    and gives_true_reasons
+    and is_in_order
+    and holds_only_for_others
 }
 
 // What the rules are for: wherever a new point is in a queue, no more direct replies than the limit

@@ -1,6 +1,6 @@
 // Decides who speaks next, and who after that.
 import ./chains { chain_length, debate_ignores_questions, debate_on, replies_in_duel }
-import ./fairness { is_fair, is_true_of, kind_taken }
+import ./fairness { is_fair, is_in_spent_pair, is_true_of, jumps_ahead, kind_taken }
 import ./hands { Hand, Turn, has_spoken }
 
 pub type ReplyLimit = Int where 1 <= it <= 9, "Allow from 1 to 9 replies."
@@ -64,6 +64,21 @@ pub fn play_out(past: [Turn], hands: [Hand], reply_limit: ReplyLimit) -> List<Tu
   claim every i in past.size..result.size {
     every j in i + 1..result.size {
       is_fair(result[..i], result[i].hand, result[j].hand, reply_limit)
+    }
+  }
+
+  claim every i in past.size..result.size {
+    every j in i + 1..result.size {
+      if jumps_ahead(result[..i], result[i].hand, result[j].hand) {
+        any k in i..result.size {
+          not is_in_spent_pair(
+            result[k].hand.person,
+            result[j].hand.topic,
+            result[..i],
+            reply_limit,
+          )
+        }
+      }
     }
   }
 
