@@ -57,7 +57,8 @@ Where the brief is silent, these were decided:
 - The rules order the queue, but the chair can start anyone, since the page has to record who
   really spoke. Nobody is stopped at their allowance, though their timer turns red.
 - While a pair are at their limit, any reply of theirs is held for a third person, even one that's
-  been cut off and will be taken as a point.
+  been cut off and will be taken as a point. With no third person in the queue, that one waits among
+  the pair's points.
 - Someone may have one hand of each kind up, so a question doesn't cost them their place.
 - If the topic changes within a name's five seconds, Reply or Procedure brings that hand along.
 - Hands that are left on a topic stay there, in case the meeting comes back to it.
@@ -80,7 +81,8 @@ taps' in [effects.stet](site/src/rules/effects.stet), apart from the code that k
   point has been made since it rose.
 - Procedural questions come first, in the order raised.
 - Among new points and cut-off replies, someone who has made no point or reply goes before someone
-  who has. Ties go to the earlier hand, unless it's a reply from a pair who are at their limit.
+  who has. Ties go to the earlier hand, unless it's a reply from a pair who are at their limit and
+  a third person is waiting.
 - Questions that have been asked change no hand's standing: whether it's a new voice, a direct reply
   or a held one. The standing that's given for each place is the true one.
 - No new point has more direct replies ahead of it than the chair's limit. Once the latest point has

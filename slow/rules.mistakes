@@ -15,12 +15,12 @@ A cut-off reply loses every tie with a point | rules/order.stet | prove
 + reply_limit)), Int(hand.kind), hand.number))
 
 A held reply goes before a cut-off one | rules/order.stet | prove
-- (Int(standing(hand, turns, reply_limit)),
-+ (if standing(hand, turns, reply_limit) == :chain_cut and hands.all(it => it.kind == :reply) { 1 } else { Int(standing(hand, turns, reply_limit)) },
+- (Int(standing(hand, hands, turns, reply_limit)),
++ (if standing(hand, hands, turns, reply_limit) == :chain_cut and hands.all(it => it.kind == :reply) { 1 } else { Int(standing(hand, hands, turns, reply_limit)) },
 
 A reason leaves out those in front | rules/queue.stet | prove
-- standing(turn.hand, all[..past.size + i], reply_limit)
-+ standing(turn.hand, past, reply_limit)
+- standing(turn.hand, hands[i..], all[..past.size + i], reply_limit)
++ standing(turn.hand, hands[i..], past, reply_limit)
 
 The queue ignores the chair's limit | rules/meeting.stet | prove
 - queue(@floor, @plan.reply_limit)

@@ -101,7 +101,7 @@ test "through a long meeting, the chair and the room see the rules' queue and fo
   room = open_tab("/?view=room")
   chair = open_small_plan()
   var meeting = Meeting(small_plan), reasons = Set<Text>()
-  for move in shuffled_moves(1) {
+  for move in shuffled_moves(6) {
     if not make(move, chair, meeting) { continue }
     meeting.apply(tap_for(move, meeting), Clock.now())
     wait(2s)

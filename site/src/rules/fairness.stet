@@ -21,7 +21,7 @@ spec fn is_new_voice(person: Str, turns: [Turn]) -> Bool {
 
 // Among new points, someone who hasn't spoken goes first, and ties go to the earlier hand. A
 // cut-off reply waits as one of them, except that it may lose a tie while its pair are at their
-// limit.
+// limit. holds_only_for_others adds that a third person then has to be waiting.
 pub spec fn puts_new_voices_first(turns: [Turn], first: Hand, other: Hand, limit: Int) -> Bool {
   is_new = is_new_voice(first.person, turns)
   is_tie = is_new == is_new_voice(other.person, turns)
@@ -47,7 +47,7 @@ pub spec fn is_duel(turns: [Turn], a: Str, b: Str) -> Bool {
 }
 
 // Whether this is one of two people who have had all their replies on the topic.
-pub spec fn is_in_spent_pair(person: Str, topic: Str, turns: [Turn], limit: Int) -> Bool {
+spec fn is_in_spent_pair(person: Str, topic: Str, turns: [Turn], limit: Int) -> Bool {
   debate = turns.filter(turn => turn.hand.topic == topic and turn.kind != :procedure)
   any start in 0..debate.size {
     any rival: Text {
@@ -62,12 +62,31 @@ pub spec fn is_pair_at_limit(hand: Hand, turns: [Turn], limit: Int) -> Bool {
   hand.kind == :reply and is_in_spent_pair(hand.person, hand.topic, turns, limit)
 }
 
-// Whether someone who has spoken would make a point ahead of an earlier point or cut-off reply.
-pub spec fn jumps_ahead(turns: [Turn], first: Hand, other: Hand) -> Bool {
-  kind_taken(first, turns) == :point
-    and kind_taken(other, turns) == :point
-    and other.number < first.number
-    and not is_new_voice(first.person, turns)
+spec fn has_third_person(waiting: [Hand], topic: Str, turns: [Turn], limit: Int) -> Bool {
+  any hand in waiting { not is_in_spent_pair(hand.person, topic, turns, limit) }
+}
+
+// Someone who has spoken makes a point ahead of an earlier point or cut-off reply only while a
+// third person waits. So one of a pair can't keep the other out.
+pub spec fn holds_only_for_others(turns: [Turn], first: Hand, waiting: [Hand], limit: Int) -> Bool {
+  every other in waiting {
+    are_points = kind_taken(first, turns) == :point and kind_taken(other, turns) == :point
+    if are_points and other.number < first.number and not is_new_voice(first.person, turns) {
+      has_third_person(waiting, other.topic, turns, limit)
+    }
+  }
+}
+
+// It doesn't matter how the waiting hands are listed.
+pub proof fn holds_in_any_order(
+  turns: [Turn],
+  first: Hand,
+  waiting: [Hand],
+  reordered: [Hand],
+  limit: Int,
+) {
+  require is_permutation(waiting, reordered) and holds_only_for_others(turns, first, waiting, limit)
+  claim holds_only_for_others(turns, first, reordered, limit)
 }
 
 // Once two people have had the floor to themselves for as many replies as the limit, neither gets
@@ -113,12 +132,13 @@ pub spec fn allows_replies(turns: [Turn], first: Hand, other: Hand, limit: Int) 
   }
 }
 
-// Held replies come last, in the order raised, with those of a pair at their limit last of all.
+// Held replies to the latest point come last, in the order raised, with those of a pair at their
+// limit last of all.
 pub spec fn holds_replies_back(turns: [Turn], first: Hand, other: Hand, limit: Int) -> Bool {
-  is_first_held = is_true_of(:chain_cut, first, turns, limit)
-  is_other_held = is_true_of(:chain_cut, other, turns, limit)
+  is_first_held = is_true_of(:chain_cut, first, [], turns, limit)
+  is_other_held = is_true_of(:chain_cut, other, [], turns, limit)
   is_earlier = first.number <= other.number
-  if is_pair_at_limit(first, turns, limit) {
+  if is_pair_at_limit(first, turns, limit) and not is_cut_off(first, turns) {
     is_pair_at_limit(other, turns, limit) and is_earlier
   } else {
     if is_first_held {
@@ -140,10 +160,17 @@ pub spec fn is_fair(turns: [Turn], first: Hand, other: Hand, limit: Int) -> Bool
 }
 
 // Whether the reason that's shown beside a hand is so.
-pub spec fn is_true_of(standing: Standing, hand: Hand, turns: [Turn], limit: Int) -> Bool {
+pub spec fn is_true_of(
+  standing: Standing,
+  hand: Hand,
+  waiting: [Hand],
+  turns: [Turn],
+  limit: Int,
+) -> Bool {
   kind = kind_taken(hand, turns)
   debate = turns.filter(turn => turn.hand.topic == hand.topic and turn.kind != :procedure)
   is_pair_held = is_pair_at_limit(hand, turns, limit)
+    and (kind == :reply or has_third_person(waiting, hand.topic, turns, limit))
   is_chain_full = 0 <= limit <= debate.size
     and every i in debate.size - limit..debate.size { debate[i].kind == :reply }
 
@@ -160,10 +187,11 @@ pub spec fn is_true_of(standing: Standing, hand: Hand, turns: [Turn], limit: Int
 // Whether `places` is the queue for these hands, if they're taken after the turns in `past`.
 pub spec fn is_queue_for(places: [Place], hands: [Hand], past: [Turn], limit: Int) -> Bool {
   turns = places.map(place => place.turn)
-  has_each_hand_once = is_permutation(turns.map(turn => turn.hand), hands)
+  in_order = turns.map(turn => turn.hand)
+  has_each_hand_once = is_permutation(in_order, hands)
   has_right_kinds = every i, turn in turns { turn.kind == kind_taken(turn.hand, past + turns[..i]) }
   gives_true_reasons = every i, place in places {
-    is_true_of(place.standing, place.turn.hand, past + turns[..i], limit)
+    is_true_of(place.standing, place.turn.hand, in_order[i..], past + turns[..i], limit)
   }
 
   // Each place is fair to everyone behind it, once those in front have spoken.
@@ -173,23 +201,15 @@ pub spec fn is_queue_for(places: [Place], hands: [Hand], past: [Turn], limit: In
     }
   }
 
-  // An earlier hand is only passed over while a third person waits, so one of a pair can't keep the
-  // other out.
-  holds_only_for_others = every j in 0..turns.size {
-    every i in 0..j {
-      if jumps_ahead(past + turns[..i], turns[i].hand, turns[j].hand) {
-        any k in i..turns.size {
-          not is_in_spent_pair(turns[k].hand.person, turns[j].hand.topic, past + turns[..i], limit)
-        }
-      }
-    }
+  holds_none_needlessly = every i, hand in in_order {
+    holds_only_for_others(past + turns[..i], hand, in_order[i..], limit)
   }
 
   has_each_hand_once
     and has_right_kinds
     and gives_true_reasons
     and is_in_order
-    and holds_only_for_others
+    and holds_none_needlessly
 }
 
 // What the rules are for: wherever a new point is in a queue, no more direct replies than the limit

@@ -1,6 +1,6 @@
 // Decides who speaks next, and who after that.
 import ./chains { chain_length, debate_ignores_questions, debate_on, replies_in_duel }
-import ./fairness { is_fair, is_in_spent_pair, is_true_of, jumps_ahead, kind_taken }
+import ./fairness { holds_in_any_order, holds_only_for_others, is_fair, is_true_of, kind_taken }
 import ./hands { Hand, Turn, has_spoken }
 
 pub type ReplyLimit = Int where 1 <= it <= 9, "Allow from 1 to 9 replies."
@@ -14,15 +14,22 @@ pub type Standing =
   | chain_cut  // The latest point has had all its replies.
   | duel_cut   // This person and one other have had all theirs.
 
-pub fn standing(hand: Hand, turns: [Turn], reply_limit: ReplyLimit) -> Standing {
-  claim is_true_of(result, hand, turns, reply_limit)
+// `waiting` has the hands that are still up after these turns.
+pub fn standing(hand: Hand, waiting: [Hand], turns: [Turn], reply_limit: ReplyLimit) -> Standing {
+  claim is_true_of(result, hand, waiting, turns, reply_limit)
 
   if hand.kind == :procedure { return :procedure }
   if hand.kind == :reply {
     debate = debate_on(turns, hand.topic)
-    if replies_in_duel(debate, hand.person) >= reply_limit { return :duel_cut }
+    is_at_limit = replies_in_duel(debate, hand.person) >= reply_limit
     if not hand.is_late_reply(turns) {
+      if is_at_limit { return :duel_cut }
       return if chain_length(debate) < reply_limit { :reply } else { :chain_cut }
+    }
+
+    // It's been cut off, so it waits among the points unless there's a third person to hold it for.
+    if is_at_limit and waiting.any(other => replies_in_duel(debate, other.person) < reply_limit) {
+      return :duel_cut
     }
   }
 
@@ -32,12 +39,14 @@ pub fn standing(hand: Hand, turns: [Turn], reply_limit: ReplyLimit) -> Standing 
 // Whoever asks a procedural question, and whenever, every hand stands as if they hadn't.
 pub proof fn questions_cost_nothing(
   hand: Hand,
+  waiting: [Hand],
   turns: [Turn],
   without_questions: [Turn],
   reply_limit: ReplyLimit,
 ) {
   require without_questions == turns.filter(turn => turn.kind != :procedure)
-  claim standing(hand, turns, reply_limit) == standing(hand, without_questions, reply_limit)
+  claim standing(hand, waiting, turns, reply_limit)
+    == standing(hand, waiting, without_questions, reply_limit)
 
   debate_ignores_questions(turns, hand.topic)
 }
@@ -49,7 +58,9 @@ fn find_next(hands: [Hand], turns: [Turn], reply_limit: ReplyLimit) -> Int? {
     0 <= at < hands.size and every other in hands { is_fair(turns, hands[at], other, reply_limit) }
   }
 
-  hands.find_min_by(hand => (Int(standing(hand, turns, reply_limit)), hand.number))
+  claim if result is some(at) { holds_only_for_others(turns, hands[at], hands, reply_limit) }
+
+  hands.find_min_by(hand => (Int(standing(hand, hands, turns, reply_limit)), hand.number))
 }
 
 // Returns the turns so far, and then one for each hand, in the order that they should be called.
@@ -68,18 +79,8 @@ pub fn play_out(past: [Turn], hands: [Hand], reply_limit: ReplyLimit) -> List<Tu
   }
 
   claim every i in past.size..result.size {
-    every j in i + 1..result.size {
-      if jumps_ahead(result[..i], result[i].hand, result[j].hand) {
-        any k in i..result.size {
-          not is_in_spent_pair(
-            result[k].hand.person,
-            result[j].hand.topic,
-            result[..i],
-            reply_limit,
-          )
-        }
-      }
-    }
+    still_up = result[i..].map(turn => turn.hand)
+    holds_only_for_others(result[..i], result[i].hand, still_up, reply_limit)
   }
 
   var turns = past.list(), waiting = hands.list()
@@ -91,7 +92,27 @@ pub fn play_out(past: [Turn], hands: [Hand], reply_limit: ReplyLimit) -> List<Tu
       every other in waiting { is_fair(turns[..i], turns[i].hand, other, reply_limit) }
     }
 
+    // The hands that were up at each place have been placed since, or are still waiting.
+    invariant every i in past.size..turns.size {
+      still_up = turns[i..].map(turn => turn.hand) + waiting
+      holds_only_for_others(turns[..i], turns[i].hand, still_up, reply_limit)
+    }
+
+    spec placed = turns
+    spec were_waiting = waiting
     turns.push(waiting.remove(at).turn_after(turns))
+    prove every i in past.size..turns.size {
+      still_up = turns[i..].map(turn => turn.hand) + waiting
+      holds_only_for_others(turns[..i], turns[i].hand, still_up, reply_limit)
+    } by {
+      holds_in_any_order(
+        turns[..i],
+        turns[i].hand,
+        placed[i..].map(turn => turn.hand) + were_waiting,
+        turns[i..].map(turn => turn.hand) + waiting,
+        reply_limit,
+      )
+    }
   }
 
   turns

@@ -72,6 +72,13 @@ test "a pair who have had their replies wait for a third person, even with a cut
   expect queue("C A B< A< A", "B<< C") == "C B<<"
 }
 
+test "with no third person, a pair's cut-off reply waits among their points by its hand" {
+  expect queue("A B< A< A", "B<< A") == "B<< A"
+  expect queue("A B< A< A", "A B<<") == "A B<<"
+  expect queue("A B< A< A", "B<< A C?") == "C? B<< A"
+  expect queue("A B< A< A", "A< B<<") == "B<< A<"
+}
+
 test "when only replies are left, a third person's goes before the pair's" {
   expect queue("A B< A<", "B< C<") == "C< B<"
   expect queue("A B<", "A< C<", limit: 1) == "C< A<"
@@ -82,6 +89,6 @@ test "two people may go on if nobody else is waiting" { expect queue("A B< A<", 
 test "replies on another topic don't count" {
   past = read_turns("A B< A<")
   reply = read_hand("B<", 1, past)
-  expect standing(reply, past, 2) == :duel_cut
-  expect standing(Hand { ..reply, topic: "Roof" }, past, 2) == :reply
+  expect standing(reply, [], past, 2) == :duel_cut
+  expect standing(Hand { ..reply, topic: "Roof" }, [], past, 2) == :reply
 }

@@ -11,9 +11,10 @@ fn line_up(floor: Floor, topic: Str, past: [Turn], reply_limit: ReplyLimit) -> L
   claim is_queue_for(result, floor.hands_on(topic), past, reply_limit)
 
   all = play_out(past, floor.hands.filter(hand => hand.topic == topic), reply_limit)
+  hands = all[past.size..].map(turn => turn.hand)
   places = List.filled_by(all.size - past.size, i => {
     turn = all[past.size + i]
-    Place { turn, standing: standing(turn.hand, all[..past.size + i], reply_limit) }
+    Place { turn, standing: standing(turn.hand, hands[i..], all[..past.size + i], reply_limit) }
   })
 
   spec turns = places.map(place => place.turn)
