@@ -1,7 +1,13 @@
-import test_tabs { css, open_tab }
-import ./steps { meeting_led_by, move_to, open_meeting, queued, tap_names }
+import test_tabs { BrowserTab, css, open_tab }
+import ./steps { fill_in, meeting_led_by, move_to, open_meeting, queued, tap_names }
 
 with test_tabs
+
+fn find_and_run(tab: BrowserTab, typed: Str) {
+  tab.press("/")
+  tab.type(css("dialog input"), typed)
+  tab.press("enter")
+}
 
 test "keys start, finish, pause and undo, and a held key counts once" {
   tab = open_meeting()
@@ -19,10 +25,15 @@ test "keys start, finish, pause and undo, and a held key counts once" {
 
 test "a hand can be raised by typing a name" {
   tab = open_meeting()
-  tab.press("/")
-  tab.type(css("dialog input"), "cy reply")
-  tab.press("enter")
+  find_and_run(tab, "cy reply")
   expect queued(tab) == "Cy" and tab.texts(css(".reason")) == ["Direct reply"]
+}
+
+test "typing Cy's name finds Cy and not Lucy, and typing Ed's doesn't find Redo" {
+  tab = fill_in("Lucy, Cy, Ed")
+  tab.click("Open the floor")
+  for typed in ["cy reply", "ed"] { find_and_run(tab, typed) }
+  expect queued(tab) == "Cy Ed"
 }
 
 test "keys do nothing on the room's display, or behind the settings" {
@@ -58,9 +69,7 @@ test "typing a name raises a hand on the current topic, and typing it again star
   tab = meeting_led_by("Ana")
   move_to(tab, "Roof")
   for (speaker, waiting) in [("Ana", "Cy"), ("Cy", "")] {
-    tab.press("/")
-    tab.type(css("dialog input"), "cy point")
-    tab.press("enter")
+    find_and_run(tab, "cy point")
     expect tab.texts(css(".now h2")) == [speaker] and queued(tab) == waiting
   }
 }
