@@ -1,4 +1,6 @@
-import test_tabs { BrowserTab, css, open_tab }
+import test_tabs { BrowserTab, css, open_tab, role }
+import unicode
+import ./rules/hands { Kind }
 import ./steps { fill_in, meeting_led_by, move_to, open_meeting, queued, tap_names }
 
 with test_tabs
@@ -34,6 +36,24 @@ test "typing Cy's name finds Cy and not Lucy, and typing Ed's doesn't find Redo"
   tab.click("Open the floor")
   for typed in ["cy reply", "ed"] { find_and_run(tab, typed) }
   expect queued(tab) == "Cy Ed"
+}
+
+// Each of these holds another, or is part of another or of a command, or differs only by an accent.
+const alike: List<Text> = [
+  "Ann", "Anna", "Mary Ann", "Ann B", "Zoe", "Zoë", "Ed", "Fin", "Art", "Han", "Undo",
+]
+
+test "a whole name offers that person first, whoever else is there and in either order" {
+  set_time_limit(120s)
+  tab = fill_in(each(alike, alike.reversed()).join(", "))
+  tab.click("Open the floor")
+  tab.press("/")
+  for name in alike {
+    for (more, kind) in [(Text(""), Kind.point)] + Kind.all.map(it => (" {it.noun}", it)) {
+      tab.type(css("dialog input"), unicode.lower(name) + more)
+      expect tab.texts(role(:option)).first() == "{name} {kind.noun}: raise a hand"
+    }
+  }
 }
 
 test "keys do nothing on the room's display, or behind the settings" {
