@@ -155,6 +155,7 @@ meeting, and site/src/views/ draws it. The page tests are in site/src/.
 
 It uses Stet's look, icons, avatar, data_table, sortable, undo, dialog, toasts, tabs, menus,
 tooltips, shortcuts and MultiSelect. The queue isn't a sortable list or a data table, because its
-order comes from the rules and mustn't be dragged or sorted. The shortcuts' help sheet is left out,
-since their palette already shows each key. So are panes, since dragging a divider would move the
-tiles, and a phone shows only one side at a time.
+order comes from the rules and mustn't be dragged or sorted. The palette is a Combobox in a dialog,
+because the shortcuts' own can't put Cy before Lucy. Their help sheet is left out, since the palette
+already shows each key. So are panes, since dragging a divider would move the tiles, and a phone
+shows only one side at a time.

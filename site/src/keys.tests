@@ -44,7 +44,6 @@ const alike: List<Text> = [
 ]
 
 test "a whole name offers that person first, whoever else is there and in either order" {
-  set_time_limit(120s)
   tab = fill_in(each(alike, alike.reversed()).join(", "))
   tab.click("Open the floor")
   tab.press("/")
@@ -54,6 +53,19 @@ test "a whole name offers that person first, whoever else is there and in either
       expect tab.texts(role(:option)).first() == "{name} {kind.noun}: raise a hand"
     }
   }
+}
+
+test "Escape leaves the palette with nothing done, and an arrow picks another match" {
+  tab = open_meeting()
+  for keys in ["escape", "down enter"] {
+    tab.press("/")
+    expect tab.is_focused(css("dialog input")) and tab.value(css("dialog input")) == ""
+    tab.type(css("dialog input"), "cy")
+    for key in keys.words() { tab.press(key) }
+    expect tab.count(css("dialog")) == 0
+  }
+
+  expect queued(tab) == "Cy" and tab.texts(css(".reason")) == ["Direct reply"]
 }
 
 test "keys do nothing on the room's display, or behind the settings" {

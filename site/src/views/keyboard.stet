@@ -3,14 +3,20 @@ import widgets/shortcuts { Command }
 import ../rules/hands { Kind }
 import ../rules/meeting { Meeting, Tap }
 import ../state
+import ./palette { Entry }
 
-type Action = tap(Tap) | undo | redo | find
+pub type Action = tap(Tap) | undo | redo | find
 
 var listener = shortcuts.Listener()
 var shows_palette = false
 
 live commands = match state.meeting {
-  some(meeting) if not meeting.is_over => meeting_commands(meeting) + hand_commands(meeting)
+  some(meeting) if not meeting.is_over => meeting_commands(meeting)
+  else => []
+}
+
+live entries = @commands.map(command => Entry { command }) + match state.meeting {
+  some(meeting) if not meeting.is_over => hand_entries(meeting)
   else => []
 }
 
@@ -33,18 +39,20 @@ fn meeting_commands(meeting: Meeting) -> List<Command<Action>> {
   ]
 }
 
-fn hand_commands(meeting: Meeting) -> List<Command<Action>> {
+fn hand_entries(meeting: Meeting) -> List<Entry> {
   topic = meeting.floor.topic
   meeting.plan.people.flat_map(person => Kind.all.map(kind => {
     // The palette looks for what's typed as one phrase, so "cy r" is enough to find Cy's reply.
     what = "{person} {kind.noun}"
-    match meeting.floor.find_hand(person, kind, topic) {
+    command = match meeting.floor.find_hand(person, kind, topic) {
       some(hand) => Command { id: Action.tap(:call(hand)), label: "{what}: start speaking" }
       none => Command {
         id: Action.tap(:toggle(person, kind, topic)),
         label: "{what}: raise a hand",
       }
     }
+
+    Entry { command, person }
   }))
 }
 
@@ -66,6 +74,6 @@ pub fn press(key: KeyEvent) {
 
 pub view Palette() {
   if @shows_palette {
-    <shortcuts.Palette commands={@commands} on.run={run(value)} on.close={@shows_palette = false}/>
+    <palette.Palette entries={@entries} on.run={run(value)} on.close={@shows_palette = false}/>
   }
 }

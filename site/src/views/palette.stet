@@ -1,0 +1,52 @@
+// Finds a command by typing. Enter runs the first match, so the closest has to come first.
+import text_search { fold }
+import unicode
+import widgets/combobox
+import widgets/dialog
+import widgets/shortcuts { Command }
+import ./keyboard { Action }
+
+// If a command is about one person, its label starts with their name.
+pub data Entry { command: Command<Action>, person: Text? = none }
+
+type Closeness = whole_name | name_and_more | start_of_label | inside_label
+
+fn closeness(entry: Entry, folded: Str) -> Closeness {
+  if not fold(entry.command.label).starts_with(folded) { return :inside_label }
+  name = fold(entry.person else return :start_of_label)
+  if folded == name { return :whole_name }
+  if folded.starts_with("{name} ") { :name_and_more } else { :start_of_label }
+}
+
+// Accents needn't be typed, but they settle a tie, as between Zoe and Zoë.
+fn matches(entries: [Entry], typed: Str) -> List<Entry> {
+  (folded, spelled) = (fold(unicode.trim(typed)), unicode.name_key(typed))
+  entries.filter(entry => fold(entry.command.label).contains(folded)).sorted_by(entry => {
+    (Int(closeness(entry, folded)), not unicode.name_key(entry.command.label).starts_with(spelled))
+  })
+}
+
+pub view Palette(entries: List<Entry>, on.run: Action, on.close) {
+  var typed = ""
+
+  <dialog.Dialog class="palette" aria-label="Names and commands" on.close={on.close()}>
+    <combobox.Combobox
+      aria-label="Find a name or a command"
+      placeholder="Find a name or a command"
+      mode={:always_open}
+      no_options="Nothing matches."
+      text={@typed}
+      options={matches(entries, @typed)}
+      on.input={@typed = value}
+      on.pick={
+        on.close()
+        on.run(value.command.id)
+      }
+    >
+      view row(entry) {
+        <span>{entry.command.label}</span>
+        if not entry.command.keys.is_empty() { <shortcuts.KeyCaps keys={entry.command.keys}/> }
+      }
+    </combobox.Combobox>
+  </dialog.Dialog>
+}
