@@ -46,6 +46,14 @@ test "the sample opens in the middle of a discussion, and leaves the form as it 
   expect tab.count(css(".chip")) == 2
 }
 
+test "adding someone to the sample doesn't put its names in place of the chair's own" {
+  tab = fill_in("Ana, Bo")
+  for button in ["Try a sample meeting", "Settings"] { tab.click(button) }
+  tab.type(css("#people"), "Bea")
+  for button in ["Save", "End meeting", "New meeting", "Start again"] { tab.click(button) }
+  expect tab.count(css(".chip")) == 2 and tab.value("Meeting") == ""
+}
+
 test "a latecomer and more time can be added without disturbing the queue" {
   tab = open_meeting()
   tap_names(tab, "Cy Ana")
