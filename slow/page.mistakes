@@ -187,5 +187,5 @@ The download leaves out those who never asked | views/report_buttons.stet | ques
 + as_spreadsheet(state.tallies.filter(it => it.outcome != :silent))
 
 A real meeting of twenty is erased without asking | sample.stet | reporting.tests
-- meeting.plan.people == example.people
+- is_sample(meeting) and meeting.plan.people == example.people
 + meeting.plan.people.size == example.people.size

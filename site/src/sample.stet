@@ -33,7 +33,15 @@ const waiting: List<Tap> = [
   :name("Mateo"), reply("Hugo"),
 ]
 
-pub fn is_sample(meeting: Meeting) -> Bool { meeting.plan.people == example.people }
+const made_up_speeches = sample_meeting(Moment.epoch() + 1h).floor.finished
+
+// Settings can change any part of the plan, but no tap changes a finished speech.
+pub fn is_sample(meeting: Meeting) -> Bool { meeting.floor.finished.starts_with(made_up_speeches) }
+
+// A sample that real people have been added to may have a report that's wanted.
+pub fn is_disposable(meeting: Meeting) -> Bool {
+  is_sample(meeting) and meeting.plan.people == example.people
+}
 
 pub fn sample_meeting(now: Moment) -> Meeting {
   var meeting = Meeting(example), at = now - spoken.sum(it => it.1)

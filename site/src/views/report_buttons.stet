@@ -5,7 +5,7 @@ import widgets/dialog
 import widgets/toasts
 import ../minutes
 import ../rules/meeting { Meeting }
-import ../sample { is_sample }
+import ../sample { is_disposable, is_sample }
 import ../state
 
 pub view ReportButtons(meeting: Meeting) {
@@ -20,17 +20,22 @@ pub view ReportButtons(meeting: Meeting) {
     <button class="outlined" on.click={download()}><Icon name={icons.download}/>"CSV"</button>
     <button
       class="primary"
-      on.click={if is_sample(meeting) { state.start_again() } else { ask_to_start_again() }}
+      on.click={if is_disposable(meeting) { state.start_again() } else { ask_to_start_again(meeting) }}
     >
       "New meeting"
     </button>
   </div>
 }
 
-action ask_to_start_again() {
+action ask_to_start_again(ended: Meeting) {
   skip if running
 
-  detail = "This report will be gone. The names and the settings are kept."
+  detail = if is_sample(ended) {
+    "This sample will be gone, and so will your changes to it."
+  } else {
+    "This report will be gone. The names and the settings are kept."
+  }
+
   if await dialog.confirm("Start a new meeting?", detail: detail, accept: "Start again") {
     state.start_again()
   }
