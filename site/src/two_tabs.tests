@@ -1,6 +1,6 @@
 // A form or a question may be open in one tab while another tab changes what it's about.
-import test_tabs { css, open_tab }
-import ./steps { fill_in, finished_meeting, open_meeting, queued, tap_names }
+import test_tabs { BrowserTab, css, open_tab, role }
+import ./steps { fill_in, finished_meeting, meeting_led_by, open_meeting, queued, tap_names }
 
 with test_tabs
 
@@ -28,4 +28,60 @@ test "a question that was left open doesn't erase a meeting that has gone on in 
   tap_names(other, "Di")
   tab.click("Start again")
   expect queued(other) == "Cy Di Bo" and queued(tab) == "Cy Di Bo"
+}
+
+table Field | label: Str            | typed: Str {
+  title     | "Meeting"             | "Tenants"
+  people    | "People"              | "Bea"
+  topics    | "Topics"              | "Bins"
+  minutes   | "Minutes in all"      | "55"
+  replies   | "Replies in a row"    | "3"
+  point     | "Seconds for a point" | "90"
+  reply     | "Seconds for a reply" | "20"
+}
+
+fn Field.fill(self, tab: BrowserTab) {
+  tab.type(role(:field, @label), @typed)
+  if self is :people | :topics { tab.press("enter") }
+}
+
+fn Field.is_filled(self, tab: BrowserTab) -> Bool {
+  if self is :people | :topics { return tab.has_text(css("form"), @typed) }
+  tab.value(role(:field, @label)) == @typed
+}
+
+test "whichever setting another tab saves, open settings keep both it and their own changes" {
+  theirs = each(Field.all)
+  (tab, other) = (open_meeting(), open_tab("/"))
+  for it in [tab, other] { it.click("Settings") }
+  for field in Field.all.filter(it => it != theirs) { field.fill(tab) }
+  theirs.fill(other)
+  for it in [other, tab] { it.click("Save") }
+
+  other.click("Settings")
+  expect Field.all.filter(field => not field.is_filled(other)) == []
+}
+
+test "a first screen that's filled in from two tabs by turns keeps every field" {
+  tabs = [open_tab("/"), open_tab("/")]
+  for i, field in Field.all { field.fill(tabs[i % 2]) }
+  tabs[0].reload()
+  for tab in tabs {
+    expect Field.all.filter(field => not field.is_filled(tab)) == []
+  }
+}
+
+test "starting again erases only the report that it asked about" {
+  meanwhile = each(
+    "Reopen",
+    "Reopen, Bo: raise a new point, End meeting",
+    "New meeting, Start again, Open the floor",
+    "New meeting, Start again, Open the floor, End meeting",
+  )
+  (tab, other) = (meeting_led_by("Ana"), open_tab("/"))
+  for button in ["End meeting", "New meeting"] { tab.click(button) }
+  for button in meanwhile.split_text(", ") { other.click(button) }
+  saved = other.stored(:unsent, "meeting")
+  tab.click("Start again")
+  expect other.stored(:unsent, "meeting") == saved
 }
