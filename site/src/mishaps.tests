@@ -1,5 +1,5 @@
 import test_tabs { css, open_tab, wait }
-import ./steps { open_meeting, places, queued, tap_names }
+import ./steps { fill_in, open_meeting, places, queued, tap_names }
 
 with test_tabs
 
@@ -49,6 +49,14 @@ test "the meeting carries on when the browser's storage is full" {
   tab.set_storage_full(true)
   tap_names(tab, "Cy Ana")
   expect queued(tab) == "Cy Ana"
+}
+
+test "the first screen keeps what's typed when the browser's storage is full" {
+  tab = fill_in("Ana, Bo")
+  tab.set_storage_full(true)
+  tab.paste("People", "Cy, Di")
+  tab.click("Open the floor")
+  expect tab.texts(css(".tile b")) == ["Ana", "Bo", "Cy", "Di"]
 }
 
 test "Undo can't erase what another tab has done" {

@@ -48,6 +48,31 @@ pub fn Plan.allowance(self, kind: Kind) -> Allowance {
   if kind == :point { @point_seconds } else { @reply_seconds }
 }
 
+// Joins two sets of changes that were both made to `base`. Where they clash, this plan's stand.
+pub fn Plan.merged_with(self, other: Plan, base: Plan) -> Plan {
+  claim if self == base { result == other }
+
+  Plan {
+    title: merged(base.title, @title, other.title),
+    people: merged_names(base.people, @people, other.people),
+    topics: merged_names(base.topics, @topics, other.topics),
+    minutes: merged(base.minutes, @minutes, other.minutes),
+    reply_limit: merged(base.reply_limit, @reply_limit, other.reply_limit),
+    point_seconds: merged(base.point_seconds, @point_seconds, other.point_seconds),
+    reply_seconds: merged(base.reply_seconds, @reply_seconds, other.reply_seconds),
+  }
+}
+
+fn merged<T: Equal + Copy>(base: T, ours: T, theirs: T) -> T {
+  if ours == base { theirs } else { ours }
+}
+
+fn merged_names(base: [Text], ours: [Text], theirs: [Text]) -> List<Text> {
+  if ours == base { return theirs.list() }
+  kept = ours.filter(name => theirs.has(name) or not base.has(name))
+  distinct_names(kept + theirs.filter(name => not base.has(name)))
+}
+
 // Trims names that were typed, and drops blanks and repeats, however they're capitalized.
 pub fn distinct_names(typed: [Text]) -> List<Text> {
   var names = List<Text>(), seen = Set<Text>()
@@ -61,3 +86,4 @@ pub fn distinct_names(typed: [Text]) -> List<Text> {
 
 expect distinct_names([" Zoë ", "", "ZOË", "Zoe", "  "]) == ["Zoë", "Zoe"]
 expect Plan { topics: ["a", "b", "c"] }.topics_after("b") == ["c"]
+expect merged_names(["a", "b", "c"], ["c", "b", "d"], ["a", "c", "D", "e"]) == ["c", "d", "e"]

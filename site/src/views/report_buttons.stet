@@ -36,8 +36,12 @@ action ask_to_start_again(ended: Meeting) {
     "This report will be gone. The names and the settings are kept."
   }
 
-  if await dialog.confirm("Start a new meeting?", detail: detail, accept: "Start again") {
+  agreed = await dialog.confirm("Start a new meeting?", detail: detail, accept: "Start again")
+  if not agreed { return }
+  if state.meeting == ended {
     state.start_again()
+  } else {
+    toasts.show("The meeting has changed in another tab, so nothing was erased here.")
   }
 }
 

@@ -6,7 +6,16 @@ import ./plan_form { PlanForm }
 
 pub view Settings(meeting: Meeting, on.close) {
   var plan = meeting.plan
+  var base = meeting.plan
   live missing = meeting.missing_from(@plan)
+
+  // Save would otherwise put back whatever another tab has changed since this opened.
+  task follow_other_tabs {
+    restart on meeting.plan
+
+    @plan = @plan.merged_with(meeting.plan, @base)
+    @base = meeting.plan
+  }
 
   fn save() {
     if @missing is not none { return }

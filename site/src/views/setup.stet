@@ -12,7 +12,14 @@ pub view Setup() {
   task remember_draft {
     restart on @plan
 
-    state.keep_draft(@plan)
+    if @plan != state.draft { state.keep_draft(@plan) }
+  }
+
+  // Each change is saved as it's made, so there's nothing here for another tab's to overwrite.
+  task follow_other_tabs {
+    restart on state.draft
+
+    @plan = state.draft
   }
 
   action open_floor() {
