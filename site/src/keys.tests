@@ -91,6 +91,13 @@ test "N follows the queue and not the order of the hands, and can be undone and 
   }
 }
 
+test "Ctrl+Z takes back End meeting" {
+  tab = meeting_led_by("Ana")
+  tab.click("End meeting")
+  tab.press("ctrl+z")
+  expect tab.texts(css(".now h2")) == ["Ana"]
+}
+
 test "P starts a clock that's stopped" {
   tab = open_meeting()
   tab.press("p")
