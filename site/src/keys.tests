@@ -98,6 +98,25 @@ test "Ctrl+Z takes back End meeting" {
   expect tab.texts(css(".now h2")) == ["Ana"]
 }
 
+test "the keys for Undo and Redo retrace a whole meeting, through every screen" {
+  tab = fill_in("Ana, Bo")
+  shown = css("h1, .now h2, .queue b, .caption, .stats")
+  var screens: List<List<Text>> = [tab.texts(shown)]
+  for button in [
+    "Open the floor", "Reply: Bo", "Next: Bo", "End meeting", "Reopen", "End meeting",
+  ] {
+    tab.click(button)
+    screens.push(tab.texts(shown))
+  }
+
+  for (key, expected) in [("ctrl+z", screens.reversed()), ("ctrl+shift+z", screens)] {
+    for screen in expected[1..] {
+      tab.press(key)
+      expect tab.texts(shown) == screen
+    }
+  }
+}
+
 test "P starts a clock that's stopped" {
   tab = open_meeting()
   tab.press("p")
