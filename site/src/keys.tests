@@ -117,6 +117,13 @@ test "the keys for Undo and Redo retrace a whole meeting, through every screen" 
   }
 }
 
+test "in a field of the first screen, the key for Redo is left to the text" {
+  tab = open_meeting()
+  tab.click("Undo")
+  tab.press_in("Meeting", "ctrl+shift+z")
+  expect tab.is_visible("Back to the meeting")
+}
+
 test "P starts a clock that's stopped" {
   tab = open_meeting()
   tab.press("p")

@@ -7,12 +7,18 @@ import ./palette { Entry }
 
 pub type Action = tap(Tap) | undo | redo | find
 
+// Undo and Redo lead from one screen to another, so they work on them all.
+const history_commands: List<Command<Action>> = [
+  Command { id: Action.undo, label: "Undo", keys: "mod+z" },
+  Command { id: Action.redo, label: "Redo", keys: "mod+shift+z" },
+]
+
 var listener = shortcuts.Listener()
 var shows_palette = false
 
 live commands = match state.meeting {
-  some(meeting) if not meeting.is_over => meeting_commands(meeting)
-  else => []
+  some(meeting) if not meeting.is_over => meeting_commands(meeting) + history_commands
+  else => history_commands
 }
 
 live entries = @commands.map(command => Entry { command }) + match state.meeting {
@@ -33,8 +39,6 @@ fn meeting_commands(meeting: Meeting) -> List<Command<Action>> {
   listed + [
     Command { id: Action.tap(:finish), label: "Finish this turn", keys: "f" },
     Command { id: Action.tap(meeting.clock_tap()), label: "Pause or start the clock", keys: "p" },
-    Command { id: Action.undo, label: "Undo", keys: "mod+z" },
-    Command { id: Action.redo, label: "Redo", keys: "mod+shift+z" },
     Command { id: Action.find, label: "Find a name", keys: "/" },
   ]
 }
