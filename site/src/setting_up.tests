@@ -17,6 +17,11 @@ test "pasted names are listed once each" {
   expect tab.count(css(".chip")) == 3
 }
 
+test "a name that's pasted again with other spaces in it is still listed once" {
+  tab = fill_in("Ana B, Ana  B, Ana\u{a0}B")
+  expect tab.count(css(".chip")) == 1
+}
+
 test "a half-filled form and an open meeting both outlast a reload" {
   tab = fill_in("Ana, Bo")
   tab.type("Meeting", "Tenants")
