@@ -73,12 +73,13 @@ fn merged_names(base: [Text], ours: [Text], theirs: [Text]) -> List<Text> {
   distinct_names(kept + theirs.filter(name => not base.has(name)))
 }
 
-// Trims names that were typed, and drops blanks and repeats, however they're capitalized.
+// Trims names that were typed, and drops blanks and repeats, however they're capitalized or spaced.
 pub fn distinct_names(typed: [Text]) -> List<Text> {
   var names = List<Text>(), seen = Set<Text>()
   for text in typed {
     name = unicode.trim(text)
-    if not name.is_empty() and seen.add(unicode.name_key(name)) { names.push(name) }
+    spelling = unicode.name_key(unicode.words(name).join(" "))
+    if not name.is_empty() and seen.add(spelling) { names.push(name) }
   }
 
   names
