@@ -23,7 +23,8 @@ Paste in the names and open the floor, or press **Try a sample meeting**.
 - **Undo** takes back the tap that's named beside it.
 - **The projector button** opens a display for the room, in another tab of the same browser.
 - **End meeting** shows each person's speaking time and who was never reached, to copy or download.
-- **Keys:** N is next, F is finish, P is pause, Ctrl+Z is undo, and / finds a name.
+- **Keys:** N is next, F is finish, P is pause, Ctrl+Z is undo, and / finds a name. On the timeline,
+  the arrows go from turn to turn.
 
 In a laptop's window, the names and the queue each scroll by themselves, so the time left, the
 speaker, Next and Undo stay in view.

@@ -15,6 +15,8 @@
   clip-path: inset(0 1px 0 0 round min(5px, 0.4vw));
 }
 
+.block:focus-visible { outline: 3px solid var(--foreground); outline-offset: -3px }
+
 .block span {
   overflow: hidden;
   padding-inline: 2px;

@@ -1,32 +1,48 @@
 // The whole meeting as one strip: the speeches so far, then the forecast, and the deadline.
+import widgets/list_keys
+import ../rules/floor { Speech }
 import ../rules/forecast { Slot }
 import ../rules/hands { Turn }
 import ../rules/meeting { Meeting }
 import ../state
 import ../words { minutes_and_seconds }
 
+data Stretch { turn: Turn, start: Int, length: Int, is_spoken: Bool }
+
+fn spoken(speech: Speech) -> Stretch {
+  Stretch { turn: speech.turn, start: speech.start, length: speech.length, is_spoken: true }
+}
+
+fn expected(slot: Slot) -> Stretch {
+  Stretch { turn: slot.place.turn, start: slot.start, length: slot.length, is_spoken: false }
+}
+
 pub view Timeline(meeting: Meeting, slots: List<Slot>) {
   live deadline = meeting.plan.seconds()
   live end = slots.last().map(slot => slot.start + slot.length) else state.elapsed
   live span = if meeting.is_over { max(@end, 1) } else { max(@end, @deadline) }
+  live stretches = meeting.floor.speeches(state.elapsed).map(spoken) + slots.map(expected)
 
-  <div class="timeline" role="img" aria-label="Timeline of the speakers">
-    for speech in meeting.floor.speeches(state.elapsed) key speech.turn.hand.number {
+  // Tab stops at just this turn, and the arrows reach the others.
+  var focused: Size = 0
+  live tab_stop = if @focused < @stretches.size { @focused } else { 0 }
+
+  fn move_focus(key: KeyEvent, from: Size) {
+    move = list_keys.move_for(key.key, :row) else return
+    to = list_keys.item_after(move, from, @stretches.size, :stop, _ => true) else return
+    key.prevent_default()
+    Window.focus("turn-{to}")
+  }
+
+  <div class="timeline" role="group" aria-label="Timeline of the speakers">
+    for i, stretch in @stretches key stretch.turn.hand.number {
       <Block
-        class="spoken"
-        turn={speech.turn}
-        start={speech.start}
-        length={speech.length}
+        stretch={stretch}
         span={@span}
-      />
-    }
-    for slot in slots key slot.place.turn.hand.number {
-      <Block
-        class="expected"
-        turn={slot.place.turn}
-        start={slot.start}
-        length={slot.length}
-        span={@span}
+        id="turn-{i}"
+        tabindex={if i == @tab_stop { 0 } else { -1 }}
+        on.focus={@focused = i}
+        on.keydown={move_focus(event, i)}
       />
     }
     if @span > @deadline {
@@ -38,15 +54,22 @@ pub view Timeline(meeting: Meeting, slots: List<Slot>) {
   </div>
 }
 
-view Block(turn: Turn, start: Int, length: Int, span: Int, ...div) {
+view Block(stretch: Stretch, span: Int, ...div) {
+  live turn = stretch.turn
+  live tip = "{@turn.hand.person} · {@turn.kind.label} · {minutes_and_seconds(stretch.length)}"
+
   <div
-    class="block kind-{turn.kind.name}"
-    style.left="{percent(start, span)}%"
-    style.width="{percent(length, span)}%"
-    data-tip="{turn.hand.person} · {turn.kind.label} · {minutes_and_seconds(length)}"
+    class="block kind-{@turn.kind.name}"
+    class.spoken={stretch.is_spoken}
+    class.expected={not stretch.is_spoken}
+    style.left="{percent(stretch.start, span)}%"
+    style.width="{percent(stretch.length, span)}%"
+    role="img"
+    aria-label={@tip}
+    data-tip={@tip}
     ...
   >
-    <span>{turn.hand.person}</span>
+    <span>{@turn.hand.person}</span>
   </div>
 }
 
