@@ -239,6 +239,8 @@ pub proof fn replies_ahead_are_few(
   if latest.kind == :reply {
     // A point would have cut this reply off, so the replies in front of it are all one chain.
     prove every turn in front { turn.kind != :point and turn.hand.topic == latest.hand.topic }
+
+    // The queue was fair to the point that it went before.
     prove is_fair(past + front, latest.hand, turns[at].hand, limit)
     chain = front.filter(turn => turn.hand.topic == latest.hand.topic and turn.kind != :procedure)
     prove every turn in chain { turn.kind == :reply }

@@ -101,6 +101,8 @@ pub fn play_out(past: [Turn], hands: [Hand], reply_limit: ReplyLimit) -> List<Tu
     spec placed = turns
     spec were_waiting = waiting
     turns.push(waiting.remove(at).turn_after(turns))
+
+    // Placing a hand only moves it within each of those lists.
     prove every i in past.size..turns.size {
       still_up = turns[i..].map(turn => turn.hand) + waiting
       holds_only_for_others(turns[..i], turns[i].hand, still_up, reply_limit)

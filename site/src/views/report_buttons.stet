@@ -20,7 +20,9 @@ pub view ReportButtons(meeting: Meeting) {
     <button class="outlined" on.click={download()}><Icon name={icons.download}/>"CSV"</button>
     <button
       class="primary"
-      on.click={if is_disposable(meeting) { state.start_again() } else { ask_to_start_again(meeting) }}
+      on.click={
+        if is_disposable(meeting) { state.start_again() } else { ask_to_start_again(meeting) }
+      }
     >
       "New meeting"
     </button>
