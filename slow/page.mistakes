@@ -175,8 +175,8 @@ P never starts the clock | views/keyboard.stet | keys.tests
 + :stop_clock
 
 A cut-off reply is drawn as a reply | views/timeline.stet | chairing.tests
-- kind-{turn.kind.name}
-+ kind-{turn.hand.kind.name}
+- kind-{@turn.kind.name}
++ kind-{@turn.hand.kind.name}
 
 The copy has no title | views/report_buttons.stet | reporting.tests
 - copy_report(meeting.plan.heading())

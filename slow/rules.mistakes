@@ -18,6 +18,14 @@ A held reply goes before a cut-off one | rules/order.stet | prove
 - (Int(standing(hand, hands, turns, reply_limit)),
 + (if standing(hand, hands, turns, reply_limit) == :chain_cut and hands.all(it => it.kind == :reply) { 1 } else { Int(standing(hand, hands, turns, reply_limit)) },
 
+A pair's cut-off reply is held for nobody | rules/order.stet | prove
+- other.person) < reply_limit)
++ other.person) >= 0)
+
+A pair's cut-off reply is never held | rules/order.stet | prove
+- other.person) < reply_limit)
++ other.person) < 0)
+
 A reason leaves out those in front | rules/queue.stet | prove
 - standing(turn.hand, hands[i..], all[..past.size + i], reply_limit)
 + standing(turn.hand, hands[i..], past, reply_limit)
