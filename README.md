@@ -10,6 +10,29 @@ It's written in Stet, whose pages are experimental. It has only been tried in Ch
     stet prove          # proves the claims
     stet release        # writes the site to site/dist, which works in any folder
 
+## Questions for the owner
+
+Each says what the page does today, and then what it could do.
+
+1. **Should a hand on an earlier topic count?** One that's left there, or parked there by the
+   bookmark, shows only on its tab and bookmark. So the page can say "Everyone will fit" or
+   "No hands are up" of someone who ends as never reached. It could list those hands last.
+2. **Should Reply renew a cut-off reply?** Its button is still on, so pressing it for a reply to the
+   new point lowers the old hand, and that place is lost. It could keep the old hand as a point.
+3. **Does someone with a parked hand count as waiting?** They don't, so Next goes on offering a
+   pair's replies past the limit, marked as held. It could offer the next topic.
+4. **May one of a pair pass the other's cut-off reply while a third person waits?** Their later
+   point does, if it's ahead of that person's. It could be held too.
+5. **Should Undo of Pause or End meeting charge the time since?** It does, so undoing a pause after
+   a ten-minute break adds ten minutes to the speaker. It could just start the clock.
+6. **What if the device's clock is changed?** The meeting's moves with it, and a turn that ends then
+   is recorded too short or too long. It could notice the jump, and ask.
+7. **Should a damaged save be reported?** One that can't be read leads to the first screen without a
+   word, and one whose records disagree is opened. It could say so, and offer the text.
+8. **Where does the meeting go if its topic is removed,** as when it's retyped? To the first topic.
+   It could go to the next.
+9. **Should a phone keep the time left in view?** It scrolls away with the names.
+
 ## Using it
 
 Paste in the names and open the floor, or press **Try a sample meeting**.
@@ -30,7 +53,8 @@ In a laptop's window, the names and the queue each scroll by themselves, so the 
 speaker, Next and Undo stay in view.
 
 The meeting and its clock outlast a reload. Undo goes back 500 taps, but not past a reload or a
-change made in another tab.
+change made in another tab. A form that's open takes in another tab's changes, and keeps its own.
+The sample never replaces the names on the first screen.
 
 ## The rules
 
@@ -66,8 +90,8 @@ Where the brief is silent, these were decided:
 - "Never reached" means that someone had a hand up at the end, parked or not, and hadn't spoken.
 - A question's time and turn are in its asker's line of the report. So someone who only asked one
   has speaking time, and is also listed as never reached or, with no hand up, as not having spoken.
-- People are known by their names, so namesakes need an initial. A person or a topic that has a
-  hand or a turn can't be removed or renamed.
+- People are known by their names, whatever the capitals and spacing, so namesakes need an initial.
+  A person or a topic that has a hand or a turn can't be removed or renamed.
 
 ## What's proved
 
@@ -90,10 +114,11 @@ taps' in [effects.stet](site/src/rules/effects.stet), apart from the code that k
   had that many, further replies to it are held. While it's held, a reply goes before no hand that
   isn't.
 - Once two people have made the limit of direct replies with nobody else's point or reply between,
-  no reply of theirs goes before a third person's hand of any kind.
+  no reply of theirs goes before a third person's hand of any kind on that topic.
 - Until one of those limits is reached, a reply to the latest point waits only for questions and
   for earlier replies to it.
 - Hands parked for later topics follow, in the agenda's order, and each topic's keep these rules.
+  Hands on earlier topics are left out, here and in the forecast.
 
 **The taps, and what they record:**
 
@@ -142,8 +167,8 @@ but a saved one is taken on trust. All times go by the device's clock.
   rules give. [wiring.tests](site/src/wiring.tests) compares the two through a long meeting.
 - That a question leaves the whole order of points and replies as it was, on every topic.
 - A run of undos once the history is full, and the words beside Undo.
-- That a name or a topic is listed only once.
-- Saving, and sharing between tabs.
+- That a name or a topic is listed only once, and that typing a whole name finds that person first.
+- Saving, sharing between tabs, and telling the sample from a real meeting.
 
 `slow/plant_mistakes.py` checks the checks. It plants each mistake that's listed in slow/ in a copy
 of the project, and fails unless a proof or a test catches it. It takes about ten minutes, so the
