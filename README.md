@@ -10,38 +10,15 @@ It's written in Stet, whose pages are experimental. It has only been tried in Ch
     stet prove          # proves the claims
     stet release        # writes the site to site/dist, which works in any folder
 
-## Questions for the owner
-
-Each says what the page does today, and then what it could do.
-
-1. **Should a hand on an earlier topic count?** One that's left there, or parked there by the
-   bookmark, shows only on its tab and bookmark. So the page can say "Everyone will fit" or
-   "No hands are up" of someone who ends as never reached. It could list those hands last.
-2. **Should Reply renew a cut-off reply?** Its button is still on, so pressing it for a reply to the
-   new point lowers the old hand, and that place is lost. It could keep the old hand as a point.
-3. **Does someone with a parked hand count as waiting?** They don't, so Next goes on offering a
-   pair's replies past the limit, marked as held. It could offer the next topic.
-4. **May one of a pair pass the other's cut-off reply while a third person waits?** Their later
-   point does, if it's ahead of that person's. It could be held too.
-5. **Should Undo of Pause or End meeting charge the time since?** It does, so undoing a pause after
-   a ten-minute break adds ten minutes to the speaker. It could just start the clock.
-6. **What if the device's clock is changed?** The meeting's moves with it, and a turn that ends then
-   is recorded too short or too long. It could notice the jump, and ask.
-7. **Should a damaged save be reported?** One that can't be read leads to the first screen without a
-   word, and one whose records disagree is opened. It could say so, and offer the text.
-8. **Where does the meeting go if its topic is removed,** as when it's retyped? To the first topic.
-   It could go to the next.
-9. **Should a phone keep the time left in view?** It scrolls away with the names.
-
 ## Using it
 
 Paste in the names and open the floor, or press **Try a sample meeting**.
 
 - **Tap a name** when a hand rises, again when they start talking, and once more when they stop.
-  **Next** starts whoever is first, and ends the turn before.
+  **Next** starts whoever is first and ends the turn before, or offers the next topic (rule 7).
 - **Reply** and **Procedure** raise those kinds of hand, and the bookmark parks a point for another
   topic. Just after a tap on that name, they mark its hand instead (rule 6). Pressing one that's
-  already on lowers that hand.
+  already on lowers that hand. Reply goes off when its reply is cut off, and then renews it (rule 8).
 - **The tabs** move the meeting to another topic. **Settings** adds people, topics or time.
 - **Undo** takes back the tap that's named beside it.
 - **The projector button** opens a display for the room, in another tab of the same browser.
@@ -50,11 +27,12 @@ Paste in the names and open the floor, or press **Try a sample meeting**.
   the arrows go from turn to turn.
 
 In a laptop's window, the names and the queue each scroll by themselves, so the time left, the
-speaker, Next and Undo stay in view.
+speaker, Next and Undo stay in view. A phone keeps the time left and Undo in view.
 
 The meeting and its clock outlast a reload. Undo goes back 500 taps, but not past a reload or a
 change made in another tab. A form that's open takes in another tab's changes, and keeps its own.
-The sample never replaces the names on the first screen.
+The sample never replaces the names on the first screen. If a saved meeting can't be read, the first
+screen says so.
 
 ## The rules
 
@@ -73,9 +51,21 @@ The sample never replaces the names on the first screen.
    tapped in between. Before they're up, Reply, Procedure or the bookmark marks that hand, if it's
    still up and unmarked. Otherwise they add another. A marked hand keeps the moment that it rose,
    both for its order and for which point a reply answers.
+7. **A hand on a later topic is waiting too.** Next reads "Next topic" when the first hand is held
+   as "same two people" and a third person has a hand on a later topic, or when the queue is empty
+   and anyone has. It moves to the next topic on the agenda, even one with no hands, and starts and
+   stops nobody. The held reply can still be started by name.
+8. **Reply renews a reply that's been cut off** by a point. The hand stays as early as it was, but
+   answers the latest point, and is direct or held by the usual limits. Pressing again lowers it,
+   and another point cuts it off afresh.
+9. **Every hand that's up is listed once:** queued, parked or left behind. Those on earlier topics
+   come last, however they got there, in the agenda's order and then the order raised. They can be
+   lowered but not started, have no waiting time, and change nobody's forecast. While a hand is up
+   anywhere, the words for an empty queue speak of this topic alone.
 
 The forecast expects a turn to take the average of today's turns of its kind, with the allowance
-counted as two of them. It runs through the queue, and then the hands parked for later topics.
+counted as two of them. It runs through the queue, and then the hands parked for later topics. If
+any are left behind, it says how many, and "The rest will fit" in place of "Everyone will fit".
 
 Where the brief is silent, these were decided:
 
@@ -83,10 +73,15 @@ Where the brief is silent, these were decided:
   really spoke. Nobody is stopped at their allowance, though their timer turns red.
 - While a pair are at their limit, any reply of theirs is held for a third person, even one that's
   been cut off and will be taken as a point. With no third person in the queue, that one waits among
-  the pair's points.
+  the pair's points. While a third person waits, one of the pair's points may pass it.
 - Someone may have one hand of each kind up, so a question doesn't cost them their place.
 - If the topic changes within a name's five seconds, Reply or Procedure brings that hand along.
 - Hands that are left on a topic stay there, in case the meeting comes back to it.
+- If the current topic is removed, the meeting goes to the first that followed it and is still
+  listed, or else to the last on the new agenda.
+- A meeting with no topics is on "Open discussion", which the next meeting's form doesn't list.
+- Undoing Pause or End meeting charges the time since.
+- The meeting goes by the device's clock, and a save that can be read is trusted.
 - "Never reached" means that someone had a hand up at the end, parked or not, and hadn't spoken.
 - A question's time and turn are in its asker's line of the report. So someone who only asked one
   has speaking time, and is also listed as never reached or, with no hand up, as not having spoken.
