@@ -14,10 +14,10 @@ pub fn open_meeting() -> BrowserTab {
   tab
 }
 
-// Seven people, the topics Rent and Roof, and the same settings. `speaker` has just begun a point.
-pub fn meeting_led_by(speaker: Str) -> BrowserTab {
+// Seven people, these topics, and the same settings. `speaker` has just begun a point on the first.
+pub fn meeting_led_by(speaker: Str, topics: Str = "Rent Roof") -> BrowserTab {
   tab = fill_in("Ana, Bo, Cy, Di, Ed, Flo, Gus")
-  for topic in ["Rent", "Roof"] {
+  for topic in topics.words() {
     tab.type("Topics", topic)
     tab.press("enter")
   }
@@ -32,6 +32,22 @@ pub fn tap_names(tab: BrowserTab, names: Str) {
 }
 
 pub fn move_to(tab: BrowserTab, topic: Str) { tab.click(css("[role=tab] span", text: topic)) }
+
+pub fn park(tab: BrowserTab, name: Str, topic: Str) {
+  tab.click("Park: {name}")
+  tab.click("Park for “{topic}”")
+}
+
+pub fn current_topic(tab: BrowserTab) -> Text {
+  tab.texts(css("[role=tab][aria-selected=true] span:not(.badge)")).join(" ")
+}
+
+// With Di on the floor, she and Ana use up their two replies, and Ana asks for a third.
+pub fn argue(tab: BrowserTab) {
+  for button in ["Reply: Ana", "Next: Ana", "Reply: Di", "Next: Di", "Reply: Ana"] {
+    tab.click(button)
+  }
+}
 
 pub fn speak(tab: BrowserTab, name: Str, length: Duration) {
   tab.click("{name}: start speaking")
