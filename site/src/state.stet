@@ -29,6 +29,7 @@ pub live draft = @saved_draft.value
 live clock = @meeting?.clock else Stopwatch()
 pub live elapsed = @clock.elapsed(@now)
 pub live queue = @meeting?.queue() else []
+pub live next_tap = @meeting?.next_tap()
 pub live tallies = by_name(@meeting?.tallies(@elapsed) else [])
 
 // The order only changes at a tap, so it's kept apart from the times, which change every second.

@@ -66,6 +66,13 @@ spec fn has_third_person(waiting: [Hand], topic: Str, turns: [Turn], limit: Int)
   any hand in waiting { not is_in_spent_pair(hand.person, topic, turns, limit) }
 }
 
+// Whether this is a direct reply past a pair's limit, while a third person has one of these hands.
+pub spec fn overlooks_someone(hand: Hand, waiting: [Hand], turns: [Turn], limit: Int) -> Bool {
+  is_pair_at_limit(hand, turns, limit)
+    and not is_cut_off(hand, turns)
+    and has_third_person(waiting, hand.topic, turns, limit)
+}
+
 // Someone who has spoken makes a point ahead of an earlier point or cut-off reply only while a
 // third person waits. So one of a pair can't keep the other out.
 pub spec fn holds_only_for_others(turns: [Turn], first: Hand, waiting: [Hand], limit: Int) -> Bool {

@@ -1,7 +1,7 @@
 // A whole meeting, and what each of the chair's taps does to it.
 import json { Json }
 import ./effects
-import ./fairness { is_queue_for, replies_ahead_are_few }
+import ./fairness { is_queue_for, overlooks_someone, replies_ahead_are_few }
 import ./floor { Floor }
 import ./hands { Hand, Kind, Seconds }
 import ./plan { Plan }
@@ -139,6 +139,22 @@ pub fn Meeting.tallies(self, now: Seconds) -> List<Tally> {
 // The tap that pauses the clock if it's running, and starts it if not.
 pub fn Meeting.clock_tap(self) -> Tap {
   if @clock.is_running() { :stop_clock } else { :run_clock }
+}
+
+// The tap that Next makes, if there's anything for it to do.
+pub fn Meeting.next_tap(self) -> Tap? {
+  spec later = @plan.topics_after(@floor.topic)
+  spec waiting = @floor.hands.filter(hand => hand.topic == @floor.topic or later.has(hand.topic))
+
+  // A pair get no reply past their limit while a third person waits, here or on a later topic.
+  claim if result is some(:call(hand)) {
+    not overlooks_someone(hand, waiting, @floor.record(), @plan.reply_limit)
+  }
+
+  // It has something to offer whenever anyone is waiting.
+  claim (result is none) == waiting.is_empty()
+
+  :call((try @queue().first()).turn.hand)
 }
 
 pub fn Meeting.apply(edit self, tap: Tap, now: Moment) {

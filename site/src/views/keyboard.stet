@@ -28,12 +28,8 @@ live entries = @commands.map(command => Entry { command }) + match state.meeting
 
 fn meeting_commands(meeting: Meeting) -> List<Command<Action>> {
   var listed = List<Command<Action>>()
-  if meeting.queue().first() is some(next) {
-    listed.push(Command {
-      id: :tap(:call(next.turn.hand)),
-      label: "Start the next speaker",
-      keys: "n",
-    })
+  if state.next_tap is some(tap) {
+    listed.push(Command { id: :tap(tap), label: "Start the next speaker", keys: "n" })
   }
 
   listed + [

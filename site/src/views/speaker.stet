@@ -9,15 +9,18 @@ pub view SpeakerCard(meeting: Meeting) {
   <section aria-label="The floor">
     <NowSpeaking meeting={meeting}/>
     <div class="buttons">
-      next = state.queue.first()?.turn.hand
       <button
         class="next"
-        disabled={next is none}
-        on.click={if next is some(hand) { state.click(event, :call(hand)) }}
+        disabled={state.next_tap is none}
+        on.click={if state.next_tap is some(tap) { state.click(event, tap) }}
       >
         <Icon name={icons.mic}/>
         <span>
-          if next is some(hand) { "Next: {hand.person}" } else { "Nobody is waiting" }
+          if state.next_tap is some(:call(hand)) {
+            "Next: {hand.person}"
+          } else {
+            "Nobody is waiting"
+          }
         </span>
       </button>
       <button disabled={meeting.floor.speaker is none} on.click={state.tap(:finish)}>
