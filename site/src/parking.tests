@@ -46,7 +46,7 @@ test "the agenda can be put in another order" {
 test "a parked hand shows on its bookmark, and can't be started" {
   tab = meeting_led_by("Ana")
   for button in ["Park: Cy", "Park for “Roof”"] { tab.click(button) }
-  expect tab.is_disabled("Start Cy's point on Roof") and tab.is_disabled("Nobody is waiting")
+  expect tab.is_disabled("Start Cy's point on Roof") and tab.is_visible("Next topic: Roof")
 
   tap_names(tab, "Bo")
   expect tab.count(css(".park.parked")) == 1

@@ -37,7 +37,8 @@ fn make(move: Move, tab: BrowserTab, meeting: Meeting) -> Bool {
     :mark(person, :procedure) => tab.click("Procedure: {person.name}")
     :mark(person, :point) => toggle_point(tab, person.name, here, here)
     :park(person, topic) => toggle_point(tab, person.name, topic.name, here)
-    :call_next | :lower_next if meeting.queue().is_empty() => return false
+    :call_next if meeting.next_tap() is none => return false
+    :lower_next if meeting.queue().is_empty() => return false
     :call_next => tab.press("n")
     :lower_next => {
       hand = meeting.queue()[0].turn.hand
@@ -64,7 +65,11 @@ fn expect_shown(meeting: Meeting, now: Moment, chair: BrowserTab, room: BrowserT
   slots = forecast(meeting, meeting.places_ahead(), elapsed)
   waits = slots.map(slot => wait_for(slot, elapsed))
   speaker = meeting.floor.speaker?.turn.hand.person else "The floor is open"
-  next = queue.first().map(place => "Next: {place.turn.hand.person}") else "Nobody is waiting"
+  next = match meeting.next_tap() {
+    some(:call(hand)) => "Next: {hand.person}"
+    some(:move_to(topic)) => "Next topic: {topic}"
+    else => "Nobody is waiting"
+  }
 
   expect places(chair) == lines and chair.texts(css(".wait")) == waits
   expect chair.texts(css(".parked b")) == slots[queue.size..].map(it => it.place.turn.hand.person)

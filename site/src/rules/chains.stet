@@ -1,7 +1,8 @@
 // Measures how long the replies have been going on. There are two counts, since two people could
 // otherwise keep the floor between them by slipping in a new point now and then.
-import ./fairness { is_duel }
-import ./hands { Turn }
+import ./fairness { has_third_person, is_duel }
+import ./hands { Hand, Turn }
+import ./order { ReplyLimit }
 
 // The points and replies on one topic. Procedural questions neither lengthen a chain nor end it.
 pub fn debate_on(turns: [Turn], topic: Str) -> List<Turn> {
@@ -57,4 +58,12 @@ pub fn replies_in_duel(debate: [Turn], person: Str) -> Int {
   prove is_duel(debate[start..], latest, rival)
   prove is_duel(debate[start..], rival, latest)
   debate[start..].count(turn => turn.kind == :reply)
+}
+
+// Whether one of these hands is from outside any pair who have had all their replies on the topic.
+pub fn is_third_person_among(hands: [Hand], topic: Str, turns: [Turn], limit: ReplyLimit) -> Bool {
+  claim result == has_third_person(hands, topic, turns, limit)
+
+  debate = debate_on(turns, topic)
+  hands.any(hand => replies_in_duel(debate, hand.person) < limit)
 }

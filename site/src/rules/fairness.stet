@@ -62,7 +62,7 @@ pub spec fn is_pair_at_limit(hand: Hand, turns: [Turn], limit: Int) -> Bool {
   hand.kind == :reply and is_in_spent_pair(hand.person, hand.topic, turns, limit)
 }
 
-spec fn has_third_person(waiting: [Hand], topic: Str, turns: [Turn], limit: Int) -> Bool {
+pub spec fn has_third_person(waiting: [Hand], topic: Str, turns: [Turn], limit: Int) -> Bool {
   any hand in waiting { not is_in_spent_pair(hand.person, topic, turns, limit) }
 }
 

@@ -1,7 +1,8 @@
 // A whole meeting, and what each of the chair's taps does to it.
 import json { Json }
+import ./chains { is_third_person_among }
 import ./effects
-import ./fairness { is_queue_for, overlooks_someone, replies_ahead_are_few }
+import ./fairness { has_third_person, is_queue_for, overlooks_someone, replies_ahead_are_few }
 import ./floor { Floor }
 import ./hands { Hand, Kind, Seconds }
 import ./plan { Plan }
@@ -154,7 +155,26 @@ pub fn Meeting.next_tap(self) -> Tap? {
   // It has something to offer whenever anyone is waiting.
   claim (result is none) == waiting.is_empty()
 
-  :call((try @queue().first()).turn.hand)
+  // It's the first hand, unless there's none or it's a pair's, held while a third person is parked.
+  claim result == match @queue().first() {
+    none => if waiting.is_empty() { none } else { some(Tap.move_to(later[0])) }
+    some(first) => {
+      parked = @floor.hands.filter(hand => later.has(hand.topic))
+      gives_way = first.standing == :duel_cut
+        and has_third_person(parked, @floor.topic, @floor.record(), @plan.reply_limit)
+      some(if gives_way { Tap.move_to(later[0]) } else { Tap.call(first.turn.hand) })
+    }
+  }
+
+  to_come = @plan.topics_after(@floor.topic)
+  parked = @floor.hands.filter(hand => to_come.has(hand.topic))
+  if @queue().first() is some(first) {
+    gives_way = first.standing == :duel_cut
+      and is_third_person_among(parked, @floor.topic, @floor.turns(), @plan.reply_limit)
+    if not gives_way { return :call(first.turn.hand) }
+  }
+
+  if parked.is_empty() { none } else { :move_to(to_come[0]) }
 }
 
 pub fn Meeting.apply(edit self, tap: Tap, now: Moment) {

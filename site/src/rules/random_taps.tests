@@ -32,7 +32,7 @@ pub fn tap_for(move: Move, meeting: Meeting) -> Tap {
     :name(person) => :name(person.name)
     :mark(person, kind) => :toggle(person.name, kind, meeting.floor.topic)
     :park(person, topic) => :toggle(person.name, :point, topic.name)
-    :call_next => :call(next else return :finish)
+    :call_next => meeting.next_tap() else :finish
     :lower_next => :lower(next else return :finish)
     :finish => :finish
     :move_to(topic) => :move_to(topic.name)

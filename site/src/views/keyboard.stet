@@ -29,7 +29,8 @@ live entries = @commands.map(command => Entry { command }) + match state.meeting
 fn meeting_commands(meeting: Meeting) -> List<Command<Action>> {
   var listed = List<Command<Action>>()
   if state.next_tap is some(tap) {
-    listed.push(Command { id: :tap(tap), label: "Start the next speaker", keys: "n" })
+    label = if tap is :move_to(_) { "Go to the next topic" } else { "Start the next speaker" }
+    listed.push(Command { id: :tap(tap), label, keys: "n" })
   }
 
   listed + [

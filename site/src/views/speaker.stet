@@ -14,12 +14,12 @@ pub view SpeakerCard(meeting: Meeting) {
         disabled={state.next_tap is none}
         on.click={if state.next_tap is some(tap) { state.click(event, tap) }}
       >
-        <Icon name={icons.mic}/>
+        <Icon name={if state.next_tap is some(:move_to(_)) { icons.arrow_right } else { icons.mic }}/>
         <span>
-          if state.next_tap is some(:call(hand)) {
-            "Next: {hand.person}"
-          } else {
-            "Nobody is waiting"
+          match state.next_tap {
+            some(:call(hand)) => "Next: {hand.person}"
+            some(:move_to(topic)) => "Next topic: {topic}"
+            else => "Nobody is waiting"
           }
         </span>
       </button>
