@@ -1,15 +1,9 @@
-import test_tabs { BrowserTab, css, open_tab, role }
+import test_tabs { css, open_tab, role }
 import unicode
 import ./rules/hands { Kind }
-import ./steps { fill_in, meeting_led_by, move_to, open_meeting, queued, tap_names }
+import ./steps { fill_in, find_and_run, meeting_led_by, move_to, open_meeting, queued, tap_names }
 
 with test_tabs
-
-fn find_and_run(tab: BrowserTab, typed: Str) {
-  tab.press("/")
-  tab.type(css("dialog input"), typed)
-  tab.press("enter")
-}
 
 test "keys start, finish, pause and undo, and a held key counts once" {
   tab = open_meeting()

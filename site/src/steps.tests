@@ -49,6 +49,12 @@ pub fn argue(tab: BrowserTab) {
   }
 }
 
+pub fn find_and_run(tab: BrowserTab, typed: Str) {
+  tab.press("/")
+  tab.type(css("dialog input"), typed)
+  tab.press("enter")
+}
+
 pub fn speak(tab: BrowserTab, name: Str, length: Duration) {
   tab.click("{name}: start speaking")
   wait(length)
