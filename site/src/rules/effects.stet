@@ -1,6 +1,6 @@
 // What each tap does, as the README tells the chair. These are only for proofs, and Meeting.apply
 // claims them. `time` is what the meeting's clock reads.
-import ./fairness { kind_taken }
+import ./fairness { is_cut_off, kind_taken }
 import ./floor { Floor }
 import ./hands { Hand, Kind, Seconds }
 import ./meeting { Meeting, Tap }
@@ -128,11 +128,16 @@ pub spec fn steers(before: Meeting, after: Meeting, tap: Tap) -> Bool {
 }
 
 // A hand stays up, as early as it was, until it gets its turn or the chair lowers that very hand.
+// A cut-off reply's button is off, so pressing it isn't asking for that.
 pub spec fn loses_no_hand(before: Floor, after: Floor, tap: Tap) -> Bool {
   every hand in before.hands {
+    is_kept_if_cut_off = if is_cut_off(hand, before.record()) {
+      any it in after.hands { Hand { ..it, points_before: hand.points_before } == hand }
+    }
+
     (any it in after.hands { Hand { ..it, kind: hand.kind, topic: hand.topic } == hand })
       or after.speaker?.turn.hand == hand
       or (tap is :lower(lowered) and lowered.number == hand.number)
-      or tap == :toggle(hand.person, hand.kind, hand.topic)
+      or (tap == :toggle(hand.person, hand.kind, hand.topic) and is_kept_if_cut_off)
   }
 }
