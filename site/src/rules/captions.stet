@@ -22,6 +22,10 @@ fn floor_change(before: Floor, after: Floor) -> Text {
   }
 
   if after.hands.first_where(it => not before.hands.has(it)) is some(hand) {
+    if before.hands.any(it => it.number == hand.number and it.points_before != hand.points_before) {
+      return "{hand.person} renewed a reply"
+    }
+
     if hand.topic != after.topic { return "{hand.person} is parked for “{hand.topic}”" }
     return "{hand.person} has a {hand.kind.label.lower_ascii()}"
   }

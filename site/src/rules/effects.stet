@@ -30,6 +30,15 @@ spec fn marks(before: Floor, after: Floor, hand: Hand, kind: Kind, topic: Text) 
     and keeps_speeches(before, after)
 }
 
+// That one hand now answers the latest point, and nothing else changes.
+spec fn renews(before: Floor, after: Floor, hand: Hand) -> Bool {
+  renewed = after.hands.first_where(it => it.number == hand.number) else return false
+  after.hands == before.hands.map(it => if it == hand { renewed } else { it })
+    and Hand { ..renewed, points_before: hand.points_before } == hand
+    and renewed.points_before == before.record().count(turn => turn.kind == :point)
+    and keeps_speeches(before, after)
+}
+
 pub spec fn lowers(before: Floor, after: Floor, hand: Hand) -> Bool {
   after.hands == before.hands.filter(it => it.number != hand.number)
     and keeps_speeches(before, after)
@@ -75,8 +84,8 @@ pub spec fn taps_name(before: Meeting, after: Meeting, person: Text, now: Moment
   }
 }
 
-// Reply, Procedure or the bookmark lowers such a hand if it's up, or else marks one that's within
-// its five seconds, or else raises another.
+// Reply, Procedure or the bookmark lowers such a hand if it's up, or renews it if it's been cut
+// off. Otherwise it marks one that's within its five seconds, or else raises another.
 pub spec fn toggles(
   before: Meeting,
   after: Meeting,
@@ -88,7 +97,11 @@ pub spec fn toggles(
   hands = before.floor.hands
   if hands.first_where(it => it.person == person and it.kind == kind and it.topic == topic)
       is some(hand) {
-    lowers(before.floor, after.floor, hand)
+    if is_cut_off(hand, before.floor.record()) {
+      renews(before.floor, after.floor, hand)
+    } else {
+      lowers(before.floor, after.floor, hand)
+    }
   } else if hands.first_where(it => it.person == person and is_fresh(it, before, now))
       is some(hand) {
     marks(before.floor, after.floor, hand, kind, topic)

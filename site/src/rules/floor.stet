@@ -1,6 +1,6 @@
 // Whose hands are up, who is speaking, and who has spoken.
 import json { Json }
-import ./fairness { kind_taken }
+import ./fairness { is_cut_off, kind_taken }
 import ./hands { Hand, Kind, Seconds, Turn, points_made }
 
 pub data Speaker is Json { turn: Turn, start: Seconds }
@@ -116,6 +116,13 @@ pub fn Floor.find_hand(self, person: Str, kind: Kind, topic: Str) -> Hand? {
   @hands.first_where(hand => hand.person == person and hand.kind == kind and hand.topic == topic)
 }
 
+// Whether a point has begun since this reply rose, or was last renewed.
+pub fn Floor.has_cut_off(self, hand: Hand) -> Bool {
+  claim result == is_cut_off(hand, @record())
+
+  hand.is_late_reply(@turns())
+}
+
 // Someone may have one hand of each kind up, so that asking a question doesn't cost their place.
 // Only a new point can be raised for another topic.
 pub fn Floor.raise(edit self, person: Str, kind: Kind, topic: Str, now: Seconds) {
@@ -158,6 +165,18 @@ pub fn Floor.mark(edit self, number: Int, kind: Kind, topic: Str) {
   if kind != :point and topic != @topic { return }
   at = @hands.find_where(hand => hand.number == number) else return
   @hands[at] = Hand { ..@hands[at], kind, topic }
+}
+
+// Has a hand answer the latest point. It's as early as it was, and the others aren't touched.
+pub fn Floor.renew(edit self, number: Int) {
+  spec points = (old @record()).count(turn => turn.kind == :point)
+  claim @hands.size == old @hands.size
+  claim every i, hand in old @hands {
+    @hands[i] == if hand.number == number { Hand { ..hand, points_before: points } } else { hand }
+  }
+
+  at = @hands.find_where(hand => hand.number == number) else return
+  @hands[at].points_before = points_made(@turns())
 }
 
 pub fn Floor.lower(edit self, number: Int) {

@@ -257,7 +257,11 @@ fn Meeting.tap_name(edit self, person: Text, now: Moment) {
 }
 
 fn Meeting.toggle(edit self, person: Text, kind: Kind, topic: Text, now: Moment) {
-  if @floor.find_hand(person, kind, topic) is some(hand) { return @floor.lower(hand.number) }
+  if @floor.find_hand(person, kind, topic) is some(hand) {
+    if @floor.has_cut_off(hand) { @floor.renew(hand.number) } else { @floor.lower(hand.number) }
+    return
+  }
+
   if @hand_to_mark(person, now) is some(hand) and @plan.topics.has(topic) {
     return @floor.mark(hand.number, kind, topic)
   }

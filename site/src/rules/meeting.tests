@@ -59,6 +59,21 @@ test "a mark that can't be made leaves the hand up" {
   }
 }
 
+test "Reply renews a cut-off reply, and doesn't mark that name's fresh hand on another topic" {
+  reply = Tap.toggle("Ana", :reply, "Rent")
+  meeting = after([
+    (0s, reply),
+    (1s, :move_to("Roof")),
+    (2s, :name("Bo")),
+    (3s, :name("Bo")),
+    (4s, :name("Ana")),
+    (5s, :move_to("Rent")),
+    (6s, reply),
+  ])
+  expect raised(meeting) == ["Ana reply Rent", "Ana point Roof"]
+  expect meeting.queue().map(place => place.standing) == [:reply]
+}
+
 test "a name with two hands up starts the one that's first in the queue" {
   meeting = after([(0s, :name("Ana")), (9s, :toggle("Ana", :reply, "Rent")), (10s, :name("Ana"))])
   expect raised(meeting) == ["Ana point Rent"]
@@ -175,7 +190,14 @@ test "a mark in time changes only what that hand is for, whatever was tapped in 
       in_time = hands_after(before, mark, tapped + 4999ms)
       too_late = hands_after(before, mark, tapped + 5s)
       if before.floor.find_hand(person.name, kind, topic) is some(on) {
-        expect in_time == hands.filter(hand => hand != on) and too_late == in_time
+        points = before.floor.turns().count(turn => turn.kind == :point)
+        expected = if kind == :reply and on.points_before < points {
+          hands.map(it => if it == on { Hand { ..it, points_before: points } } else { it })
+        } else {
+          hands.filter(hand => hand != on)
+        }
+
+        expect in_time == expected and too_late == in_time
       } else {
         expect in_time == hands.map(it => if it == risen { Hand { ..it, kind, topic } } else { it })
         expect too_late.size == hands.size + 1 and too_late.starts_with(hands)

@@ -1,5 +1,6 @@
 // Chairing from the keyboard: a few shortcuts, and a palette that finds a person by name.
 import widgets/shortcuts { Command }
+import ../rules/floor { Floor }
 import ../rules/hands { Kind }
 import ../rules/meeting { Meeting, Tap }
 import ../state
@@ -41,20 +42,22 @@ fn meeting_commands(meeting: Meeting) -> List<Command<Action>> {
 }
 
 fn hand_entries(meeting: Meeting) -> List<Entry> {
-  topic = meeting.floor.topic
-  meeting.plan.people.flat_map(person => Kind.all.map(kind => {
+  meeting.plan.people.flat_map(person => Kind.all.flat_map(kind => {
     // The palette looks for what's typed as one phrase, so "cy r" is enough to find Cy's reply.
-    what = "{person} {kind.noun}"
-    command = match meeting.floor.find_hand(person, kind, topic) {
-      some(hand) => Command { id: Action.tap(:call(hand)), label: "{what}: start speaking" }
-      none => Command {
-        id: Action.tap(:toggle(person, kind, topic)),
-        label: "{what}: raise a hand",
-      }
-    }
-
-    Entry { command, person }
+    choices_for(person, kind, meeting.floor).map(((tap, deed)) => {
+      command = Command { id: Action.tap(tap), label: "{person} {kind.noun}: {deed}" }
+      Entry { command, person }
+    })
   }))
+}
+
+// What can be done about one kind of hand of this person's. Enter does the first.
+fn choices_for(person: Text, kind: Kind, floor: Floor) -> List<(Tap, Text)> {
+  toggle = Tap.toggle(person, kind, floor.topic)
+  hand = floor.find_hand(person, kind, floor.topic) else return [(toggle, "raise a hand")]
+  start: (Tap, Text) = (:call(hand), "start speaking")
+  if floor.has_cut_off(hand) { return [(toggle, "renew the hand"), start] }
+  if kind == :reply { [start, (toggle, "lower the hand")] } else { [start] }
 }
 
 fn run(chosen: Action) {

@@ -64,7 +64,9 @@ view Mark(person: Text, kind: Kind, label: Str, floor: Floor) {
   <button
     class="plain mark kind-{kind.name}"
     aria-label="{label}: {person}"
-    aria-pressed={floor.find_hand(person, kind, floor.topic) is not none}
+    aria-pressed={
+      floor.find_hand(person, kind, floor.topic) is some(hand) and not floor.has_cut_off(hand)
+    }
     on.click={state.tap(:toggle(person, kind, floor.topic))}
   >
     <KindIcon kind={kind}/>

@@ -14,7 +14,9 @@ pub view SpeakerCard(meeting: Meeting) {
         disabled={state.next_tap is none}
         on.click={if state.next_tap is some(tap) { state.click(event, tap) }}
       >
-        <Icon name={if state.next_tap is some(:move_to(_)) { icons.arrow_right } else { icons.mic }}/>
+        <Icon
+          name={if state.next_tap is some(:move_to(_)) { icons.arrow_right } else { icons.mic }}
+        />
         <span>
           match state.next_tap {
             some(:call(hand)) => "Next: {hand.person}"
