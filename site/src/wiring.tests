@@ -80,6 +80,18 @@ fn expect_shown(meeting: Meeting, now: Moment, chair: BrowserTab, room: BrowserT
   expect room.texts(css("h1, .now h2")) == [meeting.floor.topic, speaker]
 }
 
+// This goes by the hands that are up, and not by what the rules make of them.
+fn expect_nobody_hidden(meeting: Meeting, chair: BrowserTab) {
+  raised = meeting.floor.hands.map(hand => hand.person)
+  expect chair.texts(css(".waiting li b")).sorted() == raised.sorted()
+
+  for words in ["The queue is empty", "Nobody is waiting", "No hands are up."] {
+    expect chair.has_text(css("main"), words) == raised.is_empty()
+  }
+
+  if chair.is_visible("Everyone will fit") { expect chair.count(css(".wait")) == raised.size }
+}
+
 // Each move is made on each topic, in a shuffled order.
 fn shuffled_moves(seed: u64) -> List<Move> {
   var deck: List<Move> = [
@@ -111,6 +123,7 @@ test "through a long meeting, the chair and the room see the rules' queue and fo
     meeting.apply(tap_for(move, meeting), Clock.now())
     wait(2s)
     expect_shown(meeting, Clock.now(), chair, room)
+    expect_nobody_hidden(meeting, chair)
     for place in meeting.queue() { reasons.add(reason_for(place)) }
   }
 
