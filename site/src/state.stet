@@ -30,6 +30,8 @@ live clock = @meeting?.clock else Stopwatch()
 pub live elapsed = @clock.elapsed(@now)
 pub live queue = @meeting?.queue() else []
 pub live next_tap = @meeting?.next_tap()
+pub live left_behind = @meeting?.left_behind() else []
+pub live is_any_hand_up = @meeting is some(it) and not it.floor.hands.is_empty()
 pub live tallies = by_name(@meeting?.tallies(@elapsed) else [])
 
 // The order only changes at a tap, so it's kept apart from the times, which change every second.

@@ -68,11 +68,16 @@ fn expect_shown(meeting: Meeting, now: Moment, chair: BrowserTab, room: BrowserT
   next = match meeting.next_tap() {
     some(:call(hand)) => "Next: {hand.person}"
     some(:move_to(topic)) => "Next topic: {topic}"
-    else => "Nobody is waiting"
+    else => if meeting.floor.hands.is_empty() {
+      "Nobody is waiting"
+    } else {
+      "Nobody on this topic"
+    }
   }
 
   expect places(chair) == lines and chair.texts(css(".wait")) == waits
   expect chair.texts(css(".parked b")) == slots[queue.size..].map(it => it.place.turn.hand.person)
+  expect chair.texts(css(".left b")) == meeting.left_behind().map(hand => hand.person)
   expect chair.texts(css(".now h2, button.next")) == [speaker, next]
 
   shown = min(queue.size, 5)

@@ -126,6 +126,14 @@ pub fn Meeting.places_ahead(self) -> List<Place> {
   queue_through(@floor, @plan.topics_after(@floor.topic), @plan.reply_limit)
 }
 
+// The hands on earlier topics, in the agenda's order and then the order raised.
+pub fn Meeting.left_behind(self) -> List<Hand> {
+  claim result == @plan.topics_before(@floor.topic).flat_map(topic => @floor.hands_on(topic))
+
+  earlier = @plan.topics_before(@floor.topic)
+  earlier.flat_map(topic => @floor.hands.filter(hand => hand.topic == topic))
+}
+
 pub fn Meeting.tallies(self, now: Seconds) -> List<Tally> {
   // Everyone has a line, which counts the turn that's going on, and the hands on every topic.
   claim result.size == @plan.people.size

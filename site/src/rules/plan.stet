@@ -32,6 +32,17 @@ pub fn Plan.agenda(self) -> List<Text> {
   if @topics.is_empty() { ["Open discussion"] } else { @topics }
 }
 
+pub fn Plan.topics_before(self, topic: Text) -> List<Text> {
+  claim every at in 0..@topics.size {
+    if @topics[at] == topic and not @topics[..at].has(topic) { result == @topics[..at] }
+  }
+
+  claim @topics.has(topic) or result.is_empty()
+
+  at = @topics.find(topic) else return []
+  @topics[..at].list()
+}
+
 pub fn Plan.topics_after(self, topic: Text) -> List<Text> {
   claim every at in 0..@topics.size {
     if @topics[at] == topic and not @topics[..at].has(topic) { result == @topics[at + 1..] }

@@ -54,7 +54,11 @@ pub view Chair(meeting: Meeting) {
         <div class="segmented" role="group" aria-label="Show">
           <button aria-pressed={not @shows_queue} on.click={@shows_queue = false}>"Names"</button>
           <button aria-pressed={@shows_queue} on.click={@shows_queue = true}>
-            "Queue ({state.queue.size})"
+            if state.queue.is_empty() and state.is_any_hand_up {
+              "Queue (0 on this topic)"
+            } else {
+              "Queue ({state.queue.size})"
+            }
           </button>
         </div>
       </div>

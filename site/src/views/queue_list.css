@@ -47,6 +47,8 @@ li { display: flex; align-items: center; gap: 0.25rem; border-top: 1px solid var
   white-space: nowrap;
 }
 
+.outlook .behind { flex-basis: 100%; color: var(--foreground); font-weight: 600 }
+
 h3 { overflow-wrap: anywhere }
 
 .cutoff { gap: 0.625rem; border: 0; color: var(--destructive) }

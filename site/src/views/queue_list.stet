@@ -1,6 +1,8 @@
-// The queue and the parked hands, with the reason for each place and the point where time runs out.
+// Every hand that's up: the queue and the parked hands, with the reason for each place and the
+// point where time runs out, and then those left behind.
 import icons { Icon }
 import ../rules/forecast { Slot, point_length_to_fit }
+import ../rules/hands { Turn }
 import ../rules/meeting { Meeting }
 import ../state
 import ../words { minutes_and_seconds, reason_for, wait_for }
@@ -10,9 +12,10 @@ pub view QueueList(meeting: Meeting) {
   live first_misfit = state.slots.find_where(slot => slot.fit != :fits)
 
   <section class="panel" tabindex="-1" aria-label="Queue">
-    <Outlook slots={state.slots} deadline={meeting.plan.seconds()}/>
+    <Outlook slots={state.slots} left={state.left_behind.size} deadline={meeting.plan.seconds()}/>
     if state.queue.is_empty() {
-      <p class="nobody">"No hands are up. Tap a name when one rises."</p>
+      scope = if state.is_any_hand_up { " on this topic" } else { "" }
+      <p class="nobody">"No hands are up{scope}. Tap a name when one rises."</p>
     }
     for topic in meeting.plan.topics {
       if not state.slots.any(slot => slot.place.turn.hand.topic == topic) { continue }
@@ -22,20 +25,39 @@ pub view QueueList(meeting: Meeting) {
         for i, slot in state.slots key slot.place.turn.hand.number {
           if slot.place.turn.hand.topic != topic { continue }
           if i == @first_misfit { <li class="cutoff eyebrow">"Time runs out"</li> }
-          <Row slot={slot} position={i + 1} is_parked={is_parked}/>
+          <Row
+            turn={slot.place.turn}
+            reason={reason_for(slot.place)}
+            slot={slot}
+            position={if is_parked { none } else { i + 1 }}
+          />
+        }
+      </ol>
+    }
+    for topic in meeting.plan.topics {
+      hands = state.left_behind.filter(hand => hand.topic == topic)
+      if hands.is_empty() { continue }
+      <h3 class="eyebrow muted">"Left on {topic}"</h3>
+      <ol class="left">
+        for hand in hands {
+          // Whether a reply is direct, held or cut off is only known once it's back in a queue.
+          reason = if hand.kind == :reply { "Reply" } else { hand.kind.label }
+          <Row turn={Turn { hand, kind: hand.kind }} reason={reason}/>
         }
       </ol>
     }
   </section>
 }
 
-view Outlook(slots: List<Slot>, deadline: Int) {
+view Outlook(slots: List<Slot>, left: Int, deadline: Int) {
   live fitting = slots.count(slot => slot.fit == :fits)
 
   <div class="outlook">
     if slots.last() is some(last) {
       if @fitting == slots.size {
-        <h2>"Everyone will fit"</h2>
+        <h2>
+          if left > 0 { "The rest will fit" } else { "Everyone will fit" }
+        </h2>
         <p>"{minutes_and_seconds(deadline - last.start - last.length)} to spare"</p>
       } else {
         <h2>"{@fitting} of {slots.size.with_noun("hand", "hands")} will fit"</h2>
@@ -44,38 +66,49 @@ view Outlook(slots: List<Slot>, deadline: Int) {
         }
       }
     } else {
-      <h2>"The queue is empty"</h2>
+      <h2>
+        if left > 0 { "This topic's queue is empty" } else { "The queue is empty" }
+      </h2>
+    }
+    if left > 0 {
+      <p class="behind">"{left.with_noun("hand", "hands")} left behind"</p>
     }
   </div>
 }
 
-view Row(slot: Slot, position: Int, is_parked: Bool) {
-  live turn = slot.place.turn
-  live whose = "{@turn.hand.person}'s "
-    + if is_parked { "point on {@turn.hand.topic}" } else { @turn.hand.kind.label.lower_ascii() }
+// Only a hand in the queue has a position, and one that's left behind has no slot either.
+view Row(turn: Turn, reason: Text, slot: Slot? = none, position: Int? = none) {
+  live hand = turn.hand
+  live wait = slot.map(it => wait_for(it, state.elapsed))
+  live whose = "{@hand.person}'s "
+    + if position is none {
+      "{@hand.kind.noun} on {@hand.topic}"
+    } else {
+      @hand.kind.label.lower_ascii()
+    }
 
-  <li class="kind-{@turn.kind.name}" class.misfit={slot.fit != :fits}>
+  <li class="kind-{turn.kind.name}" class.misfit={slot is some(it) and it.fit != :fits}>
     <button
       class="plain call"
-      disabled={is_parked}
+      disabled={position is none}
       aria-label="Start {@whose}"
-      aria-description="{reason_for(slot.place)}, {wait_for(slot, state.elapsed)}"
-      on.click={state.click(event, :call(@turn.hand))}
+      aria-description={if @wait is some(wait) { "{reason}, {wait}" } else { reason }}
+      on.click={state.click(event, :call(@hand))}
     >
       <span class="position">
-        if is_parked { <Icon name={icons.bookmark}/> } else { "{position}" }
+        if position is some(number) { "{number}" } else { <Icon name={icons.bookmark}/> }
       </span>
       <span class="who">
-        <b>{@turn.hand.person}</b>
-        <small class="reason"><KindIcon kind={@turn.kind}/>{reason_for(slot.place)}</small>
+        <b>{@hand.person}</b>
+        <small class="reason"><KindIcon kind={turn.kind}/>{reason}</small>
       </span>
-      <small class="wait">{wait_for(slot, state.elapsed)}</small>
+      if @wait is some(wait) { <small class="wait">{wait}</small> }
     </button>
     <button
       class="ghost icon"
       aria-label="Lower {@whose}"
       data-tip="Lower this hand"
-      on.click={state.click(event, :lower(@turn.hand))}
+      on.click={state.click(event, :lower(@hand))}
     >
       <Icon name={icons.x}/>
     </button>

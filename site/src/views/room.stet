@@ -38,7 +38,11 @@ view Display(meeting: Meeting) {
         </li>
       }
     </ol>
-    if state.queue.is_empty() { <p class="muted">"Raise a hand to join the queue."</p> }
+    if not state.is_any_hand_up {
+      <p class="muted">"Raise a hand to join the queue."</p>
+    } else if state.queue.is_empty() {
+      <p class="muted">"No hands are up on this topic. Raise one to join the queue."</p>
+    }
     if state.queue.size > names_shown {
       <p class="muted">"and {state.queue.size - names_shown} more"</p>
     }

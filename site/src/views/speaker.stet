@@ -21,7 +21,7 @@ pub view SpeakerCard(meeting: Meeting) {
           match state.next_tap {
             some(:call(hand)) => "Next: {hand.person}"
             some(:move_to(topic)) => "Next topic: {topic}"
-            else => "Nobody is waiting"
+            else => if state.is_any_hand_up { "Nobody on this topic" } else { "Nobody is waiting" }
           }
         </span>
       </button>
