@@ -6,7 +6,7 @@ import ./fairness { has_third_person, is_queue_for, overlooks_someone, replies_a
 import ./floor { Floor }
 import ./hands { Hand, Kind, Seconds }
 import ./plan { Plan }
-import ./queue { Place, is_queue_through, queue, queue_through }
+import ./queue { Place, has_place_on_its_topic, is_queue_through, queue, queue_through }
 import ./stopwatch { Stopwatch }
 import ./tally { Tally, is_tally_of, tally }
 
@@ -132,6 +132,40 @@ pub fn Meeting.left_behind(self) -> List<Hand> {
 
   earlier = @plan.topics_before(@floor.topic)
   earlier.flat_map(topic => @floor.hands.filter(hand => hand.topic == topic))
+}
+
+proof fn is_among_hands_on(hand: Hand, floor: Floor, topics: [Text]) {
+  require floor.hands.has(hand)
+  claim topics.flat_map(topic => floor.hands_on(topic)).count(it => it == hand)
+    == topics.count(topic => topic == hand.topic)
+
+  prove floor.hands.count(it => it == hand) == 1
+
+  last = topics.last() else return
+  prove floor.hands_on(last).count(it => it == hand) == Int(hand.topic == last)
+  is_among_hands_on(hand, floor, topics[..topics.size - 1])
+}
+
+// Every hand that's up is listed exactly once: queued, parked or left behind.
+pub proof fn lists_each_hand_once(meeting: Meeting, hand: Hand) {
+  require meeting.is_consistent() and meeting.floor.hands.has(hand)
+  require every j, topic in meeting.plan.topics { not meeting.plan.topics[..j].has(topic) }
+  claim meeting.places_ahead().count(place => place.turn.hand == hand)
+      + meeting.left_behind().count(it => it == hand)
+    == 1
+
+  earlier = meeting.plan.topics_before(meeting.floor.topic)
+  later = meeting.plan.topics_after(meeting.floor.topic)
+  prove meeting.plan.topics == earlier + [meeting.floor.topic] + later
+  prove meeting.plan.topics.count(topic => topic == hand.topic) == 1
+  is_among_hands_on(hand, meeting.floor, earlier)
+  has_place_on_its_topic(
+    hand,
+    meeting.places_ahead(),
+    meeting.floor,
+    later,
+    meeting.plan.reply_limit,
+  )
 }
 
 pub fn Meeting.tallies(self, now: Seconds) -> List<Tally> {

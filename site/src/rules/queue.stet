@@ -1,7 +1,7 @@
 // The queue as the chair sees it: each hand in its place, with the reason that it's there.
 import ./fairness { is_queue_for }
 import ./floor { Floor }
-import ./hands { Turn }
+import ./hands { Hand, Turn }
 import ./order { ReplyLimit, Standing, play_out, standing }
 
 pub data Place { turn: Turn, standing: Standing }
@@ -44,6 +44,44 @@ pub spec fn is_queue_through(
   past = floor.record() + places[..start].map(place => place.turn)
   is_queue_for(places[start..], floor.hands_on(topic), past, limit)
     and is_queue_through(places[..start], floor, later_topics[..later_topics.size - 1], limit)
+}
+
+proof fn has_place_in_queue(
+  hand: Hand,
+  places: [Place],
+  floor: Floor,
+  topic: Str,
+  past: [Turn],
+  limit: Int,
+) {
+  require floor.hands.has(hand) and is_queue_for(places, floor.hands_on(topic), past, limit)
+  claim places.count(place => place.turn.hand == hand) == Int(hand.topic == topic)
+
+  prove floor.hands.count(it => it == hand) == 1
+  prove floor.hands_on(topic).count(it => it == hand) == Int(hand.topic == topic)
+  prove places.map(place => place.turn).map(turn => turn.hand).count(it => it == hand)
+    == Int(hand.topic == topic)
+}
+
+// A hand has one place for each time that its topic is taken up.
+pub proof fn has_place_on_its_topic(
+  hand: Hand,
+  places: [Place],
+  floor: Floor,
+  later_topics: [Text],
+  limit: Int,
+) {
+  require floor.hands.has(hand) and is_queue_through(places, floor, later_topics, limit)
+  claim places.count(place => place.turn.hand == hand)
+    == Int(hand.topic == floor.topic) + later_topics.count(topic => topic == hand.topic)
+
+  topic = later_topics.last()
+    else return has_place_in_queue(hand, places, floor, floor.topic, floor.record(), limit)
+
+  start = places.size - floor.hands_on(topic).size
+  past = floor.record() + places[..start].map(place => place.turn)
+  has_place_in_queue(hand, places[start..], floor, topic, past, limit)
+  has_place_on_its_topic(hand, places[..start], floor, later_topics[..later_topics.size - 1], limit)
 }
 
 // The queue, followed by the hands that are parked for each of these topics.
