@@ -1,5 +1,5 @@
 import test_tabs { BrowserTab, css }
-import ./steps { fill_in, meeting_led_by, move_to, queued, tap_names }
+import ./steps { current_topic, fill_in, meeting_led_by, move_to, queued, tap_names }
 
 with test_tabs
 
@@ -41,6 +41,15 @@ test "the agenda can be put in another order" {
   tab.drag(css(".topic", text: "Roof"), css(".topic", text: "Rent"))
   tab.click("Save")
   expect tab.texts(css("[role=tab]")) == ["Roof", "Rent"]
+}
+
+test "removing the current topic moves on to the next, or back to the last that's left" {
+  tab = meeting_led_by("Di", topics: "Rent Roof Bins")
+  move_to(tab, "Roof")
+  for (removed, then) in [("Roof", "Bins"), ("Bins", "Rent")] {
+    for button in ["Settings", "Remove {removed}", "Save"] { tab.click(button) }
+    expect current_topic(tab) == then
+  }
 }
 
 test "a parked hand shows on its bookmark, and can't be started" {

@@ -125,8 +125,13 @@ pub spec fn steers(before: Meeting, after: Meeting, tap: Tap) -> Bool {
 
   is_topic_right = match tap {
     :move_to(topic) if before.plan.topics.has(topic) => after.floor.topic == topic
-    :replan(_) if not after.plan.topics.has(before.floor.topic) =>
-      after.plan.topics.first() == after.floor.topic
+    :replan(_) if not after.plan.topics.has(before.floor.topic) => {
+      followers = before.plan.topics_after(before.floor.topic)
+      match followers.first_where(topic => after.plan.topics.has(topic)) {
+        some(topic) => after.floor.topic == topic
+        none => after.plan.topics.last() == after.floor.topic
+      }
+    }
     else => after.floor.topic == before.floor.topic
   }
 

@@ -353,6 +353,10 @@ pub fn Meeting.missing_from(self, plan: Plan) -> Text? {
 fn Meeting.replan(edit self, plan: Plan) {
   if @missing_from(plan) is not none { return }
   topics = plan.agenda()
-  if not topics.has(@floor.topic) { @floor.move_to(topics[0]) }
+  if not topics.has(@floor.topic) {
+    follower = @plan.topics_after(@floor.topic).first_where(topic => topics.has(topic))
+    @floor.move_to(follower else topics[topics.size - 1])
+  }
+
   @plan = Plan { ..plan, topics }
 }

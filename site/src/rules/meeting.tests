@@ -102,6 +102,27 @@ test "a new plan can't drop a person or a topic that's in use" {
   expect after([(0s, :replan(Plan { ..example, topics: [] }))]).floor.topic == "Open discussion"
 }
 
+test "a removed topic gives way to the first that followed it, or else to the last that's listed" {
+  for (agenda, expected) in [
+    ("a c d", "c"),
+    ("a d", "d"),
+    ("d c a", "c"),
+    ("a new c d", "c"),
+    ("c new", "c"),
+    ("a", "a"),
+    ("a new", "new"),
+    ("new a", "a"),
+  ] {
+    var meeting = Meeting(Plan { ..example, topics: ["a", "b", "c", "d"] })
+    meeting.apply(:move_to("b"), start)
+    meeting.apply(
+      :replan(Plan { ..example, topics: agenda.words().list().map(it => Text(it)) }),
+      start,
+    )
+    expect meeting.floor.topic == expected
+  }
+}
+
 test "two people who always answer back get just the limit of replies while a third waits" {
   (limit, have_points_too) = (each(1..=9), each(false, true))
   var meeting = Meeting(Plan { ..example, reply_limit: limit })
