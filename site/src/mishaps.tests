@@ -1,4 +1,4 @@
-import test_tabs { css, open_tab, wait }
+import test_tabs { BrowserTab, css, open_tab, wait }
 import ./steps { fill_in, open_meeting, places, queued, tap_names }
 
 with test_tabs
@@ -10,13 +10,29 @@ test "tapping, typing and reloading at random never breaks the page" {
   tab.run_random_steps(80)
 }
 
-test "a saved meeting that can't be read leads to the first screen" {
+fn reports_bad_save(tab: BrowserTab) -> Bool {
+  tab.has_text(css("main"), "The saved meeting couldn't be read")
+}
+
+test "a saved meeting that can't be read leads to the first screen, which says so" {
   tab = open_meeting()
   expect tab.stored(:unsent, "meeting") is not none
-  tab.store(:unsent, "meeting", `{"meeting": {"plan": 7}}`)
+  tab.store(:unsent, "meeting", each(`{"meeting": {"plan": 7}}`, `{"meeting": {"pl`))
   tab.reload()
-  expect tab.is_visible("Open the floor")
+  expect tab.is_visible("Open the floor") and reports_bad_save(tab)
+
+  // It goes on saying so until another meeting takes that one's place.
+  tab.type("Meeting", "Tenants")
+  tab.reload()
+  expect reports_bad_save(tab)
+  for button in ["Open the floor", "End meeting", "New meeting", "Start again"] {
+    tab.click(button)
+  }
+
+  expect tab.is_visible("Open the floor") and not reports_bad_save(tab)
 }
+
+test "a first visit reports no bad save" { expect not reports_bad_save(open_tab("/")) }
 
 // The first version of the page wrote this. Cy has asked a question, and Di has been speaking since
 // 0:10, when Cy raised a point. It's 0:30, and Ana's name has just been tapped.
@@ -41,7 +57,7 @@ test "a saved meeting whose hands are misnumbered isn't opened" {
   tab = open_tab("/")
   tab.store(:unsent, "meeting", saved_by_version_1.replace(right, wrong))
   tab.reload()
-  expect tab.is_visible("Open the floor")
+  expect tab.is_visible("Open the floor") and reports_bad_save(tab)
 }
 
 test "the meeting carries on when the browser's storage is full" {

@@ -24,6 +24,7 @@ pub live meeting = @session.current.meeting
 pub live caption = @session.current.caption
 pub live can_undo = @session.can_undo()
 pub live can_redo = @session.can_redo()
+pub live is_save_unreadable = @saved.is_unreadable
 pub live draft = @saved_draft.value
 
 live clock = @meeting?.clock else Stopwatch()

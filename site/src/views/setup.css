@@ -8,6 +8,7 @@ main {
   padding: clamp(1rem, 7vh, 5rem) clamp(1rem, 3vw, 2rem) 2rem;
 }
 
+.alert { grid-column: 1 / -1 }
 .pitch { display: grid; justify-items: start; gap: 1.75rem; padding-top: 1rem }
 h1 { font-size: clamp(2.6rem, 7vw, 5.5rem); line-height: 0.98; letter-spacing: -0.03em }
 em { color: var(--primary-text) }

@@ -31,6 +31,11 @@ pub view Setup() {
   }
 
   <main>
+    if state.is_save_unreadable {
+      <p class="alert warning" role="alert">
+        "The saved meeting couldn't be read, so it hasn't been opened. You can start a new one."
+      </p>
+    }
     <div class="pitch">
       <h1>"Who speaks " <em>"next?"</em></h1>
       <p class="lead">
