@@ -60,6 +60,12 @@ test "a new meeting asks first, and keeps the names but not their turns" {
   expect tab.texts(css(".tile small")) == List.filled(4, "Not heard yet")
 }
 
+test "after a meeting with no topics, the next form lists none" {
+  tab = finished_meeting()
+  for button in ["New meeting", "Start again"] { tab.click(button) }
+  expect tab.texts(css(".topic")) == []
+}
+
 test "time that was added is in the report and in the next meeting's form" {
   tab = open_meeting()
   tab.click("Settings")
