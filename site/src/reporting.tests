@@ -1,4 +1,4 @@
-import test_tabs { css, role, wait }
+import test_tabs { BrowserTab, css, role, wait }
 import ./steps {
   fill_in, finished_meeting, meeting_led_by, move_to, open_meeting, queued, tap_names,
 }
@@ -64,6 +64,33 @@ test "after a meeting with no topics, the next form lists none" {
   tab = finished_meeting()
   for button in ["New meeting", "Start again"] { tab.click(button) }
   expect tab.texts(css(".topic")) == []
+}
+
+fn set_topics(tab: BrowserTab, topics: [Text]) {
+  for topic in tab.texts(css(".topic")) { tab.click("Remove {topic}") }
+  for topic in topics {
+    tab.type("Topics", topic)
+    tab.press("enter")
+  }
+}
+
+test "the next form has just the topics that the chair gave, on the first screen or in Settings" {
+  agendas: List<List<Text>> = [[], ["Rent"], ["Open discussion"], ["Open discussion", "Rent"]]
+  (first, later) = (each(agendas), each(none, some(agendas[0]), some(agendas[1])))
+
+  // Removing this one in Settings changes nothing, since it's put straight back.
+  stays = first == ["Open discussion"] and later == some(agendas[0])
+  tab = fill_in("Ana")
+  set_topics(tab, first)
+  tab.click("Open the floor")
+  if later is some(topics) {
+    tab.click("Settings")
+    set_topics(tab, topics)
+    tab.click("Save")
+  }
+
+  for button in ["End meeting", "New meeting", "Start again"] { tab.click(button) }
+  expect tab.texts(css(".topic")) == if stays { first } else { later else first }
 }
 
 test "time that was added is in the report and in the next meeting's form" {
