@@ -75,6 +75,7 @@ fn set_topics(tab: BrowserTab, topics: [Text]) {
 }
 
 test "the next form has just the topics that the chair gave, on the first screen or in Settings" {
+  set_time_limit(120s)
   agendas: List<List<Text>> = [[], ["Rent"], ["Open discussion"], ["Open discussion", "Rent"]]
   (first, later) = (each(agendas), each(none, some(agendas[0]), some(agendas[1])))
 

@@ -70,7 +70,10 @@ pub fn open(opened: Meeting) {
 
 // Goes back to the first screen, with this meeting's plan filled in.
 pub fn start_again() {
-  if @meeting is some(ended) and not is_sample(ended) { keep_draft(ended.plan) }
+  if @meeting is some(ended) and not is_sample(ended) {
+    keep_draft(ended.plan.for_next_form(@draft))
+  }
+
   @session = Session(none)
   save()
 }

@@ -4,6 +4,8 @@ import unicode
 import ./hands { Kind }
 import ./order { ReplyLimit }
 
+const stand_in_topic = "Open discussion"
+
 pub type Minutes = Int where 1 <= it <= 1440, "Give from 1 to 1,440 minutes."
 pub type Allowance = Int where 5 <= it <= 3600, "Give from 5 to 3,600 seconds."
 
@@ -29,7 +31,17 @@ pub fn Plan.agenda(self) -> List<Text> {
   claim not result.is_empty()
   claim @topics.is_empty() or result == @topics
 
-  if @topics.is_empty() { ["Open discussion"] } else { @topics }
+  if @topics.is_empty() { [stand_in_topic] } else { @topics }
+}
+
+// A meeting's plan as the next form should have it. The topic that stands in for none is left out,
+// unless the chair typed it herself into the last form.
+pub fn Plan.for_next_form(self, last_form: Plan) -> Plan {
+  claim if self == Plan { ..last_form, topics: last_form.agenda() } { result == last_form }
+  claim Plan { ..result, topics: @topics } == self and result.agenda() == @agenda()
+
+  has_stand_in = @topics == [stand_in_topic] and @topics != last_form.topics
+  if has_stand_in { Plan { ..self, topics: [] } } else { self }
 }
 
 pub fn Plan.topics_before(self, topic: Text) -> List<Text> {
