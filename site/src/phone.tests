@@ -1,4 +1,4 @@
-import test_tabs { css, open_tab }
+import test_tabs { css, open_tab, role }
 import ./steps { fill_in }
 
 with test_tabs
@@ -30,6 +30,28 @@ test "every screen fits a phone, even with long names" {
   ] {
     tab.click(button)
     expect not tab.overflows_horizontally(css("html"))
+  }
+}
+
+test "the time left stays in view, clear of the speaker, however far the page is scrolled" {
+  set_time_limit(120s)
+  (width, height, is_speaker_pinned) = each((360, 740, true), (360, 560, false), (740, 360, false))
+  tab = open_tab("/")
+  tab.resize(width, height)
+  tab.click("Try a sample meeting")
+  for side in ["Names", "Queue (8)"] {
+    tab.click(side)
+    tab.scroll_by(css("html"), 0, 5000)
+    timer = tab.bounding_box(role(:timer))
+    expect tab.bounding_box(css(".timeline")).y < 0.0
+    expect timer.height > 0.0 and 0.0 <= timer.y < 20.0
+    if is_speaker_pinned {
+      expect tab.bounding_box(css(".speaker")).y >= timer.y + timer.height
+    }
+
+    // A button that something had covered couldn't be pressed.
+    for button in ["Pause the clock", "Undo"] { tab.click(button) }
+    tab.scroll_by(css("html"), 0, -5000)
   }
 }
 

@@ -10,7 +10,8 @@ main {
 .desk { display: flex; flex-direction: column; gap: 0.75rem }
 
 @media (width < 56rem) {
-  main { padding-bottom: 4.5rem }
+  /* In a grid, the top bar could only stick within its own row. */
+  main { --top-bar-height: 3rem; display: flex; flex-direction: column; padding-block: 0.5rem 4.5rem }
   .speaker { display: grid; gap: 0.5rem; padding-block: 0.25rem; background: var(--paper) }
   .segmented { display: flex; width: 100% }
   .segmented button { flex: 1; min-height: 2.25rem }
@@ -18,7 +19,7 @@ main {
 }
 
 @media (width < 56rem) and (min-height: 40rem) {
-  .speaker { position: sticky; top: 0; z-index: 2 }
+  .speaker { position: sticky; top: var(--top-bar-height); z-index: 2 }
 }
 
 @media (min-width: 56rem) {

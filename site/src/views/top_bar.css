@@ -31,12 +31,20 @@ h1 {
   header { grid-template-columns: minmax(0, 2fr) auto minmax(0, 3fr) }
 }
 
-/* On a phone, Undo stays under the thumb however far the names have been scrolled. */
+/* On a phone, the time left stays at the top and Undo under the thumb, however far the names have
+   been scrolled. */
 @media (width < 56rem) {
+  header {
+    position: sticky;
+    top: 0;
+    z-index: 3;
+    height: var(--top-bar-height);
+    background: var(--paper);
+  }
+
   .tools {
     position: fixed;
     inset: auto 0 0;
-    z-index: 3;
     padding: 0.5rem 0.625rem;
     border-top: 1px solid var(--border);
     background: var(--card);
