@@ -52,6 +52,20 @@ test "a meeting that the first version saved opens, and its last hand can still 
   expect places(tab) == ["Ana: Direct reply", "Bo: Direct reply", "Cy: New point · new voice"]
 }
 
+// The second version wrote this, at 0:10. Cy is left on Rent, and Bo's point on Roof has just cut
+// off Ana's reply.
+const saved_by_version_2: Str = embed "saved_by_version_2.json"
+
+test "a meeting that the second version saved opens, with a hand left behind and one to renew" {
+  tab = open_tab("/")
+  wait(11s)
+  tab.store(:unsent, "meeting", saved_by_version_2)
+  tab.reload()
+  expect places(tab) == ["Ana: Reply cut off · now a point"] and tab.texts(css(".left b")) == ["Cy"]
+  tab.click("Reply: Ana")
+  expect places(tab) == ["Ana: Direct reply"]
+}
+
 test "a saved meeting whose hands are misnumbered isn't opened" {
   (right, wrong) = each((`"number":2`, `"number":3`), (`"next_number":4`, `"next_number":3`))
   tab = open_tab("/")

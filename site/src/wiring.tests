@@ -75,6 +75,14 @@ fn expect_shown(meeting: Meeting, now: Moment, chair: BrowserTab, room: BrowserT
     }
   }
 
+  replying = meeting.floor.hands.filter(hand => {
+    hand.kind == :reply
+      and hand.topic == meeting.floor.topic
+      and not meeting.floor.has_cut_off(hand)
+  })
+
+  expect chair.texts(css(".tile:has(.mark.kind-reply[aria-pressed=true]) b"))
+    == replying.map(hand => hand.person).sorted()
   expect places(chair) == lines and chair.texts(css(".wait")) == waits
   expect chair.texts(css(".parked b")) == slots[queue.size..].map(it => it.place.turn.hand.person)
   expect chair.texts(css(".left b")) == meeting.left_behind().map(hand => hand.person)
@@ -114,7 +122,10 @@ fn shuffled_moves(seed: u64) -> List<Move> {
     moves.extend(deck)
   }
 
-  moves + [Move.move_to(:rent)]
+  // At the end, Next runs through what was left on the first topic, and on into the second. There,
+  // a point cuts off a reply, which is renewed.
+  moves += [Move.move_to(:rent)] + List.filled(10, Move.call_next)
+  moves + [Move.finish, :mark(:ana, :reply), :name(:bo), :name(:bo), :mark(:ana, :reply)]
 }
 
 // This is one long meeting, since opening the page for each of many generated ones takes minutes.
@@ -123,15 +134,21 @@ test "through a long meeting, the chair and the room see the rules' queue and fo
   room = open_tab("/?view=room")
   chair = open_small_plan()
   var meeting = Meeting(small_plan), reasons = Set<Text>()
+  var has_moved_on = false, has_renewed = false, has_left_behind = false
   for move in shuffled_moves(6) {
     if not make(move, chair, meeting) { continue }
-    meeting.apply(tap_for(move, meeting), Clock.now())
+    tap = tap_for(move, meeting)
+    meeting.apply(tap, Clock.now())
     wait(2s)
     expect_shown(meeting, Clock.now(), chair, room)
     expect_nobody_hidden(meeting, chair)
     for place in meeting.queue() { reasons.add(reason_for(place)) }
+    if move == :call_next and tap is :move_to(_) { has_moved_on = true }
+    if chair.has_text(css(".caption"), "renewed") { has_renewed = true }
+    if not meeting.left_behind().is_empty() { has_left_behind = true }
   }
 
-  // The seed was picked so that every reason comes up.
+  // The seed was picked so that every reason comes up, and each of these.
   expect reasons.size == 7
+  expect has_moved_on and has_renewed and has_left_behind
 }
