@@ -156,7 +156,6 @@ pub proof fn lists_each_hand_once(meeting: Meeting, hand: Hand) {
 
   earlier = meeting.plan.topics_before(meeting.floor.topic)
   later = meeting.plan.topics_after(meeting.floor.topic)
-  prove meeting.plan.topics == earlier + [meeting.floor.topic] + later
   prove meeting.plan.topics.count(topic => topic == hand.topic) == 1
   is_among_hands_on(hand, meeting.floor, earlier)
   has_place_on_its_topic(

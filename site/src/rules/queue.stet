@@ -58,7 +58,6 @@ proof fn has_place_in_queue(
   claim places.count(place => place.turn.hand == hand) == Int(hand.topic == topic)
 
   prove floor.hands.count(it => it == hand) == 1
-  prove floor.hands_on(topic).count(it => it == hand) == Int(hand.topic == topic)
   prove places.map(place => place.turn).map(turn => turn.hand).count(it => it == hand)
     == Int(hand.topic == topic)
 }
