@@ -22,13 +22,13 @@ A new meeting forgets changes to the settings | state.stet | reporting.tests
 - and not is_sample(ended) {
 + and not is_sample(ended) and not ended.is_over {
 
-Next calls the earliest hand | views/speaker.stet | chairing.tests
-- state.queue.first()?.turn.hand
-+ meeting.floor.hands.first()
+Next calls the earliest hand | state.stet | chairing.tests
+- @meeting?.next_tap()
++ @meeting?.floor.hands.first().map(it => Tap.call(it))
 
-Next offers a parked hand | views/speaker.stet | parking.tests
-- state.queue.first()?.turn.hand
-+ state.slots.first()?.place.turn.hand
+Next offers a parked hand | state.stet | parking.tests
+- @meeting?.next_tap()
++ @places_ahead.first().map(it => Tap.call(it.turn.hand))
 
 The count of replies is the first topic's | views/speaker.stet | parking.tests
 - meeting.floor.turns(), meeting.floor.topic)
@@ -43,20 +43,20 @@ A cut-off reply gets a reply's allowance | views/speaker.stet | chairing.tests
 + @speech?.turn.hand.kind else
 
 N calls the earliest hand | views/keyboard.stet | keys.tests
-- meeting.queue().first()
-+ meeting.queue().min_by(it => it.turn.hand.number)
+- state.next_tap
++ meeting.floor.hands.first().map(it => Tap.call(it))
 
 The key for Redo undoes | views/keyboard.stet | keys.tests
 - :redo => state.redo()
 + :redo => state.undo()
 
 The palette stays on the first topic | views/keyboard.stet | keys.tests
-- topic = meeting.floor.topic
-+ topic = meeting.plan.topics[0]
+- Tap.toggle(person, kind, floor.topic)
++ Tap.toggle(person, kind, state.meeting?.plan.topics.first() else floor.topic)
 
 The palette lowers a hand that it should call | views/keyboard.stet | keys.tests
-- Action.tap(:call(hand))
-+ Action.tap(:lower(hand))
+- (:call(hand),
++ (:lower(hand),
 
 A tile shows its person's last place | views/people.stet | questions.tests
 - state.queue.find_where(
@@ -71,20 +71,20 @@ The bookmark's menu ticks the wrong topic | views/people.stet | parking.tests
 + floor.find_hand(person, :point, floor.topic)
 
 A parked hand can be started | views/queue_list.stet | parking.tests
-- disabled={is_parked}
+- disabled={position is none}
 + disabled={false}
 
 The queue's places are numbered from 0 | views/queue_list.stet | chairing.tests
-- position={i + 1}
-+ position={i}
+- { i + 1 }
++ { i }
 
 A turn that's cut short is said to fit | views/queue_list.stet | fitting.tests
 - slot.fit == :fits)
 + slot.fit != :too_late)
 
 The wrong rows are dimmed | views/queue_list.stet | fitting.tests
-- class.misfit={slot.fit != :fits}
-+ class.misfit={slot.fit == :too_late}
+- it.fit != :fits
++ it.fit == :too_late
 
 The room's queue has parked hands | views/room.stet | wiring.tests
 - min(state.queue.size, names_shown)
@@ -167,8 +167,8 @@ Pause also ends the turn | views/top_bar.stet | timing.tests
 + state.tap(meeting.clock_tap()); state.tap(:finish)
 
 Next takes two Undos | views/speaker.stet | room.tests
-- { state.click(event, :call(hand)) }
-+ { state.click(event, :finish); state.click(event, :call(hand)) }
+- { state.click(event, tap) }
++ { state.click(event, :finish); state.click(event, tap) }
 
 P never starts the clock | views/keyboard.stet | keys.tests
 - meeting.clock_tap()
@@ -189,3 +189,27 @@ The download leaves out those who never asked | views/report_buttons.stet | ques
 A real meeting of twenty is erased without asking | sample.stet | reporting.tests
 - is_sample(meeting) and meeting.plan.people == example.people
 + meeting.plan.people.size == example.people.size
+
+N never moves to the next topic | views/keyboard.stet | moving_on.tests
+- state.next_tap
++ meeting.queue().first().map(it => Tap.call(it.turn.hand))
+
+A cut-off reply's button stays on | views/people.stet | renewing.tests
+- and not floor.has_cut_off(hand)
++ and (not floor.has_cut_off(hand) or kind == :reply)
+
+The palette starts a reply that it should renew | views/keyboard.stet | renewing.tests
+- [(toggle, "renew the hand"), start]
++ [start, (toggle, "renew the hand")]
+
+Hands that are left behind aren't counted | views/queue_list.stet | left_behind.tests
+- left={state.left_behind.size}
++ left={0}
+
+A hand is listed under every earlier topic | views/queue_list.stet | left_behind.tests
+- hand => hand.topic == topic
++ hand => hand.topic <= topic
+
+Only this topic's hands count as being up | state.stet | left_behind.tests
+- not it.floor.hands.is_empty()
++ not it.queue().is_empty()

@@ -63,8 +63,8 @@ The report forgets parked hands | rules/meeting.stet | prove
 + tally(person, speeches, @floor.hands.filter(it => it.topic == @floor.topic))
 
 A reply answers the last finished point | rules/floor.stet | prove
-- points_made(@turns())
-+ points_made(@finished.map(it => it.turn))
+-   points_before = points_made(@turns())
++   points_before = points_made(@finished.map(it => it.turn))
 
 Calling someone drops the speech before | rules/floor.stet | prove
 -   @finish(now)
@@ -109,3 +109,27 @@ Undo goes back only 499 taps | rules/session.stet | prove
 Redo goes forward twice | rules/session.stet | prove
 - { @history.redo(edit @current) }
 + { for _ in 0..2 { @history.redo(edit @current) } }
+
+A pair give way to their own parked hand | rules/chains.stet | prove
+- hand.person) < limit
++ hand.person) <= limit
+
+Any held reply gives way to a parked hand | rules/meeting.stet | prove
+- if not gives_way {
++ if not gives_way and first.standing != :chain_cut {
+
+Next skips a topic that has no hands | rules/meeting.stet | prove
+- :move_to(to_come[0])
++ :move_to(parked[0].topic)
+
+A renewed reply is still cut off | rules/floor.stet | prove
+- @hands[at].points_before = points_made(@turns())
++ @hands[at].points_before = points_made(@finished.map(it => it.turn))
+
+The current topic's hands are left behind too | rules/plan.stet | prove
+- @topics[..at].list()
++ @topics[..=at].list()
+
+A removed topic gives way to the first | rules/meeting.stet | prove
+- topics[topics.size - 1]
++ topics[0]

@@ -56,6 +56,8 @@ test "a parked hand shows on its bookmark, and can't be started" {
   tab = meeting_led_by("Ana")
   for button in ["Park: Cy", "Park for “Roof”"] { tab.click(button) }
   expect tab.is_disabled("Start Cy's point on Roof") and tab.is_visible("Next topic: Roof")
+  expect tab.is_visible("No hands are up on this topic. Tap a name when one rises.")
+  expect tab.is_visible("Cy: raise a new point")
 
   tap_names(tab, "Bo")
   expect tab.count(css(".park.parked")) == 1
