@@ -11,7 +11,13 @@ main {
 
 @media (width < 56rem) {
   /* In a grid, the top bar could only stick within its own row. */
-  main { --top-bar-height: 3rem; display: flex; flex-direction: column; padding-block: 0.5rem 4.5rem }
+  main {
+    --top-bar-height: 3rem;
+    display: flex;
+    flex-direction: column;
+    padding-block: 0.5rem 4.5rem;
+  }
+
   .speaker { display: grid; gap: 0.5rem; padding-block: 0.25rem; background: var(--paper) }
   .segmented { display: flex; width: 100% }
   .segmented button { flex: 1; min-height: 2.25rem }
