@@ -18,13 +18,15 @@ Paste in the names and open the floor, or press **Try a sample meeting**.
   **Next** starts whoever is first and ends the turn before, or offers the next topic (rule 7).
 - **Reply** and **Procedure** raise those kinds of hand, and the bookmark parks a point for another
   topic. Just after a tap on that name, they mark its hand instead (rule 6). Pressing one that's
-  already on lowers that hand. Reply goes off when its reply is cut off, and then renews it (rule 8).
+  already on lowers that hand. Reply goes off once a point begins, and then renews it (rule 8).
 - **The tabs** move the meeting to another topic. **Settings** adds people, topics or time.
 - **Undo** takes back the tap that's named beside it.
 - **The projector button** opens a display for the room, in another tab of the same browser.
 - **End meeting** shows each person's speaking time and who was never reached, to copy or download.
 - **Keys:** N is next, F is finish, P is pause, Ctrl+Z is undo, and / finds a name. On the timeline,
   the arrows go from turn to turn.
+- **Typing "ana reply"** after / raises her reply, or renews it if it's been cut off. While it's on,
+  Enter starts it, as for any other hand, and the row below lowers it.
 
 In a laptop's window, the names and the queue each scroll by themselves, so the time left, the
 speaker, Next and Undo stay in view. A phone keeps the time left and Undo in view.
@@ -79,7 +81,8 @@ Where the brief is silent, these were decided:
 - Hands that are left on a topic stay there, in case the meeting comes back to it.
 - If the current topic is removed, the meeting goes to the first that followed it and is still
   listed, or else to the last on the new agenda.
-- A meeting with no topics is on "Open discussion", which the next meeting's form doesn't list.
+- A meeting with no topics is on "Open discussion", which the next meeting's form doesn't list
+  unless the chair typed it in as a topic.
 - Undoing Pause or End meeting charges the time since.
 - The meeting goes by the device's clock, and a save that can be read is trusted.
 - "Never reached" means that someone had a hand up at the end, parked or not, and hadn't spoken.
@@ -113,19 +116,32 @@ taps' in [effects.stet](site/src/rules/effects.stet), apart from the code that k
 - Until one of those limits is reached, a reply to the latest point waits only for questions and
   for earlier replies to it.
 - Hands parked for later topics follow, in the agenda's order, and each topic's keep these rules.
-  Hands on earlier topics are left out, here and in the forecast.
+- Hands on earlier topics have no place here or in the forecast. They're the ones left behind, in
+  the agenda's order and then the order raised. So long as no topic is on the agenda twice, every
+  hand that's up is queued, parked or left behind, exactly once.
+
+**Next:**
+
+- It never offers a pair a direct reply past their limit while a third person has a hand on this
+  topic or a later one.
+- It offers the next topic just when rule 7 says, and otherwise the first hand. It has nothing to
+  offer just when no hand is up on this topic or a later one.
 
 **The taps, and what they record:**
 
 - A tap on a name raises a point, calls that person's first hand or ends their turn. Reply,
   Procedure and the bookmark lower, mark or raise a hand as rule 6 says, five seconds included.
+- Reply renews a cut-off reply, and never lowers it. That hand stays as early as it was and answers
+  the latest point, and no other hand changes.
 - A new hand is later than all that are up, and answers the latest point, even one that's going on.
   It stays up, as early as it was, until it gets its turn or the chair lowers that very hand.
 - A hand that's called is recorded once, for its own person, and from that tap to the one that ends
   the turn. No later tap changes a finished speech.
 - The clock counts just the time that it runs, and no tap adds to it or takes any off.
 - Nobody has two hands of one kind up on a topic. New settings are refused just when they leave out
-  a person or a topic that has a hand or a turn.
+  a person or a topic that has a hand or a turn. If they leave out the current topic, the meeting
+  goes to the first that followed it and is still listed, or else to the last.
+- A meeting whose settings are as they began gives the next form just what its own form had.
 
 **Undo:**
 
@@ -146,9 +162,9 @@ taps' in [effects.stet](site/src/rules/effects.stet), apart from the code that k
   reached" just when they have a hand up, on any topic, and have made no point or reply.
 
 **Where the proofs stop.** They cover site/src/rules/, and calls that return. The claims on taps,
-and the count of replies ahead of a point, are for a meeting whose records agree with each other
-(`Meeting.is_consistent`). It's proved that a new meeting's do and that every tap keeps them so,
-but a saved one is taken on trust. All times go by the device's clock.
+the count of replies ahead of a point and the listing of every hand are for a meeting whose records
+agree with each other (`Meeting.is_consistent`). It's proved that a new meeting's do and that every
+tap keeps them so, but a saved one is taken on trust. All times go by the device's clock.
 
 ## What's checked as it runs
 
@@ -161,13 +177,15 @@ but a saved one is taken on trust. All times go by the device's clock.
 - That each control makes the right tap, and that the page draws, copies and downloads what the
   rules give. [wiring.tests](site/src/wiring.tests) compares the two through a long meeting.
 - That a question leaves the whole order of points and replies as it was, on every topic.
+- When Reply is on, what the palette offers, the words for an empty queue, and what stays in view.
 - A run of undos once the history is full, and the words beside Undo.
 - That a name or a topic is listed only once, and that typing a whole name finds that person first.
-- Saving, sharing between tabs, and telling the sample from a real meeting.
+- Saving, opening older saves, and reporting one that can't be read.
+- Sharing between tabs, and telling the sample from a real meeting.
 
 `slow/plant_mistakes.py` checks the checks. It plants each mistake that's listed in slow/ in a copy
-of the project, and fails unless a proof or a test catches it. It takes about ten minutes, so the
-gate doesn't run it.
+of the project, and fails unless a proof or a test catches it. It takes about a quarter of an hour,
+so the gate doesn't run it.
 
 ## The code
 
