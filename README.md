@@ -15,14 +15,17 @@ It's written in Stet, whose pages are experimental. It has only been tried in Ch
 Paste in the names and open the floor, or press **Try a sample meeting**.
 
 - **Tap a name** when a hand rises, again when they start talking, and once more when they stop.
-  **Next** starts whoever is first and ends the turn before, or offers the next topic (rule 7).
+  **Next** starts whoever is first and ends the turn before, or offers the next topic (rules 7
+  and 13).
 - **Reply** and **Procedure** raise those kinds of hand, and the bookmark parks a point for another
   topic. Just after a tap on that name, they mark its hand instead (rule 6). Pressing one that's
   already on lowers that hand. Reply goes off once a point begins, and then renews it (rule 8).
-- **The tabs** move the meeting to another topic. **Settings** adds people, topics or time.
+- **The tabs** move the meeting to another topic. **Settings** adds people, topics or time, and
+  gives each topic its minutes (rule 10).
 - **Undo** takes back the tap that's named beside it.
 - **The projector button** opens a display for the room, in another tab of the same browser.
 - **End meeting** shows each person's speaking time and who was never reached, to copy or download.
+  The page and the copy also have each topic's time.
 - **Keys:** N is next, F is finish, P is pause, Ctrl+Z is undo, and / finds a name. On the timeline,
   the arrows go from turn to turn.
 - **Typing "ana reply"** after / raises her reply, or renews it if it's been cut off. While it's on,
@@ -64,10 +67,34 @@ screen says so.
    come last, however they got there, in the agenda's order and then the order raised. They can be
    lowered but not started, have no waiting time, and change nobody's forecast. While a hand is up
    anywhere, the words for an empty queue speak of this topic alone.
+10. **A topic can have whole minutes,** from 1 to 1,440. If all are blank, the meeting is untimed.
+    Otherwise the blank ones share equally what's left of the meeting, in whole minutes rounded
+    down, at least one each. The form shows those shares, and warns of a total that's more than the
+    meeting, but accepts it. Minutes follow a topic that's reordered, and carry into the next form.
+11. **Every second on the clock counts to exactly one topic,** the current one, whoever is speaking
+    and even while the meeting is untimed. Undoing a move counts the time since to the old topic.
+    An older save opens untimed, with all its time counted to its current topic. The report lists
+    each topic's time in the agenda's order, and then any removed topic that used some.
+12. **The current topic has its minutes, less what it has used, plus any savings.** Those are the
+    total minutes of the topics before it on the agenda, less the total they've used, and are never
+    negative. No topic runs past the meeting's end, and the last always runs to it.
+13. **Once a topic has no time left, Next offers the next one,** even with no hand up, unless it's
+    the last. A procedural question still goes first. Nothing moves or stops by itself, anyone can
+    be started by name, and minutes never change the order of hands.
 
 The forecast expects a turn to take the average of today's turns of its kind, with the allowance
 counted as two of them. It runs through the queue, and then the hands parked for later topics. If
 any are left behind, it says how many, and "The rest will fit" in place of "Everyone will fit".
+
+In a timed meeting:
+
+- Each topic is expected to use all its time. The next begins then or, if later, once the speaker
+  and any procedural questions should be done. It has its own unused minutes, if any, with rule 12's
+  two rules about the meeting's end.
+- A point or a reply goes by its own topic's end, and a procedural question by the meeting's. Each
+  topic has its own "Time runs out" line.
+- The heading counts all queued and parked hands. The words beside it are about this topic's queue.
+- The timeline marks where the current and later topics end, and no two turns overlap on it.
 
 Where the brief is silent, these were decided:
 
@@ -82,7 +109,11 @@ Where the brief is silent, these were decided:
 - If the current topic is removed, the meeting goes to the first that followed it and is still
   listed, or else to the last on the new agenda.
 - A meeting with no topics is on "Open discussion", which the next meeting's form doesn't list
-  unless the chair typed it in as a topic.
+  unless the chair typed it in as a topic. Any minutes that it was given are left out with it.
+- A topic that's removed and added again has the time that it used, but its minutes are blank.
+  Removed topics are reported in the order that they were first taken up.
+- On the timeline, a turn that's cut short stops at its topic's end, and one that won't fit isn't
+  drawn, except on the last topic. A topic that's over keeps its mark where its time ran out.
 - Undoing Pause or End meeting charges the time since.
 - The meeting goes by the device's clock, and a save that can be read is trusted.
 - "Never reached" means that someone had a hand up at the end, parked or not, and hadn't spoken.
