@@ -14,16 +14,37 @@ pub fn open_meeting() -> BrowserTab {
   tab
 }
 
-// Seven people, these topics, and the same settings. `speaker` has just begun a point on the first.
-pub fn meeting_led_by(speaker: Str, topics: Str = "Rent Roof") -> BrowserTab {
+// The first screen, with seven people and these topics.
+pub fn form_with(topics: Str = "Rent Roof Bins") -> BrowserTab {
   tab = fill_in("Ana, Bo, Cy, Di, Ed, Flo, Gus")
   for topic in topics.words() {
     tab.type("Topics", topic)
     tab.press("enter")
   }
 
+  tab
+}
+
+// Seven people, these topics, and the same settings. `speaker` has just begun a point on the first.
+pub fn meeting_led_by(speaker: Str, topics: Str = "Rent Roof") -> BrowserTab {
+  tab = form_with(topics)
   tab.click("Open the floor")
   tap_names(tab, "{speaker} {speaker}")
+  tab
+}
+
+// Fills in the open form's topics from the top.
+pub fn give_minutes(tab: BrowserTab, minutes: [Str]) {
+  topics = tab.texts(css(".topic"))
+  for i, typed in minutes { tab.type("Minutes for {topics[i]}", typed) }
+}
+
+// Rent, Roof and Bins have these minutes, and Di has just begun a point on Rent.
+pub fn timed_meeting(minutes: [Str] = ["10", "20", "10"]) -> BrowserTab {
+  tab = form_with()
+  give_minutes(tab, minutes)
+  tab.click("Open the floor")
+  tap_names(tab, "Di Di")
   tab
 }
 

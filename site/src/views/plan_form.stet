@@ -9,7 +9,7 @@ pub view PlanForm(edit plan: Plan, on.submit, children: view()) {
   var typed_topic = ""
 
   fn add_topic() {
-    @plan.topics = distinct_names(@plan.topics + [@typed_topic])
+    @plan.set_topics(distinct_names(@plan.topics + [@typed_topic]))
     @typed_topic = ""
   }
 
@@ -38,7 +38,7 @@ pub view PlanForm(edit plan: Plan, on.submit, children: view()) {
         <small class="muted">"Put commas between names, and give namesakes an initial."</small>
       }
     </div>
-    <AgendaField topics={edit @plan.topics} typed={edit @typed_topic} on.add={add_topic()}/>
+    <AgendaField plan={edit @plan} typed={edit @typed_topic} on.add={add_topic()}/>
     <div class="numbers">
       <label>"Minutes in all" <input inputmode="numeric" value={edit @plan.minutes}/></label>
       <label>"Replies in a row" <input inputmode="numeric" value={edit @plan.reply_limit}/></label>
