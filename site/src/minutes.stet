@@ -1,9 +1,10 @@
 // The report in forms that can leave the page: text for the minutes, and a spreadsheet.
 import csv
 import ./rules/tally { Tally }
-import ./words { detail_of, minutes_and_seconds, turns_of }
+import ./rules/topic_time { TopicTime }
+import ./words { detail_of, minutes_and_seconds, turns_of, use_of }
 
-pub fn as_text(heading: Str, tallies: [Tally]) -> Text {
+pub fn as_text(heading: Str, tallies: [Tally], topics: [TopicTime]) -> Text {
   var lines: List<Text> = ["{heading}: speaking time"]
   for tally in tallies.filter(it => not it.kinds.is_empty()).sorted_by(it => -it.seconds) {
     lines.push("{tally.person}: {minutes_and_seconds(tally.seconds)} ({turns_of(tally)})")
@@ -11,6 +12,8 @@ pub fn as_text(heading: Str, tallies: [Tally]) -> Text {
 
   lines.push("Never reached: {names(tallies.filter(it => it.outcome == :never_reached))}")
   lines.push("Others who didn't speak: {names(tallies.filter(it => it.outcome == :silent))}")
+  lines += ["", "Time on each topic"]
+  for time in topics { lines.push("{time.topic}: {use_of(time)}") }
   lines.join("\n")
 }
 

@@ -1,5 +1,5 @@
 import test_tabs { BrowserTab, css, open_tab, wait }
-import ./steps { fill_in, open_meeting, places, queued, tap_names }
+import ./steps { fill_in, open_meeting, places, queued, reported_topics, tap_names }
 
 with test_tabs
 
@@ -64,6 +64,14 @@ test "a meeting that the second version saved opens, with a hand left behind and
   expect places(tab) == ["Ana: Reply cut off · now a point"] and tab.texts(css(".left b")) == ["Cy"]
   tab.click("Reply: Ana")
   expect places(tab) == ["Ana: Direct reply"]
+}
+
+test "an older save opens untimed, with all its time counted to its current topic" {
+  tab = open_tab("/")
+  wait(71s)
+  tab.store(:unsent, "meeting", saved_by_version_2)
+  tab.reload()
+  expect reported_topics(tab) == ["Rent: 0:00", "Roof: 1:11"]
 }
 
 test "a saved meeting whose hands are misnumbered isn't opened" {

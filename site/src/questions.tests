@@ -54,6 +54,10 @@ test "the copy and the download have both the question and who was never reached
     Ana: 0:10 (1 question)
     Never reached: Ana, Bo, Cy
     Others who didn't speak: Ed, Flo, Gus
+
+    Time on each topic
+    Rent: 1:10
+    Roof: 0:00
     """
   tab.click("CSV")
   expect csv.rows(tab.downloads()[0].text(), ',')[1..6] == [
@@ -79,5 +83,8 @@ test "a meeting of one question heard no voices, but its report shows the questi
     Bo: 0:10 (1 question)
     Never reached: nobody
     Others who didn't speak: Ana, Bo, Cy, Di
+
+    Time on each topic
+    Open discussion: 0:10
     """
 }

@@ -123,6 +123,9 @@ test "the report can be copied or downloaded" {
     Ana: 1:15 (1 point, 1 reply)
     Never reached: Cy
     Others who didn't speak: Di
+
+    Time on each topic
+    Open discussion: 3:20
     """
   tab.click("CSV")
   expect tab.downloads().size == 1

@@ -103,3 +103,15 @@ pub fn finished_meeting() -> BrowserTab {
   tab.click("End meeting")
   tab
 }
+
+// Waits this long and ends the turn.
+pub fn finish_after(tab: BrowserTab, length: Duration) {
+  wait(length)
+  tab.click("Finish")
+}
+
+// Ends the meeting, and reads the report's list of topics.
+pub fn reported_topics(tab: BrowserTab) -> List<Text> {
+  tab.click("End meeting")
+  tab.texts(css(".topic-times b, .topic-times span")).chunks(2).map(pair => pair.join(": "))
+}

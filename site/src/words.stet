@@ -3,6 +3,7 @@ import ./rules/forecast { Slot }
 import ./rules/hands { Kind }
 import ./rules/queue { Place }
 import ./rules/tally { Tally }
+import ./rules/topic_time { TopicTime }
 
 pub fn minutes_and_seconds(seconds: Int) -> Text { "{seconds / 60}:{(seconds % 60).zero_pad(2)}" }
 
@@ -28,6 +29,12 @@ pub fn wait_for(slot: Slot, now: Int) -> Text {
     :cut_short => "cut short"
     :too_late => "won't fit"
   }
+}
+
+pub fn use_of(time: TopicTime) -> Text {
+  used = minutes_and_seconds(time.used)
+  minutes = time.minutes else return used
+  "{used} of {minutes.with_noun("minute", "minutes")}"
 }
 
 pub fn turns_of(tally: Tally) -> Text {

@@ -145,6 +145,16 @@ pub spec fn steers(before: Meeting, after: Meeting, tap: Tap) -> Bool {
   is_plan_right and is_topic_right and is_clock_right and after.is_over == (tap == :close)
 }
 
+// A second that has passed stays with its topic. Those to come go to the new topic if the meeting
+// has moved, whichever tap moved it.
+pub spec fn keeps_topic_time(before: Meeting, after: Meeting, time: Seconds) -> Bool {
+  has_moved = after.floor.topic != before.floor.topic
+  every second: Int {
+    after.topic_at(second)
+      == if has_moved and second >= time { after.floor.topic } else { before.topic_at(second) }
+  }
+}
+
 // A hand stays up, as early as it was, until it gets its turn or the chair lowers that very hand.
 // A cut-off reply's button is off, so pressing it isn't asking for that.
 pub spec fn loses_no_hand(before: Floor, after: Floor, tap: Tap) -> Bool {

@@ -9,6 +9,7 @@ import ./plan { Plan }
 import ./queue { Place, has_place_on_its_topic, is_queue_through, queue, queue_through }
 import ./stopwatch { Stopwatch }
 import ./tally { Tally, is_tally_of, tally }
+import ./visits { Visit, end_visit, seconds_on, topic_at }
 
 // For this long after a tap on a name raises a hand, a mark changes it and doesn't add another.
 const marking_time = 5s
@@ -35,6 +36,8 @@ pub type Meeting {
   pub readonly is_over: Bool = false,
   // For each name, the latest hand that a tap on it raised, as it was then.
   tapped: Map<Text, Unmarked> = Map(),
+  // An older save has none, so all its time counts to its current topic.
+  pub readonly visits: List<Visit> = [],
 }
   claim every method {
     if old @is_consistent() { @is_consistent() }
@@ -81,8 +84,12 @@ pub spec fn Meeting.tapped_at(self, hand: Hand) -> Moment? {
   if it.hand == hand { it.raised } else { none }
 }
 
+// The topic that this second on the meeting's clock counts to.
+pub spec fn Meeting.topic_at(self, second: Int) -> Text { topic_at(second, @visits, @floor.topic) }
+
 pub fn Meeting.new(plan: Plan) -> Meeting {
   claim result.is_consistent() and result.plan == Plan { ..plan, topics: plan.agenda() }
+  claim every second: Int { result.topic_at(second) == result.floor.topic }
 
   topics = plan.agenda()
   Meeting { floor: Floor(topics[0]), plan: Plan { ..plan, topics }, clock: Stopwatch() }
@@ -178,6 +185,12 @@ pub fn Meeting.tallies(self, now: Seconds) -> List<Tally> {
   @plan.people.map(person => tally(person, speeches, @floor.hands))
 }
 
+pub fn Meeting.time_used(self, topic: Text, now: Seconds) -> Seconds {
+  claim result == range_list(0, now).count(second => @topic_at(second) == topic)
+
+  seconds_on(topic, @visits, @floor.topic, now)
+}
+
 // The tap that pauses the clock if it's running, and starts it if not.
 pub fn Meeting.clock_tap(self) -> Tap {
   if @clock.is_running() { :stop_clock } else { :run_clock }
@@ -260,6 +273,7 @@ pub fn Meeting.apply(edit self, tap: Tap, now: Moment) {
   // No tap adds time to the clock, or takes any off.
   claim @clock.reading(now) == before.clock.reading(now)
 
+  claim effects.keeps_topic_time(before, self, time)
   claim effects.loses_no_hand(before.floor, @floor, tap)
 
   if @is_over and tap is not :reopen { return }
@@ -270,10 +284,10 @@ pub fn Meeting.apply(edit self, tap: Tap, now: Moment) {
     :call(hand) => @call(hand, now)
     :lower(hand) => @floor.lower(hand.number)
     :finish => @floor.finish(@clock.elapsed(now))
-    :move_to(topic) => if @plan.topics.has(topic) { @floor.move_to(topic) }
+    :move_to(topic) => if @plan.topics.has(topic) { @move_to(topic, now) }
     :run_clock => @clock.start(now)
     :stop_clock => @clock.stop(now)
-    :replan(plan) => @replan(plan)
+    :replan(plan) => @replan(plan, now)
     :close => @close(now)
     :reopen => @is_over = false
   }
@@ -331,6 +345,11 @@ fn Meeting.call(edit self, hand: Hand, now: Moment) {
   @floor.call(hand.number, @clock.elapsed(now))
 }
 
+fn Meeting.move_to(edit self, topic: Text, now: Moment) {
+  if topic != @floor.topic { end_visit(edit @visits, @floor.topic, @clock.elapsed(now)) }
+  @floor.move_to(topic)
+}
+
 fn Meeting.close(edit self, now: Moment) {
   @clock.stop(now)
   @floor.finish(@clock.elapsed(now))
@@ -349,12 +368,12 @@ pub fn Meeting.missing_from(self, plan: Plan) -> Text? {
   none
 }
 
-fn Meeting.replan(edit self, plan: Plan) {
+fn Meeting.replan(edit self, plan: Plan, now: Moment) {
   if @missing_from(plan) is not none { return }
   topics = plan.agenda()
   if not topics.has(@floor.topic) {
     follower = @plan.topics_after(@floor.topic).first_where(topic => topics.has(topic))
-    @floor.move_to(follower else topics[topics.size - 1])
+    @move_to(follower else topics[topics.size - 1], now)
   }
 
   @plan = Plan { ..plan, topics }

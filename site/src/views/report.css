@@ -29,3 +29,5 @@ section { display: grid; grid-template-columns: minmax(0, 1fr); gap: 0.625rem }
 ul { display: grid; gap: 0.625rem; margin: 0; padding: 0 }
 li { display: flex; align-items: center; gap: 0.75rem }
 li > div { display: grid }
+.topic-times b { flex: 1 }
+.topic-times span { font-variant-numeric: tabular-nums; white-space: nowrap }

@@ -1,9 +1,10 @@
-// The last screen: each person's speaking time, and who was never reached.
+// The last screen: each person's speaking time, who was never reached, and each topic's time.
 import avatar { Avatar }
 import ../rules/hands { Hand, Kind }
 import ../rules/meeting { Meeting }
+import ../rules/topic_time { topic_times }
 import ../state
-import ../words { minutes_and_seconds }
+import ../words { minutes_and_seconds, use_of }
 import ./kinds { KindIcon }
 import ./report_buttons { ReportButtons }
 import ./speaking_times { SpeakingTimes }
@@ -13,6 +14,7 @@ pub view Report(meeting: Meeting) {
   live unreached = state.tallies.filter(it => it.outcome == :never_reached).map(it => it.person)
   live heard = state.tallies.filter(it => it.outcome == :spoke).map(it => it.person)
   live had_more = @heard.filter(person => meeting.floor.hands.any(hand => hand.person == person))
+  live topics = topic_times(meeting, state.elapsed)
 
   <main>
     <header>
@@ -20,7 +22,7 @@ pub view Report(meeting: Meeting) {
         <p class="eyebrow muted">"The meeting has ended"</p>
         <h1>{meeting.plan.heading()}</h1>
       </div>
-      <ReportButtons meeting={meeting}/>
+      <ReportButtons meeting={meeting} topics={@topics}/>
     </header>
     <dl class="stats panel">
       <div><dt>"Voices heard"</dt><dd>"{@heard.size} of {meeting.plan.people.size}"</dd></div>
@@ -58,6 +60,14 @@ pub view Report(meeting: Meeting) {
             <Waiting people={@had_more} hands={meeting.floor.hands}/>
           </section>
         }
+        <section class="panel topic-times">
+          <h2>"Time on each topic"</h2>
+          <ul>
+            for time in @topics {
+              <li><b>{time.topic}</b><span>{use_of(time)}</span></li>
+            }
+          </ul>
+        </section>
       </div>
       <section class="panel times">
         <h2>"Speaking time"</h2>

@@ -5,16 +5,17 @@ import widgets/dialog
 import widgets/toasts
 import ../minutes
 import ../rules/meeting { Meeting }
+import ../rules/topic_time { TopicTime }
 import ../sample { is_disposable, is_sample }
 import ../state
 
-pub view ReportButtons(meeting: Meeting) {
+pub view ReportButtons(meeting: Meeting, topics: List<TopicTime>) {
   <div class="row screen-only">
     if state.can_undo {
       <button class="ghost" on.click={state.undo()}><Icon name={icons.undo_2}/>"Undo"</button>
     }
     <button class="ghost" on.click={state.tap(:reopen)}><Icon name={icons.play}/>"Reopen"</button>
-    <button class="outlined" on.click={copy_report(meeting.plan.heading())}>
+    <button class="outlined" on.click={copy_report(meeting.plan.heading(), topics)}>
       <Icon name={icons.copy_icon}/>"Copy"
     </button>
     <button class="outlined" on.click={download()}><Icon name={icons.download}/>"CSV"</button>
@@ -47,10 +48,10 @@ action ask_to_start_again(ended: Meeting) {
   }
 }
 
-action copy_report(heading: Text) {
+action copy_report(heading: Text, topics: List<TopicTime>) {
   skip if running
 
-  if await Clipboard.write(minutes.as_text(heading, state.tallies)) {
+  if await Clipboard.write(minutes.as_text(heading, state.tallies, topics)) {
     toasts.show("Copied, ready to paste into the minutes.", kind: :success)
   } else {
     toasts.show("This browser wouldn't copy it. Try CSV instead.", kind: :error)
