@@ -1,5 +1,5 @@
-import test_tabs { css, open_tab, role }
-import ./steps { fill_in }
+import test_tabs { css, open_tab, role, wait }
+import ./steps { fill_in, form_with, give_minutes }
 
 with test_tabs
 
@@ -53,6 +53,25 @@ test "the time left stays in view, clear of the speaker, however far the page is
     for button in ["Pause the clock", "Undo"] { tab.click(button) }
     tab.scroll_by(css("html"), 0, -5000)
   }
+}
+
+test "a topic's time stays in view beside the meeting's, however long its name is" {
+  set_time_limit(120s)
+  tab = form_with("{"Roof".repeat(20)} Rent")
+  tab.resize(360, 560)
+  tab.type("Minutes in all", "1440")
+  give_minutes(tab, ["1440"])
+  expect not tab.overflows_horizontally(css("html"))
+  for button in ["Open the floor", "Start the clock"] { tab.click(button) }
+  wait(1s)
+  tab.click("Pause the clock")
+  tab.scroll_by(css("html"), 0, 5000)
+  (time, timer) = (tab.bounding_box(css(".topic-time b")), tab.bounding_box(role(:timer)))
+  expect time.height > 0.0 and 0.0 <= time.y < 60.0
+  expect time.y >= timer.y + timer.height or time.x + time.width < timer.x
+  expect not tab.overflows_horizontally(css(".topic-time"))
+  tab.click("End meeting")
+  expect not tab.overflows_horizontally(css("html"))
 }
 
 test "a new screen starts at its top" {

@@ -8,6 +8,7 @@ import ./rules/plan { Plan }
 import ./rules/session { Session, Version }
 import ./rules/stopwatch { Stopwatch }
 import ./rules/tally { Tally }
+import ./rules/topic_time { time_left }
 import ./sample { is_sample }
 
 data Saved { meeting: Meeting? = none }
@@ -29,6 +30,7 @@ pub live draft = @saved_draft.value
 
 live clock = @meeting?.clock else Stopwatch()
 pub live elapsed = @clock.elapsed(@now)
+pub live topic_time_left = if @meeting is some(it) { time_left(it, @elapsed) } else { none }
 pub live queue = @meeting?.queue() else []
 pub live next_tap = @meeting?.next_tap()
 pub live left_behind = @meeting?.left_behind() else []

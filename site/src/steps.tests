@@ -115,3 +115,5 @@ pub fn reported_topics(tab: BrowserTab) -> List<Text> {
   tab.click("End meeting")
   tab.texts(css(".topic-times b, .topic-times span")).chunks(2).map(pair => pair.join(": "))
 }
+
+pub fn topic_time(tab: BrowserTab) -> Text { tab.texts(css(".topic-time")).join(" ") }

@@ -1,9 +1,45 @@
-// How much time each topic has used.
+// How much time each topic has used, and how much the current one has left.
 import ./hands { Seconds }
 import ./meeting { Meeting }
 
 // A topic has no minutes if it's been removed, or the meeting is untimed.
 pub data TopicTime { key topic: Text, used: Seconds, minutes: Int? }
+
+// A topic's minutes less what it has used, in seconds. It's negative once it has run over them.
+pub fn unused_time(meeting: Meeting, topic: Text, now: Seconds) -> Int {
+  claim if meeting.plan.minutes_for(topic) is some(minutes) {
+    result == minutes * 60 - meeting.time_used(topic, now)
+  }
+
+  (meeting.plan.minutes_for(topic) else 0) * 60 - meeting.time_used(topic, now)
+}
+
+// What the current topic has left, which is negative once it's over. It's none if untimed.
+pub fn time_left(meeting: Meeting, now: Seconds) -> Int? {
+  spec plan = meeting.plan
+  spec here = meeting.floor.topic
+  spec in_meeting = plan.minutes * 60 - now
+  claim (result is not none) == plan.is_timed()
+
+  // It has its own unused time and any savings, within the meeting. The last has all that there is.
+  claim if result is some(left) {
+    savings = max(0, plan.topics_before(here).sum(topic => unused_time(meeting, topic, now)))
+    own = unused_time(meeting, here, now) + savings
+    left == if plan.topics_after(here).is_empty() { in_meeting } else { min(own, in_meeting) }
+  }
+
+  // Others' overruns never cost a topic its own minutes, unless the meeting ends first.
+  claim if result is some(left) {
+    min(unused_time(meeting, here, now), in_meeting) <= left <= in_meeting
+  }
+
+  if not meeting.plan.is_timed() { return none }
+  current = meeting.floor.topic
+  to_the_end = meeting.plan.seconds() - now
+  if meeting.plan.topics_after(current).is_empty() { return to_the_end }
+  saved = meeting.plan.topics_before(current).sum(topic => unused_time(meeting, topic, now))
+  min(unused_time(meeting, current, now) + max(saved, 0), to_the_end)
+}
 
 // The topics that used time and are no longer on the agenda, in the order first taken up.
 fn removed_topics(meeting: Meeting, now: Seconds) -> List<Text> {

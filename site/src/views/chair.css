@@ -18,6 +18,7 @@ main {
     padding-block: 0.5rem 4.5rem;
   }
 
+  main:has(:global(.topic-time)) { --top-bar-height: 4.25rem }
   .speaker { display: grid; gap: 0.5rem; padding-block: 0.25rem; background: var(--paper) }
   .segmented { display: flex; width: 100% }
   .segmented button { flex: 1; min-height: 2.25rem }

@@ -14,6 +14,7 @@ main {
 header, footer { grid-column: 1 / -1 }
 header { display: flex; align-items: baseline; justify-content: space-between; gap: 1em }
 h1 { font-size: 2em }
+header :global(.topic-time) { flex: 1 0 12em; min-width: 0; font-size: 1.4em; text-align: end }
 .notice { grid-area: 2 / 1 / auto / -1; font-size: 3em; text-align: center }
 .floor { font-size: 1.5em }
 section { display: grid; gap: 0.5em }

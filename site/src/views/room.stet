@@ -5,7 +5,7 @@ import ../words { reason_for, wait_for }
 import ./kinds { KindIcon }
 import ./speaker { NowSpeaking }
 import ./timeline { Timeline }
-import ./top_bar { TimeLeft }
+import ./top_bar { TimeLeft, TopicTimeLeft }
 
 const names_shown = 5
 
@@ -24,6 +24,7 @@ view Display(meeting: Meeting) {
 
   <header>
     <h1>{meeting.floor.topic}</h1>
+    <TopicTimeLeft topic={meeting.floor.topic}/>
     <TimeLeft meeting={meeting}/>
   </header>
   <div class="floor"><NowSpeaking meeting={meeting}/></div>

@@ -5,6 +5,8 @@ header {
   gap: 0.25rem 1rem;
 }
 
+.heading:has(.topic-time) > * { line-height: 1.2 }
+
 h1 {
   overflow: hidden;
   font-size: clamp(1.15rem, 3vw, 1.75rem);
@@ -25,6 +27,18 @@ h1 {
 
 [role="timer"] { font-variant-numeric: tabular-nums; white-space: nowrap }
 [role="timer"] b { font-size: 2em; letter-spacing: -0.02em }
+
+/* A long name is cut short, so that the time beside it stays in view. */
+.topic-time { font-size: 1.1em; font-variant-numeric: tabular-nums; white-space: nowrap }
+
+.topic-time span {
+  display: inline-block;
+  max-width: calc(100% - 6.5em);
+  overflow: hidden;
+  text-overflow: ellipsis;
+  vertical-align: bottom;
+}
+
 .over { color: var(--destructive) }
 
 @media (min-width: 56rem) {
@@ -41,6 +55,9 @@ h1 {
     height: var(--top-bar-height);
     background: var(--paper);
   }
+
+  .heading { display: contents }
+  .topic-time { grid-area: 2 / 1 / auto / -1; align-self: start }
 
   .tools {
     position: fixed;

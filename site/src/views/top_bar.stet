@@ -6,7 +6,10 @@ import ../words { minutes_and_seconds }
 
 pub view TopBar(meeting: Meeting, children: view()) {
   <header>
-    <h1>{meeting.plan.heading()}</h1>
+    <div class="heading">
+      <h1>{meeting.plan.heading()}</h1>
+      <TopicTimeLeft topic={meeting.floor.topic}/>
+    </div>
     <div class="timing">
       <TimeLeft meeting={meeting}/>
       label = if meeting.clock.is_running() { "Pause the clock" } else { "Start the clock" }
@@ -46,4 +49,15 @@ pub view TimeLeft(meeting: Meeting) {
     if @left < 0 { " over" } else { " left" }
     if state.elapsed > 0 and not meeting.clock.is_running() { ", paused" }
   </p>
+}
+
+pub view TopicTimeLeft(topic: Text) {
+  if state.topic_time_left is some(left) {
+    <p class="topic-time" class.over={left < 0}>
+      <span>{topic}</span>
+      ": "
+      <b>{minutes_and_seconds(left.abs())}</b>
+      if left < 0 { " over" } else { " left" }
+    </p>
+  }
 }
