@@ -1,6 +1,9 @@
 // When Next offers the next topic, and not a speaker.
-import test_tabs { BrowserTab, css }
-import ./steps { argue, current_topic, meeting_led_by, park, places, tap_names }
+import test_tabs { BrowserTab, css, wait }
+import ./steps {
+  argue, current_topic, finish_after, give_minutes, meeting_led_by, park, places, tap_names,
+  timed_meeting, topic_time,
+}
 
 with test_tabs
 
@@ -55,4 +58,59 @@ test "a double click on Next topic doesn't start anyone there" {
   tab = argument_with_parked("Cy", "Roof")
   tab.double_click(css("button.next"))
   expect position(tab) == ["Roof", "Di", "Next: Cy"]
+}
+
+test "once a topic's time is up, Next offers the next one, and nothing moves or stops by itself" {
+  has_hand_up = each(true, false)
+  tab = timed_meeting(["1"])
+  if has_hand_up { tab.click("Reply: Ana") }
+  wait(59s)
+  expect position(tab)
+    == ["Rent", "Di", if has_hand_up { "Next: Ana" } else { "Nobody is waiting" }]
+  wait(1s)
+  expect position(tab) == ["Rent", "Di", "Next topic: Roof"]
+  wait(1m)
+  expect position(tab) == ["Rent", "Di", "Next topic: Roof"]
+  if each(true, false) { tab.click("Next topic: Roof") } else { tab.press("n") }
+  expect position(tab)[..2] == ["Roof", "Di"]
+}
+
+test "when time is up, a question still goes first, and anyone can be started by name" {
+  tab = timed_meeting(["1"])
+  tap_names(tab, "Ana")
+  wait(1m)
+  tab.click("Procedure: Bo")
+  expect position(tab) == ["Rent", "Di", "Next: Bo"]
+  tap_names(tab, "Ana")
+  expect position(tab) == ["Rent", "Ana", "Next: Bo"]
+  tab.press("n")
+  expect position(tab) == ["Rent", "Bo", "Next topic: Roof"]
+}
+
+test "past the meeting's end, Next goes through to the last topic, and is as usual there" {
+  tab = timed_meeting()
+  for topic in ["Roof", "Bins"] { park(tab, "Cy", topic) }
+  wait(41m)
+  tab.press("n")
+  expect position(tab) == ["Roof", "Di", "Next topic: Bins"]
+    and topic_time(tab) == "Roof: 1:00 over"
+  tab.press("n")
+  expect position(tab) == ["Bins", "Di", "Next: Cy"]
+}
+
+test "minutes that are given late count what the topic has already used" {
+  tab = timed_meeting([])
+  tap_names(tab, "Ana")
+  finish_after(tab, 2m)
+  wait(10m)
+  expect topic_time(tab) == "" and tab.is_visible("Next: Ana")
+  for (minutes, time, next) in [
+    ("10", "Rent: 2:00 over", "Next topic: Roof"),
+    ("15", "Rent: 3:00 left", "Next: Ana"),
+  ] {
+    tab.click("Settings")
+    give_minutes(tab, [minutes])
+    tab.click("Save")
+    expect topic_time(tab) == time and tab.is_visible(next)
+  }
 }

@@ -8,7 +8,7 @@ import ./rules/plan { Plan }
 import ./rules/session { Session, Version }
 import ./rules/stopwatch { Stopwatch }
 import ./rules/tally { Tally }
-import ./rules/topic_time { time_left }
+import ./rules/topic_time { is_time_up, time_left }
 import ./sample { is_sample }
 
 data Saved { meeting: Meeting? = none }
@@ -32,7 +32,8 @@ live clock = @meeting?.clock else Stopwatch()
 pub live elapsed = @clock.elapsed(@now)
 pub live topic_time_left = if @meeting is some(it) { time_left(it, @elapsed) } else { none }
 pub live queue = @meeting?.queue() else []
-pub live next_tap = @meeting?.next_tap()
+live is_topic_time_up = @meeting is some(it) and is_time_up(it, @elapsed)
+pub live next_tap = @meeting?.next_tap(@is_topic_time_up)
 pub live left_behind = @meeting?.left_behind() else []
 pub live is_any_hand_up = @meeting is some(it) and not it.floor.hands.is_empty()
 pub live tallies = by_name(@meeting?.tallies(@elapsed) else [])

@@ -6,6 +6,7 @@ import ./rules/forecast { forecast }
 import ./rules/hands { Kind }
 import ./rules/meeting { Meeting }
 import ./rules/random_taps { Move, Person, Topic, small_plan, tap_for }
+import ./rules/topic_time { is_time_up }
 import ./steps { fill_in, move_to, places, tap_names }
 import ./words { reason_for, wait_for }
 
@@ -31,13 +32,14 @@ fn toggle_point(tab: BrowserTab, person: Str, topic: Str, here: Str) {
 // Returns false if the page has no control for the move, or it isn't tried here.
 fn make(move: Move, tab: BrowserTab, meeting: Meeting) -> Bool {
   here = meeting.floor.topic
+  next = meeting.next_tap(is_time_up(meeting, meeting.clock.elapsed(Clock.now())))
   match move {
     :name(person) => tap_names(tab, person.name)
     :mark(person, :reply) => tab.click("Reply: {person.name}")
     :mark(person, :procedure) => tab.click("Procedure: {person.name}")
     :mark(person, :point) => toggle_point(tab, person.name, here, here)
     :park(person, topic) => toggle_point(tab, person.name, topic.name, here)
-    :call_next if meeting.next_tap() is none => return false
+    :call_next if next is none => return false
     :lower_next if meeting.queue().is_empty() => return false
     :call_next => tab.press("n")
     :lower_next => {
@@ -65,7 +67,7 @@ fn expect_shown(meeting: Meeting, now: Moment, chair: BrowserTab, room: BrowserT
   slots = forecast(meeting, meeting.places_ahead(), elapsed)
   waits = slots.map(slot => wait_for(slot, elapsed))
   speaker = meeting.floor.speaker?.turn.hand.person else "The floor is open"
-  next = match meeting.next_tap() {
+  next = match meeting.next_tap(is_time_up(meeting, elapsed)) {
     some(:call(hand)) => "Next: {hand.person}"
     some(:move_to(topic)) => "Next topic: {topic}"
     else => if meeting.floor.hands.is_empty() {
@@ -137,7 +139,7 @@ test "through a long meeting, the chair and the room see the rules' queue and fo
   var has_moved_on = false, has_renewed = false, has_left_behind = false
   for move in shuffled_moves(6) {
     if not make(move, chair, meeting) { continue }
-    tap = tap_for(move, meeting)
+    tap = tap_for(move, meeting, now: meeting.clock.elapsed(Clock.now()))
     meeting.apply(tap, Clock.now())
     wait(2s)
     expect_shown(meeting, Clock.now(), chair, room)

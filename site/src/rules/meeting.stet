@@ -196,21 +196,32 @@ pub fn Meeting.clock_tap(self) -> Tap {
   if @clock.is_running() { :stop_clock } else { :run_clock }
 }
 
-// The tap that Next makes, if there's anything for it to do.
-pub fn Meeting.next_tap(self) -> Tap? {
+// The tap that Next makes, if there's anything for it to do. It isn't given the time itself, so
+// that the page needn't work out the queue again every second.
+pub fn Meeting.next_tap(self, is_time_up: Bool) -> Tap? {
   spec later = @plan.topics_after(@floor.topic)
   spec waiting = @floor.hands.filter(hand => hand.topic == @floor.topic or later.has(hand.topic))
+  spec must_move_on = is_time_up and not later.is_empty()
 
   // A pair get no reply past their limit while a third person waits, here or on a later topic.
   claim if result is some(:call(hand)) {
     not overlooks_someone(hand, waiting, @floor.record(), @plan.reply_limit)
   }
 
-  // It has something to offer whenever anyone is waiting.
-  claim (result is none) == waiting.is_empty()
+  // It has something to offer whenever anyone is waiting, or the topic has to give way.
+  claim (result is none) == (waiting.is_empty() and not must_move_on)
 
-  // It's the first hand, unless there's none or it's a pair's, held while a third person is parked.
+  // No procedural question is passed over, whatever the time.
+  claim if any hand in @floor.hands { hand.kind == :procedure } {
+    result is some(:call(hand)) and hand.kind == :procedure
+  }
+
+  // It's the first hand, unless there's none, or time is up and it's no question, or it's a pair's,
+  // held while a third person is parked.
   claim result == match @queue().first() {
+    none if must_move_on => some(Tap.move_to(later[0]))
+    some(first) if must_move_on and first.turn.hand.kind != :procedure =>
+      some(Tap.move_to(later[0]))
     none => if waiting.is_empty() { none } else { some(Tap.move_to(later[0])) }
     some(first) => {
       parked = @floor.hands.filter(hand => later.has(hand.topic))
@@ -221,8 +232,12 @@ pub fn Meeting.next_tap(self) -> Tap? {
   }
 
   to_come = @plan.topics_after(@floor.topic)
+  places = @queue()
+  is_question_first = places.first()?.turn.hand.kind == Kind.procedure
+  if is_time_up and not to_come.is_empty() and not is_question_first { return :move_to(to_come[0]) }
+
   parked = @floor.hands.filter(hand => to_come.has(hand.topic))
-  if @queue().first() is some(first) {
+  if places.first() is some(first) {
     gives_way = first.standing == :duel_cut
       and is_third_person_among(parked, @floor.topic, @floor.turns(), @plan.reply_limit)
     if not gives_way { return :call(first.turn.hand) }

@@ -1,7 +1,8 @@
 // Taps for generated tests. A few people and topics make collisions and long exchanges likely.
-import ./hands { Kind }
+import ./hands { Kind, Seconds }
 import ./meeting { Meeting, Tap }
 import ./plan { Plan }
+import ./topic_time { is_time_up }
 
 pub const small_plan = Plan {
   people: ["ana", "bo", "cy", "di"],
@@ -26,13 +27,13 @@ pub type Move =
   | drop(Person)
   | limit_replies(SmallLimit)
 
-pub fn tap_for(move: Move, meeting: Meeting) -> Tap {
+pub fn tap_for(move: Move, meeting: Meeting, now: Seconds = 0) -> Tap {
   next = meeting.queue().first().map(place => copy place.turn.hand)
   match move {
     :name(person) => :name(person.name)
     :mark(person, kind) => :toggle(person.name, kind, meeting.floor.topic)
     :park(person, topic) => :toggle(person.name, :point, topic.name)
-    :call_next => meeting.next_tap() else :finish
+    :call_next => meeting.next_tap(is_time_up(meeting, now)) else :finish
     :lower_next => :lower(next else return :finish)
     :finish => :finish
     :move_to(topic) => :move_to(topic.name)
