@@ -113,4 +113,6 @@ test "minutes that are given late count what the topic has already used" {
     tab.click("Save")
     expect topic_time(tab) == time and tab.is_visible(next)
   }
+
+  expect tab.texts(css(".outlook > *")) == ["Everyone will fit", "1:00 to spare on Rent"]
 }

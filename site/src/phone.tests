@@ -65,13 +65,16 @@ test "a topic's time stays in view beside the meeting's, however long its name i
   for button in ["Open the floor", "Start the clock"] { tab.click(button) }
   wait(1s)
   tab.click("Pause the clock")
+  tab.click("Reply: Ana")
   tab.scroll_by(css("html"), 0, 5000)
   (time, timer) = (tab.bounding_box(css(".topic-time b")), tab.bounding_box(role(:timer)))
   expect time.height > 0.0 and 0.0 <= time.y < 60.0
   expect time.y >= timer.y + timer.height or time.x + time.width < timer.x
   expect not tab.overflows_horizontally(css(".topic-time"))
-  tab.click("End meeting")
-  expect not tab.overflows_horizontally(css("html"))
+  for button in ["Queue (1)", "End meeting"] {
+    tab.click(button)
+    expect not tab.overflows_horizontally(css("html"))
+  }
 }
 
 test "a new screen starts at its top" {

@@ -2,7 +2,7 @@
 import json { Json }
 import locale
 import storage
-import ./rules/forecast { forecast }
+import ./rules/forecast { forecast, timetable }
 import ./rules/meeting { Meeting, Tap }
 import ./rules/plan { Plan }
 import ./rules/session { Session, Version }
@@ -41,6 +41,7 @@ pub live tallies = by_name(@meeting?.tallies(@elapsed) else [])
 // The order only changes at a tap, so it's kept apart from the times, which change every second.
 live places_ahead = @meeting?.places_ahead() else []
 pub live slots = @meeting.map(it => forecast(it, @places_ahead, @elapsed)) else []
+pub live periods = @meeting.map(it => timetable(it, @elapsed)) else []
 
 task keep_time {
   run while @clock.is_running()

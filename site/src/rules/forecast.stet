@@ -4,6 +4,7 @@ import ./hands { Kind, Seconds }
 import ./meeting { Meeting }
 import ./plan { Plan }
 import ./queue { Place }
+import ./topic_time { time_left, unused_time }
 
 // The allowance counts as this many speeches, so that one odd speech doesn't swing the forecast.
 const allowance_weight = 2
@@ -11,6 +12,9 @@ const shortest_useful_point = 20
 
 pub type Fit = fits | cut_short | too_late
 pub data Slot { place: Place, start: Int, length: Seconds, fit: Fit }
+
+// When a topic's first hand could start, and when its time ends, which may be earlier.
+pub data Period { key topic: Text, start: Int, end: Int }
 
 // The README's rule, for proofs: the average of today's turns of this kind, with the allowance
 // counted as two of them.
@@ -37,75 +41,134 @@ pub fn floor_free_at(meeting: Meeting, now: Seconds) -> Int {
   max(now, speaker.start + expected_length(speaker.turn.kind, meeting.plan, meeting.floor.finished))
 }
 
-// Lays the places end to end from `from`, each with its length.
-pub fn schedule(places: [(Place, Seconds)], from: Int, deadline: Int) -> List<Slot> {
-  claim result.map(slot => (slot.place, slot.length)) == places
-  claim every i, slot in result { slot.start == from + places[..i].sum(it => Int(it.1)) }
-  claim every slot in result {
-    (slot.fit == :fits) == (slot.start + slot.length <= deadline)
-      and (slot.fit == :cut_short) == (slot.start < deadline < slot.start + slot.length)
+// When the current topic and each later one should begin and end. It's empty if untimed.
+pub fn timetable(meeting: Meeting, now: Seconds) -> List<Period> {
+  spec plan = meeting.plan
+  spec floor = meeting.floor
+  spec deadline = plan.minutes * 60
+  claim result.map(period => period.topic)
+    == if plan.is_timed() { [floor.topic] + plan.topics_after(floor.topic) } else { [] }
+
+  claim if result.first() is some(first) {
+    first.start == floor_free_at(meeting, now) and time_left(meeting, now) == first.end - now
   }
 
-  // Nobody is promised a turn if someone ahead of them won't fit.
-  claim every j in 0..result.size {
-    every i in 0..j {
-      if result[j].fit == :fits { result[i].fit == :fits }
+  // Each begins as the last one ends, but not before the speaker and the questions are done.
+  claim every i in 1..result.size {
+    asked = floor.hands.count(hand => hand.kind == :procedure)
+    all_done = result[0].start + asked * average_length(:procedure, plan, floor.finished)
+    result[i].start == max(result[i - 1].end, all_done)
+  }
+
+  // It has its own unused minutes, if any, up to the meeting's end. The last runs to that.
+  claim every i in 1..result.size {
+    own_end = result[i].start + max(unused_time(meeting, result[i].topic, now), 0)
+    result[i].end == if i == result.size - 1 { deadline } else { min(own_end, deadline) }
+  }
+
+  claim every period in result { period.end <= deadline }
+
+  var end = now + (time_left(meeting, now) else return [])
+  free_at = floor_free_at(meeting, now)
+  questions = meeting.floor.hands.count(hand => hand.kind == :procedure)
+  questions_end =
+    free_at + questions * expected_length(:procedure, meeting.plan, meeting.floor.finished)
+
+  var periods: List<Period> = [Period { topic: meeting.floor.topic, start: free_at, end }]
+  later = meeting.plan.topics_after(meeting.floor.topic)
+  for i, topic in later {
+    start = max(end, questions_end)
+    end = meeting.plan.seconds()
+    if i < later.size - 1 {
+      end = min(end, start + max(unused_time(meeting, topic, now), 0))
     }
+
+    periods.push(Period { topic, start, end })
   }
 
-  var slots = List<Slot>(), start = from
-  for (place, length) in places {
-    end = start + length
-    fit: Fit = if end <= deadline {
-      :fits
-    } else if start < deadline {
-      :cut_short
-    } else {
-      :too_late
-    }
+  periods
+}
 
-    slots.push(Slot { place, start, length, fit })
-    start = end
-  }
+fn period_of(place: Place, periods: [Period]) -> Period? {
+  periods.first_where(period => period.topic == place.turn.hand.topic)
+}
 
-  slots
+fn fit_by(deadline: Int, start: Int, length: Seconds) -> Fit {
+  if start + length <= deadline { return :fits }
+  if start < deadline { :cut_short } else { :too_late }
 }
 
 pub fn forecast(meeting: Meeting, places: [Place], now: Seconds) -> List<Slot> {
   spec plan = meeting.plan
   spec floor = meeting.floor
   spec deadline = plan.minutes * 60
+  spec times = timetable(meeting, now)
   claim result.map(slot => slot.place) == places
   claim every slot in result {
     slot.length == average_length(slot.place.turn.kind, plan, floor.finished)
   }
 
-  // The first starts once the speaker has had an average turn, and each other as the last ends.
-  claim if result.first() is some(first) {
-    first.start == match floor.speaker {
-      some(it) => max(now, it.start + average_length(it.turn.kind, plan, floor.finished))
-      none => now
+  // The first starts once the speaker has had an average turn, and each other as the last ends,
+  // except that a timed topic's first hand starts when that topic does.
+  claim every i, slot in result {
+    topic = slot.place.turn.hand.topic
+    is_topics_first = i == 0 or result[i - 1].place.turn.hand.topic != topic
+    slot.start == match times.first_where(it => it.topic == topic) {
+      some(period) if is_topics_first => period.start
+      _ if i > 0 => result[i - 1].start + result[i - 1].length
+      else => match floor.speaker {
+        some(it) => max(now, it.start + average_length(it.turn.kind, plan, floor.finished))
+        none => now
+      }
     }
   }
 
-  claim every i in 1..result.size {
-    result[i].start == result[i - 1].start + result[i - 1].length
+  // A point or a reply goes by its topic's end, if that's timed, and all else by the meeting's.
+  claim every slot in result {
+    end = match times.first_where(it => it.topic == slot.place.turn.hand.topic) {
+      some(period) if slot.place.turn.kind != :procedure => period.end
+      else => deadline
+    }
+
+    (slot.fit == :fits) == (slot.start + slot.length <= end)
+      and (slot.fit == :cut_short) == (slot.start < end < slot.start + slot.length)
+  }
+
+  // Nobody is promised time that the meeting doesn't have, or that the current topic doesn't.
+  claim every slot in result {
+    if slot.fit == :fits { now <= slot.start and slot.start + slot.length <= deadline }
   }
 
   claim every slot in result {
-    (slot.fit == :fits) == (slot.start + slot.length <= deadline)
-      and (slot.fit == :cut_short) == (slot.start < deadline < slot.start + slot.length)
+    is_here = slot.place.turn.hand.topic == floor.topic and slot.place.turn.kind != :procedure
+    if slot.fit == :fits and is_here and time_left(meeting, now) is some(left) {
+      slot.start + slot.length <= now + left
+    }
   }
 
-  // Nobody is promised time that the meeting doesn't have.
+  // In an untimed meeting, nobody is promised a turn unless there's time for everyone ahead too.
   claim every i, slot in result {
-    if slot.fit == :fits { now + result[..=i].sum(it => Int(it.length)) <= deadline }
+    if slot.fit == :fits and not plan.is_timed() {
+      now + result[..=i].sum(it => Int(it.length)) <= deadline
+        and every ahead in result[..i] { ahead.fit == :fits }
+    }
   }
 
-  timed = places.map(
-    place => (place, expected_length(place.turn.kind, meeting.plan, meeting.floor.finished))
-  )
-  schedule(timed, floor_free_at(meeting, now), meeting.plan.seconds())
+  periods = timetable(meeting, now)
+  var slots = List<Slot>(), start = floor_free_at(meeting, now)
+  for i, place in places {
+    var end = meeting.plan.seconds()
+    if period_of(place, periods) is some(period) {
+      if i == 0 or places[i - 1].turn.hand.topic != period.topic { start = period.start }
+      if place.turn.kind != :procedure { end = period.end }
+    }
+
+    length = expected_length(place.turn.kind, meeting.plan, meeting.floor.finished)
+    slots.push(Slot { place, start, length, fit: fit_by(end, start, length) })
+    start += length
+  }
+
+  slots
 }
 
 // Whether the last of these would end in time, if each point took this long.

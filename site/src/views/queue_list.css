@@ -44,12 +44,13 @@ li { display: flex; align-items: center; gap: 0.25rem; border-top: 1px solid var
 .outlook p, .wait {
   color: var(--muted-foreground);
   font-variant-numeric: tabular-nums;
-  white-space: nowrap;
 }
+
+.wait { white-space: nowrap }
 
 .outlook .behind { flex-basis: 100%; color: var(--foreground); font-weight: 600 }
 
-h3 { overflow-wrap: anywhere }
+h3, .outlook p { overflow-wrap: anywhere }
 
 .cutoff { gap: 0.625rem; border: 0; color: var(--destructive) }
 .cutoff::before, .cutoff::after { content: ""; flex: 1; border-top: 2px dashed }

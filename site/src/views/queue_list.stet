@@ -1,7 +1,7 @@
-// Every hand that's up: the queue and the parked hands, with the reason for each place and the
-// point where time runs out, and then those left behind.
+// Every hand that's up: the queue and the parked hands, with the reason for each place and
+// where time runs out, and then those left behind.
 import icons { Icon }
-import ../rules/forecast { Slot, point_length_to_fit }
+import ../rules/forecast { Period, Slot, point_length_to_fit }
 import ../rules/hands { Turn }
 import ../rules/meeting { Meeting }
 import ../state
@@ -9,10 +9,15 @@ import ../words { minutes_and_seconds, reason_for, wait_for }
 import ./kinds { KindIcon }
 
 pub view QueueList(meeting: Meeting) {
-  live first_misfit = state.slots.find_where(slot => slot.fit != :fits)
+  live is_timed = meeting.plan.is_timed()
 
   <section class="panel" tabindex="-1" aria-label="Queue">
-    <Outlook slots={state.slots} left={state.left_behind.size} deadline={meeting.plan.seconds()}/>
+    <Outlook
+      slots={state.slots}
+      left={state.left_behind.size}
+      deadline={meeting.plan.seconds()}
+      period={state.periods.first()}
+    />
     if state.queue.is_empty() {
       scope = if state.is_any_hand_up { " on this topic" } else { "" }
       <p class="nobody">"No hands are up{scope}. Tap a name when one rises."</p>
@@ -20,11 +25,15 @@ pub view QueueList(meeting: Meeting) {
     for topic in meeting.plan.topics {
       if not state.slots.any(slot => slot.place.turn.hand.topic == topic) { continue }
       is_parked = topic != meeting.floor.topic
+      first_misfit = state.slots.find_where(slot => {
+        slot.fit != :fits and (slot.place.turn.hand.topic == topic or not @is_timed)
+      })
+
       if is_parked { <h3 class="eyebrow muted">"Parked for {topic}"</h3> }
       <ol class={if is_parked { "parked" } else { "queue" }}>
         for i, slot in state.slots key slot.place.turn.hand.number {
           if slot.place.turn.hand.topic != topic { continue }
-          if i == @first_misfit { <li class="cutoff eyebrow">"Time runs out"</li> }
+          if i == first_misfit { <li class="cutoff eyebrow">"Time runs out"</li> }
           <Row
             turn={slot.place.turn}
             reason={reason_for(slot.place)}
@@ -49,31 +58,41 @@ pub view QueueList(meeting: Meeting) {
   </section>
 }
 
-view Outlook(slots: List<Slot>, left: Int, deadline: Int) {
+// The period is the current topic's, if the meeting is timed.
+view Outlook(slots: List<Slot>, left: Int, deadline: Int, period: Period?) {
   live fitting = slots.count(slot => slot.fit == :fits)
 
   <div class="outlook">
-    if slots.last() is some(last) {
-      if @fitting == slots.size {
-        <h2>
-          if left > 0 { "The rest will fit" } else { "Everyone will fit" }
-        </h2>
-        <p>"{minutes_and_seconds(deadline - last.start - last.length)} to spare"</p>
-      } else {
-        <h2>"{@fitting} of {slots.size.with_noun("hand", "hands")} will fit"</h2>
-        if point_length_to_fit(slots, deadline) is some(length) {
-          <p>"All would, at {minutes_and_seconds(length)} a point"</p>
-        }
-      }
-    } else {
-      <h2>
+    <h2>
+      if slots.is_empty() {
         if left > 0 { "This topic's queue is empty" } else { "The queue is empty" }
-      </h2>
+      } else if @fitting == slots.size {
+        if left > 0 { "The rest will fit" } else { "Everyone will fit" }
+      } else {
+        "{@fitting} of {slots.size.with_noun("hand", "hands")} will fit"
+      }
+    </h2>
+    if period is some(here) {
+      queued = slots.filter(slot => slot.place.turn.hand.topic == here.topic)
+      <Margin slots={queued} deadline={here.end} scope=" on {here.topic}"/>
+    } else {
+      <Margin slots={slots} deadline={deadline} scope=""/>
     }
     if left > 0 {
       <p class="behind">"{left.with_noun("hand", "hands")} left behind"</p>
     }
   </div>
+}
+
+// How much time these hands leave over, or else what would let them all in.
+view Margin(slots: List<Slot>, deadline: Int, scope: Text) {
+  last = slots.last() else return
+  spare = deadline - last.start - last.length
+  if spare >= 0 {
+    <p>"{minutes_and_seconds(spare)} to spare{scope}"</p>
+  } else if point_length_to_fit(slots, deadline) is some(length) {
+    <p>"All{scope} would, at {minutes_and_seconds(length)} a point"</p>
+  }
 }
 
 // Only a hand in the queue has a position, and one that's left behind has no slot either.
