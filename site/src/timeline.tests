@@ -1,5 +1,5 @@
 import test_tabs { BrowserTab, css, open_tab, role, wait }
-import ./steps { finished_meeting }
+import ./steps { finished_meeting, move_to, park, tap_names, timed_meeting }
 
 with test_tabs
 
@@ -38,4 +38,52 @@ test "on both screens, the arrows show every tip of the timeline that the pointe
   // However many turns there are, one Tab gets past them.
   for key in ["home", "tab"] { tab.press(key) }
   expect not blocks.any(block => tab.is_focused(block))
+}
+
+// Where each of these is on the strip, and what it is.
+fn drawn(tab: BrowserTab, kind: Str) -> List<Text> {
+  List
+    .filled_by(tab.count(css(".timeline > *")), i => css("{kind}:nth-child({i + 1})"))
+    .filter(it => tab.count(it) == 1)
+    .map(it => "{tab.attribute(it, "aria-label") else ""}, {tab.attribute(it, "style") else ""}")
+}
+
+test "the timeline marks where this topic and later ones end, and a turn stops at its mark" {
+  (tab, room) = (timed_meeting(["5", "25", "10"]), open_tab("/?view=room"))
+  tap_names(tab, "Ana Bo Cy")
+  park(tab, "Flo", "Roof")
+  for it in [tab, room] {
+    expect drawn(it, ".topic-end") == [
+      "Rent ends at 5:00, left: 0%; width: 12.5%;",
+      "Roof ends at 30:00, left: 12.5%; width: 62.5%;",
+      "Bins ends at 40:00, left: 75%; width: 25%;",
+    ]
+    expect drawn(it, ".expected") == [
+      "Ana · New point · 2:00, left: 5%; width: 5%;",
+      "Bo · New point · 1:00, left: 10%; width: 2.5%;",
+      "Flo · New point · 2:00, left: 12.5%; width: 5%;",
+    ]
+  }
+
+  move_to(tab, "Roof")
+  expect tab.texts(css(".topic-end")) == ["Roof", "Bins"]
+  tab.click("End meeting")
+  expect tab.count(css(".timeline")) == 1 and tab.count(css(".topic-end")) == 0
+}
+
+test "a question is drawn past its topic's end, and the last topic's turns past the meeting's" {
+  tab = timed_meeting(["10", "28", "2"])
+  wait(19m + 30s)
+  tab.click("Procedure: Ana")
+  park(tab, "Bo", "Bins")
+  expect drawn(tab, ".expected").map(it => Text(it.cut(',').0))
+    == ["Ana · Procedural question · 0:30", "Bo · New point · 2:00"]
+  expect drawn(tab, ".topic-end").map(it => Text(it.cut(',').0))
+    == ["Rent ends at 10:00", "Roof ends at 40:00", "Bins ends at 40:00"]
+  expect tab.count(css(".overtime")) == 1
+}
+
+test "an untimed meeting's timeline has no marks" {
+  tab = timed_meeting([])
+  expect tab.count(css(".timeline")) == 1 and tab.count(css(".topic-end")) == 0
 }

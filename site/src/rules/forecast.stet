@@ -171,6 +171,20 @@ pub fn forecast(meeting: Meeting, places: [Place], now: Seconds) -> List<Slot> {
   slots
 }
 
+// The turns for the timeline. A point or a reply gives way where the next topic is due, so it's
+// shortened or left out. The last topic's run on past the meeting's end, as an untimed meeting's do.
+pub fn without_overlaps(slots: [Slot], periods: [Period]) -> List<Slot> {
+  slots.filter_map(slot => match period_of(slot.place, periods) {
+    some(period) if slot.place.turn.kind != :procedure and period != periods.last() =>
+      match slot.fit {
+        :fits => some(slot)
+        :cut_short => some(Slot { ..slot, length: period.end - slot.start })
+        :too_late => none
+      }
+    else => some(slot)
+  })
+}
+
 // Whether the last of these would end in time, if each point took this long.
 pub spec fn all_fit(slots: [Slot], point_length: Int, deadline: Int) -> Bool {
   first = slots.first() else return true

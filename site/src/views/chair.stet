@@ -47,7 +47,7 @@ pub view Chair(meeting: Meeting) {
       </a>
       <button class="outlined" on.click={state.tap(:close)}>"End meeting"</button>
     </TopBar>
-    <Timeline meeting={meeting} slots={state.slots}/>
+    <Timeline meeting={meeting} slots={state.slots} periods={state.periods}/>
     <div class="desk" class.shows-queue={@shows_queue}>
       <div class="speaker">
         <SpeakerCard meeting={meeting}/>

@@ -34,7 +34,7 @@ pub view Report(meeting: Meeting) {
       </div>
     </dl>
     if not meeting.floor.finished.is_empty() {
-      <Timeline meeting={meeting} slots={[]}/>
+      <Timeline meeting={meeting} slots={[]} periods={[]}/>
       <p class="legend">
         for kind in Kind.all {
           <small class="kind-{kind.name}"><KindIcon kind={kind}/>{kind.label}</small>

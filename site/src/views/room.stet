@@ -48,5 +48,5 @@ view Display(meeting: Meeting) {
       <p class="muted">"and {state.queue.size - names_shown} more"</p>
     }
   </section>
-  <footer><Timeline meeting={meeting} slots={state.slots}/></footer>
+  <footer><Timeline meeting={meeting} slots={state.slots} periods={state.periods}/></footer>
 }

@@ -45,6 +45,29 @@
   pointer-events: none;
 }
 
+.timeline:has(.topic-end) { margin-bottom: 0.9em }
+
+/* The mark is this box's right edge, and the topic's name is under the strip, beside it. */
+.topic-end {
+  position: absolute;
+  inset-block: 0 -1.2em;
+  display: grid;
+  align-items: end;
+  box-shadow: 1px 0 var(--muted-foreground), inset -1px 0 var(--muted-foreground);
+  pointer-events: none;
+}
+
+.topic-end span {
+  overflow: hidden;
+  margin-inline: 0.4em;
+  color: var(--muted-foreground);
+  font-size: 0.8em;
+  line-height: 1.3;
+  text-align: right;
+  text-overflow: ellipsis;
+  white-space: nowrap;
+}
+
 @container (max-width: 2.25rem) {
   .block span { display: none }
 }

@@ -1,7 +1,7 @@
-// The whole meeting as one strip: the speeches so far, then the forecast, and the deadline.
+// The whole meeting as one strip: the speeches so far, then the forecast, and the deadlines.
 import widgets/list_keys
 import ../rules/floor { Speech }
-import ../rules/forecast { Slot }
+import ../rules/forecast { Period, Slot, without_overlaps }
 import ../rules/hands { Turn }
 import ../rules/meeting { Meeting }
 import ../state
@@ -17,11 +17,12 @@ fn expected(slot: Slot) -> Stretch {
   Stretch { turn: slot.place.turn, start: slot.start, length: slot.length, is_spoken: false }
 }
 
-pub view Timeline(meeting: Meeting, slots: List<Slot>) {
+pub view Timeline(meeting: Meeting, slots: List<Slot>, periods: List<Period>) {
   live deadline = meeting.plan.seconds()
-  live end = slots.last().map(slot => slot.start + slot.length) else state.elapsed
+  live drawn = without_overlaps(slots, periods)
+  live end = @drawn.last().map(slot => slot.start + slot.length) else state.elapsed
   live span = if meeting.is_over { max(@end, 1) } else { max(@end, @deadline) }
-  live stretches = meeting.floor.speeches(state.elapsed).map(spoken) + slots.map(expected)
+  live stretches = meeting.floor.speeches(state.elapsed).map(spoken) + @drawn.map(expected)
 
   // Tab stops at just this turn, and the arrows reach the others.
   var focused: Size = 0
@@ -47,6 +48,18 @@ pub view Timeline(meeting: Meeting, slots: List<Slot>) {
     }
     if @span > @deadline {
       <div class="overtime" style.left="{percent(@deadline, @span)}%"></div>
+    }
+    for i, period in periods {
+      from = if i == 0 { 0 } else { periods[i - 1].end }
+      <div
+        class="topic-end"
+        style.left="{percent(from, @span)}%"
+        style.width="{percent(period.end - from, @span)}%"
+        role="img"
+        aria-label="{period.topic} ends at {minutes_and_seconds(period.end)}"
+      >
+        <span>{period.topic}</span>
+      </div>
     }
     if not meeting.is_over {
       <div class="needle" style.left="{percent(state.elapsed, @span)}%"></div>
