@@ -1,5 +1,5 @@
 // The forecast in a timed meeting.
-import test_tabs { BrowserTab, css, wait }
+import test_tabs { BrowserTab, css, open_tab, wait }
 import ./steps { finish_after, give_minutes, move_to, park, tap_names, timed_meeting, topic_time }
 
 with test_tabs
@@ -90,4 +90,15 @@ test "the words beside the heading are about this topic's queue, whatever the he
 
   wait(211s)
   expect outlook(tab) == ["Everyone will fit"]
+}
+
+test "in the sample, the new voices on later topics fit, and Greta's second point doesn't" {
+  tab = open_tab("/")
+  tab.click("Try a sample meeting")
+  expect topic_time(tab) == "The courtyard: 4:55 left"
+  expect listed(tab)
+    == "Hugo, in 2 min, Femi, in 2 min, Time runs out, Ines, cut short, Kofi, won't fit, "
+      + "Elif, won't fit, Greta, won't fit, Rosa, won't fit, Mateo, won't fit, "
+      + "Parked for Bike storage, Sami, in 5 min, Parked for Summer party, Carmen, in 10 min"
+  expect outlook(tab)[0] == "4 of 10 hands will fit"
 }

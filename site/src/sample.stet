@@ -1,6 +1,6 @@
 // A made-up meeting that's well under way, to try the page on.
 import ./rules/meeting { Meeting, Tap }
-import ./rules/plan { Plan }
+import ./rules/plan { Minutes, Plan }
 
 const courtyard = "The courtyard"
 const bikes = "Bike storage"
@@ -13,6 +13,7 @@ const example = Plan {
     "Kofi", "Lena", "Mateo", "Noor", "Oskar", "Priya", "Quinn", "Rosa", "Sami", "Tess",
   ],
   topics: [courtyard, bikes, party],
+  topic_minutes: Map<Text, Minutes>.of_pairs([(courtyard, 30), (bikes, 5), (party, 5)]),
 }
 
 fn reply(person: Str) -> Tap { :toggle(person, :reply, courtyard) }

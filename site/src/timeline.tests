@@ -22,7 +22,9 @@ test "on both screens, the arrows show every tip of the timeline that the pointe
   if is_over { tab.click("End meeting") }
 
   blocks = List.filled_by(tab.count(css(".block")), i => css(".block:nth-child({i + 1})"))
-  expect blocks.size == if is_over { 16 } else { 26 }
+
+  // Five of the ten hands won't fit, and aren't drawn.
+  expect blocks.size == if is_over { 16 } else { 21 }
   tips = blocks.map(block => {
     tab.hover(block)
     tip(tab)
