@@ -1,6 +1,6 @@
 // The forecast in a timed meeting.
 import test_tabs { BrowserTab, css, open_tab, wait }
-import ./steps { finish_after, give_minutes, move_to, park, tap_names, timed_meeting, topic_time }
+import ./steps { finish_after, give_minutes, move_to, park, tap_names, timed_meeting, topic_clock }
 
 with test_tabs
 
@@ -37,13 +37,13 @@ test "a question fits after its topic's end, and the next topic waits for it" {
   wait(1s)
   expect listed(tab) == "Time runs out, Ana, won't fit" and tab.is_visible("Next topic: Roof")
   wait(1m)
-  expect topic_time(tab) == "Rent: 1:00 over"
+  expect topic_clock(tab) == "Rent: 1:00 over"
   tab.click("Procedure: Bo")
   park(tab, "Cy", "Roof")
   expect listed(tab) == "Bo, soon, Time runs out, Ana, won't fit, Parked for Roof, Cy, in 1 min"
 
   for button in ["Next: Bo", "Next topic: Roof"] { tab.click(button) }
-  expect tab.texts(css(".now h2")) == ["Bo"] and topic_time(tab) == "Roof: 20:00 left"
+  expect tab.texts(css(".now h2")) == ["Bo"] and topic_clock(tab) == "Roof: 20:00 left"
   expect listed(tab) == "Cy, in 1 min, Left on Rent, Ana"
   expect outlook(tab) == ["The rest will fit", "17:30 to spare on Roof", "1 hand left behind"]
 }
@@ -54,16 +54,16 @@ test "an overrun comes off the last topic" {
   for name in ["Ana", "Bo", "Cy"] { park(tab, name, "Bins") }
   wait(13m)
   move_to(tab, "Roof")
-  expect topic_time(tab) == "Roof: 20:00 left"
+  expect topic_clock(tab) == "Roof: 20:00 left"
   expect listed(tab)
     == "Parked for Bins, Ana, in 20 min, Bo, in 22 min, Time runs out, Cy, cut short"
   expect outlook(tab) == ["2 of 3 hands will fit"]
   wait(20m)
   move_to(tab, "Bins")
-  expect topic_time(tab) == "Bins: 5:00 left"
+  expect topic_clock(tab) == "Bins: 5:00 left"
   expect outlook(tab) == ["2 of 3 hands will fit", "All on Bins would, at 1:40 a point"]
   wait(6m)
-  expect topic_time(tab) == "Bins: 1:00 over" and tab.is_visible("Next: Ana")
+  expect topic_clock(tab) == "Bins: 1:00 over" and tab.is_visible("Next: Ana")
 }
 
 test "each timed topic has its own line where time runs out, and an untimed meeting has one" {
@@ -95,7 +95,7 @@ test "the words beside the heading are about this topic's queue, whatever the he
 test "in the sample, the new voices on later topics fit, and Greta's second point doesn't" {
   tab = open_tab("/")
   tab.click("Try a sample meeting")
-  expect topic_time(tab) == "The courtyard: 4:55 left"
+  expect topic_clock(tab) == "The courtyard: 4:55 left"
   expect listed(tab)
     == "Hugo, in 2 min, Femi, in 2 min, Time runs out, Ines, cut short, Kofi, won't fit, "
       + "Elif, won't fit, Greta, won't fit, Rosa, won't fit, Mateo, won't fit, "

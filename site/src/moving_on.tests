@@ -2,7 +2,7 @@
 import test_tabs { BrowserTab, css, wait }
 import ./steps {
   argue, current_topic, finish_after, give_minutes, meeting_led_by, park, places, tap_names,
-  timed_meeting, topic_time,
+  timed_meeting, topic_clock,
 }
 
 with test_tabs
@@ -93,7 +93,7 @@ test "past the meeting's end, Next goes through to the last topic, and is as usu
   wait(41m)
   tab.press("n")
   expect position(tab) == ["Roof", "Di", "Next topic: Bins"]
-    and topic_time(tab) == "Roof: 1:00 over"
+    and topic_clock(tab) == "Roof: 1:00 over"
   tab.press("n")
   expect position(tab) == ["Bins", "Di", "Next: Cy"]
 }
@@ -103,7 +103,7 @@ test "minutes that are given late count what the topic has already used" {
   tap_names(tab, "Ana")
   finish_after(tab, 2m)
   wait(10m)
-  expect topic_time(tab) == "" and tab.is_visible("Next: Ana")
+  expect topic_clock(tab) == "" and tab.is_visible("Next: Ana")
   for (minutes, time, next) in [
     ("10", "Rent: 2:00 over", "Next topic: Roof"),
     ("15", "Rent: 3:00 left", "Next: Ana"),
@@ -111,7 +111,7 @@ test "minutes that are given late count what the topic has already used" {
     tab.click("Settings")
     give_minutes(tab, [minutes])
     tab.click("Save")
-    expect topic_time(tab) == time and tab.is_visible(next)
+    expect topic_clock(tab) == time and tab.is_visible(next)
   }
 
   expect tab.texts(css(".outlook > *")) == ["Everyone will fit", "1:00 to spare on Rent"]

@@ -116,4 +116,4 @@ pub fn reported_topics(tab: BrowserTab) -> List<Text> {
   tab.texts(css(".topic-times b, .topic-times span")).chunks(2).map(pair => pair.join(": "))
 }
 
-pub fn topic_time(tab: BrowserTab) -> Text { tab.texts(css(".topic-time")).join(" ") }
+pub fn topic_clock(tab: BrowserTab) -> Text { tab.texts(css(".topic-time")).join(" ") }

@@ -1,16 +1,16 @@
 // The time that the current topic has left.
 import test_tabs { css, open_tab, role, wait }
-import ./steps { finish_after, give_minutes, move_to, reported_topics, timed_meeting, topic_time }
+import ./steps { finish_after, give_minutes, move_to, reported_topics, timed_meeting, topic_clock }
 
 with test_tabs
 
 test "a topic opens with its minutes, counts down, and then counts what it's over" {
   tab = timed_meeting(["15"])
-  expect topic_time(tab) == "Rent: 15:00 left"
+  expect topic_clock(tab) == "Rent: 15:00 left"
   wait(15m)
-  expect topic_time(tab) == "Rent: 0:00 left" and tab.count(css(".topic-time.over")) == 0
+  expect topic_clock(tab) == "Rent: 0:00 left" and tab.count(css(".topic-time.over")) == 0
   wait(1m)
-  expect topic_time(tab) == "Rent: 1:00 over" and tab.count(css(".topic-time.over")) == 1
+  expect topic_clock(tab) == "Rent: 1:00 over" and tab.count(css(".topic-time.over")) == 1
   expect tab.texts(role(:timer)) == ["24:00 left"]
 }
 
@@ -19,11 +19,11 @@ test "what a topic saves goes to the next, until the move is undone" {
   finish_after(tab, 2m)
   wait(2m)
   move_to(tab, "Roof")
-  expect topic_time(tab) == "Roof: 26:00 left"
+  expect topic_clock(tab) == "Roof: 26:00 left"
   wait(1m)
-  expect topic_time(tab) == "Roof: 25:00 left" and topic_time(room) == "Roof: 25:00 left"
+  expect topic_clock(tab) == "Roof: 25:00 left" and topic_clock(room) == "Roof: 25:00 left"
   tab.click("Undo")
-  expect topic_time(tab) == "Rent: 5:00 left" and topic_time(room) == "Rent: 5:00 left"
+  expect topic_clock(tab) == "Rent: 5:00 left" and topic_clock(room) == "Rent: 5:00 left"
 }
 
 test "a topic's time outlasts a second visit, a pause, a reload and its own removal" {
@@ -34,15 +34,15 @@ test "a topic's time outlasts a second visit, a pause, a reload and its own remo
   move_to(tab, "Roof")
   wait(5m)
   move_to(tab, "Rent")
-  expect topic_time(tab) == "Rent: 6:00 left"
+  expect topic_clock(tab) == "Rent: 6:00 left"
   wait(1m)
   tab.click("Pause the clock")
   wait(5m)
   tab.reload()
   move_to(tab, "Roof")
-  expect topic_time(tab) == "Roof: 20:00 left"
+  expect topic_clock(tab) == "Roof: 20:00 left"
   for button in ["Settings", "Remove Roof", "Save"] { tab.click(button) }
-  expect topic_time(tab) == "Bins: 30:00 left"
+  expect topic_clock(tab) == "Bins: 30:00 left"
   expect reported_topics(tab)
     == ["Rent: 5:00 of 10 minutes", "Bins: 0:00 of 10 minutes", "Roof: 5:00"]
 }
@@ -50,9 +50,9 @@ test "a topic's time outlasts a second visit, a pause, a reload and its own remo
 test "an untimed meeting shows no topic's time, until one is given minutes" {
   (tab, room) = (timed_meeting([]), open_tab("/?view=room"))
   wait(1m)
-  expect topic_time(tab) == "" and topic_time(room) == ""
+  expect topic_clock(tab) == "" and topic_clock(room) == ""
   tab.click("Settings")
   give_minutes(tab, ["", "", "30"])
   tab.click("Save")
-  expect topic_time(tab) == "Rent: 4:00 left" and topic_time(room) == "Rent: 4:00 left"
+  expect topic_clock(tab) == "Rent: 4:00 left" and topic_clock(room) == "Rent: 4:00 left"
 }

@@ -5,20 +5,23 @@ import test_tabs { BrowserTab, css, open_tab, wait }
 import ./rules/forecast { forecast }
 import ./rules/hands { Kind }
 import ./rules/meeting { Meeting }
+import ./rules/plan { Plan }
 import ./rules/random_taps { Move, Person, Topic, small_plan, tap_for }
-import ./rules/topic_time { is_time_up }
-import ./steps { fill_in, move_to, places, tap_names }
-import ./words { reason_for, wait_for }
+import ./rules/topic_time { is_time_up, time_left }
+import ./steps { fill_in, move_to, places, tap_names, topic_clock }
+import ./words { minutes_and_seconds, reason_for, wait_for }
 
 with test_tabs
 
-fn open_small_plan() -> BrowserTab {
-  tab = fill_in(small_plan.people.join(", "))
-  tab.type("Minutes in all", "{small_plan.minutes}")
-  for topic in small_plan.topics {
+fn open_plan(plan: Plan) -> BrowserTab {
+  tab = fill_in(plan.people.join(", "))
+  tab.type("Minutes in all", "{plan.minutes}")
+  for topic in plan.topics {
     tab.type("Topics", topic)
     tab.press("enter")
   }
+
+  for topic, minutes in plan.topic_minutes { tab.type("Minutes for {topic}", "{minutes}") }
 
   tab.click("Open the floor")
   tab
@@ -93,6 +96,12 @@ fn expect_shown(meeting: Meeting, now: Moment, chair: BrowserTab, room: BrowserT
   shown = min(queue.size, 5)
   expect places(room) == lines[..shown] and room.texts(css(".wait")) == waits[..shown]
   expect room.texts(css("h1, .now h2")) == [meeting.floor.topic, speaker]
+
+  time = time_left(meeting, elapsed).map(left => {
+    "{meeting.floor.topic}: {minutes_and_seconds(left.abs())} {if left < 0 { "over" } else { "left" }}"
+  })
+
+  for tab in [chair, room] { expect topic_clock(tab) == (time else "") }
 }
 
 // This goes by the hands that are up, and not by what the rules make of them.
@@ -134,7 +143,7 @@ fn shuffled_moves(seed: u64) -> List<Move> {
 test "through a long meeting, the chair and the room see the rules' queue and forecast" {
   set_time_limit(120s)
   room = open_tab("/?view=room")
-  chair = open_small_plan()
+  chair = open_plan(small_plan)
   var meeting = Meeting(small_plan), reasons = Set<Text>()
   var has_moved_on = false, has_renewed = false, has_left_behind = false
   for move in shuffled_moves(6) {
@@ -153,4 +162,24 @@ test "through a long meeting, the chair and the room see the rules' queue and fo
   // The seed was picked so that every reason comes up, and each of these.
   expect reasons.size == 7
   expect has_moved_on and has_renewed and has_left_behind
+}
+
+test "through a timed meeting, they see the rules' time left, forecast and Next" {
+  set_time_limit(120s)
+  var plan = small_plan
+  plan.set_minutes("rent", 1)
+  room = open_tab("/?view=room")
+  chair = open_plan(plan)
+  var meeting = Meeting(plan), has_run_out = false
+  for move in shuffled_moves(6) {
+    if not make(move, chair, meeting) { continue }
+    elapsed = meeting.clock.elapsed(Clock.now())
+    tap = tap_for(move, meeting, now: elapsed)
+    if move == :call_next and tap != tap_for(move, meeting, now: 0) { has_run_out = true }
+    meeting.apply(tap, Clock.now())
+    wait(4s)
+    expect_shown(meeting, Clock.now(), chair, room)
+  }
+
+  expect has_run_out
 }
