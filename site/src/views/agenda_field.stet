@@ -63,13 +63,21 @@ pub view AgendaField(edit plan: Plan, edit typed: Text, on.add) {
 }
 
 view MinutesField(topic: Text, given: Minutes?, share: Int?, on.change: Minutes?) {
+  var minutes = given
+
+  task follow_other_tabs {
+    restart on given
+
+    @minutes = given
+  }
+
   <span class="minutes input">
     <input
       inputmode="numeric"
       aria-label="Minutes for {topic}"
       placeholder={share.map(it => "{it}")}
-      value={given}
-      on.input={on.change(value)}
+      value={edit @minutes}
+      on.input={on.change(@minutes)}
     />
     <span>"min"</span>
   </span>

@@ -88,6 +88,7 @@ view Outlook(slots: List<Slot>, left: Int, deadline: Int, period: Period?) {
 view Margin(slots: List<Slot>, deadline: Int, scope: Text) {
   last = slots.last() else return
   spare = deadline - last.start - last.length
+
   if spare >= 0 {
     <p>"{minutes_and_seconds(spare)} to spare{scope}"</p>
   } else if point_length_to_fit(slots, deadline) is some(length) {
