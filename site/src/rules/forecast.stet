@@ -77,6 +77,12 @@ pub fn timetable(meeting: Meeting, now: Seconds) -> List<Period> {
   var periods: List<Period> = [Period { topic: meeting.floor.topic, start: free_at, end }]
   later = meeting.plan.topics_after(meeting.floor.topic)
   for i, topic in later {
+    invariant periods.size == i + 1 and end == periods[i].end
+    invariant every j in 1..periods.size {
+      own_end = periods[j].start + max(unused_time(meeting, periods[j].topic, now), 0)
+      periods[j].end == if j == later.size { deadline } else { min(own_end, deadline) }
+    }
+
     start = max(end, questions_end)
     end = meeting.plan.seconds()
     if i < later.size - 1 {
@@ -93,90 +99,136 @@ fn period_of(place: Place, periods: [Period]) -> Period? {
   periods.first_where(period => period.topic == place.turn.hand.topic)
 }
 
-fn fit_by(deadline: Int, start: Int, length: Seconds) -> Fit {
-  if start + length <= deadline { return :fits }
-  if start < deadline { :cut_short } else { :too_late }
+// Whether each slot starts as the one before it ends, except that the very first starts at `from`,
+// and a timed topic's first when that topic does.
+spec fn is_end_to_end(slots: [Slot], from: Int, periods: [Period]) -> Bool {
+  every i, slot in slots {
+    topic = slot.place.turn.hand.topic
+    is_topics_first = i == 0 or slots[i - 1].place.turn.hand.topic != topic
+    slot.start == match periods.first_where(it => it.topic == topic) {
+      some(period) if is_topics_first => period.start
+      else => if i == 0 { from } else { slots[i - 1].start + slots[i - 1].length }
+    }
+  }
+}
+
+// A point or a reply goes by its topic's end, if that's timed, and all else by the meeting's.
+spec fn has_true_fit(slot: Slot, deadline: Int, periods: [Period]) -> Bool {
+  end = match periods.first_where(it => it.topic == slot.place.turn.hand.topic) {
+    some(period) if slot.place.turn.kind != :procedure => period.end
+    else => deadline
+  }
+
+  (slot.fit == :fits) == (slot.start + slot.length <= end)
+    and (slot.fit == :cut_short) == (slot.start < end < slot.start + slot.length)
+}
+
+// Lays the places end to end, each with its length, from `from` or within their topics' periods.
+pub fn schedule(
+  places: [(Place, Seconds)],
+  from: Int,
+  deadline: Int,
+  periods: [Period],
+) -> List<Slot> {
+  claim result.map(slot => (slot.place, slot.length)) == places
+  claim is_end_to_end(result, from, periods)
+  claim every slot in result { has_true_fit(slot, deadline, periods) }
+  claim every slot in result {
+    if period_of(slot.place, periods) is some(period) { period.start <= slot.start }
+  }
+
+  claim every i, slot in result {
+    if periods.is_empty() { slot.start == from + places[..i].sum(it => Int(it.1)) }
+  }
+
+  // Untimed, nobody is promised a turn if someone ahead of them won't fit.
+  claim every j in 0..result.size {
+    every i in 0..j {
+      if periods.is_empty() and result[j].fit == :fits { result[i].fit == :fits }
+    }
+  }
+
+  var slots = List<Slot>(), start = from
+  for i, (place, length) in places {
+    invariant start == if slots.last() is some(last) { last.start + last.length } else { from }
+    invariant is_end_to_end(slots, from, periods)
+    invariant if periods.is_empty() { start == from + places[..i].sum(it => Int(it.1)) }
+
+    var due = deadline
+    if period_of(place, periods) is some(period) {
+      if slots.last()?.place.turn.hand.topic != period.topic { start = period.start }
+      if place.turn.kind != :procedure { due = period.end }
+    }
+
+    end = start + length
+    fit: Fit = if end <= due { :fits } else if start < due { :cut_short } else { :too_late }
+
+    slots.push(Slot { place, start, length, fit })
+    start = end
+  }
+
+  slots
 }
 
 pub fn forecast(meeting: Meeting, places: [Place], now: Seconds) -> List<Slot> {
   spec plan = meeting.plan
   spec floor = meeting.floor
   spec deadline = plan.minutes * 60
-  spec times = timetable(meeting, now)
+  spec periods = timetable(meeting, now)
   claim result.map(slot => slot.place) == places
   claim every slot in result {
     slot.length == average_length(slot.place.turn.kind, plan, floor.finished)
   }
 
-  // The first starts once the speaker has had an average turn, and each other as the last ends,
-  // except that a timed topic's first hand starts when that topic does.
+  // The first starts once the speaker has had an average turn.
+  spec free_at = match floor.speaker {
+    some(it) => max(now, it.start + average_length(it.turn.kind, plan, floor.finished))
+    none => now
+  }
+
+  claim is_end_to_end(result, free_at, periods)
+  claim every slot in result { has_true_fit(slot, deadline, periods) }
+
+  // Nobody is promised time that the meeting doesn't have.
+  claim every slot in result {
+    if slot.fit == :fits { slot.start + slot.length <= deadline }
+  }
+
   claim every i, slot in result {
+    if slot.fit == :fits and not plan.is_timed() {
+      now + result[..=i].sum(it => Int(it.length)) <= deadline
+    }
+  }
+
+  // Nor is a point or a reply promised time that its topic doesn't have: what's left of the current
+  // one, or the unused minutes of a later one, unless it's the last.
+  claim every slot in result {
     topic = slot.place.turn.hand.topic
-    is_topics_first = i == 0 or result[i - 1].place.turn.hand.topic != topic
-    slot.start == match times.first_where(it => it.topic == topic) {
-      some(period) if is_topics_first => period.start
-      _ if i > 0 => result[i - 1].start + result[i - 1].length
-      else => match floor.speaker {
-        some(it) => max(now, it.start + average_length(it.turn.kind, plan, floor.finished))
-        none => now
+    end = slot.start + slot.length
+    if slot.fit == :fits and slot.place.turn.kind != :procedure and plan.is_timed() {
+      if topic == floor.topic {
+        now <= slot.start and time_left(meeting, now) is some(left) and end <= now + left
+      } else if plan.topics_after(floor.topic).has(topic) and topic != plan.topics.last() {
+        period_of(slot.place, periods) is some(period)
+          and period.start <= slot.start
+          and end <= period.start + max(unused_time(meeting, topic, now), 0)
       }
     }
   }
 
-  // A point or a reply goes by its topic's end, if that's timed, and all else by the meeting's.
-  claim every slot in result {
-    end = match times.first_where(it => it.topic == slot.place.turn.hand.topic) {
-      some(period) if slot.place.turn.kind != :procedure => period.end
-      else => deadline
-    }
-
-    (slot.fit == :fits) == (slot.start + slot.length <= end)
-      and (slot.fit == :cut_short) == (slot.start < end < slot.start + slot.length)
-  }
-
-  // Nobody is promised time that the meeting doesn't have, or that the current topic doesn't.
-  claim every slot in result {
-    if slot.fit == :fits { now <= slot.start and slot.start + slot.length <= deadline }
-  }
-
-  claim every slot in result {
-    is_here = slot.place.turn.hand.topic == floor.topic and slot.place.turn.kind != :procedure
-    if slot.fit == :fits and is_here and time_left(meeting, now) is some(left) {
-      slot.start + slot.length <= now + left
-    }
-  }
-
-  // In an untimed meeting, nobody is promised a turn unless there's time for everyone ahead too.
-  claim every i, slot in result {
-    if slot.fit == :fits and not plan.is_timed() {
-      now + result[..=i].sum(it => Int(it.length)) <= deadline
-        and every ahead in result[..i] { ahead.fit == :fits }
-    }
-  }
-
-  periods = timetable(meeting, now)
-  var slots = List<Slot>(), start = floor_free_at(meeting, now)
-  for i, place in places {
-    var end = meeting.plan.seconds()
-    if period_of(place, periods) is some(period) {
-      if i == 0 or places[i - 1].turn.hand.topic != period.topic { start = period.start }
-      if place.turn.kind != :procedure { end = period.end }
-    }
-
-    length = expected_length(place.turn.kind, meeting.plan, meeting.floor.finished)
-    slots.push(Slot { place, start, length, fit: fit_by(end, start, length) })
-    start += length
-  }
-
-  slots
+  timed = places.map(
+    place => (place, expected_length(place.turn.kind, meeting.plan, meeting.floor.finished))
+  )
+  schedule(timed, floor_free_at(meeting, now), meeting.plan.seconds(), timetable(meeting, now))
 }
 
 // The turns for the timeline. A point or a reply gives way where the next topic is due, so it's
-// shortened or left out. The last topic's run on past the meeting's end, as an untimed meeting's do.
+// shortened or left out. The last topic's run on past the meeting's end, as an untimed meeting's
+// do.
 pub fn without_overlaps(slots: [Slot], periods: [Period]) -> List<Slot> {
   slots.filter_map(slot => match period_of(slot.place, periods) {
-    some(period) if slot.place.turn.kind != :procedure and period != periods.last() =>
-      match slot.fit {
+    some(period)
+      if slot.place.turn.kind != :procedure and period != periods.last() => match slot.fit {
         :fits => some(slot)
         :cut_short => some(Slot { ..slot, length: period.end - slot.start })
         :too_late => none

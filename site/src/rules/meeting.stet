@@ -133,6 +133,14 @@ pub fn Meeting.places_ahead(self) -> List<Place> {
   queue_through(@floor, @plan.topics_after(@floor.topic), @plan.reply_limit)
 }
 
+// Minutes never change the order of hands: a meeting that differs only in them has the same lists.
+pub proof fn minutes_keep_the_order(meeting: Meeting, other: Meeting) {
+  require identical(other.floor, meeting.floor)
+  require Plan { ..other.plan, topic_minutes: meeting.plan.topic_minutes } == meeting.plan
+  claim other.queue() == meeting.queue() and other.places_ahead() == meeting.places_ahead()
+  claim other.left_behind() == meeting.left_behind()
+}
+
 // The hands on earlier topics, in the agenda's order and then the order raised.
 pub fn Meeting.left_behind(self) -> List<Hand> {
   claim result == @plan.topics_before(@floor.topic).flat_map(topic => @floor.hands_on(topic))
@@ -299,7 +307,7 @@ pub fn Meeting.apply(edit self, tap: Tap, now: Moment) {
     :call(hand) => @call(hand, now)
     :lower(hand) => @floor.lower(hand.number)
     :finish => @floor.finish(@clock.elapsed(now))
-    :move_to(topic) => if @plan.topics.has(topic) { @move_to(topic, now) }
+    :move_to(topic) => @move_to(topic, now)
     :run_clock => @clock.start(now)
     :stop_clock => @clock.stop(now)
     :replan(plan) => @replan(plan, now)
@@ -361,7 +369,8 @@ fn Meeting.call(edit self, hand: Hand, now: Moment) {
 }
 
 fn Meeting.move_to(edit self, topic: Text, now: Moment) {
-  if topic != @floor.topic { end_visit(edit @visits, @floor.topic, @clock.elapsed(now)) }
+  if topic == @floor.topic or not @plan.topics.has(topic) { return }
+  end_visit(edit @visits, @floor.topic, @clock.elapsed(now))
   @floor.move_to(topic)
 }
 
@@ -386,10 +395,7 @@ pub fn Meeting.missing_from(self, plan: Plan) -> Text? {
 fn Meeting.replan(edit self, plan: Plan, now: Moment) {
   if @missing_from(plan) is not none { return }
   topics = plan.agenda()
-  if not topics.has(@floor.topic) {
-    follower = @plan.topics_after(@floor.topic).first_where(topic => topics.has(topic))
-    @move_to(follower else topics[topics.size - 1], now)
-  }
-
+  follower = @plan.topics_after(@floor.topic).first_where(topic => topics.has(topic))
   @plan = Plan { ..plan, topics }
+  if not topics.has(@floor.topic) { @move_to(follower else topics[topics.size - 1], now) }
 }

@@ -63,8 +63,12 @@ pub proof fn next_keeps_to_time(meeting: Meeting, now: Seconds) {
 // The topics that used time and are no longer on the agenda, in the order first taken up.
 fn removed_topics(meeting: Meeting, now: Seconds) -> List<Text> {
   claim every topic: Text {
-    is_removed = not meeting.plan.topics.has(topic) and topic != meeting.floor.topic
-    result.count(it => it == topic) == Int(is_removed and meeting.time_used(topic, now) > 0)
+    is_removed = not meeting.plan.topics.has(topic) and meeting.time_used(topic, now) > 0
+    if meeting.is_consistent() { result.count(it => it == topic) == Int(is_removed) }
+  }
+
+  claim every topic in result {
+    not meeting.plan.topics.has(topic) and meeting.time_used(topic, now) > 0
   }
 
   var removed = List<Text>()
@@ -79,7 +83,8 @@ fn removed_topics(meeting: Meeting, now: Seconds) -> List<Text> {
 
 // The report's lines: the agenda's topics, and then any removed ones that used time.
 pub fn topic_times(meeting: Meeting, now: Seconds) -> List<TopicTime> {
-  claim result.map(line => line.topic).starts_with(meeting.plan.topics)
+  claim result.map(line => line.topic) == meeting.plan.topics + removed_topics(meeting, now)
+  claim every line in result[meeting.plan.topics.size..] { line.used > 0 and line.minutes is none }
   claim every line in result {
     line.used == meeting.time_used(line.topic, now)
       and line.minutes == meeting.plan.minutes_for(line.topic)
@@ -90,4 +95,44 @@ pub fn topic_times(meeting: Meeting, now: Seconds) -> List<TopicTime> {
     used: meeting.time_used(topic, now),
     minutes: meeting.plan.minutes_for(topic),
   })
+}
+
+proof fn counts_one_more(meeting: Meeting, topics: [Text], now: Seconds) {
+  require now > 0
+  claim topics.sum(topic => Int(meeting.time_used(topic, now)))
+    == topics.sum(topic => Int(meeting.time_used(topic, now - 1)))
+      + topics.count(it => it == meeting.topic_at(now - 1))
+
+  last = topics.last() else return
+  prove meeting.time_used(last, now)
+    == meeting.time_used(last, now - 1) + Int(last == meeting.topic_at(now - 1))
+  counts_one_more(meeting, topics[..topics.size - 1], now)
+}
+
+proof fn counts_add_up(meeting: Meeting, topics: [Text], now: Seconds) {
+  require every second in 0..now { topics.count(it => it == meeting.topic_at(second)) == 1 }
+  claim topics.sum(topic => Int(meeting.time_used(topic, now))) == now
+
+  if now == 0 { return }
+  counts_add_up(meeting, topics, now - 1)
+  counts_one_more(meeting, topics, now)
+}
+
+// Every second on the clock is in exactly one line of the report, so the lines add up to the clock.
+pub proof fn reports_each_second_once(meeting: Meeting, now: Seconds) {
+  require meeting.is_consistent()
+  require every j, topic in meeting.plan.topics { not meeting.plan.topics[..j].has(topic) }
+
+  spec lines = topic_times(meeting, now)
+  claim every second in 0..now { lines.count(it => it.topic == meeting.topic_at(second)) == 1 }
+  claim lines.sum(line => Int(line.used)) == now
+
+  topics = meeting.plan.topics + removed_topics(meeting, now)
+  prove lines.map(line => line.topic) == topics
+  prove every second in 0..now { topics.count(it => it == meeting.topic_at(second)) == 1 } by {
+    prove meeting.time_used(meeting.topic_at(second), now) > 0
+    prove meeting.plan.topics.count(it => it == meeting.topic_at(second)) <= 1
+  }
+
+  counts_add_up(meeting, topics, now)
 }

@@ -16,14 +16,31 @@ pub fn seconds_on(topic: Text, visits: [Visit], current: Text, now: Seconds) -> 
   claim result == range_list(0, now).count(second => topic_at(second, visits, current) == topic)
 
   var used = 0, counted = 0
-  for visit in visits {
+  for i, visit in visits {
+    // The seconds that have been counted are just those of the visits so far.
+    invariant 0 <= counted <= now and every done in visits[..i] { min(done.end, now) <= counted }
+    invariant counted == 0 or any done in visits[..i] { counted <= done.end }
+    invariant used == range_list(0, counted).count(it => topic_at(it, visits, current) == topic)
+
     // A device's clock can be put back to before a move.
     end = max(counted, min(visit.end, now))
+    proof counts_stay(topic, visits, current, counted, end, visit.topic)
     if visit.topic == topic { used += end - counted }
     counted = end
   }
 
+  proof counts_stay(topic, visits, current, counted, now, current)
   if current == topic { used + now - counted } else { used }
+}
+
+// A run of seconds on one topic adds its length to that topic, and nothing to any other.
+proof fn counts_stay(topic: Text, visits: [Visit], current: Text, from: Size, to: Size, on: Text) {
+  require from <= to and every second in from..to { topic_at(second, visits, current) == on }
+  claim range_list(0, to).count(it => topic_at(it, visits, current) == topic)
+    == range_list(0, from).count(it => topic_at(it, visits, current) == topic)
+      + (if on == topic { to - from } else { 0 })
+
+  if from < to { counts_stay(topic, visits, current, from, to - 1, on) }
 }
 
 // Records a move away from `current`. If the device's clock has been put back, the seconds that it
