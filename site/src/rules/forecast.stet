@@ -149,10 +149,8 @@ pub fn schedule(
   }
 
   var slots = List<Slot>(), start = from
-  for i, (place, length) in places {
+  for (place, length) in places {
     invariant start == if slots.last() is some(last) { last.start + last.length } else { from }
-    invariant is_end_to_end(slots, from, periods)
-    invariant if periods.is_empty() { start == from + places[..i].sum(it => Int(it.1)) }
 
     var due = deadline
     if period_of(place, periods) is some(period) {

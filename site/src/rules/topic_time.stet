@@ -128,10 +128,8 @@ pub proof fn reports_each_second_once(meeting: Meeting, now: Seconds) {
   claim lines.sum(line => Int(line.used)) == now
 
   topics = meeting.plan.topics + removed_topics(meeting, now)
-  prove lines.map(line => line.topic) == topics
   prove every second in 0..now { topics.count(it => it == meeting.topic_at(second)) == 1 } by {
     prove meeting.time_used(meeting.topic_at(second), now) > 0
-    prove meeting.plan.topics.count(it => it == meeting.topic_at(second)) <= 1
   }
 
   counts_add_up(meeting, topics, now)

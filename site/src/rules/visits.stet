@@ -19,7 +19,6 @@ pub fn seconds_on(topic: Text, visits: [Visit], current: Text, now: Seconds) -> 
   for i, visit in visits {
     // The seconds that have been counted are just those of the visits so far.
     invariant 0 <= counted <= now and every done in visits[..i] { min(done.end, now) <= counted }
-    invariant counted == 0 or any done in visits[..i] { counted <= done.end }
     invariant used == range_list(0, counted).count(it => topic_at(it, visits, current) == topic)
 
     // A device's clock can be put back to before a move.
