@@ -23,11 +23,11 @@ A new meeting forgets changes to the settings | state.stet | reporting.tests
 + and not is_sample(ended) and not ended.is_over {
 
 Next calls the earliest hand | state.stet | chairing.tests
-- @meeting?.next_tap()
+- @meeting?.next_tap(@is_topic_time_up)
 + @meeting?.floor.hands.first().map(it => Tap.call(it))
 
 Next offers a parked hand | state.stet | parking.tests
-- @meeting?.next_tap()
+- @meeting?.next_tap(@is_topic_time_up)
 + @places_ahead.first().map(it => Tap.call(it.turn.hand))
 
 The count of replies is the first topic's | views/speaker.stet | parking.tests
@@ -91,8 +91,8 @@ The room's queue has parked hands | views/room.stet | wiring.tests
 + names_shown
 
 The room shows the first topic | views/room.stet | wiring.tests
-- {meeting.floor.topic}
-+ {meeting.plan.topics[0]}
+- <h1>{meeting.floor.topic}
++ <h1>{meeting.plan.topics[0]}
 
 The room's waits are from the meeting's start | views/room.stet | wiring.tests
 - wait_for(slot, state.elapsed)
@@ -155,8 +155,8 @@ Another tab's change leaves Undo on | state.stet | mishaps.tests
 + fn load() { @session.advance(Version { meeting: @saved.value.meeting }) }
 
 Everyone is said to fit, though a parked hand won't | views/queue_list.stet | fitting.tests
-- <Outlook slots={state.slots}
-+ <Outlook slots={state.slots[..state.queue.size].list()}
+- slots={state.slots}
++ slots={state.slots[..state.queue.size].list()}
 
 Reply raises its hand on the first topic | views/people.stet | wiring.tests
 - :toggle(person, kind, floor.topic)
@@ -179,8 +179,8 @@ A cut-off reply is drawn as a reply | views/timeline.stet | chairing.tests
 + kind-{@turn.hand.kind.name}
 
 The copy has no title | views/report_buttons.stet | reporting.tests
-- copy_report(meeting.plan.heading())
-+ copy_report("Today's discussion")
+- copy_report(meeting.plan.heading(),
++ copy_report("Today's discussion",
 
 The download leaves out those who never asked | views/report_buttons.stet | questions.tests
 - as_spreadsheet(state.tallies)
@@ -213,3 +213,27 @@ A hand is listed under every earlier topic | views/queue_list.stet | left_behind
 Only this topic's hands count as being up | state.stet | left_behind.tests
 - not it.floor.hands.is_empty()
 + not it.queue().is_empty()
+
+Timed: Next ignores the topic's time | state.stet | moving_on.tests
+- is_time_up(it, @elapsed)
++ is_time_up(it, 0)
+
+Timed: the marks ignore the clock | state.stet | timeline.tests
+- timetable(it, @elapsed)
++ timetable(it, 0)
+
+Timed: the margin is the last topic's | views/queue_list.stet | fitting_topics.tests
+- state.periods.first()
++ state.periods.last()
+
+Timed: an untimed meeting runs out on every topic | views/queue_list.stet | fitting_topics.tests
+- or not @is_timed
++ or (not @is_timed and @is_timed)
+
+Timed: the form warns of a total that's just right | views/agenda_field.stet | giving_minutes.tests
+- @total > @plan.minutes
++ @total >= @plan.minutes
+
+Timed: open settings don't show another tab's minutes | views/agenda_field.stet | giving_minutes.tests
+- @minutes = given
++ @minutes = @minutes else given

@@ -119,8 +119,8 @@ Any held reply gives way to a parked hand | rules/meeting.stet | prove
 + if not gives_way and first.standing != :chain_cut {
 
 Next skips a topic that has no hands | rules/meeting.stet | prove
-- :move_to(to_come[0])
-+ :move_to(parked[0].topic)
+- else { :move_to(to_come[0])
++ else { :move_to(parked[0].topic)
 
 A renewed reply is still cut off | rules/floor.stet | prove
 - @hands[at].points_before = points_made(@turns())
@@ -133,3 +133,39 @@ The current topic's hands are left behind too | rules/plan.stet | prove
 A removed topic gives way to the first | rules/meeting.stet | prove
 - topics[topics.size - 1]
 + topics[0]
+
+Timed: a share is rounded up | rules/plan.stet | prove
+- max((@minutes - given) / sharing, 1)
++ max((@minutes - given + sharing - 1) / sharing, 1)
+
+Timed: a second visit forgets the first | rules/visits.stet | prove
+- used += end - counted
++ used = end - counted
+
+Timed: a removed topic's time goes to the next | rules/meeting.stet | prove
+- @move_to(follower else topics[topics.size - 1], now)
++ @floor.move_to(follower else topics[topics.size - 1])
+
+Timed: an overrun comes off the next topic | rules/topic_time.stet | prove
+- + max(saved, 0)
++ + saved
+
+Timed: Next waits a second too long | rules/topic_time.stet | prove
+- is some(left) and left <= 0
++ is some(left) and left < 0
+
+Timed: Next passes over a question | rules/meeting.stet | prove
+- and not is_question_first {
++ and (is_question_first or not is_question_first) {
+
+Timed: the next topic doesn't wait for questions | rules/forecast.stet | prove
+- start = max(end, questions_end)
++ start = max(end, min(free_at, questions_end))
+
+Timed: a question goes by its topic's end | rules/forecast.stet | prove
+- if place.turn.kind != :procedure { due = period.end }
++ due = period.end
+
+Timed: a turn that's cut short overlaps the next topic's | rules/forecast.stet | rules/timed_meetings.tests
+- length: period.end - slot.start
++ length: slot.length

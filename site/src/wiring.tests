@@ -98,7 +98,8 @@ fn expect_shown(meeting: Meeting, now: Moment, chair: BrowserTab, room: BrowserT
   expect room.texts(css("h1, .now h2")) == [meeting.floor.topic, speaker]
 
   time = time_left(meeting, elapsed).map(left => {
-    "{meeting.floor.topic}: {minutes_and_seconds(left.abs())} {if left < 0 { "over" } else { "left" }}"
+    side = if left < 0 { "over" } else { "left" }
+    "{meeting.floor.topic}: {minutes_and_seconds(left.abs())} {side}"
   })
 
   for tab in [chair, room] { expect topic_clock(tab) == (time else "") }

@@ -123,6 +123,7 @@ fn expect_as_counted(meeting: Meeting, now: Moment, ledger: Ledger) {
 
 test "every second counts to one topic, and the time left and the forecast follow from that" (
   first: FewMinutes?,
+  is_crowded: Bool,
   steps: List<(Step, Pause)>,
 ) {
   set_time_limit(120s)
@@ -130,6 +131,13 @@ test "every second counts to one topic, and the time left and the forecast follo
   plan.set_minutes("rent", first.map(it => it))
   var meeting = Meeting(plan), now = Moment.epoch()
   meeting.apply(:run_clock, now)
+
+  // Steps alone seldom fill two topics in a row, but a topic with a hand can't be removed.
+  for topic in plan.topics {
+    for person in plan.people {
+      if is_crowded { meeting.apply(:toggle(person, :point, topic), now) }
+    }
+  }
 
   // Each version's clock goes on as if the taps after it had never happened.
   var session = Session(meeting), versions: List<Ledger> = [Ledger { meeting }], at = 0
