@@ -32,7 +32,7 @@ Paste in the names and open the floor, or press **Try a sample meeting**.
   Enter starts it, as for any other hand, and the row below lowers it.
 
 In a laptop's window, the names and the queue each scroll by themselves, so the time left, the
-speaker, Next and Undo stay in view. A phone keeps the time left and Undo in view.
+speaker, Next and Undo stay in view. A phone keeps the time left, the topic's too, and Undo in view.
 
 The meeting and its clock outlast a reload. Undo goes back 500 taps, but not past a reload or a
 change made in another tab. A form that's open takes in another tab's changes, and keeps its own.
@@ -155,8 +155,22 @@ taps' in [effects.stet](site/src/rules/effects.stet), apart from the code that k
 
 - It never offers a pair a direct reply past their limit while a third person has a hand on this
   topic or a later one.
-- It offers the next topic just when rule 7 says, and otherwise the first hand. It has nothing to
-  offer just when no hand is up on this topic or a later one.
+- It offers no point or reply on a topic whose time is up, unless it's the last, and never passes
+  over a procedural question.
+- It offers the next topic just when rule 7 or 13 says, and otherwise the first hand. It has nothing
+  to offer just when no hand is up on this topic or a later one, and rule 13 doesn't apply.
+
+**The topics' time:**
+
+- A topic has the minutes that it was given, or else rule 10's share. Two meetings that differ only
+  in their topics' minutes list the same hands in the same order.
+- No tap gives a second that has passed to another topic. After a move, by a tab, Next or Settings,
+  the seconds to come go to the new topic. A topic's time used is the count of its seconds.
+- The report lists the agenda's topics in order, and then each removed one that used time, without
+  minutes. So long as no topic is on the agenda twice, every second on the clock is in exactly one
+  line, and the lines add up to the clock.
+- The time left is as rule 12 says. It's never more than the meeting has, and others' overruns cost
+  a topic its own minutes only where the meeting ends first.
 
 **The taps, and what they record:**
 
@@ -172,7 +186,8 @@ taps' in [effects.stet](site/src/rules/effects.stet), apart from the code that k
 - Nobody has two hands of one kind up on a topic. New settings are refused just when they leave out
   a person or a topic that has a hand or a turn. If they leave out the current topic, the meeting
   goes to the first that followed it and is still listed, or else to the last.
-- A meeting whose settings are as they began gives the next form just what its own form had.
+- A meeting whose settings are as they began gives the next form just what its own form had, so
+  long as a form with no topics has no minutes for any.
 
 **Undo:**
 
@@ -185,17 +200,22 @@ taps' in [effects.stet](site/src/rules/effects.stet), apart from the code that k
 **The forecast and the report:**
 
 - Each expected length is the average described above. The first hand starts once the speaker has
-  had that long, or now if that's later, and each other starts as the one before it ends.
-- A hand is said to fit just when it would end by the deadline, and never when one ahead doesn't.
-- The suggested length for points is the longest multiple of five seconds at which everyone fits.
-  There's none just when no point is waiting, or 20 seconds would be too long.
+  had that long, or now if that's later, and each other starts as the one before it ends. In a timed
+  meeting, the topics begin and end as described above, and each one's first hand starts with it.
+- A hand is said to fit just when it would end by the meeting's end or, for a point or a reply in a
+  timed meeting, by its topic's, which is never later. In an untimed one, it's never said to fit
+  when one ahead doesn't.
+- The suggested length for points is the longest multiple of five seconds at which the hands that
+  it's given all fit. There's none just when none is a point, or 20 seconds would be too long.
 - Everyone has a line in the report. Their time is the sum of their speeches, and they're "never
   reached" just when they have a hand up, on any topic, and have made no point or reply.
 
 **Where the proofs stop.** They cover site/src/rules/, and calls that return. The claims on taps,
-the count of replies ahead of a point and the listing of every hand are for a meeting whose records
-agree with each other (`Meeting.is_consistent`). It's proved that a new meeting's do and that every
-tap keeps them so, but a saved one is taken on trust. All times go by the device's clock.
+the count of replies ahead of a point and the listing of every hand and second are for a meeting
+whose records agree with each other (`Meeting.is_consistent`). It's proved that a new meeting's do
+and that every tap keeps them so, but a saved one is taken on trust. All times go by the device's
+clock. If that's put back to before a move, the seconds that it reads again count to the topics that
+they did before, until the next move.
 
 ## What's checked as it runs
 
@@ -206,7 +226,13 @@ tap keeps them so, but a saved one is taken on trust. All times go by the device
 ## What's only tested
 
 - That each control makes the right tap, and that the page draws, copies and downloads what the
-  rules give. [wiring.tests](site/src/wiring.tests) compares the two through a long meeting.
+  rules give. [wiring.tests](site/src/wiring.tests) compares the two through two long meetings.
+- That no two turns overlap on the timeline, and that each second keeps its topic through a reload.
+  [timed_meetings.tests](site/src/rules/timed_meetings.tests) checks these, the time left and the
+  forecast against a slow model, through moves, pauses, Settings, Undo and reloads.
+- Which hands the words beside the heading are about, and where "Time runs out" is drawn.
+- The form's warning, and that minutes follow a topic that's reordered and go with one that's
+  removed.
 - That a question leaves the whole order of points and replies as it was, on every topic.
 - When Reply is on, what the palette offers, the words for an empty queue, and what stays in view.
 - A run of undos once the history is full, and the words beside Undo.
@@ -215,7 +241,7 @@ tap keeps them so, but a saved one is taken on trust. All times go by the device
 - Sharing between tabs, and telling the sample from a real meeting.
 
 `slow/plant_mistakes.py` checks the checks. It plants each mistake that's listed in slow/ in a copy
-of the project, and fails unless a proof or a test catches it. It takes about a quarter of an hour,
+of the project, and fails unless a proof or a test catches it. It takes about twenty minutes,
 so the gate doesn't run it.
 
 ## The code
@@ -225,7 +251,7 @@ meeting, and site/src/views/ draws it. The page tests are in site/src/.
 
 It uses Stet's look, icons, avatar, data_table, sortable, undo, dialog, toasts, tabs, menus,
 tooltips, shortcuts and MultiSelect. The queue isn't a sortable list or a data table, because its
-order comes from the rules and mustn't be dragged or sorted. The palette is a Combobox in a dialog,
-because the shortcuts' own can't put Cy before Lucy. Their help sheet is left out, since the palette
-already shows each key. So are panes, since dragging a divider would move the tiles, and a phone
-shows only one side at a time.
+order comes from the rules and mustn't be dragged or sorted, and the report's topics are a plain
+list for the same reason. The palette is a Combobox in a dialog, because the shortcuts' own can't
+put Cy before Lucy. Their help sheet is left out, since the palette already shows each key. So are
+panes, since dragging a divider would move the tiles, and a phone shows only one side at a time.
