@@ -241,7 +241,7 @@ they did before, until the next move.
 - Sharing between tabs, and telling the sample from a real meeting.
 
 `slow/plant_mistakes.py` checks the checks. It plants each mistake that's listed in slow/ in a copy
-of the project, and fails unless a proof or a test catches it. It takes about twenty minutes,
+of the project, and fails unless a proof or a test catches it. It takes about a quarter of an hour,
 so the gate doesn't run it.
 
 ## The code
