@@ -22,6 +22,8 @@ Paste in the names and open the floor, or press **Try a sample meeting**.
   already on lowers that hand. Reply goes off once a point begins, and then renews it (rule 8).
 - **The tabs** move the meeting to another topic. **Settings** adds people, topics or time, and
   gives each topic its minutes (rule 10).
+- **Bring here,** beside a heading such as "Left on Rent", brings those hands into this topic's
+  queue (rule 14).
 - **Undo** takes back the tap that's named beside it.
 - **The projector button** opens a display for the room, in another tab of the same browser.
 - **End meeting** shows each person's speaking time and who was never reached, to copy or download.
@@ -33,6 +35,7 @@ Paste in the names and open the floor, or press **Try a sample meeting**.
 
 In a laptop's window, the names and the queue each scroll by themselves, so the time left, the
 speaker, Next and Undo stay in view. A phone keeps the time left, the topic's too, and Undo in view.
+Settings keeps Save and Cancel in view while its fields scroll.
 
 The meeting and its clock outlast a reload. Undo goes back 500 taps, but not past a reload or a
 change made in another tab. A form that's open takes in another tab's changes, and keeps its own.
@@ -65,8 +68,8 @@ screen says so.
    and another point cuts it off afresh.
 9. **Every hand that's up is listed once:** queued, parked or left behind. Those on earlier topics
    come last, however they got there, in the agenda's order and then the order raised. They can be
-   lowered but not started, have no waiting time, and change nobody's forecast. While a hand is up
-   anywhere, the words for an empty queue speak of this topic alone.
+   lowered or brought (rule 14) but not started, have no waiting time, and change nobody's forecast.
+   While a hand is up anywhere, the words for an empty queue speak of this topic alone.
 10. **A topic can have whole minutes,** from 1 to 1,440. If all are blank, the meeting is untimed.
     Otherwise the blank ones share equally what's left of the meeting, in whole minutes rounded
     down, at least one each. The form shows those shares, and warns of a total that's more than the
@@ -81,6 +84,10 @@ screen says so.
 13. **Once a topic has no time left, Next offers the next one,** even with no hand up, unless it's
     the last. A procedural question still goes first. Nothing moves or stops by itself, anyone can
     be started by name, and minutes never change the order of hands.
+14. **Bring here moves the hands left on one earlier topic to the current one,** as one step for
+    Undo. Each is exactly as early as it was, a reply answers the same point, and from then on they
+    belong to this topic. It starts and stops nobody, and changes neither the current topic nor any
+    topic's time. Parked hands can't be brought, and nothing is brought by itself.
 
 The forecast expects a turn to take the average of today's turns of its kind, with the allowance
 counted as two of them. It runs through the queue, and then the hands parked for later topics. If
@@ -105,7 +112,13 @@ Where the brief is silent, these were decided:
   the pair's points. While a third person waits, one of the pair's points may pass it.
 - Someone may have one hand of each kind up, so a question doesn't cost them their place.
 - If the topic changes within a name's five seconds, Reply or Procedure brings that hand along.
-- Hands that are left on a topic stay there, in case the meeting comes back to it.
+- Hands that are left on a topic stay there until they're brought, in case the meeting comes back.
+- **A hand isn't brought if its person already has one of that kind on this topic,** since nobody
+  has two, and only the chair lowers a hand. It stays left behind, its row says why, and the others
+  come. To give them the older place, lower the hand that's here and press Bring here again.
+- Bringing a hand doesn't mark it or unmark it, so it keeps what's left of its five seconds.
+- A reply that's brought goes by this topic's counts, like one that's raised here. So one that was
+  held on its old topic can be direct on this one.
 - If the current topic is removed, the meeting goes to the first that followed it and is still
   listed, or else to the last on the new agenda.
 - A meeting with no topics is on "Open discussion", which the next meeting's form doesn't list
