@@ -5,6 +5,7 @@ import ./meeting { Meeting, Tap }
 pub fn caption_for(tap: Tap, before: Meeting, after: Meeting) -> Text {
   match tap {
     :move_to(topic) => "Moved to “{topic}”"
+    :bring(topic) => "Brought the hands left on “{topic}”"
     :run_clock => "Started the clock"
     :stop_clock => "Paused the clock"
     :replan(_) => "Changed the settings"

@@ -179,6 +179,20 @@ pub fn Floor.renew(edit self, number: Int) {
   @hands[at].points_before = points_made(@turns())
 }
 
+// Whether this hand could join the current topic without giving its person two of one kind there.
+pub fn Floor.has_room_for(self, hand: Hand) -> Bool {
+  @find_hand(hand.person, hand.kind, @topic) is none
+}
+
+// This hand as it will be once those on `topic` have been brought to the current one.
+fn Floor.once_brought(self, hand: Hand, topic: Str) -> Hand {
+  if hand.topic == topic and @has_room_for(hand) { Hand { ..hand, topic: @topic } } else { hand }
+}
+
+pub fn Floor.bring(edit self, topic: Str) {
+  @hands = @hands.map(hand => @once_brought(hand, topic))
+}
+
 pub fn Floor.lower(edit self, number: Int) {
   claim @hands == (old @hands).filter(hand => hand.number != number)
 

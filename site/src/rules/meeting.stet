@@ -21,6 +21,7 @@ pub type Tap =
   | lower(Hand)
   | finish
   | move_to(Text)
+  | bring(Text)  // Brings the hands left on this earlier topic to the current one.
   | run_clock
   | stop_clock
   | replan(Plan)
@@ -308,6 +309,7 @@ pub fn Meeting.apply(edit self, tap: Tap, now: Moment) {
     :lower(hand) => @floor.lower(hand.number)
     :finish => @floor.finish(@clock.elapsed(now))
     :move_to(topic) => @move_to(topic, now)
+    :bring(topic) => @bring(topic)
     :run_clock => @clock.start(now)
     :stop_clock => @clock.stop(now)
     :replan(plan) => @replan(plan, now)
@@ -372,6 +374,10 @@ fn Meeting.move_to(edit self, topic: Text, now: Moment) {
   if topic == @floor.topic or not @plan.topics.has(topic) { return }
   end_visit(edit @visits, @floor.topic, @clock.elapsed(now))
   @floor.move_to(topic)
+}
+
+fn Meeting.bring(edit self, topic: Text) {
+  if @plan.topics_before(@floor.topic).has(topic) { @floor.bring(topic) }
 }
 
 fn Meeting.close(edit self, now: Moment) {

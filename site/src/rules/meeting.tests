@@ -74,6 +74,38 @@ test "Reply renews a cut-off reply, and doesn't mark that name's fresh hand on a
   expect meeting.queue().map(place => place.standing) == [:reply]
 }
 
+test "only the hands on the earlier topic that's named are brought" {
+  var meeting = Meeting(Plan { ..example, topics: ["a", "b", "c", "d"] })
+  for (person, topic) in [("Ana", "a"), ("Bo", "b"), ("Cy", "d")] {
+    meeting.apply(:toggle(person, :point, topic), start)
+  }
+
+  meeting.apply(:move_to("c"), start)
+  for topic in ["c", "d", "unlisted"] {
+    expect hands_after(meeting, :bring(topic), start) == meeting.floor.hands
+  }
+
+  meeting.apply(:bring("b"), start)
+  expect raised(meeting) == ["Ana point a", "Bo point c", "Cy point d"]
+}
+
+test "a hand stays behind if its person has one of that kind here, and the others come" {
+  meeting = after([
+    (0s, :name("Ana")),
+    (0s, :name("Bo")),
+    (10s, :toggle("Ana", :reply, "Rent")),
+    (10s, :toggle("Bo", :reply, "Rent")),
+    (20s, :move_to("Roof")),
+    (20s, :name("Ana")),
+    (20s, :toggle("Bo", :reply, "Roof")),
+    (30s, :bring("Rent")),
+  ])
+  expect raised(meeting) == [
+    "Ana point Rent", "Bo point Roof", "Ana reply Roof", "Bo reply Rent", "Ana point Roof",
+    "Bo reply Roof",
+  ]
+}
+
 test "a name with two hands up starts the one that's first in the queue" {
   meeting = after([(0s, :name("Ana")), (9s, :toggle("Ana", :reply, "Rent")), (10s, :name("Ana"))])
   expect raised(meeting) == ["Ana point Rent"]

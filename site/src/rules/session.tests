@@ -90,9 +90,12 @@ test "each step says what it did, and a tap that does nothing is no step" {
     (:name("bo"), "bo started speaking"),
     (:toggle("cy", :procedure, "rent"), "cy has a procedural question"),
     (:name("cy"), "cy started speaking"),
+    (:name("di"), "di has a new point"),
     (:stop_clock, "Paused the clock"),
     (:run_clock, "Started the clock"),
     (:move_to("roof"), "Moved to “roof”"),
+    (:bring("roof"), "Moved to “roof”"),
+    (:bring("rent"), "Brought the hands left on “rent”"),
     (:replan(Plan { ..small_plan, minutes: 20 }), "Changed the settings"),
     (:close, "Ended the meeting"),
     (:reopen, "Reopened the meeting"),
