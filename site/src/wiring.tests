@@ -52,7 +52,7 @@ fn make(move: Move, tab: BrowserTab, meeting: Meeting) -> Bool {
     :finish => tab.press("f")
     :move_to(topic) => move_to(tab, topic.name)
     :pause | :resume => if meeting.clock.is_running() == (move == :pause) { tab.press("p") }
-    :drop(_) => return false
+    :drop(_) | :bring(_) => return false
     :limit_replies(limit) => {
       tab.click("Settings")
       tab.type("Replies in a row", "{limit}")

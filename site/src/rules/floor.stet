@@ -185,7 +185,7 @@ pub fn Floor.has_room_for(self, hand: Hand) -> Bool {
 }
 
 // This hand as it will be once those on `topic` have been brought to the current one.
-fn Floor.once_brought(self, hand: Hand, topic: Str) -> Hand {
+pub fn Floor.once_brought(self, hand: Hand, topic: Str) -> Hand {
   if hand.topic == topic and @has_room_for(hand) { Hand { ..hand, topic: @topic } } else { hand }
 }
 

@@ -35,7 +35,7 @@ pub type Meeting {
   pub readonly floor: Floor,
   pub readonly clock: Stopwatch,
   pub readonly is_over: Bool = false,
-  // For each name, the latest hand that a tap on it raised, as it was then.
+  // For each name, the latest hand that a tap on it raised, as it is for as long as it's unmarked.
   tapped: Map<Text, Unmarked> = Map(),
   // An older save has none, so all its time counts to its current topic.
   pub readonly visits: List<Visit> = [],
@@ -79,7 +79,7 @@ pub spec fn Meeting.fits_in(self, people: [Text], topics: [Text]) -> Bool {
     }
 }
 
-// When a tap on its name raised this hand, if it's that name's latest and is still as it rose.
+// When a tap on its name raised this hand, if it's that name's latest and is still unmarked.
 pub spec fn Meeting.tapped_at(self, hand: Hand) -> Moment? {
   it = try @tapped.get(hand.person)
   if it.hand == hand { it.raised } else { none }
@@ -148,6 +148,12 @@ pub fn Meeting.left_behind(self) -> List<Hand> {
 
   earlier = @plan.topics_before(@floor.topic)
   earlier.flat_map(topic => @floor.hands.filter(hand => hand.topic == topic))
+}
+
+// Whether this is an earlier topic, with a hand that the current one has room for.
+pub fn Meeting.can_bring(self, topic: Text) -> Bool {
+  @plan.topics_before(@floor.topic).has(topic)
+    and @floor.hands.any(hand => hand.topic == topic and @floor.has_room_for(hand))
 }
 
 proof fn is_among_hands_on(hand: Hand, floor: Floor, topics: [Text]) {
@@ -349,7 +355,7 @@ fn Meeting.toggle(edit self, person: Text, kind: Kind, topic: Text, now: Moment)
   @raise(person, kind, topic, now)
 }
 
-// A hand that's been called, lowered or marked is no longer on the floor as it rose.
+// A hand that's been called, lowered or marked is no longer on the floor as it's noted here.
 fn Meeting.hand_to_mark(self, person: Text, now: Moment) -> Hand? {
   it = try @tapped.get(person)
   if 0s <= now - it.raised < marking_time and @floor.hands.has(it.hand) { it.hand } else { none }
@@ -377,7 +383,13 @@ fn Meeting.move_to(edit self, topic: Text, now: Moment) {
 }
 
 fn Meeting.bring(edit self, topic: Text) {
-  if @plan.topics_before(@floor.topic).has(topic) { @floor.bring(topic) }
+  if not @can_bring(topic) { return }
+
+  // An unmarked hand keeps its five seconds. One that was parked mustn't pass for unmarked if this
+  // puts it back on the topic where it rose.
+  @tapped.retain((_, it) => @floor.hands.has(it.hand))
+  for _, edit it in @tapped { it.hand = @floor.once_brought(it.hand, topic) }
+  @floor.bring(topic)
 }
 
 fn Meeting.close(edit self, now: Moment) {

@@ -106,6 +106,35 @@ test "a hand stays behind if its person has one of that kind here, and the other
   ]
 }
 
+test "a hand that's brought keeps what's left of its five seconds" {
+  taps: List<(Duration, Tap)> = [(0s, :name("Ana")), (1s, :move_to("Roof")), (2s, :bring("Rent"))]
+  reply = Tap.toggle("Ana", :reply, "Roof")
+  expect raised(after(taps + [(4s, reply)])) == ["Ana reply Roof"]
+  expect raised(after(taps + [(5s, reply)])) == ["Ana point Roof", "Ana reply Roof"]
+}
+
+test "a hand that's parked and then brought back to where it rose isn't marked again" {
+  meeting = after([
+    (0s, :move_to("Roof")),
+    (0s, :name("Ana")),
+    (1s, :toggle("Ana", :point, "Rent")),
+    (2s, :bring("Rent")),
+    (3s, :toggle("Ana", :reply, "Roof")),
+  ])
+  expect raised(meeting) == ["Ana point Roof", "Ana reply Roof"]
+}
+
+test "bringing no hand changes nothing, and so leaves nothing to undo" {
+  taps: List<(Duration, Tap)> = [
+    (0s, :name("Bo")),
+    (0s, :name("Bo")),
+    (0s, :name("Ana")),
+    (9s, :move_to("Roof")),
+    (9s, :name("Ana")),
+  ]
+  expect after(taps + [(10s, Tap.bring("Rent"))]) == after(taps)
+}
+
 test "a name with two hands up starts the one that's first in the queue" {
   meeting = after([(0s, :name("Ana")), (9s, :toggle("Ana", :reply, "Rent")), (10s, :name("Ana"))])
   expect raised(meeting) == ["Ana point Rent"]
@@ -221,12 +250,15 @@ test "a mark in time changes only what that hand is for, whatever was tapped in 
   already_up = copy before.floor.hands
   tapped = start + 1s
   before.apply(:name(person.name), tapped)
-  risen = copy (before.floor.hands.first_where(hand => not already_up.has(hand)) else return)
+  var risen = copy (before.floor.hands.first_where(hand => not already_up.has(hand)) else return)
 
   for move in between {
     hands_up = before.floor.hands.size
     before.apply(tap_for(move, before), tapped + 1s)
     hands = copy before.floor.hands
+    if move is :bring(_) {
+      risen = hands.first_where(it => it.number == risen.number) else panic("a hand was lost")
+    }
 
     // The five seconds end if the hand comes down, or if another tap on the name raises a new one.
     is_replaced = move == :name(person) and hands.size > hands_up

@@ -22,6 +22,7 @@ pub type Move =
   | lower_next
   | finish
   | move_to(Topic)
+  | bring(Topic)
   | pause
   | resume
   | drop(Person)
@@ -37,6 +38,7 @@ pub fn tap_for(move: Move, meeting: Meeting, now: Seconds = 0) -> Tap {
     :lower_next => :lower(next else return :finish)
     :finish => :finish
     :move_to(topic) => :move_to(topic.name)
+    :bring(topic) => :bring(topic.name)
     :pause => :stop_clock
     :resume => :run_clock
     :limit_replies(limit) => :replan(Plan { ..meeting.plan, reply_limit: limit })
