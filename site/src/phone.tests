@@ -1,5 +1,5 @@
 import test_tabs { css, open_tab, role, wait }
-import ./steps { fill_in, form_with, give_minutes }
+import ./steps { fill_in, form_with, give_minutes, meeting_led_by, move_to, queued, tap_names }
 
 with test_tabs
 
@@ -75,6 +75,18 @@ test "a topic's time stays in view beside the meeting's, however long its name i
     tab.click(button)
     expect not tab.overflows_horizontally(css("html"))
   }
+}
+
+test "hands can be brought on a phone, however long their topic's name is" {
+  topic = "Rent".repeat(20)
+  tab = meeting_led_by("Di", topics: "{topic} Roof")
+  tap_names(tab, "Ana Bo")
+  move_to(tab, "Roof")
+  tab.resize(360, 740)
+  tab.click("Queue (0 on this topic)")
+  expect not tab.overflows_horizontally(css("html"))
+  tab.click("Bring here: {topic}")
+  expect queued(tab) == "Ana Bo" and tab.is_visible("Queue (2)")
 }
 
 test "a new screen starts at its top" {

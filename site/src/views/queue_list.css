@@ -50,6 +50,9 @@ li { display: flex; align-items: center; gap: 0.25rem; border-top: 1px solid var
 
 .outlook .behind { flex-basis: 100%; color: var(--foreground); font-weight: 600 }
 
+.left-on { display: flex; align-items: center; justify-content: space-between; gap: 0.75rem }
+.left-on button { flex: none }
+
 h3, .outlook p { overflow-wrap: anywhere }
 
 .cutoff { gap: 0.625rem; border: 0; color: var(--destructive) }

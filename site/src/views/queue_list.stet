@@ -46,12 +46,23 @@ pub view QueueList(meeting: Meeting) {
     for topic in meeting.plan.topics {
       hands = state.left_behind.filter(hand => hand.topic == topic)
       if hands.is_empty() { continue }
-      <h3 class="eyebrow muted">"Left on {topic}"</h3>
+      <div class="left-on">
+        <h3 class="eyebrow muted">"Left on {topic}"</h3>
+        <button
+          class="outlined small"
+          aria-label="Bring here: {topic}"
+          disabled={not meeting.can_bring(topic)}
+          on.click={state.click(event, :bring(topic))}
+        >
+          "Bring here"
+        </button>
+      </div>
       <ol class="left">
         for hand in hands {
           // Whether a reply is direct, held or cut off is only known once it's back in a queue.
-          reason = if hand.kind == :reply { "Reply" } else { hand.kind.label }
-          <Row turn={Turn { hand, kind: hand.kind }} reason={reason}/>
+          label = if hand.kind == :reply { "Reply" } else { hand.kind.label }
+          obstacle = if meeting.floor.has_room_for(hand) { "" } else { " · already has one here" }
+          <Row turn={Turn { hand, kind: hand.kind }} reason="{label}{obstacle}"/>
         }
       </ol>
     }
