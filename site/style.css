@@ -19,6 +19,12 @@ html, body { background: var(--paper) }
 h1, h2, h3, p { margin: 0 }
 dialog h2 { margin-bottom: 1rem }
 
+/* Save and Cancel stay in view, and a field that gets the focus is scrolled clear of them. */
+dialog.settings { padding-bottom: 0; scroll-padding-bottom: 8rem }
+dialog.settings :is(form, footer) { row-gap: 0.75rem; background: inherit }
+dialog.settings footer { position: sticky; bottom: 0; z-index: 1; padding-block: 0.75rem }
+dialog.settings footer p { flex-basis: 100% }
+
 /* The look's gray buttons get lost on the paper. */
 button.outlined {
   background: var(--card);

@@ -1,4 +1,4 @@
-import test_tabs { BrowserTab, css, role }
+import test_tabs { BrowserTab, css, open_tab, role }
 import ./steps { fill_in }
 
 with test_tabs
@@ -33,4 +33,29 @@ test "the time left, the speaker, Next and Undo stay in view among a hundred nam
   expect tab.texts(css(".now h2")) == ["Guest 99"]
   for button in ["Park: Guest 98", "New point on this topic"] { tab.click(button) }
   expect tab.texts(css(".queue b")).last() == "Guest 98"
+}
+
+// The dialog cuts off whatever is past its edge, even if that's inside the window.
+fn is_in_dialog(tab: BrowserTab, target: Str) -> Bool {
+  (box, frame) = (tab.bounding_box(target), tab.bounding_box(css("dialog")))
+  box.y >= frame.y and box.y + box.height <= frame.y + frame.height
+}
+
+test "Save and Cancel stay in view in Settings, and don't cover the field that has the focus" {
+  set_time_limit(120s)
+  (width, height) = each((1366, 768), (910, 430), (360, 560))
+  tab = open_tab("/")
+  tab.resize(width, height)
+  for button in ["Try a sample meeting", "Settings"] { tab.click(button) }
+
+  // The words that refuse this take room beside the buttons.
+  if each(false, true) { tab.click("Remove: Amara") }
+  for field in ["Meeting", "Minutes for Summer party", "Minutes in all", "Seconds for a reply"] {
+    tab.focus(field)
+    box = tab.bounding_box(field)
+    expect box.y + box.height <= tab.bounding_box(css("dialog footer")).y
+    for target in [field, "Save", "Cancel"] {
+      expect is_in_view(tab, target, height) and is_in_dialog(tab, target)
+    }
+  }
 }

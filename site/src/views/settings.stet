@@ -24,7 +24,7 @@ pub view Settings(meeting: Meeting, on.close) {
   }
 
   // With an AlertDialog, a stray tap outside doesn't throw away what has been typed.
-  <dialog.AlertDialog aria-label="People, topics and time" on.close={on.close()}>
+  <dialog.AlertDialog class="settings" aria-label="People, topics and time" on.close={on.close()}>
     <h2>"People, topics and time"</h2>
     <PlanForm plan={edit @plan} on.submit={save()}>
       if @missing is some(name) {
