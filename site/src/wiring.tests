@@ -51,8 +51,10 @@ fn make(move: Move, tab: BrowserTab, meeting: Meeting) -> Bool {
     }
     :finish => tab.press("f")
     :move_to(topic) => move_to(tab, topic.name)
+    :bring(topic) if not meeting.can_bring(topic.name) => return false
+    :bring(topic) => tab.click("Bring here: {topic.name}")
     :pause | :resume => if meeting.clock.is_running() == (move == :pause) { tab.press("p") }
-    :drop(_) | :bring(_) => return false
+    :drop(_) => return false
     :limit_replies(limit) => {
       tab.click("Settings")
       tab.type("Replies in a row", "{limit}")
@@ -137,7 +139,11 @@ fn shuffled_moves(seed: u64) -> List<Move> {
   // At the end, Next runs through what was left on the first topic, and on into the second. There,
   // a point cuts off a reply, which is renewed.
   moves += [Move.move_to(:rent)] + List.filled(10, Move.call_next)
-  moves + [Move.finish, :mark(:ana, :reply), :name(:bo), :name(:bo), :mark(:ana, :reply)]
+  moves += [Move.finish, :mark(:ana, :reply), :name(:bo), :name(:bo), :mark(:ana, :reply)]
+
+  // Then some hands are left on the first topic, brought to the second, and heard there.
+  moves += [Move.move_to(:rent), :mark(:cy, :point), :mark(:di, :reply), :mark(:ana, :reply)]
+  moves + [Move.move_to(:roof), :bring(:rent), :call_next, :call_next]
 }
 
 // This is one long meeting, since opening the page for each of many generated ones takes minutes.
@@ -146,7 +152,7 @@ test "through a long meeting, the chair and the room see the rules' queue and fo
   room = open_tab("/?view=room")
   chair = open_plan(small_plan)
   var meeting = Meeting(small_plan), reasons = Set<Text>()
-  var has_moved_on = false, has_renewed = false, has_left_behind = false
+  var has_moved_on = false, has_renewed = false, has_left_behind = false, has_brought = false
   for move in shuffled_moves(6) {
     if not make(move, chair, meeting) { continue }
     tap = tap_for(move, meeting, now: meeting.clock.elapsed(Clock.now()))
@@ -157,12 +163,13 @@ test "through a long meeting, the chair and the room see the rules' queue and fo
     for place in meeting.queue() { reasons.add(reason_for(place)) }
     if move == :call_next and tap is :move_to(_) { has_moved_on = true }
     if chair.has_text(css(".caption"), "renewed") { has_renewed = true }
+    if chair.has_text(css(".caption"), "Brought") { has_brought = true }
     if not meeting.left_behind().is_empty() { has_left_behind = true }
   }
 
   // The seed was picked so that every reason comes up, and each of these.
   expect reasons.size == 7
-  expect has_moved_on and has_renewed and has_left_behind
+  expect has_moved_on and has_renewed and has_left_behind and has_brought
 }
 
 test "through a timed meeting, they see the rules' time left, forecast and Next" {

@@ -1,6 +1,7 @@
 // Generated meetings, checked against a slow model that counts every second by hand.
 import json
 import ./forecast { Fit, expected_length, forecast, timetable, without_overlaps }
+import ./hands { Hand }
 import ./meeting { Meeting, Tap }
 import ./plan { Plan }
 import ./random_taps { Move, small_plan, tap_for }
@@ -14,6 +15,7 @@ type Pause = Int where 0 <= it <= 45
 type Step =
   | tap(Move)
   | visit(Item)
+  | bring(Item)
   | give(Item, FewMinutes?)
   | put_first(Item)
   | remove(Item)
@@ -29,6 +31,7 @@ fn tap_at(step: Step, meeting: Meeting, now: Moment) -> Tap {
     :tap(:drop(_)) => return :run_clock
     :tap(move) => return tap_for(move, meeting, now: meeting.clock.elapsed(now))
     :visit(item) => return :move_to(item.name)
+    :bring(item) => return :bring(item.name)
     :give(item, minutes) => plan.set_minutes(item.name, minutes.map(it => it))
     :put_first(item) =>
       plan.set_topics([Text(item.name)] + plan.topics.filter(it => it != item.name))
@@ -96,6 +99,22 @@ fn Ledger.outlook(self) -> (List<(Int, Fit)>, List<Int>) {
   (hands, ends)
 }
 
+// The hands once those on this topic have been brought, one at a time.
+fn brought(meeting: Meeting, topic: Text) -> List<Hand> {
+  var hands = copy meeting.floor.hands
+  for left in meeting.left_behind() {
+    if left.topic != topic or meeting.is_over { continue }
+    moved = Hand { ..left, topic: meeting.floor.topic }
+    if hands.any(it => (it.person, it.kind, it.topic) == (moved.person, moved.kind, moved.topic)) {
+      continue
+    }
+
+    hands = hands.map(it => if it == left { moved } else { it })
+  }
+
+  hands
+}
+
 fn expect_as_counted(meeting: Meeting, now: Moment, ledger: Ledger) {
   elapsed = meeting.clock.elapsed(now)
   report = topic_times(meeting, elapsed)
@@ -160,6 +179,10 @@ test "every second counts to one topic, and the time left and the forecast follo
         versions.push(Ledger { ..versions[at], meeting: session.current.meeting else meeting })
         at += 1
       }
+    }
+
+    if step is :bring(item) {
+      expect versions[at].meeting.floor.hands == brought(meeting, item.name)
     }
 
     now += 1s * pause
