@@ -69,6 +69,25 @@ pub spec fn keeps_hands(before: Floor, after: Floor) -> Bool {
   }
 }
 
+// Each hand on this topic goes to the current one, if this is an earlier topic and its person has
+// none of that kind there. Nothing else about any hand changes.
+pub spec fn brings(before: Meeting, after: Floor, topic: Text) -> Bool {
+  here = before.floor.topic
+  is_earlier = before.plan.topics_before(here).has(topic)
+  after.hands.size == before.floor.hands.size and every i, hand in before.floor.hands {
+    comes =
+      is_earlier and hand.topic == topic and not before.floor.has_hand(hand.person, hand.kind, here)
+    after.hands[i] == if comes { Hand { ..hand, topic: here } } else { hand }
+  }
+}
+
+// Every hand has what it had left of its five seconds, and one that was marked still has none.
+pub spec fn keeps_marking_time(before: Meeting, after: Meeting) -> Bool {
+  after.floor.hands.size == before.floor.hands.size and every i, hand in before.floor.hands {
+    after.tapped_at(after.floor.hands[i]) == before.tapped_at(hand)
+  }
+}
+
 // A name ends that person's turn, or else calls their first hand in the queue, or else raises a
 // point and starts its five seconds.
 pub spec fn taps_name(before: Meeting, after: Meeting, person: Text, now: Moment) -> Bool {

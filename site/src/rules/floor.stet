@@ -181,6 +181,8 @@ pub fn Floor.renew(edit self, number: Int) {
 
 // Whether this hand could join the current topic without giving its person two of one kind there.
 pub fn Floor.has_room_for(self, hand: Hand) -> Bool {
+  claim result == not @has_hand(hand.person, hand.kind, @topic)
+
   @find_hand(hand.person, hand.kind, @topic) is none
 }
 

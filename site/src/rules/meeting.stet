@@ -152,6 +152,10 @@ pub fn Meeting.left_behind(self) -> List<Hand> {
 
 // Whether this is an earlier topic, with a hand that the current one has room for.
 pub fn Meeting.can_bring(self, topic: Text) -> Bool {
+  claim result == any hand in @left_behind() {
+    hand.topic == topic and not @floor.has_hand(hand.person, hand.kind, @floor.topic)
+  }
+
   @plan.topics_before(@floor.topic).has(topic)
     and @floor.hands.any(hand => hand.topic == topic and @floor.has_room_for(hand))
 }
@@ -289,6 +293,17 @@ pub fn Meeting.apply(edit self, tap: Tap, now: Moment) {
     effects.keeps_hands(before.floor, @floor)
   }
 
+  claim if is_open and tap is :bring(topic) { effects.brings(before, @floor, topic) }
+
+  // Bringing costs nobody their place or their turn, and no topic any of its time.
+  claim if tap is :bring(_) {
+    @floor.hands.map(it => (it.person, it.number, it.raised_at))
+        == before.floor.hands.map(it => (it.person, it.number, it.raised_at))
+      and @floor.speaker == before.floor.speaker
+      and @floor.topic == before.floor.topic
+      and (@plan, @clock, @visits) == (before.plan, before.clock, before.visits)
+  }
+
   claim if is_open { effects.steers(before, self, tap) }
   claim if before.is_over {
     identical(self, Meeting { ..before, is_over: tap != :reopen })
@@ -297,8 +312,11 @@ pub fn Meeting.apply(edit self, tap: Tap, now: Moment) {
   // Whatever is tapped in between, a name keeps its five seconds until it raises another hand.
   claim every hand: Hand {
     raises_another = tap == :name(hand.person) and @floor.hands.size > before.floor.hands.size
-    if not raises_another { @tapped_at(hand) == before.tapped_at(hand) }
+    if not raises_another and tap is not :bring(_) { @tapped_at(hand) == before.tapped_at(hand) }
   }
+
+  // When hands are brought, the five seconds go with them.
+  claim if tap is :bring(_) { effects.keeps_marking_time(before, self) }
 
   // No tap adds time to the clock, or takes any off.
   claim @clock.reading(now) == before.clock.reading(now)
@@ -383,13 +401,36 @@ fn Meeting.move_to(edit self, topic: Text, now: Moment) {
 }
 
 fn Meeting.bring(edit self, topic: Text) {
-  if not @can_bring(topic) { return }
+  claim effects.keeps_marking_time(old self, self)
 
-  // An unmarked hand keeps its five seconds. One that was parked mustn't pass for unmarked if this
-  // puts it back on the topic where it rose.
-  @tapped.retain((_, it) => @floor.hands.has(it.hand))
-  for _, edit it in @tapped { it.hand = @floor.once_brought(it.hand, topic) }
+  if not @can_bring(topic) { return }
+  @tapped = tapped_once_brought(@tapped, @floor, topic)
   @floor.bring(topic)
+}
+
+// An unmarked hand keeps its five seconds. The rest are forgotten, or one that was parked would
+// pass for unmarked if it were brought back to the topic where it rose.
+fn tapped_once_brought(
+  tapped: Map<Text, Unmarked>,
+  floor: Floor,
+  topic: Text,
+) -> Map<Text, Unmarked> {
+  claim every name: Text {
+    result.get(name) == match tapped.get(name) {
+      some(it) if floor.hands.has(it.hand) =>
+        some(Unmarked { ..it, hand: floor.once_brought(it.hand, topic) })
+      else => none
+    }
+  }
+
+  var kept = Map<Text, Unmarked>()
+  for name, it in tapped {
+    if floor.hands.has(it.hand) {
+      kept[name] = Unmarked { ..it, hand: floor.once_brought(it.hand, topic) }
+    }
+  }
+
+  kept
 }
 
 fn Meeting.close(edit self, now: Moment) {
