@@ -237,3 +237,19 @@ Timed: the form warns of a total that's just right | views/agenda_field.stet | g
 Timed: open settings don't show another tab's minutes | views/agenda_field.stet | giving_minutes.tests
 - @minutes = given
 + @minutes = @minutes else given
+
+Bring: every button brings the first topic's hands | views/queue_list.stet | bringing.tests
+- :bring(topic)
++ :bring(meeting.plan.topics[0])
+
+Bring: the button is on with nothing to bring | views/queue_list.stet | bringing.tests
+- disabled={not meeting.can_bring(topic)}
++ disabled={false}
+
+Settings: Save scrolls out of view | ../style.css | laptop.tests
+- position: sticky; bottom: 0;
++ bottom: 0;
+
+Settings: the buttons cover the field that has the focus | ../style.css | laptop.tests
+- scroll-padding-bottom: 8rem
++ scroll-padding-bottom: 0

@@ -169,3 +169,23 @@ Timed: a question goes by its topic's end | rules/forecast.stet | prove
 Timed: a turn that's cut short overlaps the next topic's | rules/forecast.stet | rules/timed_meetings.tests
 - length: period.end - slot.start
 + length: slot.length
+
+Bring: a hand loses its wait | rules/floor.stet | prove
+- { Hand { ..hand, topic: @topic } }
++ { Hand { ..hand, topic: @topic, raised_at: 0 } }
+
+Bring: a cut-off reply is renewed | rules/floor.stet | prove
+- { Hand { ..hand, topic: @topic } }
++ { Hand { ..hand, topic: @topic, points_before: points_made(@turns()) } }
+
+Bring: someone gets two hands of one kind | rules/floor.stet | prove
+- topic and @has_room_for(hand) {
++ topic {
+
+Bring: parked hands can be brought | rules/meeting.stet | prove
+- @plan.topics_before(@floor.topic).has(topic)
++ @plan.topics.has(topic)
+
+Bring: a parked hand that comes back is unmarked | rules/meeting.stet | prove
+-     if floor.hands.has(it.hand) {
++     if floor.hands.any(hand => hand.number == it.hand.number) {
