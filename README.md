@@ -191,6 +191,11 @@ taps' in [effects.stet](site/src/rules/effects.stet), apart from the code that k
   Procedure and the bookmark lower, mark or raise a hand as rule 6 says, five seconds included.
 - Reply renews a cut-off reply, and never lowers it. That hand stays as early as it was and answers
   the latest point, and no other hand changes.
+- Bring here moves each hand on that earlier topic to the current one, unless its person has one of
+  that kind there. Nothing else about any hand changes: it's exactly as early, answers the same
+  point, and has the same five seconds. Parked hands and those on other topics stay where they are.
+- Bringing hands starts and stops nobody, and changes neither the current topic nor any topic's
+  time.
 - A new hand is later than all that are up, and answers the latest point, even one that's going on.
   It stays up, as early as it was, until it gets its turn or the chair lowers that very hand.
 - A hand that's called is recorded once, for its own person, and from that tap to the one that ends
@@ -242,7 +247,8 @@ they did before, until the next move.
   rules give. [wiring.tests](site/src/wiring.tests) compares the two through two long meetings.
 - That no two turns overlap on the timeline, and that each second keeps its topic through a reload.
   [timed_meetings.tests](site/src/rules/timed_meetings.tests) checks these, the time left and the
-  forecast against a slow model, through moves, pauses, Settings, Undo and reloads.
+  forecast against a slow model, through moves, pauses, Bring here, Settings, Undo and reloads.
+- Which headings have Bring here, and the words beside a hand that it won't bring.
 - Which hands the words beside the heading are about, and where "Time runs out" is drawn.
 - The form's warning, and that minutes follow a topic that's reordered and go with one that's
   removed.
