@@ -153,8 +153,8 @@ taps' in [effects.stet](site/src/rules/effects.stet), apart from the code that k
 - Questions that have been asked change no hand's standing: whether it's a new voice, a direct reply
   or a held one. The standing that's given for each place is the true one.
 - No new point has more direct replies ahead of it than the chair's limit. Once the latest point has
-  had that many, further replies to it are held. While it's held, a reply goes before no hand that
-  isn't.
+  had that many on this topic, further replies to it are held. While it's held, a reply goes before
+  no hand that isn't.
 - Once two people have made the limit of direct replies with nobody else's point or reply between,
   no reply of theirs goes before a third person's hand of any kind on that topic.
 - Until one of those limits is reached, a reply to the latest point waits only for questions and
