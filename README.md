@@ -150,19 +150,20 @@ taps' in [effects.stet](site/src/rules/effects.stet), apart from the code that k
 - Among new points and cut-off replies, someone who has made no point or reply goes before someone
   who has. Ties go to the earlier hand, unless it's a reply from a pair who are at their limit and
   a third person is waiting.
-- Questions that have been asked change no hand's standing: whether it's a new voice, a direct reply
-  or a held one. The standing that's given for each place is the true one.
-- No new point has more direct replies ahead of it than the chair's limit. Once the latest point has
-  had that many on this topic, further replies to it are held. While it's held, a reply goes before
-  no hand that isn't.
+- The reason beside a hand, such as "new voice" or "held", is the one that will be true when its
+  turn comes. So a reply that's behind a point is called "cut off" before that point has begun.
+- Asking a procedural question never changes whether a hand is a new voice, direct or held.
+- No new point has more direct replies ahead of it than the chair's limit.
+- Once a topic has had that many direct replies in a row, further ones are held there, behind every
+  hand that isn't. Only a point on that topic restarts the count.
 - Once two people have made the limit of direct replies with nobody else's point or reply between,
   no reply of theirs goes before a third person's hand of any kind on that topic.
 - Until one of those limits is reached, a reply to the latest point waits only for questions and
   for earlier replies to it.
 - Hands parked for later topics follow, in the agenda's order, and each topic's keep these rules.
 - Hands on earlier topics have no place here or in the forecast. They're the ones left behind, in
-  the agenda's order and then the order raised. So long as no topic is on the agenda twice, every
-  hand that's up is queued, parked or left behind, exactly once.
+  the agenda's order and then the order raised.
+- Every hand that's up is queued, parked or left behind, exactly once.
 
 **Next:**
 
@@ -170,18 +171,17 @@ taps' in [effects.stet](site/src/rules/effects.stet), apart from the code that k
   topic or a later one.
 - It offers no point or reply on a topic whose time is up, unless it's the last, and never passes
   over a procedural question.
-- It offers the next topic just when rule 7 or 13 says, and otherwise the first hand. It has nothing
-  to offer just when no hand is up on this topic or a later one, and rule 13 doesn't apply.
+- It offers the next topic just when rule 7 or 13 says. Otherwise it offers the first hand, even a
+  held reply, or nothing if the queue is empty.
 
 **The topics' time:**
 
-- A topic has the minutes that it was given, or else rule 10's share. Two meetings that differ only
-  in their topics' minutes list the same hands in the same order.
+- A topic has the minutes that it was given, or else rule 10's share. Minutes never change the order
+  of hands.
 - No tap gives a second that has passed to another topic. After a move, by a tab, Next or Settings,
   the seconds to come go to the new topic. A topic's time used is the count of its seconds.
 - The report lists the agenda's topics in order, and then each removed one that used time, without
-  minutes. So long as no topic is on the agenda twice, every second on the clock is in exactly one
-  line, and the lines add up to the clock.
+  minutes. Every second on the clock is in exactly one line, so the lines add up to the clock.
 - The time left is as rule 12 says. It's never more than the meeting has, and others' overruns cost
   a topic its own minutes only where the meeting ends first.
 
@@ -189,8 +189,9 @@ taps' in [effects.stet](site/src/rules/effects.stet), apart from the code that k
 
 - A tap on a name raises a point, calls that person's first hand or ends their turn. Reply,
   Procedure and the bookmark lower, mark or raise a hand as rule 6 says, five seconds included.
-- Reply renews a cut-off reply, and never lowers it. That hand stays as early as it was and answers
-  the latest point, and no other hand changes.
+- Once a point has begun since a reply rose, Reply renews it: it stays as early as it was, it
+  answers the latest point, and no other hand changes. Until then Reply lowers it, even if its row
+  already says "cut off".
 - Bring here moves each hand on that earlier topic to the current one, unless its person has one of
   that kind there. Nothing else about any hand changes: it's exactly as early, answers the same
   point, and has the same five seconds. Parked hands and those on other topics stay where they are.
@@ -201,11 +202,12 @@ taps' in [effects.stet](site/src/rules/effects.stet), apart from the code that k
 - A hand that's called is recorded once, for its own person, and from that tap to the one that ends
   the turn. No later tap changes a finished speech.
 - The clock counts just the time that it runs, and no tap adds to it or takes any off.
-- Nobody has two hands of one kind up on a topic. New settings are refused just when they leave out
-  a person or a topic that has a hand or a turn. If they leave out the current topic, the meeting
-  goes to the first that followed it and is still listed, or else to the last.
-- A meeting whose settings are as they began gives the next form just what its own form had, so
-  long as a form with no topics has no minutes for any.
+- Nobody has two hands of one kind up on a topic.
+- Settings that the form accepts are applied, unless they leave out a person or a topic that has a
+  hand or a turn. If they leave out the current topic, the meeting goes to the first that followed
+  it and is still listed, or else to the last.
+- The next meeting's form has this one's people, topics and settings. That it leaves out an "Open
+  discussion" which nobody typed is proved only for a meeting whose settings weren't changed.
 
 **Undo:**
 
@@ -223,17 +225,23 @@ taps' in [effects.stet](site/src/rules/effects.stet), apart from the code that k
 - A hand is said to fit just when it would end by the meeting's end or, for a point or a reply in a
   timed meeting, by its topic's, which is never later. In an untimed one, it's never said to fit
   when one ahead doesn't.
-- The suggested length for points is the longest multiple of five seconds at which the hands that
-  it's given all fit. There's none just when none is a point, or 20 seconds would be too long.
+- The suggested length, as in "All would, at 1:00 a point", is the longest multiple of five seconds
+  that lets those hands fit. There's always one if they include a point and 20 seconds would do.
 - Everyone has a line in the report. Their time is the sum of their speeches, and they're "never
   reached" just when they have a hand up, on any topic, and have made no point or reply.
 
-**Where the proofs stop.** They cover site/src/rules/, and calls that return. The claims on taps,
-the count of replies ahead of a point and the listing of every hand and second are for a meeting
-whose records agree with each other (`Meeting.is_consistent`). It's proved that a new meeting's do
-and that every tap keeps them so, but a saved one is taken on trust. All times go by the device's
-clock. If that's put back to before a move, the seconds that it reads again count to the topics that
-they did before, until the next move.
+**Where the proofs stop:**
+
+- They're about the rules' answers, and not what the page draws or saves. Nor do they show that an
+  answer always comes, without a crash or a hang.
+- Undo and Redo aren't taps here. They can change a finished speech, the clock and a topic's time.
+- Some suppose that the meeting's records agree with each other (`Meeting.is_consistent`). That's
+  proved of a new meeting and after every tap, but a saved one is taken on trust.
+- Listing each hand and each second once supposes that no topic is on the agenda twice, which is
+  only tested.
+- All times go by the device's clock. Putting it back takes time off the meeting, its topics and
+  the speaker. The seconds that it then repeats count to the topics that they did before, until the
+  meeting next moves.
 
 ## What's checked as it runs
 
@@ -250,6 +258,8 @@ they did before, until the next move.
   forecast against a slow model, through moves, pauses, Bring here, Settings, Undo and reloads.
 - Which headings have Bring here, and the words beside a hand that it won't bring.
 - Which hands the words beside the heading are about, and where "Time runs out" is drawn.
+- The figures that are worked out for display: "in 2 min", the time to spare, and the report's
+  shares and waits.
 - The form's warning, and that minutes follow a topic that's reordered and go with one that's
   removed.
 - That a question leaves the whole order of points and replies as it was, on every topic.
