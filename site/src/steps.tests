@@ -63,11 +63,17 @@ pub fn current_topic(tab: BrowserTab) -> Text {
   tab.texts(css("[role=tab][aria-selected=true] span:not(.badge)")).join(" ")
 }
 
+// Each of these raises a reply, and Next starts it.
+pub fn reply(tab: BrowserTab, names: Str) {
+  for name in names.words() {
+    for button in ["Reply", "Next"] { tab.click("{button}: {name}") }
+  }
+}
+
 // With Di on the floor, she and Ana use up their two replies, and Ana asks for a third.
 pub fn argue(tab: BrowserTab) {
-  for button in ["Reply: Ana", "Next: Ana", "Reply: Di", "Next: Di", "Reply: Ana"] {
-    tab.click(button)
-  }
+  reply(tab, "Ana Di")
+  tab.click("Reply: Ana")
 }
 
 pub fn find_and_run(tab: BrowserTab, typed: Str) {
