@@ -62,7 +62,7 @@ pub fn replies_in_duel(debate: [Turn], person: Str) -> Int {
 
 // Whether one of these hands is from outside any pair who have had all their replies on the topic.
 pub fn is_third_person_among(hands: [Hand], topic: Str, turns: [Turn], limit: ReplyLimit) -> Bool {
-  claim result == has_third_person(hands, topic, turns, limit)
+  claim result == has_third_person(hands, turns, limit)
 
   debate = debate_on(turns, topic)
   hands.any(hand => replies_in_duel(debate, hand.person) < limit)

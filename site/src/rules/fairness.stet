@@ -1,5 +1,6 @@
 // The brief's rules, as someone who's waiting would put them. Each says when `first` may be called
 // after `turns` while `other` is left waiting. They're only for proofs, and order.stet claims them.
+// None of them looks at a topic, so no change of topic and no hand that's brought gets round one.
 import ./hands { Hand, Kind, Turn }
 import ./order { Standing }
 import ./queue { Place }
@@ -46,9 +47,9 @@ pub spec fn is_duel(turns: [Turn], a: Str, b: Str) -> Bool {
     and (any turn in turns { turn.hand.person == b })
 }
 
-// Whether this is one of two people who have had all their replies on the topic.
-spec fn is_in_spent_pair(person: Str, topic: Str, turns: [Turn], limit: Int) -> Bool {
-  debate = turns.filter(turn => turn.hand.topic == topic and turn.kind != :procedure)
+// Whether this is one of two people who have had all their replies.
+spec fn is_in_spent_pair(person: Str, turns: [Turn], limit: Int) -> Bool {
+  debate = turns.filter(turn => turn.kind != :procedure)
   any start in 0..debate.size {
     any rival: Text {
       is_duel(debate[start..], person, rival)
@@ -59,18 +60,18 @@ spec fn is_in_spent_pair(person: Str, topic: Str, turns: [Turn], limit: Int) -> 
 
 // Whether this is a reply from one of them.
 pub spec fn is_pair_at_limit(hand: Hand, turns: [Turn], limit: Int) -> Bool {
-  hand.kind == :reply and is_in_spent_pair(hand.person, hand.topic, turns, limit)
+  hand.kind == :reply and is_in_spent_pair(hand.person, turns, limit)
 }
 
-pub spec fn has_third_person(waiting: [Hand], topic: Str, turns: [Turn], limit: Int) -> Bool {
-  any hand in waiting { not is_in_spent_pair(hand.person, topic, turns, limit) }
+pub spec fn has_third_person(waiting: [Hand], turns: [Turn], limit: Int) -> Bool {
+  any hand in waiting { not is_in_spent_pair(hand.person, turns, limit) }
 }
 
 // Whether this is a direct reply past a pair's limit, while a third person has one of these hands.
 pub spec fn overlooks_someone(hand: Hand, waiting: [Hand], turns: [Turn], limit: Int) -> Bool {
   is_pair_at_limit(hand, turns, limit)
     and not is_cut_off(hand, turns)
-    and has_third_person(waiting, hand.topic, turns, limit)
+    and has_third_person(waiting, turns, limit)
 }
 
 // Someone who has spoken makes a point ahead of an earlier point or cut-off reply only while a
@@ -79,7 +80,7 @@ pub spec fn holds_only_for_others(turns: [Turn], first: Hand, waiting: [Hand], l
   every other in waiting {
     are_points = kind_taken(first, turns) == :point and kind_taken(other, turns) == :point
     if are_points and other.number < first.number and not is_new_voice(first.person, turns) {
-      has_third_person(waiting, other.topic, turns, limit)
+      has_third_person(waiting, turns, limit)
     }
   }
 }
@@ -121,7 +122,7 @@ pub spec fn ends_chains(debate: [Turn], first: Hand, other: Hand, limit: Int) ->
 // Nobody is cut off early. While neither limit has been reached, a reply to the latest point waits
 // only for procedural questions, and for earlier replies to that point.
 pub spec fn allows_replies(turns: [Turn], first: Hand, other: Hand, limit: Int) -> Bool {
-  debate = turns.filter(turn => turn.hand.topic == other.topic and turn.kind != :procedure)
+  debate = turns.filter(turn => turn.kind != :procedure)
   points = turns.count(turn => turn.kind == :point)
   chain_has_room = not (0 <= limit <= debate.size)
     or any i in debate.size - limit..debate.size { debate[i].kind != :reply }
@@ -155,14 +156,14 @@ pub spec fn holds_replies_back(turns: [Turn], first: Hand, other: Hand, limit: I
 }
 
 pub spec fn is_fair(turns: [Turn], first: Hand, other: Hand, limit: Int) -> Bool {
-  debate = turns.filter(turn => turn.hand.topic == first.topic and turn.kind != :procedure)
+  debate = turns.filter(turn => turn.kind != :procedure)
   answers_latest_point = first.points_before >= turns.count(turn => turn.kind == :point)
 
   puts_new_voices_first(turns, first, other, limit)
     and puts_procedure_first(first, other)
     and allows_replies(turns, first, other, limit)
     and holds_replies_back(turns, first, other, limit)
-    and (if first.topic == other.topic { ends_duels(debate, first, other, limit) })
+    and ends_duels(debate, first, other, limit)
     and (if answers_latest_point { ends_chains(debate, first, other, limit) })
 }
 
@@ -175,9 +176,9 @@ pub spec fn is_true_of(
   limit: Int,
 ) -> Bool {
   kind = kind_taken(hand, turns)
-  debate = turns.filter(turn => turn.hand.topic == hand.topic and turn.kind != :procedure)
+  debate = turns.filter(turn => turn.kind != :procedure)
   is_pair_held = is_pair_at_limit(hand, turns, limit)
-    and (kind == :reply or has_third_person(waiting, hand.topic, turns, limit))
+    and (kind == :reply or has_third_person(waiting, turns, limit))
   is_chain_full = 0 <= limit <= debate.size
     and every i in debate.size - limit..debate.size { debate[i].kind == :reply }
 
@@ -219,37 +220,39 @@ pub spec fn is_queue_for(places: [Place], hands: [Hand], past: [Turn], limit: In
     and holds_none_needlessly
 }
 
-// What the rules are for: wherever a new point is in a queue, no more direct replies than the limit
-// are ahead of it.
+// What the rules are for: a direct reply is ahead of a new point only within the limit, counting
+// those that the latest point has had already. No point has been made in `past[since..]`.
 pub proof fn replies_ahead_are_few(
   places: [Place],
   hands: [Hand],
   past: [Turn],
+  since: Size,
   limit: Size,
   at: Size,
   ahead: Size,
 ) {
   require is_queue_for(places, hands, past, limit)
+  require since <= past.size and every turn in past[since..] { turn.kind != :point }
   require ahead <= at < places.size and places[at].turn.hand.kind == :point
   require every place in places {
-    place.turn.hand.topic == places[at].turn.hand.topic
-      and place.turn.hand.points_before <= past.count(turn => turn.kind == :point)
+    place.turn.hand.points_before <= past.count(turn => turn.kind == :point)
   }
 
-  claim places[..ahead].count(place => place.turn.kind == :reply) <= limit
+  spec to_come = places[..ahead].count(place => place.turn.kind == :reply)
+  claim to_come == 0 or past[since..].count(turn => turn.kind == :reply) + to_come <= limit
 
   if ahead == 0 { return }
-  replies_ahead_are_few(places, hands, past, limit, at, ahead - 1)
+  replies_ahead_are_few(places, hands, past, since, limit, at, ahead - 1)
   turns = places.map(place => place.turn)
   front = turns[..ahead - 1]
   latest = turns[ahead - 1]
   if latest.kind == :reply {
     // A point would have cut this reply off, so the replies in front of it are all one chain.
-    prove every turn in front { turn.kind != :point and turn.hand.topic == latest.hand.topic }
+    prove every turn in front { turn.kind != :point }
 
     // The queue was fair to the point that it went before.
     prove is_fair(past + front, latest.hand, turns[at].hand, limit)
-    chain = front.filter(turn => turn.hand.topic == latest.hand.topic and turn.kind != :procedure)
+    chain = (past[since..] + front).filter(turn => turn.kind != :procedure)
     prove every turn in chain { turn.kind == :reply }
 
     // It went before a new point, so that chain still had room.

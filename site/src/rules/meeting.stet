@@ -117,6 +117,30 @@ pub fn Meeting.queue(self) -> List<Place> {
       result,
       @floor.hands_on(@floor.topic),
       @floor.record(),
+      @floor.record().size,
+      @plan.reply_limit,
+      at,
+      at,
+    )
+  }
+
+  // The replies that a point has had already count towards that, on whichever topics they were
+  // made.
+  claim every at in 0..result.size {
+    every since in 0..=@floor.record().size {
+      had = @floor.record()[since..]
+      to_come = result[..at].count(place => place.turn.kind == :reply)
+      is_one_chain = every turn in had { turn.kind != :point }
+      if @is_consistent() and result[at].turn.hand.kind == :point and is_one_chain {
+        to_come == 0 or had.count(turn => turn.kind == :reply) + to_come <= @plan.reply_limit
+      }
+    }
+  } by {
+    replies_ahead_are_few(
+      result,
+      @floor.hands_on(@floor.topic),
+      @floor.record(),
+      since,
       @plan.reply_limit,
       at,
       at,
@@ -244,8 +268,8 @@ pub fn Meeting.next_tap(self, is_time_up: Bool) -> Tap? {
     none => if waiting.is_empty() { none } else { some(Tap.move_to(later[0])) }
     some(first) => {
       parked = @floor.hands.filter(hand => later.has(hand.topic))
-      gives_way = first.standing == :duel_cut
-        and has_third_person(parked, @floor.topic, @floor.record(), @plan.reply_limit)
+      gives_way =
+        first.standing == :duel_cut and has_third_person(parked, @floor.record(), @plan.reply_limit)
       some(if gives_way { Tap.move_to(later[0]) } else { Tap.call(first.turn.hand) })
     }
   }

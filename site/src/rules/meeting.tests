@@ -1,4 +1,4 @@
-import ./random_taps { Move, Person, small_plan, tap_for }
+import ./random_taps { Move, Person, SmallLimit, Topic, small_plan, tap_for }
 
 const start = Moment.epoch()
 const example = Plan { people: ["Ana", "Bo", "Cy"], topics: ["Rent", "Roof"] }
@@ -206,6 +206,34 @@ test "two people who always answer back get just the limit of replies while a th
 
   expect meeting.floor.is_speaking("Cy")
   expect meeting.floor.turns().count(turn => turn.hand.kind == :reply) == limit
+}
+
+// Before each reply, the meeting goes through some topics, and may bring the hands left on Rent.
+test "wherever the meeting goes, a point and a pair get just the limit of replies while Cy waits" (
+  limit: SmallLimit,
+  is_pair: Bool,
+  detours: [List<(Topic, Bool)>; 4],
+) {
+  var meeting = Meeting(Plan { ..small_plan, reply_limit: limit })
+  for name in ["cy", "cy", "ana", "ana"] { meeting.apply(:name(name), start) }
+  for topic in Topic.all { meeting.apply(:toggle("cy", :point, topic.name), start) }
+
+  repliers: List<Text> = if is_pair { ["bo", "ana"] } else { ["bo", "di", "ana"] }
+  for round in 0..=limit {
+    person = repliers[round % repliers.size]
+    meeting.apply(:toggle(person, :reply, meeting.floor.topic), start)
+    for (topic, brings) in detours[round] {
+      meeting.apply(:move_to(topic.name), start)
+      if brings { meeting.apply(:bring("rent"), start) }
+    }
+
+    if meeting.floor.find_hand(person, :reply, meeting.floor.topic) is none {
+      meeting.apply(:toggle(person, :reply, meeting.floor.topic), start)
+    }
+
+    meeting.apply(meeting.next_tap(false) else panic("hands are up"), start)
+    expect meeting.floor.is_speaking(if round < limit { person } else { "cy" })
+  }
 }
 
 test "calling the next hand again and again follows the queue that was shown" (moves: List<Move>) {
