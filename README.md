@@ -50,10 +50,11 @@ screen says so.
    asking a procedural question never changes the order of anyone's points and replies.
 3. **A point gets only so many replies,** two unless you change it. Further ones are held, and once
    another point is made, they wait among the new points. One that's taken as a point is a point in
-   every count: it doesn't add to a pair's replies, and doesn't restart their count.
-4. **Two people can't exceed the reply limit while others wait.** A new point from one of the two
-   doesn't restart their count, and nor does anyone's procedural question. Each topic has its own
-   count.
+   every count. Only a point restarts this count, on whichever topic it's made, and "Replies: 2 of
+   2" shows it on every tab.
+4. **Two people can't exceed the reply limit while others wait.** Only a third person's point or
+   reply restarts their count, on whichever topic it's made. A point of their own, a procedural
+   question, a change of topic and Bring here don't.
 5. **Undoing a tap restores the exact previous queue.** The clock is as if the tap never happened.
 6. **Each name has its own five seconds,** from the tap on it that raised its hand, whatever is
    tapped in between. Before they're up, Reply, Procedure or the bookmark marks that hand, if it's
@@ -62,7 +63,8 @@ screen says so.
 7. **A hand on a later topic is waiting too.** Next reads "Next topic" when the first hand is held
    as "same two people" and a third person has a hand on a later topic, or when the queue is empty
    and anyone has. It moves to the next topic on the agenda, even one with no hands, and starts and
-   stops nobody. The held reply can still be started by name.
+   stops nobody. The held reply can still be started by name. This rule is only for a pair, and
+   hands that are left behind don't count for it.
 8. **Reply renews a reply that's been cut off** by a point. The hand stays as early as it was, but
    answers the latest point, and is direct or held by the usual limits. Pressing again lowers it,
    and another point cuts it off afresh.
@@ -117,8 +119,6 @@ Where the brief is silent, these were decided:
   has two, and only the chair lowers a hand. It stays left behind, its row says why, and the others
   come. To give them the older place, lower the hand that's here and press Bring here again.
 - Bringing a hand doesn't mark it or unmark it, so it keeps what's left of its five seconds.
-- A reply that's brought goes by this topic's counts, like one that's raised here. So one that was
-  held on its old topic can be direct on this one.
 - If the current topic is removed, the meeting goes to the first that followed it and is still
   listed, or else to the last on the new agenda.
 - A meeting with no topics is on "Open discussion", which the next meeting's form doesn't list
@@ -153,11 +153,12 @@ taps' in [effects.stet](site/src/rules/effects.stet), apart from the code that k
 - The reason beside a hand, such as "new voice" or "held", is the one that will be true when its
   turn comes. So a reply that's behind a point is called "cut off" before that point has begun.
 - Asking a procedural question never changes whether a hand is a new voice, direct or held.
-- No new point has more direct replies ahead of it than the chair's limit.
-- Once a topic has had that many direct replies in a row, further ones are held there, behind every
-  hand that isn't. Only a point on that topic restarts the count.
+- No new point has more direct replies ahead of it than the chair's limit. Once the latest point has
+  had that many, further replies to it are held, behind every hand that isn't. So none goes before
+  a new point, until another point has begun and it's taken as a point itself.
 - Once two people have made the limit of direct replies with nobody else's point or reply between,
-  no reply of theirs goes before a third person's hand of any kind on that topic.
+  no reply of theirs goes before a third person's hand of any kind in the queue.
+- Both of those counts take in the turns on every topic, wherever a hand rose or was brought from.
 - Until one of those limits is reached, a reply to the latest point waits only for questions and
   for earlier replies to it.
 - Hands parked for later topics follow, in the agenda's order, and each topic's keep these rules.

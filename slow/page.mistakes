@@ -30,9 +30,9 @@ Next offers a parked hand | state.stet | parking.tests
 - @meeting?.next_tap(@is_topic_time_up)
 + @places_ahead.first().map(it => Tap.call(it.turn.hand))
 
-The count of replies is the first topic's | views/speaker.stet | parking.tests
-- meeting.floor.turns(), meeting.floor.topic)
-+ meeting.floor.turns(), meeting.plan.topics[0])
+The count of replies is this topic's alone | views/speaker.stet | parking.tests
+- meeting.floor.turns()
++ meeting.floor.turns().filter(it => it.hand.topic == meeting.floor.topic)
 
 The speaker's card ignores the chair's limit | views/speaker.stet | chairing.tests
 - of {meeting.plan.reply_limit}

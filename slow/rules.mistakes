@@ -26,6 +26,10 @@ A pair's cut-off reply is never held | rules/order.stet | prove
 - other.person) < reply_limit)
 + other.person) < 0)
 
+Each topic has its own counts of replies | rules/order.stet | prove
+- debate_in(turns)
++ debate_in(turns.filter(turn => turn.hand.topic == hand.topic))
+
 A reason leaves out those in front | rules/queue.stet | prove
 - standing(turn.hand, hands[i..], all[..past.size + i], reply_limit)
 + standing(turn.hand, hands[i..], past, reply_limit)

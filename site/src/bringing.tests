@@ -99,14 +99,14 @@ test "a reply that's brought answers the same point" {
   expect places(tab) == ["Ana: New point · new voice", "Bo: Reply cut off · now a point"]
 }
 
-test "a reply that was held goes by this topic's counts, as one that's raised here does" {
+test "a reply that was held stays behind a point here, as one that's raised here does" {
   tab = timed_meeting()
   park(tab, "Cy", "Roof")
   argue(tab)
   expect places(tab) == ["Ana: Reply held · same two people"]
   tab.click("Next topic: Roof")
   tab.click(each("Bring here: Rent", "Reply: Ana"))
-  expect places(tab) == ["Ana: Direct reply", "Cy: New point · new voice"]
+  expect queued(tab) == "Cy Ana" and tab.is_visible("Next: Cy")
 }
 
 test "a hand is left on the topic that it was brought to, and has waited since it first rose" {

@@ -4,15 +4,13 @@ import ./fairness { has_third_person, is_duel }
 import ./hands { Hand, Turn }
 import ./order { ReplyLimit }
 
-// The points and replies on one topic. Procedural questions neither lengthen a chain nor end it.
-pub fn debate_on(turns: [Turn], topic: Str) -> List<Turn> {
-  turns.filter(turn => turn.hand.topic == topic and turn.kind != :procedure)
-}
+// The points and replies, on every topic. Procedural questions neither lengthen a chain nor end it.
+pub fn debate_in(turns: [Turn]) -> List<Turn> { turns.filter(turn => turn.kind != :procedure) }
 
-pub proof fn debate_ignores_questions(turns: [Turn], topic: Str) {
-  claim debate_on(turns.filter(turn => turn.kind != :procedure), topic) == debate_on(turns, topic)
+pub proof fn debate_ignores_questions(turns: [Turn]) {
+  claim debate_in(turns.filter(turn => turn.kind != :procedure)) == debate_in(turns)
 
-  if turns.size > 0 { debate_ignores_questions(turns[..turns.size - 1], topic) }
+  if turns.size > 0 { debate_ignores_questions(turns[..turns.size - 1]) }
 }
 
 // How many replies have followed the latest point, whoever made them.
@@ -60,10 +58,10 @@ pub fn replies_in_duel(debate: [Turn], person: Str) -> Int {
   debate[start..].count(turn => turn.kind == :reply)
 }
 
-// Whether one of these hands is from outside any pair who have had all their replies on the topic.
-pub fn is_third_person_among(hands: [Hand], topic: Str, turns: [Turn], limit: ReplyLimit) -> Bool {
+// Whether one of these hands is from outside any pair who have had all their replies.
+pub fn is_third_person_among(hands: [Hand], turns: [Turn], limit: ReplyLimit) -> Bool {
   claim result == has_third_person(hands, turns, limit)
 
-  debate = debate_on(turns, topic)
+  debate = debate_in(turns)
   hands.any(hand => replies_in_duel(debate, hand.person) < limit)
 }

@@ -282,7 +282,7 @@ pub fn Meeting.next_tap(self, is_time_up: Bool) -> Tap? {
   parked = @floor.hands.filter(hand => to_come.has(hand.topic))
   if places.first() is some(first) {
     gives_way = first.standing == :duel_cut
-      and is_third_person_among(parked, @floor.topic, @floor.turns(), @plan.reply_limit)
+      and is_third_person_among(parked, @floor.turns(), @plan.reply_limit)
     if not gives_way { return :call(first.turn.hand) }
   }
 

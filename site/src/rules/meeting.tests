@@ -227,7 +227,10 @@ test "wherever the meeting goes, a point and a pair get just the limit of replie
       if brings { meeting.apply(:bring("rent"), start) }
     }
 
-    if meeting.floor.find_hand(person, :reply, meeting.floor.topic) is none {
+    // A reply that has ended up on another topic is asked for again here.
+    hand = meeting.floor.hands.first_where(it => it.kind == :reply) else panic("a hand was lost")
+    if hand.topic != meeting.floor.topic {
+      meeting.apply(:lower(hand), start)
       meeting.apply(:toggle(person, :reply, meeting.floor.topic), start)
     }
 

@@ -1,5 +1,5 @@
 // Decides who speaks next, and who after that.
-import ./chains { chain_length, debate_ignores_questions, debate_on, replies_in_duel }
+import ./chains { chain_length, debate_ignores_questions, debate_in, replies_in_duel }
 import ./fairness { holds_in_any_order, holds_only_for_others, is_fair, is_true_of, kind_taken }
 import ./hands { Hand, Turn, has_spoken }
 
@@ -20,7 +20,7 @@ pub fn standing(hand: Hand, waiting: [Hand], turns: [Turn], reply_limit: ReplyLi
 
   if hand.kind == :procedure { return :procedure }
   if hand.kind == :reply {
-    debate = debate_on(turns, hand.topic)
+    debate = debate_in(turns)
     is_at_limit = replies_in_duel(debate, hand.person) >= reply_limit
     if not hand.is_late_reply(turns) {
       if is_at_limit { return :duel_cut }
@@ -48,7 +48,7 @@ pub proof fn questions_cost_nothing(
   claim standing(hand, waiting, turns, reply_limit)
     == standing(hand, waiting, without_questions, reply_limit)
 
-  debate_ignores_questions(turns, hand.topic)
+  debate_ignores_questions(turns)
 }
 
 // The position of the hand to call after these turns.

@@ -86,9 +86,9 @@ test "when only replies are left, a third person's goes before the pair's" {
 
 test "two people may go on if nobody else is waiting" { expect queue("A B< A<", "B<") == "B<" }
 
-test "replies on another topic don't count" {
+test "replies on another topic count too" {
   past = read_turns("A B< A<")
   reply = read_hand("B<", 1, past)
   expect standing(reply, [], past, 2) == :duel_cut
-  expect standing(Hand { ..reply, topic: "Roof" }, [], past, 2) == :reply
+  expect standing(Hand { ..reply, topic: "Roof" }, [], past, 2) == :duel_cut
 }

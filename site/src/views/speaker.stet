@@ -1,6 +1,6 @@
 // Who has the floor and for how long, with the button that hands it on.
 import icons { Icon }
-import ../rules/chains { chain_length, debate_on }
+import ../rules/chains { chain_length, debate_in }
 import ../rules/meeting { Meeting }
 import ../state
 import ../words { minutes_and_seconds }
@@ -33,7 +33,7 @@ pub view SpeakerCard(meeting: Meeting) {
 }
 
 pub view NowSpeaking(meeting: Meeting) {
-  live replies = chain_length(debate_on(meeting.floor.turns(), meeting.floor.topic))
+  live replies = chain_length(debate_in(meeting.floor.turns()))
   live speech = meeting.floor.speaker?.speech_until(state.elapsed)
   live length = @speech?.length else 0
   live allowance = meeting.plan.allowance(@speech?.turn.kind else :point)
