@@ -13,10 +13,11 @@ test "a pair's held reply is still held on the next topic, whether it's brought 
   tab.click("Next topic: Roof")
   for screen in [tab, room] { expect screen.texts(css(".chain")) == ["Replies: 2 of 2"] }
 
+  held: List<Text> = ["Bo: New point · new voice", "Ana: Reply held · will be a point"]
   tab.click("Bring here: Rent")
-  expect queued(tab) == "Bo Ana"
+  expect places(tab) == held
   for button in ["Undo", "Reply: Ana"] { tab.click(button) }
-  expect queued(tab) == "Bo Ana"
+  expect places(tab) == held
 
   for button in ["Next: Bo", "Reply: Ana"] { tab.click(button) }
   expect places(tab) == ["Ana: Direct reply"]

@@ -1,6 +1,6 @@
 // Reply, for someone whose reply has been cut off by a point.
-import test_tabs { BrowserTab, css, role, wait }
-import ./steps { argue, find_and_run, meeting_led_by, places, queued, tap_names }
+import test_tabs { BrowserTab, css, open_tab, role, wait }
+import ./steps { argue, find_and_run, meeting_led_by, move_to, places, queued, reply, tap_names }
 
 with test_tabs
 
@@ -28,6 +28,35 @@ test "Reply renews a cut-off reply in its old place, and pressing it again lower
   for _ in 0..2 { tab.click("Undo") }
   expect places(tab)
     == ["Ed: Direct reply", "Ana: Reply cut off · now a point", "Cy: New point · new voice"]
+}
+
+test "a held reply isn't called cut off until the point in front of it has begun" {
+  (tab, room) = (meeting_led_by("Di", topics: "Rent Roof Bins"), open_tab("/?view=room"))
+  reply(tab, "Ana Bo")
+  tab.click("Reply: Ed")
+  expect places(tab) == ["Ed: Reply held · limit reached"]
+  tap_names(tab, "Flo")
+  for screen in [tab, room] {
+    expect places(screen) == ["Flo: New point · new voice", "Ed: Reply held · will be a point"]
+  }
+
+  expect is_reply_on(tab, "Ed")
+  tab.click("Next: Flo")
+  for screen in [tab, room] { expect places(screen) == ["Ed: Reply cut off · now a point"] }
+  expect not is_reply_on(tab, "Ed")
+  tab.click("Reply: Ed")
+  expect places(tab) == ["Ed: Direct reply"]
+}
+
+test "nor is a reply that's waiting on a later topic" {
+  tab = meeting_led_by("Di")
+  move_to(tab, "Roof")
+  tab.click("Reply: Ed")
+  move_to(tab, "Rent")
+  tap_names(tab, "Flo")
+  expect tab.texts(css(".parked .reason")) == ["Reply held · will be a point"]
+  tab.click("Next: Flo")
+  expect tab.texts(css(".parked .reason")) == ["Reply cut off · now a point"]
 }
 
 test "another point cuts a renewed reply off afresh" {
