@@ -67,7 +67,7 @@ fn make(move: Move, tab: BrowserTab, meeting: Meeting) -> Bool {
 
 fn expect_shown(meeting: Meeting, now: Moment, chair: BrowserTab, room: BrowserTab) {
   queue = meeting.queue()
-  lines = queue.map(place => "{place.turn.hand.person}: {reason_for(place)}")
+  lines = queue.map(place => "{place.turn.hand.person}: {reason_for(place, meeting.floor)}")
   elapsed = meeting.clock.elapsed(now)
   slots = forecast(meeting, meeting.places_ahead(), elapsed)
   waits = slots.map(slot => wait_for(slot, elapsed))
@@ -160,7 +160,7 @@ test "through a long meeting, the chair and the room see the rules' queue and fo
     wait(2s)
     expect_shown(meeting, Clock.now(), chair, room)
     expect_nobody_hidden(meeting, chair)
-    for place in meeting.queue() { reasons.add(reason_for(place)) }
+    for place in meeting.queue() { reasons.add(reason_for(place, meeting.floor)) }
     if move == :call_next and tap is :move_to(_) { has_moved_on = true }
     if chair.has_text(css(".caption"), "renewed") { has_renewed = true }
     if chair.has_text(css(".caption"), "Brought") { has_brought = true }

@@ -1,4 +1,6 @@
 // How the page writes times and reasons.
+import ./rules/fairness { is_cut_off }
+import ./rules/floor { Floor }
 import ./rules/forecast { Slot }
 import ./rules/hands { Kind }
 import ./rules/queue { Place }
@@ -9,7 +11,21 @@ pub fn minutes_and_seconds(seconds: Int) -> Text { "{seconds / 60}:{(seconds % 6
 
 expect [0, 65, 3600].map(minutes_and_seconds) == ["0:00", "1:05", "60:00"]
 
-pub fn reason_for(place: Place) -> Text {
+// A place's standing is the one that it will have at its turn, and the floor is as it is now.
+pub fn reason_for(place: Place, floor: Floor) -> Text {
+  spec hand = place.turn.hand
+  spec is_among_points = place.standing is :new_voice | :heard_before
+
+  // The chair presses Reply to renew a hand that's called cut off, and that would lower any other.
+  claim if result.contains("cut off") { is_cut_off(hand, floor.record()) }
+
+  // A reply that waits among the points says whether a point has begun since it rose.
+  claim if is_among_points and hand.kind == :reply {
+    result.starts_with(
+      if is_cut_off(hand, floor.record()) { "Reply cut off" } else { "Reply held" }
+    )
+  }
+
   match place.standing {
     :procedure => "Procedural question"
     :reply => "Direct reply"

@@ -36,7 +36,7 @@ pub view QueueList(meeting: Meeting) {
           if i == first_misfit { <li class="cutoff eyebrow">"Time runs out"</li> }
           <Row
             turn={slot.place.turn}
-            reason={reason_for(slot.place)}
+            reason={reason_for(slot.place, meeting.floor)}
             slot={slot}
             position={if is_parked { none } else { i + 1 }}
           />

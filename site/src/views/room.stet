@@ -35,7 +35,9 @@ view Display(meeting: Meeting) {
         <li class="kind-{slot.place.turn.kind.name}">
           <b>{slot.place.turn.hand.person}</b>
           <span class="wait muted">{wait_for(slot, state.elapsed)}</span>
-          <small><KindIcon kind={slot.place.turn.kind}/>{reason_for(slot.place)}</small>
+          <small>
+            <KindIcon kind={slot.place.turn.kind}/>{reason_for(slot.place, meeting.floor)}
+          </small>
         </li>
       }
     </ol>
