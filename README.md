@@ -67,7 +67,8 @@ screen says so.
    hands that are left behind don't count for it.
 8. **Reply renews a reply that's been cut off** by a point. The hand stays as early as it was, but
    answers the latest point, and is direct or held by the usual limits. Pressing again lowers it,
-   and another point cuts it off afresh.
+   and another point cuts it off afresh. A row says "Reply cut off" only once that point has begun.
+   Until then, one that waits among the points is "Reply held · will be a point", and Reply lowers it.
 9. **Every hand that's up is listed once:** queued, parked or left behind. Those on earlier topics
    come last, however they got there, in the agenda's order and then the order raised. They can be
    lowered or brought (rule 14) but not started, have no waiting time, and change nobody's forecast.
@@ -151,7 +152,8 @@ taps' in [effects.stet](site/src/rules/effects.stet), apart from the code that k
   who has. Ties go to the earlier hand, unless it's a reply from a pair who are at their limit and
   a third person is waiting.
 - The reason beside a hand, such as "new voice" or "held", is the one that will be true when its
-  turn comes. So a reply that's behind a point is called "cut off" before that point has begun.
+  turn comes. But the words say "cut off" only if a point has already begun since that reply rose or
+  was renewed, and any other reply that waits among the points is called "held".
 - Asking a procedural question never changes whether a hand is a new voice, direct or held.
 - No new point has more direct replies ahead of it than the chair's limit. Once the latest point has
   had that many, further replies to it are held, behind every hand that isn't. So none goes before
@@ -191,8 +193,7 @@ taps' in [effects.stet](site/src/rules/effects.stet), apart from the code that k
 - A tap on a name raises a point, calls that person's first hand or ends their turn. Reply,
   Procedure and the bookmark lower, mark or raise a hand as rule 6 says, five seconds included.
 - Once a point has begun since a reply rose, Reply renews it: it stays as early as it was, it
-  answers the latest point, and no other hand changes. Until then Reply lowers it, even if its row
-  already says "cut off".
+  answers the latest point, and no other hand changes. Until then Reply lowers it.
 - Bring here moves each hand on that earlier topic to the current one, unless its person has one of
   that kind there. Nothing else about any hand changes: it's exactly as early, answers the same
   point, and has the same five seconds. Parked hands and those on other topics stay where they are.

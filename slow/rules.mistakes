@@ -30,6 +30,10 @@ Each topic has its own counts of replies | rules/order.stet | prove
 - debate_in(turns)
 + debate_in(turns.filter(turn => turn.hand.topic == hand.topic))
 
+A held reply is called cut off too soon | words.stet | prove
+- if floor.has_cut_off(place.turn.hand)
++ if place.turn.hand.kind != place.turn.kind
+
 A reason leaves out those in front | rules/queue.stet | prove
 - standing(turn.hand, hands[i..], all[..past.size + i], reply_limit)
 + standing(turn.hand, hands[i..], past, reply_limit)

@@ -36,7 +36,7 @@ test "two people who keep replying give way to a third" {
   expect tab.texts(css(".reason")) == ["Reply held · same two people"]
   tap_names(tab, "Cy")
   expect queued(tab) == "Cy Bo"
-  expect tab.texts(css(".reason")) == ["New point · another turn", "Reply cut off · now a point"]
+  expect tab.texts(css(".reason")) == ["New point · another turn", "Reply held · will be a point"]
 }
 
 test "with nobody else waiting, one of a pair can't keep the other out by making new points" {

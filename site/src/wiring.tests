@@ -168,7 +168,7 @@ test "through a long meeting, the chair and the room see the rules' queue and fo
   }
 
   // The seed was picked so that every reason comes up, and each of these.
-  expect reasons.size == 7
+  expect reasons.size == 8
   expect has_moved_on and has_renewed and has_left_behind and has_brought
 }
 

@@ -29,7 +29,9 @@ pub fn reason_for(place: Place, floor: Floor) -> Text {
   match place.standing {
     :procedure => "Procedural question"
     :reply => "Direct reply"
-    :new_voice | :heard_before if place.turn.hand.kind == :reply => "Reply cut off · now a point"
+    :new_voice | :heard_before if floor.has_cut_off(place.turn.hand) =>
+      "Reply cut off · now a point"
+    :new_voice | :heard_before if place.turn.hand.kind == :reply => "Reply held · will be a point"
     :new_voice => "New point · new voice"
     :heard_before => "New point · another turn"
     :chain_cut => "Reply held · limit reached"
