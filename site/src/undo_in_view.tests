@@ -31,8 +31,12 @@ fn is_inside(box: BoundingBox, frame: BoundingBox) -> Bool {
 fn expect_in_view(tab: BrowserTab, width: Int, height: Int) {
   window = BoundingBox { x: 0.0, y: 0.0, width: F64(width), height: F64(height) }
   expect not tab.overflows_horizontally(css(".caption"))
-  for target in [css(".caption"), "Undo", "Redo", "Settings", "End meeting"] {
-    expect is_inside(tab.bounding_box(target), window)
+
+  // The span's box is that of all the words, even any that the caption's own box cuts off.
+  words = tab.bounding_box(css(".caption span"))
+  expect is_inside(words, window) and is_inside(words, tab.bounding_box(css(".caption")))
+  for box in tab.bounding_boxes(css("header :is(h1, p, button, a)")) {
+    expect is_inside(box, window) and not box.overlaps(words)
   }
 }
 
@@ -62,4 +66,43 @@ test "on a narrow phone, Undo's words can be read, and every control can be reac
   }
 
   expect tab.is_visible("Reopen")
+}
+
+// There's one on each side of every width where the layout changes.
+const windows: List<(Int, Int)> = [
+  (320, 640), (568, 320), (639, 900), (640, 360), (895, 700), (896, 430), (1359, 700), (1360, 700),
+]
+
+test "in any window, the longest words are in view and leave the names where they were" {
+  set_time_limit(120s)
+
+  // W is the widest letter, and a name of 20 has to be shown whole.
+  letters = each(20, 300)
+  (name, topic) = ("W".repeat(letters), "{"W".repeat(letters - 1)}M")
+  tab = meeting_on_touch_screen(["Di", "Ed", "Flo", "Gus", "Hal", "Ivy", name], ["Rent", topic])
+  for (buttons, words) in [
+    (["Park: {name}", "Park for “{topic}”"], "{name} is parked for “{topic}”"),
+    (["Undo", "Procedure: {name}"], "{name} has a procedural question"),
+  ] {
+    for button in buttons { tab.click(button) }
+    shown = tab.texts(css(".caption"))[0]
+    if letters == 20 { expect shown == words }
+    expect shown.replace("W", "").replace("M", "").replace("…", "")
+      == words.replace("W", "").replace("M", "")
+
+    for (width, height) in windows {
+      tab.resize(width, height)
+      expect_in_view(tab, width, height)
+      if width >= 896 {
+        top = tab.bounding_box(css(".people")).y
+        tab.press("p")
+        expect tab.bounding_box(css(".people")).y == top
+        tab.press("ctrl+z")
+      } else {
+        tab.scroll_by(css("html"), 0, 5000)
+        last = tab.bounding_box("Park: {name}")
+        expect last.y >= 0.0 and last.y + last.height <= tab.bounding_box(css(".tools")).y
+      }
+    }
+  }
 }

@@ -23,7 +23,7 @@ pub view TopBar(meeting: Meeting, children: view()) {
       </button>
     </div>
     <div class="tools">
-      <small class="caption" role="status">{state.caption}</small>
+      <small class="caption" role="status"><span>{state.caption}</span></small>
       <button class="outlined" disabled={not state.can_undo} on.click={state.undo()}>
         <Icon name={icons.undo_2}/>"Undo"
       </button>
