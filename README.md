@@ -24,7 +24,8 @@ Paste in the names and open the floor, or press **Try a sample meeting**.
   gives each topic its minutes (rule 10).
 - **Bring here,** beside a heading such as "Left on Rent", brings those hands into this topic's
   queue (rule 14).
-- **Undo** takes back the tap that's named beside it.
+- **Undo** takes back the tap that's named beside or just above it. Those words are all in view in
+  any window from 320 pixels wide, but a name or a topic of more than 28 characters is shortened.
 - **The projector button** opens a display for the room, in another tab of the same browser.
 - **End meeting** shows each person's speaking time and who was never reached, to copy or download.
   The page and the copy also have each topic's time.

@@ -253,3 +253,11 @@ Settings: Save scrolls out of view | ../style.css | laptop.tests
 Settings: the buttons cover the field that has the focus | ../style.css | laptop.tests
 - scroll-padding-bottom: 8rem
 + scroll-padding-bottom: 0
+
+Undo's words are squeezed on a narrow phone | views/top_bar.css | undo_in_view.tests
+- .caption { flex-basis: 100% }
++ .caption { flex-basis: 0 }
+
+Undo's bar covers the last name | views/chair.css | undo_in_view.tests
+- 0.5rem 8.5rem
++ 0.5rem 4.5rem

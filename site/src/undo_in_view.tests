@@ -1,5 +1,5 @@
 // Undo and the words beside it can be read in any window from 320 pixels wide.
-import test_tabs { BoundingBox, BrowserTab, css, open_blank_tab }
+import test_tabs { BoundingBox, BrowserTab, css, open_blank_tab, wait }
 import ./steps { move_to, tap_names }
 
 with test_tabs
@@ -35,8 +35,10 @@ fn expect_in_view(tab: BrowserTab, width: Int, height: Int) {
   // The span's box is that of all the words, even any that the caption's own box cuts off.
   words = tab.bounding_box(css(".caption span"))
   expect is_inside(words, window) and is_inside(words, tab.bounding_box(css(".caption")))
-  for box in tab.bounding_boxes(css("header :is(h1, p, button, a)")) {
+  controls = tab.bounding_boxes(css("header :is(h1, p, button, a)"))
+  for box in controls {
     expect is_inside(box, window) and not box.overlaps(words)
+    expect controls.count(other => other.overlaps(box)) == 1
   }
 }
 
@@ -70,7 +72,7 @@ test "on a narrow phone, Undo's words can be read, and every control can be reac
 
 // There's one on each side of every width where the layout changes.
 const windows: List<(Int, Int)> = [
-  (320, 640), (568, 320), (639, 900), (640, 360), (895, 700), (896, 430), (1359, 700), (1360, 700),
+  (320, 640), (568, 320), (639, 900), (640, 360), (895, 700), (896, 430), (1439, 700), (1440, 700),
 ]
 
 test "in any window, the longest words are in view and leave the names where they were" {
@@ -80,6 +82,14 @@ test "in any window, the longest words are in view and leave the names where the
   letters = each(20, 300)
   (name, topic) = ("W".repeat(letters), "{"W".repeat(letters - 1)}M")
   tab = meeting_on_touch_screen(["Di", "Ed", "Flo", "Gus", "Hal", "Ivy", name], ["Rent", topic])
+
+  // The time left is at its widest too.
+  tab.click("Settings")
+  tab.type("Minutes in all", "1440")
+  tab.click("Save")
+  wait(1s)
+  tab.click("Pause the clock")
+
   for (buttons, words) in [
     (["Park: {name}", "Park for “{topic}”"], "{name} is parked for “{topic}”"),
     (["Undo", "Procedure: {name}"], "{name} has a procedural question"),

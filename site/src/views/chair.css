@@ -15,7 +15,8 @@ main {
     --top-bar-height: 3rem;
     display: flex;
     flex-direction: column;
-    padding-block: 0.5rem 4.5rem;
+    /* This leaves room for Undo's bar, with the longest words that it can have. */
+    padding-block: 0.5rem 8.5rem;
   }
 
   main:has(:global(.topic-time)) { --top-bar-height: 4.25rem }

@@ -18,12 +18,7 @@ h1 {
 .timing { gap: 0.625rem }
 .tools :global(button) { flex: none }
 
-.caption {
-  overflow: hidden;
-  color: var(--muted-foreground);
-  text-overflow: ellipsis;
-  white-space: nowrap;
-}
+.caption { color: var(--muted-foreground); line-height: 1.2; overflow-wrap: anywhere }
 
 [role="timer"] { font-variant-numeric: tabular-nums; white-space: nowrap }
 [role="timer"] b { font-size: 2em; letter-spacing: -0.02em }
@@ -43,6 +38,23 @@ h1 {
 
 @media (min-width: 56rem) {
   header { grid-template-columns: minmax(0, 2fr) auto minmax(0, 3fr) }
+
+  /* However many lines Undo's words take, they mustn't make the bar taller and move the names. */
+  .caption { margin-block: -2rem }
+}
+
+/* There's no room for the words beside Undo here, so they're just above it. */
+@media (56rem <= width < 90rem) {
+  header { grid-template-columns: minmax(0, 1fr) auto auto; margin-top: 0.5rem }
+  .tools { position: relative; align-self: stretch }
+
+  .caption {
+    position: absolute;
+    inset: auto 0 100% auto;
+    min-width: 100%;
+    margin: 0;
+    white-space: nowrap;
+  }
 }
 
 /* On a phone, the time left stays at the top and Undo under the thumb, however far the names have
@@ -67,5 +79,12 @@ h1 {
     background: var(--card);
   }
 
-  .caption { flex: 1; max-height: 2.4em; line-height: 1.2; white-space: normal }
+  .caption { flex: 1 }
+}
+
+/* On a narrow one, the words have a row to themselves. */
+@media (width < 40rem) {
+  .tools { flex-wrap: wrap; justify-content: space-between; column-gap: 0 }
+  .tools :global(button.outlined) { padding-inline: 0.625rem }
+  .caption { flex-basis: 100% }
 }
