@@ -1,6 +1,6 @@
 // Each topic's minutes, on the first screen and in Settings.
 import test_tabs { BrowserTab, css, open_tab, role }
-import ./steps { form_with, give_minutes, open_meeting, timed_meeting }
+import ./steps { form_with, give_minutes, open_meeting, reported_topics, timed_meeting }
 
 with test_tabs
 
@@ -60,6 +60,35 @@ test "minutes that aren't whole, or from 1 to 1,440, keep either form open" {
   give_minutes(tab, ["1440", "1"])
   tab.click(button)
   expect not tab.is_visible(button)
+}
+
+test "mistyped minutes stay when another topic is removed, and Save is refused until they're right" {
+  tab = timed_meeting()
+  tab.click("Settings")
+  tab.type("Minutes for Roof", "7.5")
+  for button in ["Remove Bins", "Save"] {
+    tab.click(button)
+    expect tab.value("Minutes for Roof") == "7.5"
+  }
+
+  tab.type("Minutes for Roof", "7")
+  tab.click("Save")
+  expect reported_topics(tab) == ["Rent: 0:00 of 10 minutes", "Roof: 0:00 of 7 minutes"]
+}
+
+test "mistyped minutes stay when another topic is moved, and the floor doesn't open" {
+  tab = form_with()
+  tab.type("Minutes for Roof", "15m")
+  if each(true, false) {
+    tab.drag(css(".topic", text: "Bins"), css(".topic", text: "Roof"))
+  } else {
+    tab.focus("Move Bins")
+    for key in ["space", "up", "space"] { tab.press(key) }
+  }
+
+  expect fields(tab) == ["Rent ()", "Bins ()", "Roof 15m"]
+  tab.click("Open the floor")
+  expect tab.is_visible("Open the floor") and tab.value("Minutes for Roof") == "15m"
 }
 
 test "minutes follow a topic that's reordered, through a reload and into the next form" {
