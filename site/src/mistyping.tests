@@ -1,0 +1,78 @@
+// Whatever else is done on a form, each field keeps what was typed, and a wrong one stops the form.
+import test_tabs { BrowserTab, css, role }
+import ./steps { form_with, timed_meeting }
+
+with test_tabs
+
+table Field | label: Str            | wrong: Str | right: Str {
+  rent      | "Minutes for Rent"    | "7.5"      | "7"
+  roof      | "Minutes for Roof"    | "15m"      | "1,440"
+  minutes   | "Minutes in all"      | ""         | "55"
+  replies   | "Replies in a row"    | "10"       | "3"
+  point     | "Seconds for a point" | "1:30"     | "90"
+  reply     | "Seconds for a reply" | "4"        | "20"
+}
+
+// Made in this order, these leave the form with the people and topics that it began with.
+type Change =
+  | add_by_button
+  | add_by_key
+  | drag_topic
+  | move_by_keys
+  | move_by_taps
+  | remove_by_button
+  | remove_by_key
+  | add_person
+  | remove_person
+
+fn Change.make(self, tab: BrowserTab) {
+  match self {
+    :add_by_button => {
+      tab.type("Topics", "Yard")
+      tab.click("Add")
+    }
+    :add_by_key => {
+      tab.type("Topics", "Gate")
+      tab.press("enter")
+    }
+    :drag_topic => tab.drag(css(".topic", text: "Yard"), css(".topic", text: "Rent"))
+    :move_by_keys => {
+      tab.focus("Move Roof")
+      for key in ["space", "down", "space"] { tab.press(key) }
+    }
+    :move_by_taps => for target in ["Move Rent", css(".topic", text: "Gate")] { tab.click(target) }
+    :remove_by_button => tab.click("Remove Yard")
+    :remove_by_key => tab.press_in("Remove Gate", "enter")
+    :add_person => tab.paste(role(:field, "People"), "Bea, Gus")
+    :remove_person => tab.click("Remove: Bea")
+  }
+}
+
+test "on both forms, every number stays as it was typed through every change, right or wrong" {
+  set_time_limit(120s)
+  is_under_way = each(false, true)
+  tab = if is_under_way { timed_meeting() } else { form_with() }
+  if is_under_way { tab.click("Settings") }
+  button = if is_under_way { "Save" } else { "Open the floor" }
+  for field in Field.all { tab.type(field.label, field.right) }
+
+  for mistyped in Field.all {
+    tab.type(mistyped.label, mistyped.wrong)
+    typed = Field.all.map(field => Text(if field == mistyped { field.wrong } else { field.right }))
+    for change in Change.all {
+      before = tab.texts(css(".topic, .chip"))
+      change.make(tab)
+      expect tab.texts(css(".topic, .chip")) != before
+      expect Field.all.map(field => tab.value(field.label)) == typed
+    }
+
+    tab.click(button)
+    expect tab.is_visible(button) and tab.value(mistyped.label) == mistyped.wrong
+    tab.type(mistyped.label, mistyped.right)
+  }
+
+  tab.click(button)
+  expect not tab.is_visible(button)
+  tab.click("Settings")
+  expect Field.all.map(field => tab.value(field.label)) == ["7", "1440", "55", "3", "90", "20"]
+}
