@@ -38,6 +38,9 @@ In a laptop's window, the names and the queue each scroll by themselves, so the 
 speaker, Next and Undo stay in view. A phone keeps the time left, the topic's too, and Undo in view.
 Settings keeps Save and Cancel in view while its fields scroll.
 
+On both forms, a field keeps what was typed while topics and people are added, removed or moved, and
+the form is refused while a number is wrong.
+
 The meeting and its clock outlast a reload. Undo goes back 500 taps, but not past a reload or a
 change made in another tab. A form that's open takes in another tab's changes, and keeps its own.
 The sample never replaces the names on the first screen. If a saved meeting can't be read, the first

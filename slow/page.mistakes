@@ -103,8 +103,8 @@ The settings keep the old limit | views/settings.stet | setting_up.tests
 + @plan.reply_limit = meeting.plan.reply_limit; state.tap(:replan(@plan))
 
 A reply's allowance is typed into a point's | views/plan_form.stet | chairing.tests
-- edit @plan.reply_seconds
-+ edit @plan.point_seconds
+- @plan.reply_seconds = value
++ @plan.point_seconds = value
 
 A name can be listed twice | views/plan_form.stet | setting_up.tests
 - distinct_names(value.map(option => option.value))
@@ -234,9 +234,9 @@ Timed: the form warns of a total that's just right | views/agenda_field.stet | g
 - @total > @plan.minutes
 + @total >= @plan.minutes
 
-Timed: open settings don't show another tab's minutes | views/agenda_field.stet | giving_minutes.tests
-- @minutes = given
-+ @minutes = @minutes else given
+Timed: open settings don't show another tab's minutes | views/number_field.stet | giving_minutes.tests
+- @draft = Draft.of(number)
++ @draft = Draft.of(@draft.value())
 
 Bring: every button brings the first topic's hands | views/queue_list.stet | bringing.tests
 - :bring(topic)
@@ -261,3 +261,7 @@ Undo's words are squeezed on a narrow phone | views/top_bar.css | undo_in_view.t
 Undo's bar covers the last name | views/chair.css | undo_in_view.tests
 - 0.5rem 8.5rem
 + 0.5rem 4.5rem
+
+A mistyped number doesn't stop the form | views/number_field.stet | mistyping.tests
+- if @is_right { "" }
++ if @is_right or may_be_blank { "" }

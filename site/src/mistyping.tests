@@ -1,5 +1,5 @@
 // Whatever else is done on a form, each field keeps what was typed, and a wrong one stops the form.
-import test_tabs { BrowserTab, css, role }
+import test_tabs { BrowserTab, css, open_tab, role }
 import ./steps { form_with, timed_meeting }
 
 with test_tabs
@@ -35,7 +35,7 @@ fn Change.make(self, tab: BrowserTab) {
       tab.type("Topics", "Gate")
       tab.press("enter")
     }
-    :drag_topic => tab.drag(css(".topic", text: "Yard"), css(".topic", text: "Rent"))
+    :drag_topic => tab.drag(css(".topic", text: "Rent"), css(".topic", text: "Yard"))
     :move_by_keys => {
       tab.focus("Move Roof")
       for key in ["space", "down", "space"] { tab.press(key) }
@@ -75,4 +75,22 @@ test "on both forms, every number stays as it was typed through every change, ri
   expect not tab.is_visible(button)
   tab.click("Settings")
   expect Field.all.map(field => tab.value(field.label)) == ["7", "1440", "55", "3", "90", "20"]
+}
+
+test "a number that's mistyped key by key isn't saved in part" {
+  tab = form_with()
+  for field in Field.all { tab.type(field.label, field.right) }
+  for field in Field.all { tab.type(field.label, "7.5") }
+  tab.reload()
+  expect Field.all.map(field => tab.value(field.label)) == ["7", "1440", "55", "3", "90", "20"]
+}
+
+test "a wrong entry stays, and still stops Save, when another tab changes that number" {
+  field = each(Field.rent, Field.point)
+  (tab, other) = (timed_meeting(), open_tab("/"))
+  for it in [tab, other] { it.click("Settings") }
+  tab.type(field.label, field.wrong)
+  other.type(field.label, field.right)
+  for it in [other, tab] { it.click("Save") }
+  expect tab.is_visible("Save") and tab.value(field.label) == field.wrong
 }

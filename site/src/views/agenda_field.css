@@ -3,5 +3,5 @@
 .adding { display: flex; gap: 0.5rem }
 .adding input, .topic { flex: 1; min-width: 0; overflow-wrap: anywhere }
 .minutes { flex: none; width: 6.25rem }
-.minutes input { min-width: 0; text-align: end }
-.minutes input::placeholder { font-style: italic }
+.minutes :global(input) { min-width: 0; text-align: end }
+.minutes :global(input)::placeholder { font-style: italic }

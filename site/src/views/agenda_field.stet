@@ -2,6 +2,7 @@
 import icons { Icon }
 import extra/sortable { Sortable }
 import ../rules/plan { Minutes, Plan }
+import ./number_field { NumberField, minutes_advice }
 
 // The form keeps what's `typed`, so that it can add a topic that was never entered.
 pub view AgendaField(edit plan: Plan, edit typed: Text, on.add) {
@@ -20,12 +21,19 @@ pub view AgendaField(edit plan: Plan, edit typed: Text, on.add) {
       >
         view row(topic) {
           <span class="topic">{topic}</span>
-          <MinutesField
-            topic={topic}
-            given={@plan.topic_minutes.get(topic)}
-            share={@share}
-            on.change={@plan.set_minutes(topic, value)}
-          />
+          <span class="minutes input">
+            <NumberField
+              aria-label="Minutes for {topic}"
+              placeholder={@share.map(it => "{it}")}
+              number={@plan.topic_minutes.get(topic)}
+              of={n => Minutes.of(n)}
+              advice={minutes_advice}
+              may_be_blank={true}
+              on.change={@plan.set_minutes(topic, value)}
+              on.clear={@plan.set_minutes(topic, none)}
+            />
+            <span>"min"</span>
+          </span>
           <button
             type="button"
             class="ghost icon small"
@@ -60,25 +68,4 @@ pub view AgendaField(edit plan: Plan, edit typed: Text, on.add) {
       </p>
     }
   </div>
-}
-
-view MinutesField(topic: Text, given: Minutes?, share: Int?, on.change: Minutes?) {
-  var minutes = given
-
-  task follow_other_tabs {
-    restart on given
-
-    @minutes = given
-  }
-
-  <span class="minutes input">
-    <input
-      inputmode="numeric"
-      aria-label="Minutes for {topic}"
-      placeholder={share.map(it => "{it}")}
-      value={edit @minutes}
-      on.input={on.change(@minutes)}
-    />
-    <span>"min"</span>
-  </span>
 }

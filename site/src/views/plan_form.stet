@@ -1,7 +1,9 @@
 // The fields of a plan, for setting a meeting up or changing it later.
 import widgets/combobox
-import ../rules/plan { Plan, distinct_names }
+import ../rules/order { ReplyLimit }
+import ../rules/plan { Allowance, Minutes, Plan, distinct_names }
 import ./agenda_field { AgendaField }
+import ./number_field { NumberField, minutes_advice, replies_advice, seconds_advice }
 
 // The children are the form's buttons.
 pub view PlanForm(edit plan: Plan, on.submit, children: view()) {
@@ -40,13 +42,41 @@ pub view PlanForm(edit plan: Plan, on.submit, children: view()) {
     </div>
     <AgendaField plan={edit @plan} typed={edit @typed_topic} on.add={add_topic()}/>
     <div class="numbers">
-      <label>"Minutes in all" <input inputmode="numeric" value={edit @plan.minutes}/></label>
-      <label>"Replies in a row" <input inputmode="numeric" value={edit @plan.reply_limit}/></label>
       <label>
-        "Seconds for a point" <input inputmode="numeric" value={edit @plan.point_seconds}/>
+        "Minutes in all"
+        <NumberField
+          number={@plan.minutes}
+          of={n => Minutes.of(n)}
+          advice={minutes_advice}
+          on.change={@plan.minutes = value}
+        />
       </label>
       <label>
-        "Seconds for a reply" <input inputmode="numeric" value={edit @plan.reply_seconds}/>
+        "Replies in a row"
+        <NumberField
+          number={@plan.reply_limit}
+          of={n => ReplyLimit.of(n)}
+          advice={replies_advice}
+          on.change={@plan.reply_limit = value}
+        />
+      </label>
+      <label>
+        "Seconds for a point"
+        <NumberField
+          number={@plan.point_seconds}
+          of={n => Allowance.of(n)}
+          advice={seconds_advice}
+          on.change={@plan.point_seconds = value}
+        />
+      </label>
+      <label>
+        "Seconds for a reply"
+        <NumberField
+          number={@plan.reply_seconds}
+          of={n => Allowance.of(n)}
+          advice={seconds_advice}
+          on.change={@plan.reply_seconds = value}
+        />
       </label>
     </div>
     <footer>children()</footer>
