@@ -1,7 +1,9 @@
-import test_tabs { css, open_tab, role }
+import test_tabs { css, open_tab, role, wait }
 import unicode
 import ./rules/hands { Kind }
-import ./steps { fill_in, find_and_run, meeting_led_by, move_to, open_meeting, queued, tap_names }
+import ./steps {
+  fill_in, find_and_run, meeting_led_by, move_to, open_meeting, places, queued, tap_names,
+}
 
 with test_tabs
 
@@ -47,6 +49,18 @@ test "a whole name offers that person first, whoever else is there and in either
       expect tab.texts(role(:option)).first() == "{name} {kind.noun}: raise a hand"
     }
   }
+}
+
+test "a whole name comes first, though it was entered with two spaces or another has one more accent" {
+  (accented, plainer) = ("Ay\u{1ecd}\u{300}", "Ay\u{1ecd}")
+  tab = fill_in("Jo  Li, Jo Lin, {accented}, {plainer}")
+  tab.click("Open the floor")
+  for typed in ["jo li", plainer, accented] { find_and_run(tab, typed) }
+  expect tab.texts(css(".queue b")) == ["Jo Li", plainer, accented]
+
+  wait(10s)
+  find_and_run(tab, "Jo Li reply")
+  expect places(tab)[0] == "Jo Li: Direct reply"
 }
 
 test "Escape leaves the palette with nothing done, and an arrow picks another match" {
