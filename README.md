@@ -31,6 +31,8 @@ Paste in the names and open the floor, or press **Try a sample meeting**.
   The page and the copy also have each topic's time.
 - **Keys:** N is next, F is finish, P is pause, Ctrl+Z is undo, and / finds a name. On the timeline,
   the arrows go from turn to turn.
+- **Typing a whole name** after / offers that person first, whatever the capitals and spacing.
+  Accents needn't be typed, but they tell Zoë from Zoe.
 - **Typing "ana reply"** after / raises her reply, or renews it if it's been cut off. While it's on,
   Enter starts it, as for any other hand, and the row below lowers it.
 

@@ -265,3 +265,7 @@ Undo's bar covers the last name | views/chair.css | undo_in_view.tests
 A mistyped number doesn't stop the form | views/number_field.stet | mistyping.tests
 - if @is_right { "" }
 + if @is_right or may_be_blank { "" }
+
+The palette prefers a name with one more accent | views/palette.stet | views/palette.tests
+- closeness(entry, spelled, spelling_of)
++ closeness(entry, spelled, spelling_of) == :inside_label

@@ -1,9 +1,9 @@
 // Finds a command by typing. Enter runs the first match, so the closest has to come first.
 import text_search { fold }
-import unicode
 import widgets/combobox
 import widgets/dialog
 import widgets/shortcuts { Command }
+import ../rules/plan { spelling_of }
 import ./keyboard { Action }
 
 // If a command is about one person, its label starts with their name.
@@ -11,19 +11,24 @@ pub data Entry { command: Command<Action>, person: Text? = none }
 
 type Closeness = whole_name | name_and_more | start_of_label | inside_label
 
-fn closeness(entry: Entry, folded: Str) -> Closeness {
-  if not fold(entry.command.label).starts_with(folded) { return :inside_label }
-  name = fold(entry.person else return :start_of_label)
-  if folded == name { return :whole_name }
-  if folded.starts_with("{name} ") { :name_and_more } else { :start_of_label }
+// `wanted` is the key of what was typed.
+fn closeness(entry: Entry, wanted: Str, key_of: fn(Str) -> Text) -> Closeness {
+  if not key_of(entry.command.label).starts_with(wanted) { return :inside_label }
+  name = key_of(entry.person else return :start_of_label)
+  if wanted == name { return :whole_name }
+  if wanted.starts_with("{name} ") { :name_and_more } else { :start_of_label }
 }
+
+fn without_accents(text: Str) -> Text { fold(spelling_of(text)) }
 
 // Accents needn't be typed, but they settle a tie, as between Zoe and Zoë.
 fn matches(entries: [Entry], typed: Str) -> List<Entry> {
-  (folded, spelled) = (fold(unicode.trim(typed)), unicode.name_key(typed))
-  entries.filter(entry => fold(entry.command.label).contains(folded)).sorted_by(entry => {
-    (Int(closeness(entry, folded)), not unicode.name_key(entry.command.label).starts_with(spelled))
-  })
+  (folded, spelled) = (without_accents(typed), spelling_of(typed))
+  entries
+    .filter(entry => without_accents(entry.command.label).contains(folded))
+    .sorted_by(entry => {
+      (Int(closeness(entry, folded, without_accents)), Int(closeness(entry, spelled, spelling_of)))
+    })
 }
 
 pub view Palette(entries: List<Entry>, on.run: Action, on.close) {

@@ -1,4 +1,5 @@
 // Generated names that are very alike, typed in any capitals and spacing.
+import unicode
 import ../rules/hands { Kind }
 import ../rules/plan { distinct_names }
 
