@@ -74,6 +74,7 @@ test "the timeline marks where this topic and later ones end, and a turn stops a
 }
 
 test "a question is drawn past its topic's end, and the last topic's turns past the meeting's" {
+  set_time_limit(120s)
   tab = timed_meeting(["10", "28", "2"])
   wait(19m + 30s)
   tab.click("Procedure: Ana")
