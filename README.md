@@ -48,6 +48,11 @@ change made in another tab. A form that's open takes in another tab's changes, a
 The sample never replaces the names on the first screen. If a saved meeting can't be read, the first
 screen says so.
 
+Two limits are known, and have been left:
+
+- An open form that has added a topic puts back the agenda's order if another tab has changed it.
+- "Open discussion" reaches the next meeting's form once a topic has been added beside it.
+
 ## The rules
 
 1. **Procedural questions** go first, then **direct replies**, then **new points**.
@@ -74,7 +79,7 @@ screen says so.
 8. **Reply renews a reply that's been cut off** by a point. The hand stays as early as it was, but
    answers the latest point, and is direct or held by the usual limits. Pressing again lowers it,
    and another point cuts it off afresh. A row says "Reply cut off" only once that point has begun.
-   Until then, one that waits among the points is "Reply held · will be a point", and Reply lowers it.
+   Until then Reply lowers it, and among the points it reads "Reply held · will be a point".
 9. **Every hand that's up is listed once:** queued, parked or left behind. Those on earlier topics
    come last, however they got there, in the agenda's order and then the order raised. They can be
    lowered or brought (rule 14) but not started, have no waiting time, and change nobody's forecast.
@@ -129,7 +134,8 @@ Where the brief is silent, these were decided:
 - If the current topic is removed, the meeting goes to the first that followed it and is still
   listed, or else to the last on the new agenda.
 - A meeting with no topics is on "Open discussion", which the next meeting's form doesn't list
-  unless the chair typed it in as a topic. Any minutes that it was given are left out with it.
+  unless the chair typed it in or added a topic beside it. Any minutes that it was given are left
+  out with it.
 - A topic that's removed and added again has the time that it used, but its minutes are blank.
   Removed topics are reported in the order that they were first taken up.
 - On the timeline, a turn that's cut short stops at its topic's end, and one that won't fit isn't
@@ -272,7 +278,9 @@ taps' in [effects.stet](site/src/rules/effects.stet), apart from the code that k
   removed.
 - That a question leaves the whole order of points and replies as it was, on every topic.
 - When Reply is on, what the palette offers, the words for an empty queue, and what stays in view.
-- A run of undos once the history is full, and the words beside Undo.
+- That "Replies: 2 of 2" shows the count that the queue goes by.
+- That a form keeps a mistyped number, and is refused until it's right.
+- A run of undos once the history is full, and Undo's words, and that they can all be read.
 - That a name or a topic is listed only once, and that typing a whole name finds that person first.
 - Saving, opening older saves, and reporting one that can't be read.
 - Sharing between tabs, and telling the sample from a real meeting.
