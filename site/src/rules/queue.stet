@@ -1,5 +1,5 @@
 // The queue as the chair sees it: each hand in its place, with the reason that it's there.
-import ./fairness { is_queue_for }
+import ./fairness { holds_only_for_others, is_queue_for }
 import ./floor { Floor }
 import ./hands { Hand, Turn }
 import ./order { ReplyLimit, Standing, play_out, standing }
@@ -19,6 +19,15 @@ fn line_up(floor: Floor, topic: Str, past: [Turn], reply_limit: ReplyLimit) -> L
 
   spec turns = places.map(place => place.turn)
   prove turns == all[past.size..]
+
+  // What play_out claims of each turn is so of its place, which is counted from the queue's start.
+  prove every i, hand in hands {
+    holds_only_for_others(past + turns[..i], hand, hands[i..], reply_limit)
+  } by {
+    prove past + turns[..i] == all[..past.size + i]
+    prove hands[i..] == all[past.size + i..].map(turn => turn.hand)
+  }
+
   places
 }
 
