@@ -286,7 +286,7 @@ taps' in [effects.stet](site/src/rules/effects.stet), apart from the code that k
 - Sharing between tabs, and telling the sample from a real meeting.
 
 `slow/plant_mistakes.py` checks the checks. It plants each mistake that's listed in slow/ in a copy
-of the project, and fails unless a proof or a test catches it. It takes about a quarter of an hour,
+of the project, and fails unless a proof or a test catches it. It takes about twenty minutes,
 so the gate doesn't run it.
 
 ## The code
