@@ -48,8 +48,13 @@ change made in another tab. A form that's open takes in another tab's changes, a
 The sample never replaces the names on the first screen. If a saved meeting can't be read, the first
 screen says so.
 
-Two limits are known, and have been left:
+## Limits that a chair could trip on
 
+- The forecast leaves no room for replies yet to be raised, or for gaps between turns.
+- A forgotten Finish skews the forecast, and a turn of no length counts as having spoken.
+- A held reply that Next will pass over is still forecast, on the room's display too.
+- A topic that's entered twice is listed once, without a warning.
+- Five very long names can overflow the room's display.
 - An open form that has added a topic puts back the agenda's order if another tab has changed it.
 - "Open discussion" reaches the next meeting's form once a topic has been added beside it.
 
