@@ -1,18 +1,11 @@
 // Bringing the hands that were left on an earlier topic into the current topic's queue.
 import test_tabs { BrowserTab, css, open_tab, wait }
-import ./steps {
-  argue, current_topic, finish_after, move_to, park, places, queued, reported_topics, tap_names,
-  timed_meeting, topic_clock,
-}
+import ./readings { current_topic, listed, outlook, places, queued, reported_topics, topic_clock }
+import ./steps { argue, finish_after, move_to, park, tap_names, timed_meeting, untimed_meeting }
 
 with test_tabs
 
-// The headings and the names in the chair's list, from top to bottom.
-fn listed(tab: BrowserTab) -> List<Text> { tab.texts(css(".waiting h3, .waiting li b")) }
-
 fn waits(tab: BrowserTab) -> List<Text> { tab.texts(css(".queue b, .queue .wait")) }
-
-fn outlook(tab: BrowserTab) -> List<Text> { tab.texts(css(".outlook > *")) }
 
 // It's 30:00 and the meeting has just reached Bins, with these people's hands left on Rent.
 fn left_on_rent(names: Str) -> BrowserTab {
@@ -72,7 +65,7 @@ test "they take their places by the usual rules, in one step for Undo" {
 }
 
 test "in an untimed meeting too, each topic's are brought by its own button" {
-  tab = timed_meeting(["", "", ""])
+  tab = untimed_meeting()
   tap_names(tab, "Ana")
   park(tab, "Bo", "Roof")
   expect listed(tab) == ["Ana", "Parked for Roof", "Bo"] and not tab.is_visible("Bring here: Roof")

@@ -1,5 +1,6 @@
 import test_tabs { css, open_tab, wait }
-import ./steps { fill_in, meeting_led_by, open_meeting, places, queued, speak, tap_names }
+import ./readings { places, queued }
+import ./steps { fill_in, open_meeting, reply, speak, tap_names, untimed_meeting }
 
 with test_tabs
 
@@ -40,10 +41,9 @@ test "two people who keep replying give way to a third" {
 }
 
 test "with nobody else waiting, one of a pair can't keep the other out by making new points" {
-  tab = meeting_led_by("Ana")
-  for button in ["Reply: Bo", "Next: Bo", "Reply: Ana", "Next: Ana", "Reply: Bo"] {
-    tab.click(button)
-  }
+  tab = untimed_meeting(speaker: "Ana", topics: "Rent Roof")
+  reply(tab, "Bo Ana")
+  tab.click("Reply: Bo")
 
   // Ana finishes and makes a point, which cuts off Bo's reply. Then she asks for another.
   tap_names(tab, "Ana Ana Ana")
@@ -52,7 +52,7 @@ test "with nobody else waiting, one of a pair can't keep the other out by making
 }
 
 test "two people whose cut-off replies were taken as points still have all their replies" {
-  tab = meeting_led_by("Ana")
+  tab = untimed_meeting(speaker: "Ana", topics: "Rent Roof")
   tap_names(tab, "Flo")
   for name in ["Bo", "Cy", "Di", "Ed"] { tab.click("Reply: {name}") }
   for name in ["Bo", "Cy", "Flo", "Di", "Ed"] { tab.click("Next: {name}") }

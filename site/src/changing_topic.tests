@@ -1,13 +1,12 @@
 // Both counts of replies go on through a change of topic.
-import test_tabs { BrowserTab, css, open_tab }
-import ./steps { argue, meeting_led_by, move_to, park, places, queued, reply, tap_names }
+import test_tabs { css, open_tab }
+import ./readings { places, queued }
+import ./steps { argue, move_to, park, reply, tap_names, untimed_meeting }
 
 with test_tabs
 
-fn on_rent() -> BrowserTab { meeting_led_by("Di", topics: "Rent Roof Bins") }
-
 test "a pair's held reply is still held on the next topic, whether it's brought or raised there" {
-  (tab, room) = (on_rent(), open_tab("/?view=room"))
+  (tab, room) = (untimed_meeting(), open_tab("/?view=room"))
   park(tab, "Bo", "Roof")
   argue(tab)
   tab.click("Next topic: Roof")
@@ -28,7 +27,7 @@ test "replies that are brought get only what their point has left" {
     (["Ana", "Cy"].list(), "Bo Ed Flo", "Bo: New point · new voice"),
     (["Ana"].list(), "Cy Bo Ed Flo", "Cy: Direct reply"),
   )
-  tab = on_rent()
+  tab = untimed_meeting()
   park(tab, "Bo", "Roof")
   for name in ["Ana", "Cy", "Ed", "Flo"] { tab.click("Reply: {name}") }
   for name in heard { tab.click("Next: {name}") }
@@ -38,7 +37,7 @@ test "replies that are brought get only what their point has left" {
 }
 
 test "a pair's own point on another topic doesn't restart their count" {
-  tab = on_rent()
+  tab = untimed_meeting()
   reply(tab, "Ana Di")
   tab.click("Finish")
   move_to(tab, "Roof")
@@ -51,7 +50,7 @@ test "a pair's own point on another topic doesn't restart their count" {
 }
 
 test "a point on another topic restarts the count of replies" {
-  tab = on_rent()
+  tab = untimed_meeting()
   reply(tab, "Ana Bo")
   move_to(tab, "Roof")
   tap_names(tab, "Cy Cy")
@@ -62,7 +61,7 @@ test "a point on another topic restarts the count of replies" {
 }
 
 test "a pair who have had their replies on one topic give way to a hand that's parked beyond the next" {
-  tab = on_rent()
+  tab = untimed_meeting()
   park(tab, "Bo", "Bins")
   argue(tab)
   for button in ["Next topic: Roof", "Bring here: Rent"] { tab.click(button) }

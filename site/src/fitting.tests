@@ -1,5 +1,6 @@
 import test_tabs { BrowserTab, css, role, wait }
-import ./steps { fill_in, meeting_led_by, tap_names }
+import ./readings { outlook }
+import ./steps { fill_in, park, save_setting, tap_names, untimed_meeting }
 
 with test_tabs
 
@@ -15,7 +16,7 @@ fn crowded() -> BrowserTab {
 
 test "the queue says who will fit, and what would let everyone in" {
   tab = crowded()
-  expect tab.texts(css(".outlook > *")) == ["2 of 3 hands will fit", "All would, at 1:15 a point"]
+  expect outlook(tab) == ["2 of 3 hands will fit", "All would, at 1:15 a point"]
   expect tab.texts(css(".wait, .cutoff")) == ["in 2 min", "in 3 min", "Time runs out", "cut short"]
 }
 
@@ -25,7 +26,7 @@ test "people drop out as a speaker runs over" {
   expect tab.texts(css(".wait, .cutoff")) == ["soon", "Time runs out", "cut short", "won't fit"]
   expect tab.texts(css(".misfit b")) == ["Cy", "Di"]
   wait(150s)
-  expect tab.texts(css(".outlook > *")) == ["0 of 3 hands will fit"]
+  expect outlook(tab) == ["0 of 3 hands will fit"]
   expect tab.texts(role(:timer)) == ["0:10 over"]
 }
 
@@ -33,18 +34,15 @@ test "a brisk speaker makes room for everyone" {
   tab = crowded()
   wait(30s)
   tab.click("Finish")
-  expect tab.texts(css(".outlook > *")) == ["Everyone will fit", "1:00 to spare"]
+  expect outlook(tab) == ["Everyone will fit", "1:00 to spare"]
 }
 
 test "a parked hand that won't fit is counted in the outlook" {
-  tab = meeting_led_by("Ana")
-  for button in ["Bo: raise a new point", "Park: Cy", "Park for “Roof”", "Settings"] {
-    tab.click(button)
-  }
-
-  tab.type("Minutes in all", "5")
-  tab.click("Save")
-  expect tab.texts(css(".outlook > *")) == ["1 of 2 hands will fit", "All would, at 1:30 a point"]
+  tab = untimed_meeting(speaker: "Ana", topics: "Rent Roof")
+  tap_names(tab, "Bo")
+  park(tab, "Cy", "Roof")
+  save_setting(tab, "Minutes in all", "5")
+  expect outlook(tab) == ["1 of 2 hands will fit", "All would, at 1:30 a point"]
 }
 
 test "the timeline draws each turn to scale, and hatches what's past the deadline" {

@@ -1,29 +1,21 @@
 // The forecast in a timed meeting.
-import test_tabs { BrowserTab, css, open_tab, wait }
-import ./steps { finish_after, give_minutes, move_to, park, tap_names, timed_meeting, topic_clock }
+import test_tabs { css, open_tab, wait }
+import ./readings { listed_with_waits, outlook, topic_clock }
+import ./steps { finish_after, give_minutes, move_to, park, save_minutes, tap_names, timed_meeting }
 
 with test_tabs
-
-// The chair's list from top to bottom, without the reasons.
-fn listed(tab: BrowserTab) -> Text {
-  tab.texts(css(".waiting h3, .waiting li b, .wait, .cutoff")).join(", ")
-}
-
-fn outlook(tab: BrowserTab) -> List<Text> { tab.texts(css(".outlook > *")) }
 
 test "a parked hand may fit though one ahead doesn't, and blanking the minutes keeps the order" {
   tab = timed_meeting(["7", "23", "10"])
   tap_names(tab, "Ana Bo Cy Ed")
   park(tab, "Flo", "Roof")
   park(tab, "Gus", "Bins")
-  expect listed(tab)
+  expect listed_with_waits(tab)
     == "Ana, in 2 min, Bo, in 4 min, Time runs out, Cy, cut short, Ed, won't fit, "
       + "Parked for Roof, Flo, in 7 min, Parked for Bins, Gus, in 30 min"
   expect outlook(tab) == ["4 of 6 hands will fit", "All on Rent would, at 1:15 a point"]
 
-  tab.click("Settings")
-  give_minutes(tab, ["", "", ""])
-  tab.click("Save")
+  save_minutes(tab, ["", "", ""])
   expect tab.texts(css(".waiting li b")) == ["Ana", "Bo", "Cy", "Ed", "Flo", "Gus"]
   expect outlook(tab) == ["Everyone will fit", "26:00 to spare"]
 }
@@ -33,18 +25,20 @@ test "a question fits after its topic's end, and the next topic waits for it" {
   tap_names(tab, "Ana")
   finish_after(tab, 2m)
   wait(479s)
-  expect listed(tab) == "Time runs out, Ana, cut short" and tab.is_visible("Next: Ana")
+  expect listed_with_waits(tab) == "Time runs out, Ana, cut short" and tab.is_visible("Next: Ana")
   wait(1s)
-  expect listed(tab) == "Time runs out, Ana, won't fit" and tab.is_visible("Next topic: Roof")
+  expect listed_with_waits(tab) == "Time runs out, Ana, won't fit"
+    and tab.is_visible("Next topic: Roof")
   wait(1m)
   expect topic_clock(tab) == "Rent: 1:00 over"
   tab.click("Procedure: Bo")
   park(tab, "Cy", "Roof")
-  expect listed(tab) == "Bo, soon, Time runs out, Ana, won't fit, Parked for Roof, Cy, in 1 min"
+  expect listed_with_waits(tab)
+    == "Bo, soon, Time runs out, Ana, won't fit, Parked for Roof, Cy, in 1 min"
 
   for button in ["Next: Bo", "Next topic: Roof"] { tab.click(button) }
   expect tab.texts(css(".now h2")) == ["Bo"] and topic_clock(tab) == "Roof: 20:00 left"
-  expect listed(tab) == "Cy, in 1 min, Left on Rent, Ana"
+  expect listed_with_waits(tab) == "Cy, in 1 min, Left on Rent, Ana"
   expect outlook(tab) == ["The rest will fit", "17:30 to spare on Roof", "1 hand left behind"]
 }
 
@@ -55,7 +49,7 @@ test "an overrun comes off the last topic" {
   wait(13m)
   move_to(tab, "Roof")
   expect topic_clock(tab) == "Roof: 20:00 left"
-  expect listed(tab)
+  expect listed_with_waits(tab)
     == "Parked for Bins, Ana, in 20 min, Bo, in 22 min, Time runs out, Cy, cut short"
   expect outlook(tab) == ["2 of 3 hands will fit"]
   wait(20m)
@@ -70,13 +64,13 @@ test "each timed topic has its own line where time runs out, and an untimed meet
   tab = timed_meeting(["3", "1"])
   tap_names(tab, "Ana")
   park(tab, "Bo", "Roof")
-  expect listed(tab)
+  expect listed_with_waits(tab)
     == "Time runs out, Ana, cut short, Parked for Roof, Time runs out, Bo, cut short"
   tab.click("Settings")
   give_minutes(tab, ["", ""])
   tab.type("Minutes in all", "3")
   tab.click("Save")
-  expect listed(tab) == "Time runs out, Ana, cut short, Parked for Roof, Bo, won't fit"
+  expect listed_with_waits(tab) == "Time runs out, Ana, cut short, Parked for Roof, Bo, won't fit"
 }
 
 test "the words beside the heading are about this topic's queue, whatever the heading says" {
@@ -96,7 +90,7 @@ test "in the sample, the new voices on later topics fit, and Greta's second poin
   tab = open_tab("/")
   tab.click("Try a sample meeting")
   expect topic_clock(tab) == "The courtyard: 4:55 left"
-  expect listed(tab)
+  expect listed_with_waits(tab)
     == "Hugo, in 2 min, Femi, in 2 min, Time runs out, Ines, cut short, Kofi, won't fit, "
       + "Elif, won't fit, Greta, won't fit, Rosa, won't fit, Mateo, won't fit, "
       + "Parked for Bike storage, Sami, in 5 min, Parked for Summer party, Carmen, in 10 min"

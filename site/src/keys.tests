@@ -1,9 +1,8 @@
 import test_tabs { css, open_tab, role, wait }
 import unicode
+import ./readings { places, queued }
 import ./rules/hands { Kind }
-import ./steps {
-  fill_in, find_and_run, meeting_led_by, move_to, open_meeting, places, queued, tap_names,
-}
+import ./steps { fill_in, find_and_run, move_to, open_meeting, tap_names, untimed_meeting }
 
 with test_tabs
 
@@ -87,7 +86,7 @@ test "keys do nothing on the room's display, or behind the settings" {
 }
 
 test "N follows the queue and not the order of the hands, and can be undone and redone" {
-  tab = meeting_led_by("Ana")
+  tab = untimed_meeting(speaker: "Ana", topics: "Rent Roof")
   tap_names(tab, "Ana Ana Bo")
   for (key, speaker, waiting) in [
     ("n", "Bo", "Ana"),
@@ -100,7 +99,7 @@ test "N follows the queue and not the order of the hands, and can be undone and 
 }
 
 test "Ctrl+Z takes back End meeting" {
-  tab = meeting_led_by("Ana")
+  tab = untimed_meeting(speaker: "Ana", topics: "Rent Roof")
   tab.click("End meeting")
   tab.press("ctrl+z")
   expect tab.texts(css(".now h2")) == ["Ana"]
@@ -139,7 +138,7 @@ test "P starts a clock that's stopped" {
 }
 
 test "typing a name raises a hand on the current topic, and typing it again starts the turn" {
-  tab = meeting_led_by("Ana")
+  tab = untimed_meeting(speaker: "Ana", topics: "Rent Roof")
   move_to(tab, "Roof")
   for (speaker, waiting) in [("Ana", "Cy"), ("Cy", "")] {
     find_and_run(tab, "cy point")

@@ -1,16 +1,13 @@
-import test_tabs { BrowserTab, css, open_tab, role }
+import test_tabs { css, open_tab, role }
+import ./boxes { is_inside, window_of }
 import ./steps { fill_in }
 
 with test_tabs
 
-fn is_in_view(tab: BrowserTab, target: Str, window_height: Int) -> Bool {
-  box = tab.bounding_box(target)
-  box.height > 0.0 and box.y >= 0.0 and box.y + box.height <= F64(window_height)
-}
-
 test "the time left, the speaker, Next and Undo stay in view among a hundred names" {
   set_time_limit(120s)
   (width, height) = each((1366, 650), (910, 430))
+  window = window_of(width, height)
   names = List.filled_by(100, i => "Guest {i.zero_pad(2)}")
   tab = fill_in(names.join(", "))
   tab.resize(width, height)
@@ -23,22 +20,16 @@ test "the time left, the speaker, Next and Undo stay in view among a hundred nam
     "Guest 99: raise a new point",
     "Start Guest 99's new point",
   ] {
-    expect not is_in_view(tab, button, height)
+    expect not is_inside(tab.bounding_box(button), window)
     tab.click(button)
     for target in [role(:timer), css(".now h2"), css("button.next"), "Undo"] {
-      expect is_in_view(tab, target, height)
+      expect is_inside(tab.bounding_box(target), window)
     }
   }
 
   expect tab.texts(css(".now h2")) == ["Guest 99"]
   for button in ["Park: Guest 98", "New point on this topic"] { tab.click(button) }
   expect tab.texts(css(".queue b")).last() == "Guest 98"
-}
-
-// The dialog cuts off whatever is past its edge, even if that's inside the window.
-fn is_in_dialog(tab: BrowserTab, target: Str) -> Bool {
-  (box, frame) = (tab.bounding_box(target), tab.bounding_box(css("dialog")))
-  box.y >= frame.y and box.y + box.height <= frame.y + frame.height
 }
 
 test "Save and Cancel stay in view in Settings, and don't cover the field that has the focus" {
@@ -54,8 +45,10 @@ test "Save and Cancel stay in view in Settings, and don't cover the field that h
     tab.focus(field)
     box = tab.bounding_box(field)
     expect box.y + box.height <= tab.bounding_box(css("dialog footer")).y
-    for target in [field, "Save", "Cancel"] {
-      expect is_in_view(tab, target, height) and is_in_dialog(tab, target)
+
+    // The dialog hides whatever is past its edge, even if that's inside the window.
+    for frame in [window_of(width, height), tab.bounding_box(css("dialog"))] {
+      for target in [field, "Save", "Cancel"] { expect is_inside(tab.bounding_box(target), frame) }
     }
   }
 }

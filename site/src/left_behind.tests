@@ -1,18 +1,12 @@
 // Hands on a topic that's earlier on the agenda than the current one.
-import test_tabs { BrowserTab, css, open_tab, wait }
-import ./steps { argue, meeting_led_by, move_to, park, queued, tap_names }
+import test_tabs { css, open_tab, wait }
+import ./readings { listed, outlook, queued }
+import ./steps { argue, move_to, park, save_setting, tap_names, untimed_meeting }
 
 with test_tabs
 
-// The headings and the names in the chair's list, from top to bottom.
-fn listed(tab: BrowserTab) -> List<Text> { tab.texts(css(".waiting h3, .waiting li b")) }
-
-fn outlook(tab: BrowserTab) -> List<Text> { tab.texts(css(".outlook > *")) }
-
-fn three_topics() -> BrowserTab { meeting_led_by("Di", topics: "Rent Roof Bins") }
-
 test "hands that are left on a topic are listed last and counted, but not forecast" {
-  tab = three_topics()
+  tab = untimed_meeting()
   tap_names(tab, "Ana Bo")
   wait(10s)
   move_to(tab, "Roof")
@@ -31,7 +25,7 @@ test "hands that are left on a topic are listed last and counted, but not foreca
 }
 
 test "the held reply that Next topic passes over is left behind" {
-  tab = three_topics()
+  tab = untimed_meeting()
   park(tab, "Cy", "Roof")
   argue(tab)
   tab.click("Next topic: Roof")
@@ -41,7 +35,7 @@ test "the held reply that Next topic passes over is left behind" {
 }
 
 test "however they got there, they're in the agenda's order and then the order raised" {
-  tab = meeting_led_by("Di", topics: "Rent Roof Bins Yard")
+  tab = untimed_meeting(topics: "Rent Roof Bins Yard")
   for (name, topic) in [("Gus", "Roof"), ("Flo", "Yard"), ("Di", "Rent")] {
     if topic == "Rent" { move_to(tab, "Bins") }
     park(tab, name, topic)
@@ -59,19 +53,17 @@ test "however they got there, they're in the agenda's order and then the order r
 }
 
 test "they're counted when some of the rest won't fit" {
-  tab = three_topics()
+  tab = untimed_meeting()
   tap_names(tab, "Ana")
   move_to(tab, "Roof")
   tap_names(tab, "Bo Cy")
-  tab.click("Settings")
-  tab.type("Minutes in all", "5")
-  tab.click("Save")
+  save_setting(tab, "Minutes in all", "5")
   expect outlook(tab)
     == ["1 of 2 hands will fit", "All would, at 1:30 a point", "1 hand left behind"]
 }
 
 test "while a hand is up anywhere, an empty queue is said to be just this topic's" {
-  (tab, room) = (three_topics(), open_tab("/?view=room"))
+  (tab, room) = (untimed_meeting(), open_tab("/?view=room"))
   words = css(".outlook > *, .nobody, button.next, .segmented button:last-child")
   expect tab.is_visible("The queue is empty") and tab.is_disabled("Nobody is waiting")
   expect room.is_visible("Raise a hand to join the queue.")

@@ -1,5 +1,6 @@
 import test_tabs { BrowserTab, css, wait }
-import ./steps { meeting_led_by, places }
+import ./readings { places }
+import ./steps { untimed_meeting }
 
 with test_tabs
 
@@ -12,7 +13,7 @@ fn press_after(tab: BrowserTab, steps: [(Duration, Str)]) {
 }
 
 test "each of two hands that rose together can be marked, and each mark undone" {
-  tab = meeting_led_by("Di")
+  tab = untimed_meeting(topics: "Rent Roof")
   press_after(tab, [
     (30s, "Ana: raise a new point"),
     (1s, "Bo: raise a new point"),
@@ -32,7 +33,7 @@ test "each of two hands that rose together can be marked, and each mark undone" 
 }
 
 test "each name has its own five seconds" {
-  tab = meeting_led_by("Di")
+  tab = untimed_meeting(topics: "Rent Roof")
   press_after(tab, [(30s, "Ana: raise a new point"), (3s, "Bo: raise a new point")])
   press_after(tab, [(2s, "Reply: Ana"), (1s, "Procedure: Bo")])
   expect places(tab)
@@ -40,14 +41,14 @@ test "each name has its own five seconds" {
 }
 
 test "a marked hand stays ahead of those that rose after it" {
-  tab = meeting_led_by("Di")
+  tab = untimed_meeting(topics: "Rent Roof")
   press_after(tab, [(30s, "Ana: raise a new point")])
   press_after(tab, [(1s, "Reply: Bo"), (1s, "Reply: Cy"), (1s, "Reply: Ana")])
   expect places(tab) == ["Ana: Direct reply", "Bo: Direct reply", "Cy: Reply held · limit reached"]
 }
 
 test "a marked reply answers the point during which its hand rose" {
-  tab = meeting_led_by("Di")
+  tab = untimed_meeting(topics: "Rent Roof")
   press_after(tab, [(10s, "Bo: raise a new point"), (20s, "Ana: raise a new point")])
   press_after(tab, [(1s, "Next: Bo"), (1s, "Reply: Ana")])
   expect places(tab) == ["Ana: Reply cut off · now a point"]

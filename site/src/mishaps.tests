@@ -1,5 +1,6 @@
 import test_tabs { BrowserTab, css, open_tab, wait }
-import ./steps { fill_in, open_meeting, places, queued, reported_topics, tap_names }
+import ./readings { places, queued, reported_topics }
+import ./steps { fill_in, go_to_next_form, open_meeting, tap_names }
 
 with test_tabs
 
@@ -25,10 +26,8 @@ test "a saved meeting that can't be read leads to the first screen, which says s
   tab.type("Meeting", "Tenants")
   tab.reload()
   expect reports_bad_save(tab)
-  for button in ["Open the floor", "End meeting", "New meeting", "Start again"] {
-    tab.click(button)
-  }
-
+  tab.click("Open the floor")
+  go_to_next_form(tab)
   expect tab.is_visible("Open the floor") and not reports_bad_save(tab)
 }
 

@@ -1,6 +1,6 @@
 // Whatever else is done on a form, each field keeps what was typed, and a wrong one stops the form.
 import test_tabs { BrowserTab, css, open_tab, role }
-import ./steps { form_with, timed_meeting }
+import ./steps { Form, add_topics, form_with, timed_meeting }
 
 with test_tabs
 
@@ -31,10 +31,7 @@ fn Change.make(self, tab: BrowserTab) {
       tab.type("Topics", "Yard")
       tab.click("Add")
     }
-    :add_by_key => {
-      tab.type("Topics", "Gate")
-      tab.press("enter")
-    }
+    :add_by_key => add_topics(tab, ["Gate"])
     :drag_topic => tab.drag(css(".topic", text: "Rent"), css(".topic", text: "Yard"))
     :move_by_keys => {
       tab.focus("Move Roof")
@@ -50,10 +47,8 @@ fn Change.make(self, tab: BrowserTab) {
 
 test "on both forms, every number stays as it was typed through every change, right or wrong" {
   set_time_limit(120s)
-  is_under_way = each(false, true)
-  tab = if is_under_way { timed_meeting() } else { form_with() }
-  if is_under_way { tab.click("Settings") }
-  button = if is_under_way { "Save" } else { "Open the floor" }
+  form = each(Form.all)
+  tab = form.open()
   for field in Field.all { tab.type(field.label, field.right) }
 
   for mistyped in Field.all {
@@ -66,13 +61,13 @@ test "on both forms, every number stays as it was typed through every change, ri
       expect Field.all.map(field => tab.value(field.label)) == typed
     }
 
-    tab.click(button)
-    expect tab.is_visible(button) and tab.value(mistyped.label) == mistyped.wrong
+    tab.click(form.button)
+    expect tab.is_visible(form.button) and tab.value(mistyped.label) == mistyped.wrong
     tab.type(mistyped.label, mistyped.right)
   }
 
-  tab.click(button)
-  expect not tab.is_visible(button)
+  tab.click(form.button)
+  expect not tab.is_visible(form.button)
   tab.click("Settings")
   expect Field.all.map(field => tab.value(field.label)) == ["7", "1440", "55", "3", "90", "20"]
 }

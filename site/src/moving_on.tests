@@ -1,8 +1,8 @@
 // When Next offers the next topic, and not a speaker.
 import test_tabs { BrowserTab, css, wait }
+import ./readings { current_topic, outlook, places, topic_clock }
 import ./steps {
-  argue, current_topic, finish_after, give_minutes, meeting_led_by, park, places, tap_names,
-  timed_meeting, topic_clock,
+  argue, finish_after, park, save_minutes, tap_names, timed_meeting, untimed_meeting,
 }
 
 with test_tabs
@@ -13,7 +13,7 @@ fn position(tab: BrowserTab) -> List<Text> {
 }
 
 fn argument_with_parked(name: Str, topic: Str) -> BrowserTab {
-  tab = meeting_led_by("Di", topics: "Rent Roof Bins")
+  tab = untimed_meeting()
   park(tab, name, topic)
   argue(tab)
   tab
@@ -45,7 +45,7 @@ test "a held reply can still be started by name" {
 }
 
 test "with an empty queue, N goes through the agenda to a parked hand, and stops nobody" {
-  tab = meeting_led_by("Di", topics: "Rent Roof Bins")
+  tab = untimed_meeting()
   park(tab, "Cy", "Bins")
   expect position(tab) == ["Rent", "Di", "Next topic: Roof"]
   tab.press("n")
@@ -99,7 +99,7 @@ test "past the meeting's end, Next goes through to the last topic, and is as usu
 }
 
 test "minutes that are given late count what the topic has already used" {
-  tab = timed_meeting([])
+  tab = untimed_meeting()
   tap_names(tab, "Ana")
   finish_after(tab, 2m)
   wait(10m)
@@ -108,11 +108,9 @@ test "minutes that are given late count what the topic has already used" {
     ("10", "Rent: 2:00 over", "Next topic: Roof"),
     ("15", "Rent: 3:00 left", "Next: Ana"),
   ] {
-    tab.click("Settings")
-    give_minutes(tab, [minutes])
-    tab.click("Save")
+    save_minutes(tab, [minutes])
     expect topic_clock(tab) == time and tab.is_visible(next)
   }
 
-  expect tab.texts(css(".outlook > *")) == ["Everyone will fit", "1:00 to spare on Rent"]
+  expect outlook(tab) == ["Everyone will fit", "1:00 to spare on Rent"]
 }

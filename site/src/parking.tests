@@ -1,15 +1,12 @@
 import test_tabs { BrowserTab, css }
-import ./steps { current_topic, fill_in, meeting_led_by, move_to, queued, tap_names }
+import ./readings { current_topic, queued }
+import ./steps { add_topics, fill_in, move_to, park, reply, tap_names, untimed_meeting }
 
 with test_tabs
 
 fn with_topics() -> BrowserTab {
   tab = fill_in("Ana, Bo, Cy")
-  for topic in ["Rent", "Bins", "rent"] {
-    tab.type("Topics", topic)
-    tab.press("enter")
-  }
-
+  add_topics(tab, ["Rent", "Bins", "rent"])
   tab.click("Remove Bins")
   tab.type("Topics", "Roof")
   tab.click("Open the floor")
@@ -22,8 +19,7 @@ test "the agenda has each topic once, including one that was left half entered" 
 
 test "a parked hand stays out of the queue until its topic comes up" {
   tab = with_topics()
-  tab.click("Park: Cy")
-  tab.click("Park for “Roof”")
+  park(tab, "Cy", "Roof")
   tap_names(tab, "Ana Bo")
   expect queued(tab) == "Ana Bo"
   expect tab.texts(css(".parked b, .parked .wait")) == ["Cy", "in 4 min"]
@@ -44,7 +40,7 @@ test "the agenda can be put in another order" {
 }
 
 test "removing the current topic moves on to the next, or back to the last that's left" {
-  tab = meeting_led_by("Di", topics: "Rent Roof Bins")
+  tab = untimed_meeting()
   move_to(tab, "Roof")
   for (removed, then) in [("Roof", "Bins"), ("Bins", "Rent")] {
     for button in ["Settings", "Remove {removed}", "Save"] { tab.click(button) }
@@ -53,8 +49,8 @@ test "removing the current topic moves on to the next, or back to the last that'
 }
 
 test "a parked hand shows on its bookmark, and can't be started" {
-  tab = meeting_led_by("Ana")
-  for button in ["Park: Cy", "Park for “Roof”"] { tab.click(button) }
+  tab = untimed_meeting(speaker: "Ana", topics: "Rent Roof")
+  park(tab, "Cy", "Roof")
   expect tab.is_disabled("Start Cy's point on Roof") and tab.is_visible("Next topic: Roof")
   expect tab.is_visible("No hands are up on this topic. Tap a name when one rises.")
   expect tab.is_visible("Cy: raise a new point")
@@ -66,8 +62,8 @@ test "a parked hand shows on its bookmark, and can't be started" {
 }
 
 test "every topic shows the same count of replies" {
-  tab = meeting_led_by("Ana")
-  for button in ["Reply: Bo", "Next: Bo"] { tab.click(button) }
+  tab = untimed_meeting(speaker: "Ana", topics: "Rent Roof")
+  reply(tab, "Bo")
   for topic in ["Roof", "Rent"] {
     move_to(tab, topic)
     expect tab.is_visible("Replies: 1 of 2")

@@ -1,5 +1,6 @@
 import test_tabs { css, open_tab, role, wait }
-import ./steps { fill_in, form_with, give_minutes, meeting_led_by, move_to, queued, tap_names }
+import ./readings { queued }
+import ./steps { fill_in, form_with, give_minutes, move_to, tap_names, untimed_meeting }
 
 with test_tabs
 
@@ -79,7 +80,7 @@ test "a topic's time stays in view beside the meeting's, however long its name i
 
 test "hands can be brought on a phone, however long their topic's name is" {
   topic = "Rent".repeat(20)
-  tab = meeting_led_by("Di", topics: "{topic} Roof")
+  tab = untimed_meeting(topics: "{topic} Roof")
   tap_names(tab, "Ana Bo")
   move_to(tab, "Roof")
   tab.resize(360, 740)

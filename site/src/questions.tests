@@ -1,12 +1,13 @@
 import csv
 import test_tabs { BrowserTab, css, wait }
-import ./steps { meeting_led_by, open_meeting, places, speak, tap_names }
+import ./readings { places }
+import ./steps { open_meeting, speak, tap_names, untimed_meeting }
 
 with test_tabs
 
 // Di has spoken for a minute. Ana, Bo and Cy are waiting with points, and Ana has a question too.
 fn with_a_question() -> BrowserTab {
-  tab = meeting_led_by("Di")
+  tab = untimed_meeting(topics: "Rent Roof")
   tap_names(tab, "Ana Bo Cy")
   wait(1m)
   tab.click("Procedure: Ana")

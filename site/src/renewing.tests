@@ -1,6 +1,7 @@
 // Reply, for someone whose reply has been cut off by a point.
 import test_tabs { BrowserTab, css, open_tab, role, wait }
-import ./steps { argue, find_and_run, meeting_led_by, move_to, places, queued, reply, tap_names }
+import ./readings { places, queued }
+import ./steps { argue, find_and_run, move_to, reply, tap_names, untimed_meeting }
 
 with test_tabs
 
@@ -10,7 +11,7 @@ fn is_reply_on(tab: BrowserTab, name: Str) -> Bool {
 
 // Ana raises a reply to Di, and these raise points. Then Bo begins his.
 fn ana_cut_off(points: Str) -> BrowserTab {
-  tab = meeting_led_by("Di", topics: "Rent Roof Bins")
+  tab = untimed_meeting()
   tab.click("Reply: Ana")
   tap_names(tab, "{points} Bo")
   tab
@@ -31,7 +32,7 @@ test "Reply renews a cut-off reply in its old place, and pressing it again lower
 }
 
 test "a held reply isn't called cut off until the point in front of it has begun" {
-  (tab, room) = (meeting_led_by("Di", topics: "Rent Roof Bins"), open_tab("/?view=room"))
+  (tab, room) = (untimed_meeting(), open_tab("/?view=room"))
   reply(tab, "Ana Bo")
   tab.click("Reply: Ed")
   expect places(tab) == ["Ed: Reply held · limit reached"]
@@ -49,7 +50,7 @@ test "a held reply isn't called cut off until the point in front of it has begun
 }
 
 test "nor is a reply that's waiting on a later topic" {
-  tab = meeting_led_by("Di")
+  tab = untimed_meeting(topics: "Rent Roof")
   move_to(tab, "Roof")
   tab.click("Reply: Ed")
   move_to(tab, "Rent")
@@ -68,7 +69,7 @@ test "another point cuts a renewed reply off afresh" {
 }
 
 test "renewing doesn't get a pair past their limit" {
-  tab = meeting_led_by("Di", topics: "Rent Roof Bins")
+  tab = untimed_meeting()
   argue(tab)
   tab.click("Finish")
   tap_names(tab, "Di Di Cy")

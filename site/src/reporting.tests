@@ -1,6 +1,8 @@
 import test_tabs { BrowserTab, css, role, wait }
+import ./readings { queued }
 import ./steps {
-  fill_in, finished_meeting, meeting_led_by, move_to, open_meeting, queued, tap_names,
+  add_topics, fill_in, finished_meeting, go_to_next_form, move_to, open_meeting, park, save_setting,
+  tap_names, untimed_meeting,
 }
 
 with test_tabs
@@ -22,12 +24,9 @@ test "the report has each person's time, and who was never reached" {
 }
 
 test "the report counts hands that are parked, or were left on another topic" {
-  tab = meeting_led_by("Ana")
+  tab = untimed_meeting(speaker: "Ana", topics: "Rent Roof")
   tap_names(tab, "Bo")
-  for button in ["Park: Ana", "Park for “Roof”", "Park: Cy", "Park for “Roof”"] {
-    tab.click(button)
-  }
-
+  for name in ["Ana", "Cy"] { park(tab, name, "Roof") }
   wait(45s)
   move_to(tab, each("Rent", "Roof"))
   tab.click("End meeting")
@@ -54,24 +53,20 @@ test "a new meeting asks first, and keeps the names but not their turns" {
   tab = finished_meeting()
   tab.click("New meeting")
   tab.click("Cancel")
-  tab.click("New meeting")
-  tab.click("Start again")
+  go_to_next_form(tab)
   tab.click("Open the floor")
   expect tab.texts(css(".tile small")) == List.filled(4, "Not heard yet")
 }
 
 test "after a meeting with no topics, the next form lists none" {
   tab = finished_meeting()
-  for button in ["New meeting", "Start again"] { tab.click(button) }
+  go_to_next_form(tab)
   expect tab.texts(css(".topic")) == []
 }
 
 fn set_topics(tab: BrowserTab, topics: [Text]) {
   for topic in tab.texts(css(".topic")) { tab.click("Remove {topic}") }
-  for topic in topics {
-    tab.type("Topics", topic)
-    tab.press("enter")
-  }
+  add_topics(tab, topics)
 }
 
 test "the next form has just the topics that the chair gave, on the first screen or in Settings" {
@@ -90,18 +85,17 @@ test "the next form has just the topics that the chair gave, on the first screen
     tab.click("Save")
   }
 
-  for button in ["End meeting", "New meeting", "Start again"] { tab.click(button) }
+  go_to_next_form(tab)
   expect tab.texts(css(".topic")) == if stays { first } else { later else first }
 }
 
 test "time that was added is in the report and in the next meeting's form" {
   tab = open_meeting()
-  tab.click("Settings")
-  tab.type("Minutes in all", "55")
-  for button in ["Save", "End meeting"] { tab.click(button) }
+  save_setting(tab, "Minutes in all", "55")
+  tab.click("End meeting")
   expect tab.is_visible("Time used, of 55 min")
 
-  for button in ["New meeting", "Start again"] { tab.click(button) }
+  go_to_next_form(tab)
   expect tab.value("Minutes in all") == "55"
 }
 

@@ -1,5 +1,5 @@
 import test_tabs { css, open_tab, role, wait }
-import ./steps { queued }
+import ./readings { queued }
 
 test "the room's display follows the chair's tab from start to end" with test_tabs {
   room = open_tab("/?view=room")

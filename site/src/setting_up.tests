@@ -1,5 +1,6 @@
 import test_tabs { css, open_tab, role }
-import ./steps { fill_in, open_meeting, queued, tap_names }
+import ./readings { queued }
+import ./steps { fill_in, go_to_next_form, open_meeting, tap_names }
 
 with test_tabs
 
@@ -55,7 +56,8 @@ test "adding someone to the sample doesn't put its names in place of the chair's
   tab = fill_in("Ana, Bo")
   for button in ["Try a sample meeting", "Settings"] { tab.click(button) }
   tab.type(css("#people"), "Bea")
-  for button in ["Save", "End meeting", "New meeting", "Start again"] { tab.click(button) }
+  tab.click("Save")
+  go_to_next_form(tab)
   expect tab.count(css(".chip")) == 2 and tab.value("Meeting") == ""
 }
 

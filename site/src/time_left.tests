@@ -1,6 +1,7 @@
 // The time that the current topic has left.
 import test_tabs { css, open_tab, role, wait }
-import ./steps { finish_after, give_minutes, move_to, reported_topics, timed_meeting, topic_clock }
+import ./readings { reported_topics, topic_clock }
+import ./steps { finish_after, move_to, save_minutes, timed_meeting, untimed_meeting }
 
 with test_tabs
 
@@ -48,11 +49,9 @@ test "a topic's time outlasts a second visit, a pause, a reload and its own remo
 }
 
 test "an untimed meeting shows no topic's time, until one is given minutes" {
-  (tab, room) = (timed_meeting([]), open_tab("/?view=room"))
+  (tab, room) = (untimed_meeting(), open_tab("/?view=room"))
   wait(1m)
   expect topic_clock(tab) == "" and topic_clock(room) == ""
-  tab.click("Settings")
-  give_minutes(tab, ["", "", "30"])
-  tab.click("Save")
+  save_minutes(tab, ["", "", "30"])
   expect topic_clock(tab) == "Rent: 4:00 left" and topic_clock(room) == "Rent: 4:00 left"
 }

@@ -1,6 +1,7 @@
 // The time that each topic has used, as the report gives it.
 import test_tabs { wait }
-import ./steps { finish_after, give_minutes, move_to, reported_topics, timed_meeting }
+import ./readings { reported_topics }
+import ./steps { finish_after, give_minutes, move_to, timed_meeting, untimed_meeting }
 
 with test_tabs
 
@@ -19,7 +20,7 @@ test "undoing a move counts the time since to the old topic, and redoing it to t
 }
 
 test "time adds up over visits while the meeting is untimed, whoever is speaking" {
-  tab = timed_meeting([])
+  tab = untimed_meeting()
   for (topic, length) in [("Bins", 70s), ("Rent", 20s), ("Bins", 5s)] {
     wait(length)
     move_to(tab, topic)

@@ -1,5 +1,5 @@
 import test_tabs { BrowserTab, css, open_tab, role, wait }
-import ./steps { finished_meeting, move_to, park, tap_names, timed_meeting }
+import ./steps { finished_meeting, move_to, park, tap_names, timed_meeting, untimed_meeting }
 
 with test_tabs
 
@@ -87,6 +87,6 @@ test "a question is drawn past its topic's end, and the last topic's turns past 
 }
 
 test "an untimed meeting's timeline has no marks" {
-  tab = timed_meeting([])
+  tab = untimed_meeting()
   expect tab.count(css(".timeline")) == 1 and tab.count(css(".topic-end")) == 0
 }

@@ -1,5 +1,6 @@
 import test_tabs { css, role, wait }
-import ./steps { open_meeting, queued, speak, tap_names }
+import ./readings { queued }
+import ./steps { open_meeting, speak, tap_names }
 
 with test_tabs
 

@@ -1,6 +1,7 @@
 // A form or a question may be open in one tab while another tab changes what it's about.
 import test_tabs { BrowserTab, css, open_tab, role }
-import ./steps { fill_in, finished_meeting, meeting_led_by, open_meeting, queued, tap_names }
+import ./readings { queued }
+import ./steps { fill_in, finished_meeting, open_meeting, tap_names, untimed_meeting }
 
 with test_tabs
 
@@ -78,7 +79,7 @@ test "starting again erases only the report that it asked about" {
     "New meeting, Start again, Open the floor",
     "New meeting, Start again, Open the floor, End meeting",
   )
-  (tab, other) = (meeting_led_by("Ana"), open_tab("/"))
+  (tab, other) = (untimed_meeting(speaker: "Ana", topics: "Rent Roof"), open_tab("/"))
   for button in ["End meeting", "New meeting"] { tab.click(button) }
   for button in meanwhile.split_text(", ") { other.click(button) }
   saved = other.stored(:unsent, "meeting")

@@ -1,35 +1,24 @@
 // Undo and the words beside it can be read in any window from 320 pixels wide.
-import test_tabs { BoundingBox, BrowserTab, css, open_blank_tab, wait }
-import ./steps { move_to, tap_names }
+import test_tabs { BrowserTab, css, open_blank_tab, wait }
+import ./boxes { is_inside, window_of }
+import ./steps { add_topics, move_to, save_setting, tap_names }
 
 with test_tabs
 
 // The first of these people is making a point on the first topic.
-fn meeting_on_touch_screen(people: [Str], topics: [Str]) -> BrowserTab {
+fn meeting_on_touch_screen(people: [Str], topics: [Text]) -> BrowserTab {
   tab = open_blank_tab()
   tab.add_touch_screen()
   tab.visit("/")
   tab.paste("People", people.join(", "))
-  for topic in topics {
-    tab.type("Topics", topic)
-    tab.press("enter")
-  }
-
+  add_topics(tab, topics)
   tab.click("Open the floor")
   for deed in ["raise a new point", "start speaking"] { tab.click("{people[0]}: {deed}") }
   tab
 }
 
-fn is_inside(box: BoundingBox, frame: BoundingBox) -> Bool {
-  box.width > 0.0
-    and frame.x <= box.x
-    and box.x + box.width <= frame.x + frame.width
-    and frame.y <= box.y
-    and box.y + box.height <= frame.y + frame.height
-}
-
-fn expect_in_view(tab: BrowserTab, width: Int, height: Int) {
-  window = BoundingBox { x: 0.0, y: 0.0, width: F64(width), height: F64(height) }
+fn expect_top_bar_in_view(tab: BrowserTab, width: Int, height: Int) {
+  window = window_of(width, height)
   expect not tab.overflows_horizontally(css(".caption"))
 
   // The span's box is that of all the words, even any that the caption's own box cuts off.
@@ -52,12 +41,12 @@ test "on a narrow phone, Undo's words can be read, and every control can be reac
   tab.resize(width, height)
   tap_names(tab, "Ana")
   expect tab.texts(css(".caption")) == ["Ana has a new point"]
-  expect_in_view(tab, width, height)
+  expect_top_bar_in_view(tab, width, height)
 
   move_to(tab, "Roof")
   for button in ["Queue (0 on this topic)", "Bring here: Rent"] { tab.tap(button) }
   expect tab.texts(css(".caption")) == ["Brought the hands left on “Rent”"]
-  expect_in_view(tab, width, height)
+  expect_top_bar_in_view(tab, width, height)
 
   // A button that something had covered couldn't be pressed.
   for button in [
@@ -84,9 +73,7 @@ test "in any window, the longest words are in view and leave the names where the
   tab = meeting_on_touch_screen(["Di", "Ed", "Flo", "Gus", "Hal", "Ivy", name], ["Rent", topic])
 
   // The time left is at its widest too.
-  tab.click("Settings")
-  tab.type("Minutes in all", "1440")
-  tab.click("Save")
+  save_setting(tab, "Minutes in all", "1440")
   wait(1s)
   tab.click("Pause the clock")
 
@@ -102,7 +89,7 @@ test "in any window, the longest words are in view and leave the names where the
 
     for (width, height) in windows {
       tab.resize(width, height)
-      expect_in_view(tab, width, height)
+      expect_top_bar_in_view(tab, width, height)
       if width >= 896 {
         top = tab.bounding_box(css(".people")).y
         tab.press("p")

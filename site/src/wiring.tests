@@ -2,13 +2,14 @@
 // checks that what the chair and the room see is what was proved.
 import random
 import test_tabs { BrowserTab, css, open_tab, wait }
+import ./readings { places, topic_clock }
 import ./rules/forecast { forecast }
 import ./rules/hands { Kind }
 import ./rules/meeting { Meeting }
 import ./rules/plan { Plan }
 import ./rules/random_taps { Move, Person, Topic, small_plan, tap_for }
 import ./rules/topic_time { is_time_up, time_left }
-import ./steps { fill_in, move_to, places, tap_names, topic_clock }
+import ./steps { add_topics, fill_in, move_to, save_setting, tap_names }
 import ./words { minutes_and_seconds, reason_for, wait_for }
 
 with test_tabs
@@ -16,11 +17,7 @@ with test_tabs
 fn open_plan(plan: Plan) -> BrowserTab {
   tab = fill_in(plan.people.join(", "))
   tab.type("Minutes in all", "{plan.minutes}")
-  for topic in plan.topics {
-    tab.type("Topics", topic)
-    tab.press("enter")
-  }
-
+  add_topics(tab, plan.topics)
   for topic, minutes in plan.topic_minutes { tab.type("Minutes for {topic}", "{minutes}") }
 
   tab.click("Open the floor")
@@ -55,11 +52,7 @@ fn make(move: Move, tab: BrowserTab, meeting: Meeting) -> Bool {
     :bring(topic) => tab.click("Bring here: {topic.name}")
     :pause | :resume => if meeting.clock.is_running() == (move == :pause) { tab.press("p") }
     :drop(_) => return false
-    :limit_replies(limit) => {
-      tab.click("Settings")
-      tab.type("Replies in a row", "{limit}")
-      tab.click("Save")
-    }
+    :limit_replies(limit) => { save_setting(tab, "Replies in a row", "{limit}") }
   }
 
   true
