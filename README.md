@@ -271,7 +271,7 @@ taps' in [effects.stet](site/src/rules/effects.stet), apart from the code that k
 ## What's only tested
 
 - That each control makes the right tap, and that the page draws, copies and downloads what the
-  rules give. [wiring.tests](site/src/wiring.tests) compares the two through two long meetings.
+  rules give. [wiring.tests](site/src/page_tests/wiring.tests) compares the two through two long meetings.
 - That no two turns overlap on the timeline, and that each second keeps its topic through a reload.
   [timed_meetings.tests](site/src/rules/timed_meetings.tests) checks these, the time left and the
   forecast against a slow model, through moves, pauses, Bring here, Settings, Undo and reloads.
@@ -297,7 +297,7 @@ so the gate doesn't run it.
 ## The code
 
 site/src/rules/ has the rules, with no vars or views. site/src/state.stet holds and saves the
-meeting, and site/src/views/ draws it. The page tests are in site/src/.
+meeting, and site/src/views/ draws it. The page tests are in site/src/page_tests/.
 
 It uses Stet's look, icons, avatar, data_table, sortable, undo, dialog, toasts, tabs, menus,
 tooltips, shortcuts and MultiSelect. The queue isn't a sortable list or a data table, because its

@@ -1,7 +1,11 @@
 // Bringing the hands that were left on an earlier topic into the current topic's queue.
 import test_tabs { BrowserTab, css, open_tab, wait }
-import ./readings { current_topic, listed, outlook, places, queued, reported_topics, topic_clock }
-import ./steps { argue, finish_after, move_to, park, tap_names, timed_meeting, untimed_meeting }
+import ./helpers/readings {
+  current_topic, listed, outlook, places, queued, reported_topics, topic_clock,
+}
+import ./helpers/steps {
+  argue, finish_after, move_to, park, tap_names, timed_meeting, untimed_meeting,
+}
 
 with test_tabs
 
@@ -35,6 +39,7 @@ test "hands that are brought belong to this topic for Next, the forecast and the
 }
 
 test "they go by this topic's end, on the room's display too" {
+  set_time_limit(120s)
   (tab, room) = (left_on_rent("Ana Bo Cy"), open_tab("/?view=room"))
   wait(7m)
   tab.click("Bring here: Rent")

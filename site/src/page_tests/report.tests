@@ -1,8 +1,8 @@
-import test_tabs { BrowserTab, css, role, wait }
-import ./readings { queued }
-import ./steps {
-  add_topics, fill_in, finished_meeting, go_to_next_form, move_to, open_meeting, park, save_setting,
-  tap_names, untimed_meeting,
+// Each person's part in the report, with its copy and its download.
+import test_tabs { css, role, wait }
+import ./helpers/readings { queued }
+import ./helpers/steps {
+  fill_in, finished_meeting, move_to, open_meeting, park, tap_names, untimed_meeting,
 }
 
 with test_tabs
@@ -47,65 +47,6 @@ test "reopening brings back the queue, with the clock where it stopped" {
   wait(10m)
   tab.click("Reopen")
   expect queued(tab) == "Cy Bo" and tab.texts(role(:timer)) == ["36:40 left, paused"]
-}
-
-test "a new meeting asks first, and keeps the names but not their turns" {
-  tab = finished_meeting()
-  tab.click("New meeting")
-  tab.click("Cancel")
-  go_to_next_form(tab)
-  tab.click("Open the floor")
-  expect tab.texts(css(".tile small")) == List.filled(4, "Not heard yet")
-}
-
-test "after a meeting with no topics, the next form lists none" {
-  tab = finished_meeting()
-  go_to_next_form(tab)
-  expect tab.texts(css(".topic")) == []
-}
-
-fn set_topics(tab: BrowserTab, topics: [Text]) {
-  for topic in tab.texts(css(".topic")) { tab.click("Remove {topic}") }
-  add_topics(tab, topics)
-}
-
-test "the next form has just the topics that the chair gave, on the first screen or in Settings" {
-  set_time_limit(120s)
-  agendas: List<List<Text>> = [[], ["Rent"], ["Open discussion"], ["Open discussion", "Rent"]]
-  (first, later) = (each(agendas), each(none, some(agendas[0]), some(agendas[1])))
-
-  // Removing this one in Settings changes nothing, since it's put straight back.
-  stays = first == ["Open discussion"] and later == some(agendas[0])
-  tab = fill_in("Ana")
-  set_topics(tab, first)
-  tab.click("Open the floor")
-  if later is some(topics) {
-    tab.click("Settings")
-    set_topics(tab, topics)
-    tab.click("Save")
-  }
-
-  go_to_next_form(tab)
-  expect tab.texts(css(".topic")) == if stays { first } else { later else first }
-}
-
-test "time that was added is in the report and in the next meeting's form" {
-  tab = open_meeting()
-  save_setting(tab, "Minutes in all", "55")
-  tab.click("End meeting")
-  expect tab.is_visible("Time used, of 55 min")
-
-  go_to_next_form(tab)
-  expect tab.value("Minutes in all") == "55"
-}
-
-test "ending by mistake can be undone, without cutting the speaker off" {
-  tab = open_meeting()
-  tap_names(tab, "Ana Ana Bo")
-  tab.click("End meeting")
-  wait(3s)
-  tab.click("Undo")
-  expect queued(tab) == "Bo" and tab.texts(css(".length")) == ["0:03 of 2:00"]
 }
 
 test "the report can be copied or downloaded" {

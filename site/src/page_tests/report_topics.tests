@@ -1,7 +1,7 @@
 // The time that each topic has used, as the report gives it.
 import test_tabs { wait }
-import ./readings { reported_topics }
-import ./steps { finish_after, give_minutes, move_to, timed_meeting, untimed_meeting }
+import ./helpers/readings { reported_topics }
+import ./helpers/steps { finish_after, give_minutes, move_to, timed_meeting, untimed_meeting }
 
 with test_tabs
 

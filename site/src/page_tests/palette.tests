@@ -1,24 +1,11 @@
-import test_tabs { css, open_tab, role, wait }
+// Finding a name or a command by typing it after /.
+import test_tabs { css, role, wait }
 import unicode
-import ./readings { places, queued }
-import ./rules/hands { Kind }
-import ./steps { fill_in, find_and_run, move_to, open_meeting, tap_names, untimed_meeting }
+import ../rules/hands { Kind }
+import ./helpers/readings { places, queued }
+import ./helpers/steps { fill_in, find_and_run, move_to, open_meeting, untimed_meeting }
 
 with test_tabs
-
-test "keys start, finish, pause and undo, and a held key counts once" {
-  tab = open_meeting()
-  tap_names(tab, "Bo Ana")
-  tab.key_down("n")
-  tab.key_repeat("n")
-  tab.key_up("n")
-  expect queued(tab) == "Ana"
-  tab.press("f")
-  tab.press("p")
-  expect tab.is_visible("The floor is open") and tab.is_visible("Start the clock")
-  for _ in 0..3 { tab.press("ctrl+z") }
-  expect queued(tab) == "Bo Ana"
-}
 
 test "a hand can be raised by typing a name" {
   tab = open_meeting()
@@ -73,68 +60,6 @@ test "Escape leaves the palette with nothing done, and an arrow picks another ma
   }
 
   expect queued(tab) == "Cy" and tab.texts(css(".reason")) == ["Direct reply"]
-}
-
-test "keys do nothing on the room's display, or behind the settings" {
-  tab = open_meeting()
-  tap_names(tab, "Bo")
-  open_tab("/?view=room").press("n")
-  tab.click("Settings")
-  tab.press_in("Cancel", "n")
-  tab.click("Cancel")
-  expect queued(tab) == "Bo"
-}
-
-test "N follows the queue and not the order of the hands, and can be undone and redone" {
-  tab = untimed_meeting(speaker: "Ana", topics: "Rent Roof")
-  tap_names(tab, "Ana Ana Bo")
-  for (key, speaker, waiting) in [
-    ("n", "Bo", "Ana"),
-    ("ctrl+z", "The floor is open", "Bo Ana"),
-    ("ctrl+shift+z", "Bo", "Ana"),
-  ] {
-    tab.press(key)
-    expect tab.texts(css(".now h2")) == [speaker] and queued(tab) == waiting
-  }
-}
-
-test "Ctrl+Z takes back End meeting" {
-  tab = untimed_meeting(speaker: "Ana", topics: "Rent Roof")
-  tab.click("End meeting")
-  tab.press("ctrl+z")
-  expect tab.texts(css(".now h2")) == ["Ana"]
-}
-
-test "the keys for Undo and Redo retrace a whole meeting, through every screen" {
-  tab = fill_in("Ana, Bo")
-  shown = css("h1, .now h2, .queue b, .caption, .stats")
-  var screens: List<List<Text>> = [tab.texts(shown)]
-  for button in [
-    "Open the floor", "Reply: Bo", "Next: Bo", "End meeting", "Reopen", "End meeting",
-  ] {
-    tab.click(button)
-    screens.push(tab.texts(shown))
-  }
-
-  for (key, expected) in [("ctrl+z", screens.reversed()), ("ctrl+shift+z", screens)] {
-    for screen in expected[1..] {
-      tab.press(key)
-      expect tab.texts(shown) == screen
-    }
-  }
-}
-
-test "in a field of the first screen, the key for Redo is left to the text" {
-  tab = open_meeting()
-  tab.click("Undo")
-  tab.press_in("Meeting", "ctrl+shift+z")
-  expect tab.is_visible("Back to the meeting")
-}
-
-test "P starts a clock that's stopped" {
-  tab = open_meeting()
-  tab.press("p")
-  expect tab.is_visible("Pause the clock")
 }
 
 test "typing a name raises a hand on the current topic, and typing it again starts the turn" {

@@ -1,6 +1,7 @@
+// What fits and what stays in view on a phone.
 import test_tabs { css, open_tab, role, wait }
-import ./readings { queued }
-import ./steps { fill_in, form_with, give_minutes, move_to, tap_names, untimed_meeting }
+import ./helpers/readings { queued }
+import ./helpers/steps { fill_in, form_with, give_minutes, move_to, tap_names, untimed_meeting }
 
 with test_tabs
 

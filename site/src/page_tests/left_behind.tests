@@ -1,7 +1,7 @@
 // Hands on a topic that's earlier on the agenda than the current one.
 import test_tabs { css, open_tab, wait }
-import ./readings { listed, outlook, queued }
-import ./steps { argue, move_to, park, save_setting, tap_names, untimed_meeting }
+import ./helpers/readings { listed, outlook, queued }
+import ./helpers/steps { argue, move_to, park, save_setting, tap_names, untimed_meeting }
 
 with test_tabs
 

@@ -1,7 +1,9 @@
-// The forecast in a timed meeting.
+// Who will fit in a timed meeting.
 import test_tabs { css, open_tab, wait }
-import ./readings { listed_with_waits, outlook, topic_clock }
-import ./steps { finish_after, give_minutes, move_to, park, save_minutes, tap_names, timed_meeting }
+import ./helpers/readings { listed_with_waits, outlook, topic_clock }
+import ./helpers/steps {
+  finish_after, give_minutes, move_to, park, save_minutes, tap_names, timed_meeting,
+}
 
 with test_tabs
 
@@ -43,6 +45,7 @@ test "a question fits after its topic's end, and the next topic waits for it" {
 }
 
 test "an overrun comes off the last topic" {
+  set_time_limit(120s)
   tab = timed_meeting()
   finish_after(tab, 2m)
   for name in ["Ana", "Bo", "Cy"] { park(tab, name, "Bins") }

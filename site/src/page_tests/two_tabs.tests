@@ -1,7 +1,9 @@
-// A form or a question may be open in one tab while another tab changes what it's about.
+// One meeting in two tabs, where a form or a question may be open while the other changes it.
 import test_tabs { BrowserTab, css, open_tab, role }
-import ./readings { queued }
-import ./steps { fill_in, finished_meeting, open_meeting, tap_names, untimed_meeting }
+import ./helpers/readings { minutes_fields, queued }
+import ./helpers/steps {
+  fill_in, finished_meeting, give_minutes, open_meeting, tap_names, timed_meeting, untimed_meeting,
+}
 
 with test_tabs
 
@@ -85,4 +87,33 @@ test "starting again erases only the report that it asked about" {
   saved = other.stored(:unsent, "meeting")
   tab.click("Start again")
   expect other.stored(:unsent, "meeting") == saved
+}
+
+test "two tabs keep one queue" {
+  tab = open_meeting()
+  other = open_tab("/")
+  tap_names(tab, "Cy")
+  tap_names(other, "Ana")
+  tap_names(tab, "Bo")
+  expect queued(tab) == "Cy Ana Bo" and queued(other) == "Cy Ana Bo"
+}
+
+test "Undo can't erase what another tab has done" {
+  tab = open_meeting()
+  tap_names(tab, "Cy")
+  expect not tab.is_disabled("Undo")
+  tap_names(open_tab("/"), "Ana")
+  expect tab.is_disabled("Undo")
+}
+
+test "open settings take in the minutes that another tab saves, and keep their own" {
+  (tab, other) = (timed_meeting(), open_tab("/"))
+  for it in [tab, other] { it.click("Settings") }
+  give_minutes(tab, ["", "21"])
+  give_minutes(other, ["11", "22", "5"])
+  other.click("Save")
+  expect minutes_fields(tab) == ["Rent (14)", "Roof 21", "Bins 5"]
+  tab.click("Save")
+  other.click("Settings")
+  expect minutes_fields(other) == ["Rent (14)", "Roof 21", "Bins 5"]
 }

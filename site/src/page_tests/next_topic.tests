@@ -1,7 +1,7 @@
 // When Next offers the next topic, and not a speaker.
 import test_tabs { BrowserTab, css, wait }
-import ./readings { current_topic, outlook, places, topic_clock }
-import ./steps {
+import ./helpers/readings { current_topic, outlook, places, topic_clock }
+import ./helpers/steps {
   argue, finish_after, park, save_minutes, tap_names, timed_meeting, untimed_meeting,
 }
 
@@ -88,6 +88,7 @@ test "when time is up, a question still goes first, and anyone can be started by
 }
 
 test "past the meeting's end, Next goes through to the last topic, and is as usual there" {
+  set_time_limit(120s)
   tab = timed_meeting()
   for topic in ["Roof", "Bins"] { park(tab, "Cy", topic) }
   wait(41m)

@@ -1,6 +1,7 @@
 // Whatever else is done on a form, each field keeps what was typed, and a wrong one stops the form.
 import test_tabs { BrowserTab, css, open_tab, role }
-import ./steps { Form, add_topics, form_with, timed_meeting }
+import ./helpers/readings { minutes_fields, reported_topics }
+import ./helpers/steps { Form, add_topics, fill_in, form_with, give_minutes, timed_meeting }
 
 with test_tabs
 
@@ -88,4 +89,65 @@ test "a wrong entry stays, and still stops Save, when another tab changes that n
   other.type(field.label, field.right)
   for it in [other, tab] { it.click("Save") }
   expect tab.is_visible("Save") and tab.value(field.label) == field.wrong
+}
+
+test "a number that makes no sense keeps the form open" {
+  tab = fill_in("Ana, Bo")
+  tab.type(each("Minutes in all", "Replies in a row"), each("0", "", "ten"))
+  tab.click("Open the floor")
+  expect tab.is_visible("Open the floor")
+}
+
+test "minutes that aren't whole, or from 1 to 1,440, keep either form open" {
+  set_time_limit(120s)
+  form = each(Form.all)
+  tab = form.open()
+  for wrong in ["0", "2.5", "1441", "-3", "ten"] {
+    give_minutes(tab, ["30", "5"])
+    give_minutes(tab, [wrong, "6"])
+    tab.click(form.button)
+    expect tab.is_visible(form.button) and tab.value("Minutes for Rent") == wrong
+  }
+
+  give_minutes(tab, ["1440", "1"])
+  tab.click(form.button)
+  expect not tab.is_visible(form.button)
+}
+
+test "mistyped minutes stay when another topic is removed, and Save is refused until they're right" {
+  tab = timed_meeting()
+  tab.click("Settings")
+  tab.type("Minutes for Roof", "7.5")
+  for button in ["Remove Bins", "Save"] {
+    tab.click(button)
+    expect tab.value("Minutes for Roof") == "7.5"
+  }
+
+  tab.type("Minutes for Roof", "7")
+  tab.click("Save")
+  expect reported_topics(tab) == ["Rent: 0:00 of 10 minutes", "Roof: 0:00 of 7 minutes"]
+}
+
+test "mistyped minutes stay when another topic is moved, and the floor doesn't open" {
+  tab = form_with()
+  tab.type("Minutes for Roof", "15m")
+  if each(true, false) {
+    tab.drag(css(".topic", text: "Bins"), css(".topic", text: "Roof"))
+  } else {
+    tab.focus("Move Bins")
+    for key in ["space", "up", "space"] { tab.press(key) }
+  }
+
+  expect minutes_fields(tab) == ["Rent ()", "Bins ()", "Roof 15m"]
+  tab.click("Open the floor")
+  expect tab.is_visible("Open the floor") and tab.value("Minutes for Roof") == "15m"
+}
+
+test "minutes can be typed key by key, and 2.5 doesn't become 2 or 25" {
+  tab = form_with()
+  tab.click("Minutes for Roof")
+  for key in ["2", ".", "5", "enter"] { tab.press(key) }
+  expect tab.value("Minutes for Roof") == "2.5" and tab.is_visible("Open the floor")
+  for key in ["backspace", "backspace", "4", "down"] { tab.press(key) }
+  expect minutes_fields(tab) == ["Rent (8)", "Roof 24", "Bins (8)"]
 }

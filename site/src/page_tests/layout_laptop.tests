@@ -1,6 +1,7 @@
+// What stays in view in a small laptop's window, and in Settings.
 import test_tabs { css, open_tab, role }
-import ./boxes { is_inside, window_of }
-import ./steps { fill_in }
+import ./helpers/boxes { is_inside, window_of }
+import ./helpers/steps { fill_in }
 
 with test_tabs
 

@@ -1,6 +1,7 @@
+// Reloads, older saves, saves that can't be read, and storage that's full.
 import test_tabs { BrowserTab, css, open_tab, wait }
-import ./readings { places, queued, reported_topics }
-import ./steps { fill_in, go_to_next_form, open_meeting, tap_names }
+import ./helpers/readings { places, queued, reported_topics }
+import ./helpers/steps { fill_in, go_to_next_form, open_meeting, tap_names }
 
 with test_tabs
 
@@ -35,7 +36,7 @@ test "a first visit reports no bad save" { expect not reports_bad_save(open_tab(
 
 // The first version of the page wrote this. Cy has asked a question, and Di has been speaking since
 // 0:10, when Cy raised a point. It's 0:30, and Ana's name has just been tapped.
-const saved_by_version_1: Str = embed "saved_by_version_1.json"
+const saved_by_version_1: Str = embed "saves/saved_by_version_1.json"
 
 test "a meeting that the first version saved opens, and its last hand can still be marked" {
   tab = open_tab("/")
@@ -53,7 +54,7 @@ test "a meeting that the first version saved opens, and its last hand can still 
 
 // The second version wrote this, at 0:10. Cy is left on Rent, and Bo's point on Roof has just cut
 // off Ana's reply.
-const saved_by_version_2: Str = embed "saved_by_version_2.json"
+const saved_by_version_2: Str = embed "saves/saved_by_version_2.json"
 
 test "a meeting that the second version saved opens, with a hand left behind and one to renew" {
   tab = open_tab("/")
@@ -96,25 +97,13 @@ test "the first screen keeps what's typed when the browser's storage is full" {
   expect tab.texts(css(".tile b")) == ["Ana", "Bo", "Cy", "Di"]
 }
 
-test "Undo can't erase what another tab has done" {
-  tab = open_meeting()
-  tap_names(tab, "Cy")
-  expect not tab.is_disabled("Undo")
-  tap_names(open_tab("/"), "Ana")
-  expect tab.is_disabled("Undo")
-}
-
-test "opening the room's display leaves Undo as it was" {
-  tab = open_meeting()
-  tap_names(tab, "Cy Ana")
-  open_tab("/?view=room").reload()
-  tab.click("Undo")
-  expect queued(tab) == "Cy"
-}
-
-test "one Undo too many doesn't lose the meeting" {
-  tab = open_meeting()
-  tap_names(tab, "Cy")
-  for button in ["Undo", "Undo", "Back to the meeting", "Redo"] { tab.click(button) }
-  expect queued(tab) == "Cy"
+test "a half-filled form and an open meeting both outlast a reload" {
+  tab = fill_in("Ana, Bo")
+  tab.type("Meeting", "Tenants")
+  tab.type("Minutes in all", "25")
+  tab.reload()
+  expect tab.value("Minutes in all") == "25" and tab.count(css(".chip")) == 2
+  tab.click("Open the floor")
+  tab.reload()
+  expect tab.texts(css("h1")) == ["Tenants"]
 }

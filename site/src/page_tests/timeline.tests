@@ -1,5 +1,8 @@
+// The strip of turns, on the chair's screen, the room's display and the report.
 import test_tabs { BrowserTab, css, open_tab, role, wait }
-import ./steps { finished_meeting, move_to, park, tap_names, timed_meeting, untimed_meeting }
+import ./helpers/steps {
+  crowded_meeting, finished_meeting, move_to, park, tap_names, timed_meeting, untimed_meeting,
+}
 
 with test_tabs
 
@@ -89,4 +92,17 @@ test "a question is drawn past its topic's end, and the last topic's turns past 
 test "an untimed meeting's timeline has no marks" {
   tab = untimed_meeting()
   expect tab.count(css(".timeline")) == 1 and tab.count(css(".topic-end")) == 0
+}
+
+test "the timeline draws each turn to scale, and hatches what's past the deadline" {
+  tab = crowded_meeting()
+  wait(230s)
+  tab.click("Pause the clock")
+
+  // Ana's 230 seconds, Bo's 30 and two points of 120 make 500.
+  expect tab.attribute(css(".spoken"), "style") == "left: 0%; width: 46%;"
+  expect tab.attribute(css(".expected.kind-reply"), "style") == "left: 46%; width: 6%;"
+  expect tab.attribute(css(".expected.kind-reply"), "data-tip") == "Bo · Direct reply · 0:30"
+  expect tab.attribute(css(".needle"), "style") == "left: 46%;"
+  expect tab.attribute(css(".overtime"), "style") == "left: 60%;"
 }

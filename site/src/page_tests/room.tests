@@ -1,7 +1,11 @@
+// The display for the room.
 import test_tabs { css, open_tab, role, wait }
-import ./readings { queued }
+import ./helpers/readings { queued }
+import ./helpers/steps { open_meeting, tap_names }
 
-test "the room's display follows the chair's tab from start to end" with test_tabs {
+with test_tabs
+
+test "the room's display follows the chair's tab from start to end" {
   room = open_tab("/?view=room")
   expect room.is_visible("The meeting hasn't begun.")
 
@@ -18,4 +22,12 @@ test "the room's display follows the chair's tab from start to end" with test_ta
   expect room.texts(css(".now h2")) == ["Noor"]
   chair.click("End meeting")
   expect room.is_visible("The meeting has ended.")
+}
+
+test "opening the room's display leaves Undo as it was" {
+  tab = open_meeting()
+  tap_names(tab, "Cy Ana")
+  open_tab("/?view=room").reload()
+  tab.click("Undo")
+  expect queued(tab) == "Cy"
 }

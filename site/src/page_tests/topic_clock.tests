@@ -1,7 +1,7 @@
 // The time that the current topic has left.
 import test_tabs { css, open_tab, role, wait }
-import ./readings { reported_topics, topic_clock }
-import ./steps { finish_after, move_to, save_minutes, timed_meeting, untimed_meeting }
+import ./helpers/readings { reported_topics, topic_clock }
+import ./helpers/steps { finish_after, move_to, save_minutes, timed_meeting, untimed_meeting }
 
 with test_tabs
 

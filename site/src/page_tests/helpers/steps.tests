@@ -66,6 +66,16 @@ fn begun_by(speaker: Str, tab: BrowserTab) -> BrowserTab {
   tab
 }
 
+// Five minutes. Ana has just begun, Bo has a reply, and Cy and Di have points.
+pub fn crowded_meeting() -> BrowserTab {
+  tab = fill_in("Ana, Bo, Cy, Di")
+  tab.type("Minutes in all", "5")
+  tab.click("Open the floor")
+  tap_names(tab, "Ana Ana Cy Di")
+  tab.click("Reply: Bo")
+  tab
+}
+
 // Ana speaks for 1:00 and 0:15, and Bo for 1:45. After a silence of 0:20, the meeting ends with
 // Cy's and Bo's hands up. Di never asks.
 pub fn finished_meeting() -> BrowserTab {

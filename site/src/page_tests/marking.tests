@@ -1,6 +1,7 @@
+// Marking a hand within its name's five seconds.
 import test_tabs { BrowserTab, css, wait }
-import ./readings { places }
-import ./steps { untimed_meeting }
+import ./helpers/readings { places, queued }
+import ./helpers/steps { open_meeting, tap_names, untimed_meeting }
 
 with test_tabs
 
@@ -52,4 +53,14 @@ test "a marked reply answers the point during which its hand rose" {
   press_after(tab, [(10s, "Bo: raise a new point"), (20s, "Ana: raise a new point")])
   press_after(tab, [(1s, "Next: Bo"), (1s, "Reply: Ana")])
   expect places(tab) == ["Ana: Reply cut off · now a point"]
+}
+
+test "a name and then Reply is one hand, and Reply again lowers it" {
+  tab = open_meeting()
+  tap_names(tab, "Bo")
+  tab.click("Reply: Bo")
+  expect tab.texts(css(".reason")) == ["Direct reply"]
+  expect tab.attribute("Reply: Bo", "aria-pressed") == "true"
+  tab.click("Reply: Bo")
+  expect queued(tab) == ""
 }

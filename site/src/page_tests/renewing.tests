@@ -1,7 +1,7 @@
 // Reply, for someone whose reply has been cut off by a point.
 import test_tabs { BrowserTab, css, open_tab, role, wait }
-import ./readings { places, queued }
-import ./steps { argue, find_and_run, move_to, reply, tap_names, untimed_meeting }
+import ./helpers/readings { places, queued }
+import ./helpers/steps { argue, find_and_run, move_to, reply, tap_names, untimed_meeting }
 
 with test_tabs
 

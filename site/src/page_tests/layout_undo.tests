@@ -1,7 +1,7 @@
 // Undo and the words beside it can be read in any window from 320 pixels wide.
 import test_tabs { BrowserTab, css, open_blank_tab, wait }
-import ./boxes { is_inside, window_of }
-import ./steps { add_topics, move_to, save_setting, tap_names }
+import ./helpers/boxes { is_inside, window_of }
+import ./helpers/steps { add_topics, move_to, save_setting, tap_names }
 
 with test_tabs
 

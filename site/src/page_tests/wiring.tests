@@ -2,15 +2,15 @@
 // checks that what the chair and the room see is what was proved.
 import random
 import test_tabs { BrowserTab, css, open_tab, wait }
-import ./readings { places, topic_clock }
-import ./rules/forecast { forecast }
-import ./rules/hands { Kind }
-import ./rules/meeting { Meeting }
-import ./rules/plan { Plan }
-import ./rules/random_taps { Move, Person, Topic, small_plan, tap_for }
-import ./rules/topic_time { is_time_up, time_left }
-import ./steps { add_topics, fill_in, move_to, save_setting, tap_names }
-import ./words { minutes_and_seconds, reason_for, wait_for }
+import ../rules/forecast { forecast }
+import ../rules/hands { Kind }
+import ../rules/meeting { Meeting }
+import ../rules/plan { Plan }
+import ../rules/random_taps { Move, Person, Topic, small_plan, tap_for }
+import ../rules/topic_time { is_time_up, time_left }
+import ../words { minutes_and_seconds, reason_for, wait_for }
+import ./helpers/readings { places, topic_clock }
+import ./helpers/steps { add_topics, fill_in, move_to, save_setting, tap_names }
 
 with test_tabs
 

@@ -1,7 +1,8 @@
+// A procedural question, in the queue and in the report.
 import csv
 import test_tabs { BrowserTab, css, wait }
-import ./readings { places }
-import ./steps { open_meeting, speak, tap_names, untimed_meeting }
+import ./helpers/readings { places }
+import ./helpers/steps { open_meeting, speak, tap_names, untimed_meeting }
 
 with test_tabs
 
