@@ -4,7 +4,7 @@ import random
 import test_tabs { BrowserTab, css, open_tab, wait }
 import ../rules/forecast { forecast }
 import ../rules/hands { Kind }
-import ../rules/meeting { Meeting }
+import ../rules/meeting { Meeting, Tap }
 import ../rules/plan { Plan }
 import ../rules/random_taps { Move, Person, Topic, small_plan, tap_for }
 import ../rules/topic_time { is_time_up, time_left }
@@ -112,8 +112,24 @@ fn expect_nobody_hidden(meeting: Meeting, chair: BrowserTab) {
   if chair.is_visible("Everyone will fit") { expect chair.count(css(".wait")) == raised.size }
 }
 
-// Each move is made on each topic, in a shuffled order.
-fn shuffled_moves(seed: u64) -> List<Move> {
+// The parts of one long meeting, since opening the page for each of many generated ones takes
+// minutes. For something that the shuffle doesn't bring about, add a scene.
+type Scene = shuffle | moving_on | renewing | bringing
+
+fn Scene.moves(self) -> List<Move> {
+  match self {
+    :shuffle => shuffled_moves()
+    :moving_on => [Move.move_to(:rent)] + List.filled(10, Move.call_next)
+    :renewing => [:finish, :mark(:ana, :reply), :name(:bo), :name(:bo), :mark(:ana, :reply)]
+    :bringing => [
+      :move_to(:rent), :mark(:cy, :point), :mark(:di, :reply), :mark(:ana, :reply), :move_to(:roof),
+      :bring(:rent), :call_next, :call_next,
+    ]
+  }
+}
+
+// Each move is made on each topic. The seed was picked so that every reason comes up.
+fn shuffled_moves() -> List<Move> {
   var deck: List<Move> = [
     :lower_next, :finish, :pause, :resume, :limit_replies(1), :limit_replies(2),
   ]
@@ -122,65 +138,70 @@ fn shuffled_moves(seed: u64) -> List<Move> {
     deck += Kind.all.map(kind => Move.mark(person, kind))
   }
 
-  var moves = List<Move>(), dice = random.new(seed)
+  var moves = List<Move>(), dice = random.new(6)
   for topic in Topic.all {
     dice.shuffle(edit deck)
     moves.push(:move_to(topic))
     moves.extend(deck)
   }
 
-  // At the end, Next runs through what was left on the first topic, and on into the second. There,
-  // a point cuts off a reply, which is renewed.
-  moves += [Move.move_to(:rent)] + List.filled(10, Move.call_next)
-  moves += [Move.finish, :mark(:ana, :reply), :name(:bo), :name(:bo), :mark(:ana, :reply)]
-
-  // Then some hands are left on the first topic, brought to the second, and heard there.
-  moves += [Move.move_to(:rent), :mark(:cy, :point), :mark(:di, :reply), :mark(:ana, :reply)]
-  moves + [Move.move_to(:roof), :bring(:rent), :call_next, :call_next]
+  moves
 }
 
-// This is one long meeting, since opening the page for each of many generated ones takes minutes.
-test "through a long meeting, the chair and the room see the rules' queue and forecast" {
-  set_time_limit(120s)
+// A move that was made, with the meeting on each side of it and the words that Undo then had.
+data Step { scene: Scene, move: Move, tap: Tap, before: Meeting, after: Meeting, caption: Text }
+
+// Whether this step brought about what its scene is there for.
+fn Step.makes_its_scene(self) -> Bool {
+  match @scene {
+    :shuffle => not @after.left_behind().is_empty()
+    :moving_on => @move == :call_next and @tap is :move_to(_)
+    :renewing => @caption.contains("renewed")
+    :bringing => @caption.contains("Brought")
+  }
+}
+
+// Plays every scene, and compares both screens with the rules this long after each move.
+fn play(plan: Plan, gap: Duration) -> List<Step> {
   room = open_tab("/?view=room")
-  chair = open_plan(small_plan)
-  var meeting = Meeting(small_plan), reasons = Set<Text>()
-  var has_moved_on = false, has_renewed = false, has_left_behind = false, has_brought = false
-  for move in shuffled_moves(6) {
-    if not make(move, chair, meeting) { continue }
-    tap = tap_for(move, meeting, now: meeting.clock.elapsed(Clock.now()))
-    meeting.apply(tap, Clock.now())
-    wait(2s)
-    expect_shown(meeting, Clock.now(), chair, room)
-    expect_nobody_hidden(meeting, chair)
-    for place in meeting.queue() { reasons.add(reason_for(place, meeting.floor)) }
-    if move == :call_next and tap is :move_to(_) { has_moved_on = true }
-    if chair.has_text(css(".caption"), "renewed") { has_renewed = true }
-    if chair.has_text(css(".caption"), "Brought") { has_brought = true }
-    if not meeting.left_behind().is_empty() { has_left_behind = true }
+  chair = open_plan(plan)
+  var meeting = Meeting(plan), steps = List<Step>()
+  for scene in Scene.all {
+    for move in scene.moves() {
+      if not make(move, chair, meeting) { continue }
+      before = copy meeting
+      tap = tap_for(move, meeting, now: meeting.clock.elapsed(Clock.now()))
+      meeting.apply(tap, Clock.now())
+      wait(gap)
+      expect_shown(meeting, Clock.now(), chair, room)
+
+      // Once a topic's time is up, Next offers another even if nobody is waiting.
+      if not plan.is_timed() { expect_nobody_hidden(meeting, chair) }
+      caption = chair.texts(css(".caption")).join(" ")
+      steps.push(Step { scene, move, tap, before, after: meeting, caption })
+    }
   }
 
-  // The seed was picked so that every reason comes up, and each of these.
-  expect reasons.size == 8
-  expect has_moved_on and has_renewed and has_left_behind and has_brought
+  steps
+}
+
+test "through a long meeting, the chair and the room see the rules' queue and forecast" {
+  set_time_limit(120s)
+  steps = play(small_plan, 2s)
+  for scene in Scene.all {
+    expect steps.any(it => it.scene == scene and it.makes_its_scene())
+  }
+
+  reasons = steps.flat_map(it => it.after.queue().map(place => reason_for(place, it.after.floor)))
+  expect Set.of(reasons).size == 8
 }
 
 test "through a timed meeting, they see the rules' time left, forecast and Next" {
   set_time_limit(120s)
   var plan = small_plan
   plan.set_minutes("rent", 1)
-  room = open_tab("/?view=room")
-  chair = open_plan(plan)
-  var meeting = Meeting(plan), has_run_out = false
-  for move in shuffled_moves(6) {
-    if not make(move, chair, meeting) { continue }
-    elapsed = meeting.clock.elapsed(Clock.now())
-    tap = tap_for(move, meeting, now: elapsed)
-    if move == :call_next and tap != tap_for(move, meeting, now: 0) { has_run_out = true }
-    meeting.apply(tap, Clock.now())
-    wait(4s)
-    expect_shown(meeting, Clock.now(), chair, room)
-  }
+  steps = play(plan, 4s)
 
-  expect has_run_out
+  // At some point, Next offered what it did only because the topic's time was up.
+  expect steps.any(it => it.move == :call_next and it.tap != tap_for(it.move, it.before, now: 0))
 }
