@@ -161,3 +161,17 @@ test "a double click brings one topic's hands, and starts nobody" {
   tab.double_click("Bring here: Rent")
   expect listed(tab) == ["Ana", "Left on Roof", "Bo"] and tab.texts(css(".now h2")) == ["Di"]
 }
+
+test "a reply that would be its person's second stays too, and the one that's brought goes first" {
+  tab = untimed_meeting()
+  for name in ["Ana", "Bo"] { tab.click("Reply: {name}") }
+  move_to(tab, "Roof")
+  tab.click("Reply: Ana")
+  expect listed(tab) == ["Ana", "Left on Rent", "Ana", "Bo"]
+  expect tab.texts(css(".left .reason")) == ["Reply · already has one here", "Reply"]
+
+  tab.click("Bring here: Rent")
+  expect places(tab) == ["Bo: Direct reply", "Ana: Direct reply"]
+  expect listed(tab) == ["Bo", "Ana", "Left on Rent", "Ana"]
+  expect outlook(tab) == ["The rest will fit", "37:00 to spare", "1 hand left behind"]
+}

@@ -1,7 +1,7 @@
 // Marking a hand within its name's five seconds.
 import test_tabs { BrowserTab, css, wait }
-import ./helpers/readings { places, queued }
-import ./helpers/steps { open_meeting, tap_names, untimed_meeting }
+import ./helpers/readings { listed, places, queued }
+import ./helpers/steps { move_to, open_meeting, tap_names, untimed_meeting }
 
 with test_tabs
 
@@ -63,4 +63,14 @@ test "a name and then Reply is one hand, and Reply again lowers it" {
   expect tab.attribute("Reply: Bo", "aria-pressed") == "true"
   tab.click("Reply: Bo")
   expect queued(tab) == ""
+}
+
+test "a name's five seconds run on through a change of topic, Bring here and Undo" {
+  (last_wait, rows) = each((1s, "Ana"), (2s, "Ana, Left on Rent, Ana"))
+  tab = untimed_meeting()
+  tap_names(tab, "Ana")
+  wait(1s)
+  move_to(tab, "Roof")
+  press_after(tab, [(1s, "Bring here: Rent"), (1s, "Undo"), (last_wait, "Procedure: Ana")])
+  expect places(tab) == ["Ana: Procedural question"] and listed(tab).join(", ") == rows
 }

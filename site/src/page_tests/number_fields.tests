@@ -1,7 +1,9 @@
 // Whatever else is done on a form, each field keeps what was typed, and a wrong one stops the form.
 import test_tabs { BrowserTab, css, open_tab, role }
-import ./helpers/readings { minutes_fields, reported_topics }
-import ./helpers/steps { Form, add_topics, fill_in, form_with, give_minutes, timed_meeting }
+import ./helpers/readings { listed_with_waits, minutes_fields, reported_topics }
+import ./helpers/steps {
+  Form, add_topics, fill_in, form_with, give_minutes, tap_names, timed_meeting,
+}
 
 with test_tabs
 
@@ -150,4 +152,32 @@ test "minutes can be typed key by key, and 2.5 doesn't become 2 or 25" {
   expect tab.value("Minutes for Roof") == "2.5" and tab.is_visible("Open the floor")
   for key in ["backspace", "backspace", "4", "down"] { tab.press(key) }
   expect minutes_fields(tab) == ["Rent (8)", "Roof 24", "Bins (8)"]
+}
+
+test "a number just outside its range keeps the floor from opening, and one at its edge counts" {
+  set_time_limit(120s)
+  tab = form_with()
+  for (field, too_low, too_high, edge) in [
+    (Field.minutes, "0", "1441", "1"),
+    (Field.replies, "0", "10", "9"),
+    (Field.point, "4", "3601", "3600"),
+    (Field.reply, "4", "3601", "5"),
+  ] {
+    for wrong in [too_low, too_high] {
+      tab.type(field.label, wrong)
+      tab.click("Open the floor")
+      expect tab.is_visible("Open the floor")
+    }
+
+    tab.type(field.label, edge)
+  }
+
+  tab.click("Open the floor")
+  tap_names(tab, "Di Di")
+  expect tab.texts(css(".chain, .length")) == ["Replies: 0 of 9", "0:00 of 60:00"]
+  expect tab.texts(role(:timer)) == ["1:00 left"]
+  tab.click("Reply: Ana")
+  expect listed_with_waits(tab) == "Time runs out, Ana, won't fit"
+  tab.click("Next: Ana")
+  expect tab.texts(css(".now h2, .length")) == ["Ana", "0:00 of 0:05"]
 }

@@ -2,7 +2,8 @@
 import test_tabs { css, open_tab }
 import ./helpers/readings { places, queued }
 import ./helpers/steps {
-  argue, fill_in, move_to, open_meeting, park, reply, speak, tap_names, untimed_meeting,
+  argue, fill_in, move_to, open_meeting, park, reply, save_setting, speak, tap_names,
+  untimed_meeting,
 }
 
 with test_tabs
@@ -150,4 +151,19 @@ test "a new limit on replies reorders the queue at once, and can be undone" {
   expect queued(tab) == "Bo Di Cy"
   tab.click("Undo")
   expect queued(tab) == "Bo Cy Di"
+}
+
+test "a higher limit frees a held reply, and a lower one holds it again" {
+  tab = untimed_meeting()
+  reply(tab, "Ana Bo")
+  tab.click("Reply: Cy")
+  tap_names(tab, "Ed")
+  held: List<Text> = ["Ed: New point · new voice", "Cy: Reply held · will be a point"]
+  expect places(tab) == held
+
+  save_setting(tab, "Replies in a row", "3")
+  expect places(tab) == ["Cy: Direct reply", "Ed: New point · new voice"]
+  expect tab.is_visible("Replies: 2 of 3")
+  save_setting(tab, "Replies in a row", "1")
+  expect places(tab) == held and tab.is_visible("Replies: 2 of 1")
 }

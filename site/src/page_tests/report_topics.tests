@@ -1,6 +1,6 @@
 // The time that each topic has used, as the report gives it.
 import test_tabs { wait }
-import ./helpers/readings { reported_topics }
+import ./helpers/readings { reported_topics, topic_clock }
 import ./helpers/steps { finish_after, give_minutes, move_to, timed_meeting, untimed_meeting }
 
 with test_tabs
@@ -50,4 +50,17 @@ test "a removed topic is reported and copied last if it used time, and otherwise
   expect reported_topics(tab) == lines
   tab.click("Copy")
   expect (tab.copied() else "").ends_with("\n\nTime on each topic\n{lines.join("\n")}")
+}
+
+test "removed topics are reported in the order that they were first taken up" {
+  tab = timed_meeting()
+  finish_after(tab, 1m)
+  for (topic, length) in [("Bins", 2m), ("Roof", 3m), ("Bins", 30s)] {
+    move_to(tab, topic)
+    wait(length)
+  }
+
+  for button in ["Settings", "Remove Roof", "Remove Bins", "Save"] { tab.click(button) }
+  expect topic_clock(tab) == "Rent: 33:30 left"
+  expect reported_topics(tab) == ["Rent: 1:00 of 10 minutes", "Bins: 2:30", "Roof: 3:00"]
 }

@@ -1,7 +1,9 @@
 // The time that the current topic has left.
 import test_tabs { css, open_tab, role, wait }
 import ./helpers/readings { reported_topics, topic_clock }
-import ./helpers/steps { finish_after, move_to, save_minutes, timed_meeting, untimed_meeting }
+import ./helpers/steps {
+  finish_after, move_to, save_minutes, tap_names, timed_meeting, untimed_meeting,
+}
 
 with test_tabs
 
@@ -54,4 +56,21 @@ test "an untimed meeting shows no topic's time, until one is given minutes" {
   expect topic_clock(tab) == "" and topic_clock(room) == ""
   save_minutes(tab, ["", "", "30"])
   expect topic_clock(tab) == "Rent: 4:00 left" and topic_clock(room) == "Rent: 4:00 left"
+}
+
+test "both screens say that a paused meeting and its last topic are over" {
+  set_time_limit(120s)
+  (tab, room) = (timed_meeting(), open_tab("/?view=room"))
+  tap_names(tab, "Ana")
+  move_to(tab, "Bins")
+  wait(41m)
+  tab.click("Pause the clock")
+  for screen in [tab, room] {
+    expect screen.texts(role(:timer)) == ["1:00 over, paused"]
+    expect topic_clock(screen) == "Bins: 1:00 over"
+  }
+
+  // Ana's hand is left behind, which fills her bookmark and gives her tile no number.
+  expect tab.texts(css(".tile:has(.park.parked) .name b")) == ["Ana"]
+  expect tab.count(css(".tile .position")) == 0
 }

@@ -1,7 +1,9 @@
 // Undo and Redo, by their buttons and their keys.
-import test_tabs { css, wait }
-import ./helpers/readings { queued }
-import ./helpers/steps { fill_in, open_meeting, speak, tap_names, untimed_meeting }
+import test_tabs { css, role, wait }
+import ./helpers/readings { queued, topic_clock }
+import ./helpers/steps {
+  add_topics, fill_in, move_to, open_meeting, speak, tap_names, timed_meeting, untimed_meeting,
+}
 
 with test_tabs
 
@@ -76,4 +78,36 @@ test "in a field of the first screen, the key for Redo is left to the text" {
   tab.click("Undo")
   tab.press_in("Meeting", "ctrl+shift+z")
   expect tab.is_visible("Back to the meeting")
+}
+
+test "undoing Pause charges the time since, and redoing it gives that back" {
+  tab = timed_meeting()
+  wait(1m)
+  tab.click("Pause the clock")
+  wait(10m)
+  for (button, speech, left, on_topic, next) in [
+    ("Undo", "11:00 of 2:00", "29:00 left", "Rent: 1:00 over", "Next topic: Roof"),
+    ("Redo", "1:00 of 2:00", "39:00 left, paused", "Rent: 9:00 left", "Nobody is waiting"),
+  ] {
+    tab.click(button)
+    expect tab.texts(css(".now h2, .length, button.next")) == ["Di", speech, next]
+    expect tab.texts(role(:timer)) == [left] and topic_clock(tab) == on_topic
+  }
+}
+
+test "Undo's words shorten a name or a topic of more than 28 characters" {
+  (long, whole) = ("Christopher Featherstonehaugh", "Christopher Featherstonehall")
+  topic = "What to do about the leaking roof"
+  tab = fill_in("{long}, {whole}")
+  add_topics(tab, ["Rent", topic])
+  tab.click("Open the floor")
+  for (name, shown) in [(long, "Christopher Featherstonehau…"), (whole, whole)] {
+    for deed in ["has a new point", "started speaking", "finished"] {
+      tab.click(css(".tile .name b", text: name))
+      expect tab.texts(css(".caption")) == ["{shown} {deed}"]
+    }
+  }
+
+  move_to(tab, topic)
+  expect tab.texts(css(".caption")) == ["Moved to “What to do about the leakin…”"]
 }
