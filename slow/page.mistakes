@@ -138,7 +138,7 @@ The report ignores the meeting's length | views/report.stet | page_tests/report.
 - {meeting.plan.minutes} min
 + 40 min
 
-The copy lists the shortest time first | minutes.stet | page_tests/report.tests
+The copy lists the shortest time first | report_export.stet | page_tests/report.tests
 - it => -it.seconds
 + it => it.seconds
 
@@ -195,8 +195,8 @@ N never moves to the next topic | views/keyboard.stet | page_tests/next_topic.te
 + meeting.queue().first().map(it => Tap.call(it.turn.hand))
 
 A cut-off reply's button stays on | views/people.stet | page_tests/renewing.tests
-- and not floor.has_cut_off(hand)
-+ and (not floor.has_cut_off(hand) or kind == :reply)
+- and not hand.is_cut_off(floor.turns())
++ and (not hand.is_cut_off(floor.turns()) or kind == :reply)
 
 The palette starts a reply that it should renew | views/keyboard.stet | page_tests/renewing.tests
 - [(toggle, "renew the hand"), start]

@@ -1,8 +1,8 @@
 Every reply is taken as a point | rules/hands.stet | prove
-- kind: if @is_late_reply(turns) {
-+ kind: if @is_late_reply(turns) or @kind == :reply {
+- kind: if @is_cut_off(turns) {
++ kind: if @is_cut_off(turns) or @kind == :reply {
 
-A reply is late as soon as it rises | rules/hands.stet | prove
+A reply is cut off as soon as it rises | rules/hands.stet | prove
 - @points_before < points_made(turns)
 + @points_before <= points_made(turns)
 
@@ -16,7 +16,7 @@ A cut-off reply loses every tie with a point | rules/order.stet | prove
 
 A held reply goes before a cut-off one | rules/order.stet | prove
 - (Int(standing(hand, hands, turns, reply_limit)),
-+ (if standing(hand, hands, turns, reply_limit) == :chain_cut and hands.all(it => it.kind == :reply) { 1 } else { Int(standing(hand, hands, turns, reply_limit)) },
++ (if standing(hand, hands, turns, reply_limit) == :chain_held and hands.all(it => it.kind == :reply) { 1 } else { Int(standing(hand, hands, turns, reply_limit)) },
 
 A pair's cut-off reply is held for nobody | rules/order.stet | prove
 - other.person) < reply_limit)
@@ -31,7 +31,7 @@ Each topic has its own counts of replies | rules/order.stet | prove
 + debate_in(turns.filter(turn => turn.hand.topic == hand.topic))
 
 A held reply is called cut off too soon | words.stet | prove
-- if floor.has_cut_off(place.turn.hand)
+- if place.turn.hand.is_cut_off(floor.turns())
 + if place.turn.hand.kind != place.turn.kind
 
 A reason leaves out those in front | rules/queue.stet | prove
@@ -124,7 +124,7 @@ A pair give way to their own parked hand | rules/chains.stet | prove
 
 Any held reply gives way to a parked hand | rules/meeting.stet | prove
 - if not gives_way {
-+ if not gives_way and first.standing != :chain_cut {
++ if not gives_way and first.standing != :chain_held {
 
 Next skips a topic that has no hands | rules/meeting.stet | prove
 - else { :move_to(to_come[0])

@@ -29,13 +29,13 @@ pub fn reason_for(place: Place, floor: Floor) -> Text {
   match place.standing {
     :procedure => "Procedural question"
     :reply => "Direct reply"
-    :new_voice | :heard_before if floor.has_cut_off(place.turn.hand) =>
+    :new_voice | :heard_before if place.turn.hand.is_cut_off(floor.turns()) =>
       "Reply cut off · now a point"
     :new_voice | :heard_before if place.turn.hand.kind == :reply => "Reply held · will be a point"
     :new_voice => "New point · new voice"
     :heard_before => "New point · another turn"
-    :chain_cut => "Reply held · limit reached"
-    :duel_cut => "Reply held · same two people"
+    :chain_held => "Reply held · limit reached"
+    :pair_held => "Reply held · same two people"
   }
 }
 

@@ -8,13 +8,14 @@ with test_tabs
 test "the queue says who will fit, and what would let everyone in" {
   tab = crowded_meeting()
   expect outlook(tab) == ["2 of 3 hands will fit", "All would, at 1:15 a point"]
-  expect tab.texts(css(".wait, .cutoff")) == ["in 2 min", "in 3 min", "Time runs out", "cut short"]
+  expect tab.texts(css(".wait, .runs-out"))
+    == ["in 2 min", "in 3 min", "Time runs out", "cut short"]
 }
 
 test "people drop out as a speaker runs over" {
   tab = crowded_meeting()
   wait(160s)
-  expect tab.texts(css(".wait, .cutoff")) == ["soon", "Time runs out", "cut short", "won't fit"]
+  expect tab.texts(css(".wait, .runs-out")) == ["soon", "Time runs out", "cut short", "won't fit"]
   expect tab.texts(css(".misfit b")) == ["Cy", "Di"]
   wait(150s)
   expect outlook(tab) == ["0 of 3 hands will fit"]

@@ -28,7 +28,7 @@ test "a parked hand shows on its bookmark, and can't be started" {
   expect tab.is_visible("Cy: raise a new point")
 
   tap_names(tab, "Bo")
-  expect tab.count(css(".park.parked")) == 1
+  expect tab.count(css(".park.filled")) == 1
   tab.click("Park: Cy")
   expect tab.is_checked("Park for “Roof”") and not tab.is_checked("New point on this topic")
 }

@@ -71,6 +71,6 @@ test "both screens say that a paused meeting and its last topic are over" {
   }
 
   // Ana's hand is left behind, which fills her bookmark and gives her tile no number.
-  expect tab.texts(css(".tile:has(.park.parked) .name b")) == ["Ana"]
+  expect tab.texts(css(".tile:has(.park.filled) .name b")) == ["Ana"]
   expect tab.count(css(".tile .position")) == 0
 }

@@ -78,7 +78,7 @@ fn expect_shown(meeting: Meeting, now: Moment, chair: BrowserTab, room: BrowserT
   replying = meeting.floor.hands.filter(hand => {
     hand.kind == :reply
       and hand.topic == meeting.floor.topic
-      and not meeting.floor.has_cut_off(hand)
+      and not hand.is_cut_off(meeting.floor.turns())
   })
 
   expect chair.texts(css(".tile:has(.mark.kind-reply[aria-pressed=true]) b"))

@@ -1,6 +1,6 @@
 // Measures how long the replies have been going on. There are two counts, since two people could
 // otherwise keep the floor between them by slipping in a new point now and then.
-import ./fairness { has_third_person, is_duel }
+import ./fairness { has_third_person, is_by_pair }
 import ./hands { Hand, Turn }
 import ./order { ReplyLimit }
 
@@ -13,7 +13,7 @@ pub proof fn debate_ignores_questions(turns: [Turn]) {
   if turns.size > 0 { debate_ignores_questions(turns[..turns.size - 1]) }
 }
 
-// How many replies have followed the latest point, whoever made them.
+// A chain is the replies that have followed the latest point, whoever made them.
 pub fn chain_length(debate: [Turn]) -> Size {
   claim result <= debate.size
   claim every i in debate.size - result..debate.size { debate[i].kind == :reply }
@@ -25,11 +25,11 @@ pub fn chain_length(debate: [Turn]) -> Size {
 
 // How many replies the last two speakers have made since a third person spoke. It's 0 if `person`
 // isn't one of those two. A cut-off reply that was taken as a point doesn't count.
-pub fn replies_in_duel(debate: [Turn], person: Str) -> Int {
+pub fn replies_by_pair(debate: [Turn], person: Str) -> Int {
   claim every from in 0..debate.size {
     every a: Text {
       every b: Text {
-        if is_duel(debate[from..], a, b) {
+        if is_by_pair(debate[from..], a, b) {
           if person == a or person == b {
             result >= debate[from..].count(turn => turn.kind == :reply)
           } else {
@@ -42,7 +42,7 @@ pub fn replies_in_duel(debate: [Turn], person: Str) -> Int {
 
   claim result == 0 or any from in 0..debate.size {
     any other: Text {
-      is_duel(debate[from..], person, other)
+      is_by_pair(debate[from..], person, other)
         and result == debate[from..].count(turn => turn.kind == :reply)
     }
   }
@@ -53,8 +53,8 @@ pub fn replies_in_duel(debate: [Turn], person: Str) -> Int {
 
   third = debate.find_last_where(turn => turn.hand.person != latest and turn.hand.person != rival)
   start = if third is some(at) { at + 1 } else { 0 }
-  prove is_duel(debate[start..], latest, rival)
-  prove is_duel(debate[start..], rival, latest)
+  prove is_by_pair(debate[start..], latest, rival)
+  prove is_by_pair(debate[start..], rival, latest)
   debate[start..].count(turn => turn.kind == :reply)
 }
 
@@ -63,5 +63,5 @@ pub fn is_third_person_among(hands: [Hand], turns: [Turn], limit: ReplyLimit) ->
   claim result == has_third_person(hands, turns, limit)
 
   debate = debate_in(turns)
-  hands.any(hand => replies_in_duel(debate, hand.person) < limit)
+  hands.any(hand => replies_by_pair(debate, hand.person) < limit)
 }

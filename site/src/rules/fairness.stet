@@ -28,7 +28,7 @@ pub spec fn puts_new_voices_first(turns: [Turn], first: Hand, other: Hand, limit
   is_tie = is_new == is_new_voice(other.person, turns)
   if kind_taken(first, turns) == :point and kind_taken(other, turns) == :point {
     if is_tie {
-      first.number <= other.number or is_pair_at_limit(other, turns, limit)
+      first.number <= other.number or is_past_pair_limit(other, turns, limit)
     } else {
       is_new
     }
@@ -40,36 +40,36 @@ pub spec fn puts_procedure_first(first: Hand, other: Hand) -> Bool {
 }
 
 // Whether these turns are all by the same two people, and each has had one.
-pub spec fn is_duel(turns: [Turn], a: Str, b: Str) -> Bool {
+pub spec fn is_by_pair(turns: [Turn], a: Str, b: Str) -> Bool {
   a != b
     and (every turn in turns { turn.hand.person == a or turn.hand.person == b })
     and (any turn in turns { turn.hand.person == a })
     and (any turn in turns { turn.hand.person == b })
 }
 
-// Whether this is one of two people who have had all their replies.
-spec fn is_in_spent_pair(person: Str, turns: [Turn], limit: Int) -> Bool {
+// Whether this is one of a pair who have had all their replies.
+spec fn is_in_pair_at_limit(person: Str, turns: [Turn], limit: Int) -> Bool {
   debate = turns.filter(turn => turn.kind != :procedure)
   any start in 0..debate.size {
     any rival: Text {
-      is_duel(debate[start..], person, rival)
+      is_by_pair(debate[start..], person, rival)
         and debate[start..].count(turn => turn.kind == :reply) >= limit
     }
   }
 }
 
 // Whether this is a reply from one of them.
-pub spec fn is_pair_at_limit(hand: Hand, turns: [Turn], limit: Int) -> Bool {
-  hand.kind == :reply and is_in_spent_pair(hand.person, turns, limit)
+pub spec fn is_past_pair_limit(hand: Hand, turns: [Turn], limit: Int) -> Bool {
+  hand.kind == :reply and is_in_pair_at_limit(hand.person, turns, limit)
 }
 
 pub spec fn has_third_person(waiting: [Hand], turns: [Turn], limit: Int) -> Bool {
-  any hand in waiting { not is_in_spent_pair(hand.person, turns, limit) }
+  any hand in waiting { not is_in_pair_at_limit(hand.person, turns, limit) }
 }
 
 // Whether this is a direct reply past a pair's limit, while a third person has one of these hands.
 pub spec fn overlooks_someone(hand: Hand, waiting: [Hand], turns: [Turn], limit: Int) -> Bool {
-  is_pair_at_limit(hand, turns, limit)
+  is_past_pair_limit(hand, turns, limit)
     and not is_cut_off(hand, turns)
     and has_third_person(waiting, turns, limit)
 }
@@ -100,10 +100,10 @@ pub proof fn holds_in_any_order(
 // Once two people have had the floor to themselves for as many replies as the limit, neither gets
 // another while a third person waits, whatever that person is waiting to say. A cut-off reply that
 // was taken as a point isn't one of those replies.
-pub spec fn ends_duels(debate: [Turn], first: Hand, other: Hand, limit: Int) -> Bool {
+pub spec fn limits_pairs(debate: [Turn], first: Hand, other: Hand, limit: Int) -> Bool {
   every start in 0..debate.size {
     every rival: Text {
-      if first.kind == :reply and is_duel(debate[start..], first.person, rival) {
+      if first.kind == :reply and is_by_pair(debate[start..], first.person, rival) {
         debate[start..].count(turn => turn.kind == :reply) < limit
           or other.person == first.person
           or other.person == rival
@@ -113,28 +113,28 @@ pub spec fn ends_duels(debate: [Turn], first: Hand, other: Hand, limit: Int) -> 
 }
 
 // However many people join in, a new point never waits for more direct replies than the limit.
-pub spec fn ends_chains(debate: [Turn], first: Hand, other: Hand, limit: Int) -> Bool {
+pub spec fn limits_chains(debate: [Turn], first: Hand, other: Hand, limit: Int) -> Bool {
   if first.kind == :reply and other.kind == :point and 0 <= limit <= debate.size {
     any i in debate.size - limit..debate.size { debate[i].kind != :reply }
   }
 }
 
-// Nobody is cut off early. While neither limit has been reached, a reply to the latest point waits
+// No reply is held early. While neither limit has been reached, a reply to the latest point waits
 // only for procedural questions, and for earlier replies to that point.
 pub spec fn allows_replies(turns: [Turn], first: Hand, other: Hand, limit: Int) -> Bool {
   debate = turns.filter(turn => turn.kind != :procedure)
   points = turns.count(turn => turn.kind == :point)
   chain_has_room = not (0 <= limit <= debate.size)
     or any i in debate.size - limit..debate.size { debate[i].kind != :reply }
-  duel_has_room = every start in 0..debate.size {
+  pair_has_room = every start in 0..debate.size {
     every rival: Text {
-      if is_duel(debate[start..], other.person, rival) {
+      if is_by_pair(debate[start..], other.person, rival) {
         debate[start..].count(turn => turn.kind == :reply) < limit
       }
     }
   }
 
-  if other.kind == :reply and other.points_before >= points and chain_has_room and duel_has_room {
+  if other.kind == :reply and other.points_before >= points and chain_has_room and pair_has_room {
     first.kind == :procedure
       or (first.kind == :reply and first.points_before >= points and first.number <= other.number)
   }
@@ -143,14 +143,14 @@ pub spec fn allows_replies(turns: [Turn], first: Hand, other: Hand, limit: Int) 
 // Held replies to the latest point come last, in the order raised, with those of a pair at their
 // limit last of all.
 pub spec fn holds_replies_back(turns: [Turn], first: Hand, other: Hand, limit: Int) -> Bool {
-  is_first_held = is_true_of(:chain_cut, first, [], turns, limit)
-  is_other_held = is_true_of(:chain_cut, other, [], turns, limit)
+  is_first_held = is_true_of(:chain_held, first, [], turns, limit)
+  is_other_held = is_true_of(:chain_held, other, [], turns, limit)
   is_earlier = first.number <= other.number
-  if is_pair_at_limit(first, turns, limit) and not is_cut_off(first, turns) {
-    is_pair_at_limit(other, turns, limit) and is_earlier
+  if is_past_pair_limit(first, turns, limit) and not is_cut_off(first, turns) {
+    is_past_pair_limit(other, turns, limit) and is_earlier
   } else {
     if is_first_held {
-      is_pair_at_limit(other, turns, limit) or (is_other_held and is_earlier)
+      is_past_pair_limit(other, turns, limit) or (is_other_held and is_earlier)
     }
   }
 }
@@ -163,8 +163,8 @@ pub spec fn is_fair(turns: [Turn], first: Hand, other: Hand, limit: Int) -> Bool
     and puts_procedure_first(first, other)
     and allows_replies(turns, first, other, limit)
     and holds_replies_back(turns, first, other, limit)
-    and ends_duels(debate, first, other, limit)
-    and (if answers_latest_point { ends_chains(debate, first, other, limit) })
+    and limits_pairs(debate, first, other, limit)
+    and (if answers_latest_point { limits_chains(debate, first, other, limit) })
 }
 
 // Whether the reason that's shown beside a hand is so.
@@ -177,7 +177,7 @@ pub spec fn is_true_of(
 ) -> Bool {
   kind = kind_taken(hand, turns)
   debate = turns.filter(turn => turn.kind != :procedure)
-  is_pair_held = is_pair_at_limit(hand, turns, limit)
+  is_pair_held = is_past_pair_limit(hand, turns, limit)
     and (kind == :reply or has_third_person(waiting, turns, limit))
   is_chain_full = 0 <= limit <= debate.size
     and every i in debate.size - limit..debate.size { debate[i].kind == :reply }
@@ -187,8 +187,8 @@ pub spec fn is_true_of(
     :reply => kind == :reply and not is_pair_held and not is_chain_full
     :new_voice => kind == :point and not is_pair_held and is_new_voice(hand.person, turns)
     :heard_before => kind == :point and not is_pair_held and not is_new_voice(hand.person, turns)
-    :chain_cut => kind == :reply and not is_pair_held and is_chain_full
-    :duel_cut => is_pair_held
+    :chain_held => kind == :reply and not is_pair_held and is_chain_full
+    :pair_held => is_pair_held
   }
 }
 

@@ -1,6 +1,6 @@
 // Whose hands are up, who is speaking, and who has spoken.
 import json { Json }
-import ./fairness { is_cut_off, kind_taken }
+import ./fairness { kind_taken }
 import ./hands { Hand, Kind, Seconds, Turn, points_made }
 
 pub data Speaker is Json { turn: Turn, start: Seconds }
@@ -16,7 +16,7 @@ pub fn Speaker.speech_until(self, now: Seconds) -> Speech {
 
 pub type Floor {
   pub readonly topic: Text,
-  // A hand is parked if its topic isn't the current one.
+  // A hand on a later topic is parked, and one on an earlier topic is left behind.
   pub readonly hands: List<Hand> = [],
   pub readonly speaker: Speaker? = none,
   pub readonly finished: List<Speech> = [],
@@ -28,7 +28,7 @@ pub type Floor {
     every i in 0..j { @hands[i].number < @hands[j].number }
   }
   claim every hand in @hands { hand.number < @next_number }
-  // A procedural question is never parked.
+  // A procedural question is always on the current topic.
   claim every hand in @hands { hand.kind != :procedure or hand.topic == @topic }
   // Nothing but calling a hand adds a turn, and nothing changes or removes one.
   claim every method except [call] { @record() == old @record() }
@@ -114,13 +114,6 @@ pub fn Floor.is_speaking(self, person: Str) -> Bool {
 
 pub fn Floor.find_hand(self, person: Str, kind: Kind, topic: Str) -> Hand? {
   @hands.first_where(hand => hand.person == person and hand.kind == kind and hand.topic == topic)
-}
-
-// Whether a point has begun since this reply rose, or was last renewed.
-pub fn Floor.has_cut_off(self, hand: Hand) -> Bool {
-  claim result == is_cut_off(hand, @record())
-
-  hand.is_late_reply(@turns())
 }
 
 // Someone may have one hand of each kind up, so that asking a question doesn't cost their place.

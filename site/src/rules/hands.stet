@@ -1,6 +1,6 @@
 // What a raised hand is, and what it becomes once it's called.
 import json { Json }
-import ./fairness { kind_taken }
+import ./fairness
 
 // A reading of the meeting's clock, or a length of time on it.
 pub type Seconds = Size
@@ -22,7 +22,7 @@ pub data Hand is Json {
   points_before: Int,
 }
 
-// A turn has its hand's kind, except that a reply which missed its moment is taken as a new point.
+// A turn has its hand's kind, except that a reply that's been cut off is taken as a new point.
 pub data Turn is Json { hand: Hand, kind: Kind }
 
 pub fn points_made(turns: [Turn]) -> Int { turns.count(turn => turn.kind == :point) }
@@ -35,13 +35,15 @@ pub fn has_spoken(turns: [Turn], person: Str) -> Bool {
   turns.any(turn => turn.hand.person == person and turn.kind.counts_as_speaking())
 }
 
-// A reply stops being direct once another point has been made.
-pub fn Hand.is_late_reply(self, turns: [Turn]) -> Bool {
+// Whether this is a reply, and a point has begun since it rose or was last renewed.
+pub fn Hand.is_cut_off(self, turns: [Turn]) -> Bool {
+  claim result == fairness.is_cut_off(self, turns)
+
   @kind == :reply and @points_before < points_made(turns)
 }
 
 pub fn Hand.turn_after(self, turns: [Turn]) -> Turn {
-  claim result.hand == self and result.kind == kind_taken(self, turns)
+  claim result.hand == self and result.kind == fairness.kind_taken(self, turns)
 
-  Turn { hand: self, kind: if @is_late_reply(turns) { :point } else { @kind } }
+  Turn { hand: self, kind: if @is_cut_off(turns) { :point } else { @kind } }
 }

@@ -268,8 +268,8 @@ pub fn Meeting.next_tap(self, is_time_up: Bool) -> Tap? {
     none => if waiting.is_empty() { none } else { some(Tap.move_to(later[0])) }
     some(first) => {
       parked = @floor.hands.filter(hand => later.has(hand.topic))
-      gives_way =
-        first.standing == :duel_cut and has_third_person(parked, @floor.record(), @plan.reply_limit)
+      gives_way = first.standing == :pair_held
+        and has_third_person(parked, @floor.record(), @plan.reply_limit)
       some(if gives_way { Tap.move_to(later[0]) } else { Tap.call(first.turn.hand) })
     }
   }
@@ -281,7 +281,7 @@ pub fn Meeting.next_tap(self, is_time_up: Bool) -> Tap? {
 
   parked = @floor.hands.filter(hand => to_come.has(hand.topic))
   if places.first() is some(first) {
-    gives_way = first.standing == :duel_cut
+    gives_way = first.standing == :pair_held
       and is_third_person_among(parked, @floor.turns(), @plan.reply_limit)
     if not gives_way { return :call(first.turn.hand) }
   }
@@ -386,7 +386,12 @@ fn Meeting.tap_name(edit self, person: Text, now: Moment) {
 
 fn Meeting.toggle(edit self, person: Text, kind: Kind, topic: Text, now: Moment) {
   if @floor.find_hand(person, kind, topic) is some(hand) {
-    if @floor.has_cut_off(hand) { @floor.renew(hand.number) } else { @floor.lower(hand.number) }
+    if hand.is_cut_off(@floor.turns()) {
+      @floor.renew(hand.number)
+    } else {
+      @floor.lower(hand.number)
+    }
+
     return
   }
 

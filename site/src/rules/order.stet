@@ -1,5 +1,5 @@
 // Decides who speaks next, and who after that.
-import ./chains { chain_length, debate_ignores_questions, debate_in, replies_in_duel }
+import ./chains { chain_length, debate_ignores_questions, debate_in, replies_by_pair }
 import ./fairness { holds_in_any_order, holds_only_for_others, is_fair, is_true_of, kind_taken }
 import ./hands { Hand, Turn, has_spoken }
 
@@ -11,8 +11,8 @@ pub type Standing =
   | reply
   | new_voice
   | heard_before
-  | chain_cut  // The latest point has had all its replies.
-  | duel_cut   // This person and one other have had all theirs.
+  | chain_held  // The latest point has had all its replies.
+  | pair_held   // This person is one of a pair who have had all theirs.
 
 // `waiting` has the hands that are still up after these turns.
 pub fn standing(hand: Hand, waiting: [Hand], turns: [Turn], reply_limit: ReplyLimit) -> Standing {
@@ -21,15 +21,15 @@ pub fn standing(hand: Hand, waiting: [Hand], turns: [Turn], reply_limit: ReplyLi
   if hand.kind == :procedure { return :procedure }
   if hand.kind == :reply {
     debate = debate_in(turns)
-    is_at_limit = replies_in_duel(debate, hand.person) >= reply_limit
-    if not hand.is_late_reply(turns) {
-      if is_at_limit { return :duel_cut }
-      return if chain_length(debate) < reply_limit { :reply } else { :chain_cut }
+    is_at_limit = replies_by_pair(debate, hand.person) >= reply_limit
+    if not hand.is_cut_off(turns) {
+      if is_at_limit { return :pair_held }
+      return if chain_length(debate) < reply_limit { :reply } else { :chain_held }
     }
 
     // It's been cut off, so it waits among the points unless there's a third person to hold it for.
-    if is_at_limit and waiting.any(other => replies_in_duel(debate, other.person) < reply_limit) {
-      return :duel_cut
+    if is_at_limit and waiting.any(other => replies_by_pair(debate, other.person) < reply_limit) {
+      return :pair_held
     }
   }
 

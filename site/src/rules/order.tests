@@ -40,7 +40,7 @@ test "procedural questions go before replies, and replies before points" {
   expect queue("A", "B C< D? E< F?") == "D? F? C< E< B"
 }
 
-test "a chain is cut at the limit, and what's left of it then waits among the points" {
+test "replies past the limit are held, and then wait among the points" {
   expect queue("E F A", "B< C< D< E F") == "B< C< E D< F"
   expect queue("A B< A<", "B< C D") == "C D B<"
   expect queue("A B< A<", "B< C", limit: 3) == "B< C"
@@ -89,6 +89,6 @@ test "two people may go on if nobody else is waiting" { expect queue("A B< A<", 
 test "replies on another topic count too" {
   past = read_turns("A B< A<")
   reply = read_hand("B<", 1, past)
-  expect standing(reply, [], past, 2) == :duel_cut
-  expect standing(Hand { ..reply, topic: "Roof" }, [], past, 2) == :duel_cut
+  expect standing(reply, [], past, 2) == :pair_held
+  expect standing(Hand { ..reply, topic: "Roof" }, [], past, 2) == :pair_held
 }

@@ -56,7 +56,7 @@ fn choices_for(person: Text, kind: Kind, floor: Floor) -> List<(Tap, Text)> {
   toggle = Tap.toggle(person, kind, floor.topic)
   hand = floor.find_hand(person, kind, floor.topic) else return [(toggle, "raise a hand")]
   start: (Tap, Text) = (:call(hand), "start speaking")
-  if floor.has_cut_off(hand) { return [(toggle, "renew the hand"), start] }
+  if hand.is_cut_off(floor.turns()) { return [(toggle, "renew the hand"), start] }
   if kind == :reply { [start, (toggle, "lower the hand")] } else { [start] }
 }
 

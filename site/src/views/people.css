@@ -75,8 +75,8 @@ ul {
 
 .mark[aria-pressed="true"] { background: var(--kind); color: var(--card) }
 .park { display: flex; padding-inline: 0.25rem; font-size: 0.85rem }
-.parked { color: var(--warning-mark) }
-.parked :global(svg) { fill: currentColor }
+.filled { color: var(--warning-mark) }
+.filled :global(svg) { fill: currentColor }
 
 @container (max-width: 11rem) {
   .mark[aria-pressed] :global(svg) { display: none }

@@ -22,7 +22,7 @@ view Tile(tally: Tally, floor: Floor, topics: List<Text>) {
   live kind = state.queue.first_where(place => place.turn.hand.person == tally.person)?.turn.kind
     else Kind.point
   live is_speaking = floor.is_speaking(tally.person)
-  live next_tap = if @is_speaking {
+  live deed = if @is_speaking {
     "finish"
   } else if @position is none {
     "raise a new point"
@@ -37,7 +37,7 @@ view Tile(tally: Tally, floor: Floor, topics: List<Text>) {
   >
     <button
       class="plain name"
-      aria-label="{tally.person}: {@next_tap}"
+      aria-label="{tally.person}: {@deed}"
       on.click={state.tap(:name(tally.person))}
     >
       <b>{tally.person}</b>
@@ -65,7 +65,8 @@ view Mark(person: Text, kind: Kind, label: Str, floor: Floor) {
     class="plain mark kind-{kind.name}"
     aria-label="{label}: {person}"
     aria-pressed={
-      floor.find_hand(person, kind, floor.topic) is some(hand) and not floor.has_cut_off(hand)
+      floor.find_hand(person, kind, floor.topic) is some(hand)
+        and not hand.is_cut_off(floor.turns())
     }
     on.click={state.tap(:toggle(person, kind, floor.topic))}
   >
@@ -76,11 +77,13 @@ view Mark(person: Text, kind: Kind, label: Str, floor: Floor) {
 
 // The current topic is here too, for someone who's speaking or already has a reply up.
 view TopicMenu(person: Text, floor: Floor, topics: List<Text>) {
-  live is_parked = floor.hands.any(hand => hand.person == person and hand.topic != floor.topic)
+  // That hand may be parked or left behind.
+  live has_hand_elsewhere =
+    floor.hands.any(hand => hand.person == person and hand.topic != floor.topic)
 
   <menus.Menu class="plain mark" aria-label="Park: {person}" data-tip="Park a point for a topic">
     view label() {
-      <span class="park" class.parked={@is_parked}><Icon name={icons.bookmark}/></span>
+      <span class="park" class.filled={@has_hand_elsewhere}><Icon name={icons.bookmark}/></span>
     }
     for topic in topics {
       <menus.CheckboxItem

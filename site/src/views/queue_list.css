@@ -55,9 +55,9 @@ li { display: flex; align-items: center; gap: 0.25rem; border-top: 1px solid var
 
 h3, .outlook p { overflow-wrap: anywhere }
 
-.cutoff { gap: 0.625rem; border: 0; color: var(--destructive) }
-.cutoff::before, .cutoff::after { content: ""; flex: 1; border-top: 2px dashed }
-.cutoff + li { border: 0 }
+.runs-out { gap: 0.625rem; border: 0; color: var(--destructive) }
+.runs-out::before, .runs-out::after { content: ""; flex: 1; border-top: 2px dashed }
+.runs-out + li { border: 0 }
 .misfit .wait { color: var(--destructive) }
 .misfit .position { border: 1px dashed; background: none; color: var(--muted-foreground) }
 

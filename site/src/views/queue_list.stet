@@ -33,7 +33,7 @@ pub view QueueList(meeting: Meeting) {
       <ol class={if is_parked { "parked" } else { "queue" }}>
         for i, slot in state.slots key slot.place.turn.hand.number {
           if slot.place.turn.hand.topic != topic { continue }
-          if i == first_misfit { <li class="cutoff eyebrow">"Time runs out"</li> }
+          if i == first_misfit { <li class="runs-out eyebrow">"Time runs out"</li> }
           <Row
             turn={slot.place.turn}
             reason={reason_for(slot.place, meeting.floor)}

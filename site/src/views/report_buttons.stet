@@ -3,7 +3,7 @@ import browser
 import icons { Icon }
 import widgets/dialog
 import widgets/toasts
-import ../minutes
+import ../report_export
 import ../rules/meeting { Meeting }
 import ../rules/topic_time { TopicTime }
 import ../sample { is_disposable, is_sample }
@@ -51,7 +51,7 @@ action ask_to_start_again(ended: Meeting) {
 action copy_report(heading: Text, topics: List<TopicTime>) {
   skip if running
 
-  if await Clipboard.write(minutes.as_text(heading, state.tallies, topics)) {
+  if await Clipboard.write(report_export.as_text(heading, state.tallies, topics)) {
     toasts.show("Copied, ready to paste into the minutes.", kind: :success)
   } else {
     toasts.show("This browser wouldn't copy it. Try CSV instead.", kind: :error)
@@ -59,5 +59,5 @@ action copy_report(heading: Text, topics: List<TopicTime>) {
 }
 
 fn download() {
-  Files.download(File([minutes.as_spreadsheet(state.tallies)], "speaking-time.csv"))
+  Files.download(File([report_export.as_spreadsheet(state.tallies)], "speaking-time.csv"))
 }

@@ -13,7 +13,7 @@ pub fn listed(tab: BrowserTab) -> List<Text> { tab.texts(css(".waiting h3, .wait
 
 // The same in one line, with each wait and where time runs out.
 pub fn listed_with_waits(tab: BrowserTab) -> Text {
-  tab.texts(css(".waiting h3, .waiting li b, .wait, .cutoff")).join(", ")
+  tab.texts(css(".waiting h3, .waiting li b, .wait, .runs-out")).join(", ")
 }
 
 // The heading above that list, and the words beside it.

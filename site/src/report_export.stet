@@ -1,4 +1,4 @@
-// The report in forms that can leave the page: text for the minutes, and a spreadsheet.
+// The report in forms that can leave the page: text to copy, and a spreadsheet to download.
 import csv
 import ./rules/tally { Tally }
 import ./rules/topic_time { TopicTime }
