@@ -4,6 +4,7 @@ import locale
 import storage
 import ./rules/forecast { forecast, timetable }
 import ./rules/meeting { Meeting, Tap }
+import ./rules/next_form { next_form }
 import ./rules/plan { Plan }
 import ./rules/session { Session, Version }
 import ./rules/stopwatch { Stopwatch }
@@ -74,9 +75,7 @@ pub fn open(opened: Meeting) {
 
 // Goes back to the first screen, with this meeting's plan filled in.
 pub fn start_again() {
-  if @meeting is some(ended) and not is_sample(ended) {
-    keep_draft(ended.plan.for_next_form(@draft))
-  }
+  if @meeting is some(ended) and not is_sample(ended) { keep_draft(next_form(ended.plan, @draft)) }
 
   @session = Session(none)
   save()

@@ -1,10 +1,10 @@
 // What the chair decides beforehand, and may change as the meeting goes on.
 import json { Json }
-import unicode
 import ./hands { Kind }
 import ./order { ReplyLimit }
 
-const stand_in_topic = "Open discussion"
+// A meeting with no topics is on this one.
+pub const stand_in_topic = "Open discussion"
 
 pub type Minutes = Int where 1 <= it <= 1440, "Give from 1 to 1,440 minutes."
 pub type Allowance = Int where 5 <= it <= 3600, "Give from 5 to 3,600 seconds."
@@ -91,24 +91,6 @@ pub fn Plan.agenda(self) -> List<Text> {
   if @topics.is_empty() { [stand_in_topic] } else { @topics }
 }
 
-// A meeting's plan as the next form should have it. The topic that stands in for none is left out,
-// with any minutes, unless the chair typed it herself into the last form.
-pub fn Plan.for_next_form(self, last_form: Plan) -> Plan {
-  spec has_stray_minutes = last_form.topics.is_empty() and not last_form.topic_minutes.is_empty()
-  claim if self == Plan { ..last_form, topics: last_form.agenda() } and not has_stray_minutes {
-    result == last_form
-  }
-
-  claim Plan { ..result, topics: @topics, topic_minutes: @topic_minutes } == self
-    and result.agenda() == @agenda()
-
-  // Each topic keeps its minutes or its blank, and none are left over to time the next meeting.
-  claim result == self or (result.topics.is_empty() and result.topic_minutes.is_empty())
-
-  has_stand_in = @topics == [stand_in_topic] and @topics != last_form.topics
-  if has_stand_in { Plan { ..self, topics: [], topic_minutes: Map() } } else { self }
-}
-
 pub fn Plan.topics_before(self, topic: Text) -> List<Text> {
   claim every at in 0..@topics.size {
     if @topics[at] == topic and not @topics[..at].has(topic) { result == @topics[..at] }
@@ -136,60 +118,4 @@ pub fn Plan.allowance(self, kind: Kind) -> Allowance {
   if kind == :point { @point_seconds } else { @reply_seconds }
 }
 
-// Joins two sets of changes that were both made to `base`. Where they clash, this plan's stand.
-pub fn Plan.merged_with(self, other: Plan, base: Plan) -> Plan {
-  claim if self == base { result == other }
-
-  Plan {
-    title: merged(base.title, @title, other.title),
-    people: merged_names(base.people, @people, other.people),
-    topics: merged_names(base.topics, @topics, other.topics),
-    topic_minutes: merged_minutes(base.topic_minutes, @topic_minutes, other.topic_minutes),
-    minutes: merged(base.minutes, @minutes, other.minutes),
-    reply_limit: merged(base.reply_limit, @reply_limit, other.reply_limit),
-    point_seconds: merged(base.point_seconds, @point_seconds, other.point_seconds),
-    reply_seconds: merged(base.reply_seconds, @reply_seconds, other.reply_seconds),
-  }
-}
-
-fn merged<T: Equal + Copy>(base: T, ours: T, theirs: T) -> T {
-  if ours == base { theirs } else { ours }
-}
-
-fn merged_names(base: [Text], ours: [Text], theirs: [Text]) -> List<Text> {
-  if ours == base { return theirs.list() }
-  kept = ours.filter(name => theirs.has(name) or not base.has(name))
-  distinct_names(kept + theirs.filter(name => not base.has(name)))
-}
-
-fn merged_minutes(
-  base: Map<Text, Minutes>,
-  ours: Map<Text, Minutes>,
-  theirs: Map<Text, Minutes>,
-) -> Map<Text, Minutes> {
-  if ours == base { return theirs }
-  var joined = theirs.filter((topic, _) => ours.get(topic) == base.get(topic))
-  for topic, minutes in ours {
-    if base.get(topic) != minutes { joined[topic] = minutes }
-  }
-
-  joined
-}
-
-// Two names are the same if these are, whatever their capitals and spacing. Accents count.
-pub fn spelling_of(name: Str) -> Text { unicode.name_key(unicode.words(name).join(" ")) }
-
-// Trims names that were typed, and drops blanks and repeats, however they're capitalized or spaced.
-pub fn distinct_names(typed: [Text]) -> List<Text> {
-  var names = List<Text>(), seen = Set<Text>()
-  for text in typed {
-    name = unicode.trim(text)
-    if not name.is_empty() and seen.add(spelling_of(name)) { names.push(name) }
-  }
-
-  names
-}
-
-expect distinct_names([" Zoë ", "", "ZOË", "Zoe", "  "]) == ["Zoë", "Zoe"]
 expect Plan { topics: ["a", "b", "c"] }.topics_after("b") == ["c"]
-expect merged_names(["a", "b", "c"], ["c", "b", "d"], ["a", "c", "D", "e"]) == ["c", "d", "e"]

@@ -1,6 +1,7 @@
 // Changes the plan of a meeting that's under way, as when someone comes late or more time is found.
 import widgets/dialog
 import ../rules/meeting { Meeting }
+import ../rules/merging { merged_plans }
 import ../state
 import ./plan_form { PlanForm }
 
@@ -13,7 +14,7 @@ pub view Settings(meeting: Meeting, on.close) {
   task follow_other_tabs {
     restart on meeting.plan
 
-    @plan = @plan.merged_with(meeting.plan, @base)
+    @plan = merged_plans(@base, @plan, meeting.plan)
     @base = meeting.plan
   }
 
