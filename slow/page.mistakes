@@ -23,12 +23,12 @@ A new meeting forgets changes to the settings | state.stet | page_tests/next_for
 + and not is_sample(ended) and not ended.is_over {
 
 Next calls the earliest hand | state.stet | page_tests/reply_limits.tests
-- @meeting?.next_tap(@is_topic_time_up)
-+ @meeting?.floor.hands.first().map(it => Tap.call(it))
+- next.next_tap(it, @is_topic_time_up)
++ it.floor.hands.first().map(hand => Tap.call(hand))
 
 Next offers a parked hand | state.stet | page_tests/parked_hands.tests
-- @meeting?.next_tap(@is_topic_time_up)
-+ @places_ahead.first().map(it => Tap.call(it.turn.hand))
+- next.next_tap(it, @is_topic_time_up)
++ it.places_ahead().first().map(place => Tap.call(place.turn.hand))
 
 The count of replies is this topic's alone | views/speaker.stet | page_tests/reply_limits.tests
 - meeting.floor.turns()

@@ -38,11 +38,11 @@ A reason leaves out those in front | rules/queue.stet | prove
 - standing(turn.hand, hands[i..], all[..past.size + i], reply_limit)
 + standing(turn.hand, hands[i..], past, reply_limit)
 
-The queue ignores the chair's limit | rules/meeting.stet | prove
+The queue ignores the chair's limit | rules/meeting/lists.stet | prove
 - queue(@floor, @plan.reply_limit)
 + queue(@floor, 9)
 
-Earlier topics are forecast too | rules/meeting.stet | prove
+Earlier topics are forecast too | rules/meeting/lists.stet | prove
 - queue_through(@floor, @plan.topics_after(@floor.topic),
 + queue_through(@floor, @plan.topics.filter(it => it != @floor.topic),
 
@@ -94,7 +94,7 @@ A name has six seconds | rules/meeting.stet | prove
 - marking_time = 5s
 + marking_time = 6s
 
-A name calls that person's last hand | rules/meeting.stet | prove
+A name calls that person's last hand | rules/meeting/taps.stet | prove
 - @queue().first_where(
 + @queue().last_where(
 
@@ -122,11 +122,11 @@ A pair give way to their own parked hand | rules/chains.stet | prove
 - hand.person) < limit
 + hand.person) <= limit
 
-Any held reply gives way to a parked hand | rules/meeting.stet | prove
+Any held reply gives way to a parked hand | rules/next.stet | prove
 - if not gives_way {
 + if not gives_way and first.standing != :chain_held {
 
-Next skips a topic that has no hands | rules/meeting.stet | prove
+Next skips a topic that has no hands | rules/next.stet | prove
 - else { :move_to(to_come[0])
 + else { :move_to(parked[0].topic)
 
@@ -138,7 +138,7 @@ The current topic's hands are left behind too | rules/plan.stet | prove
 - @topics[..at].list()
 + @topics[..=at].list()
 
-A removed topic gives way to the first | rules/meeting.stet | prove
+A removed topic gives way to the first | rules/meeting/taps.stet | prove
 - topics[topics.size - 1]
 + topics[0]
 
@@ -150,7 +150,7 @@ Timed: a second visit forgets the first | rules/visits.stet | prove
 - used += end - counted
 + used = end - counted
 
-Timed: a removed topic's time goes to the next | rules/meeting.stet | prove
+Timed: a removed topic's time goes to the next | rules/meeting/taps.stet | prove
 - @move_to(follower else topics[topics.size - 1], now)
 + @floor.move_to(follower else topics[topics.size - 1])
 
@@ -162,7 +162,7 @@ Timed: Next waits a second too long | rules/topic_time.stet | prove
 - is some(left) and left <= 0
 + is some(left) and left < 0
 
-Timed: Next passes over a question | rules/meeting.stet | prove
+Timed: Next passes over a question | rules/next.stet | prove
 - and not is_question_first {
 + and (is_question_first or not is_question_first) {
 
@@ -190,10 +190,10 @@ Bring: someone gets two hands of one kind | rules/floor.stet | prove
 - topic and @has_room_for(hand) {
 + topic {
 
-Bring: parked hands can be brought | rules/meeting.stet | prove
+Bring: parked hands can be brought | rules/meeting/lists.stet | prove
 - @plan.topics_before(@floor.topic).has(topic)
 + @plan.topics.has(topic)
 
-Bring: a parked hand that comes back is unmarked | rules/meeting.stet | prove
+Bring: a parked hand that comes back is unmarked | rules/meeting/taps.stet | prove
 -     if floor.hands.has(it.hand) {
 +     if floor.hands.any(hand => hand.number == it.hand.number) {

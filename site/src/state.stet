@@ -4,6 +4,7 @@ import locale
 import storage
 import ./rules/forecast { forecast, timetable }
 import ./rules/meeting { Meeting, Tap }
+import ./rules/next
 import ./rules/next_form { next_form }
 import ./rules/plan { Plan }
 import ./rules/session { Session, Version }
@@ -34,7 +35,7 @@ pub live elapsed = @clock.elapsed(@now)
 pub live topic_time_left = if @meeting is some(it) { time_left(it, @elapsed) } else { none }
 pub live queue = @meeting?.queue() else []
 live is_topic_time_up = @meeting is some(it) and is_time_up(it, @elapsed)
-pub live next_tap = @meeting?.next_tap(@is_topic_time_up)
+pub live next_tap = if @meeting is some(it) { next.next_tap(it, @is_topic_time_up) } else { none }
 pub live left_behind = @meeting?.left_behind() else []
 pub live is_any_hand_up = @meeting is some(it) and not it.floor.hands.is_empty()
 pub live tallies = by_name(@meeting?.tallies(@elapsed) else [])

@@ -5,6 +5,7 @@ import test_tabs { BrowserTab, css, open_tab, wait }
 import ../rules/forecast { forecast }
 import ../rules/hands { Kind }
 import ../rules/meeting { Meeting, Tap }
+import ../rules/next { next_tap }
 import ../rules/plan { Plan }
 import ../rules/random_taps { Move, Person, Topic, small_plan, tap_for }
 import ../rules/topic_time { is_time_up, time_left }
@@ -32,7 +33,7 @@ fn toggle_point(tab: BrowserTab, person: Str, topic: Str, here: Str) {
 // Returns false if the page has no control for the move, or it isn't tried here.
 fn make(move: Move, tab: BrowserTab, meeting: Meeting) -> Bool {
   here = meeting.floor.topic
-  next = meeting.next_tap(is_time_up(meeting, meeting.clock.elapsed(Clock.now())))
+  next = next_tap(meeting, is_time_up(meeting, meeting.clock.elapsed(Clock.now())))
   match move {
     :name(person) => tap_names(tab, person.name)
     :mark(person, :reply) => tab.click("Reply: {person.name}")
@@ -65,7 +66,7 @@ fn expect_shown(meeting: Meeting, now: Moment, chair: BrowserTab, room: BrowserT
   slots = forecast(meeting, meeting.places_ahead(), elapsed)
   waits = slots.map(slot => wait_for(slot, elapsed))
   speaker = meeting.floor.speaker?.turn.hand.person else "The floor is open"
-  next = match meeting.next_tap(is_time_up(meeting, elapsed)) {
+  next = match next_tap(meeting, is_time_up(meeting, elapsed)) {
     some(:call(hand)) => "Next: {hand.person}"
     some(:move_to(topic)) => "Next topic: {topic}"
     else => if meeting.floor.hands.is_empty() {

@@ -1,3 +1,4 @@
+import ./next { next_tap }
 import ./random_taps { Move, Person, SmallLimit, Topic, small_plan, tap_for }
 
 const start = Moment.epoch()
@@ -234,7 +235,7 @@ test "wherever the meeting goes, a point and a pair get just the limit of replie
       meeting.apply(:toggle(person, :reply, meeting.floor.topic), start)
     }
 
-    meeting.apply(meeting.next_tap(false) else panic("hands are up"), start)
+    meeting.apply(next_tap(meeting, false) else panic("hands are up"), start)
     expect meeting.floor.is_speaking(if round < limit { person } else { "cy" })
   }
 }

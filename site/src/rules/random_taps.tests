@@ -1,6 +1,7 @@
 // Taps for generated tests. A few people and topics make collisions and long exchanges likely.
 import ./hands { Kind, Seconds }
 import ./meeting { Meeting, Tap }
+import ./next { next_tap }
 import ./plan { Plan }
 import ./topic_time { is_time_up }
 
@@ -34,7 +35,7 @@ pub fn tap_for(move: Move, meeting: Meeting, now: Seconds = 0) -> Tap {
     :name(person) => :name(person.name)
     :mark(person, kind) => :toggle(person.name, kind, meeting.floor.topic)
     :park(person, topic) => :toggle(person.name, :point, topic.name)
-    :call_next => meeting.next_tap(is_time_up(meeting, now)) else :finish
+    :call_next => next_tap(meeting, is_time_up(meeting, now)) else :finish
     :lower_next => :lower(next else return :finish)
     :finish => :finish
     :move_to(topic) => :move_to(topic.name)

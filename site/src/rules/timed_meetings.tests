@@ -3,6 +3,7 @@ import json
 import ./forecast { Fit, expected_length, forecast, timetable, without_overlaps }
 import ./hands { Hand }
 import ./meeting { Meeting, Tap }
+import ./next { next_tap }
 import ./plan { Plan }
 import ./random_taps { Move, small_plan, tap_for }
 import ./session { Session }
@@ -135,7 +136,7 @@ fn expect_as_counted(meeting: Meeting, now: Moment, ledger: Ledger) {
   (hands, ends) = ledger.outlook()
   expect slots.map(slot => (slot.start, slot.fit)) == hands and periods.map(it => it.end) == ends
   expect time_left(meeting, elapsed) == ends[0] - elapsed
-  if meeting.next_tap(is_time_up(meeting, elapsed)) is some(:call(hand)) {
+  if next_tap(meeting, is_time_up(meeting, elapsed)) is some(:call(hand)) {
     expect hand.kind == :procedure or ends[0] > elapsed or ends.size == 1
   }
 }

@@ -45,21 +45,6 @@ pub fn is_time_up(meeting: Meeting, now: Seconds) -> Bool {
   time_left(meeting, now) is some(left) and left <= 0
 }
 
-// Next offers no point or reply on a topic whose time is up, unless it's the last. At any other
-// time, it takes no notice of the minutes.
-pub proof fn next_keeps_to_time(meeting: Meeting, now: Seconds) {
-  spec offer = meeting.next_tap(is_time_up(meeting, now))
-  spec left = time_left(meeting, now)
-  spec is_last = meeting.plan.topics_after(meeting.floor.topic).is_empty()
-  claim if left is some(seconds) and seconds <= 0 and not is_last {
-    offer is some(:move_to(_)) or (offer is some(:call(hand)) and hand.kind == :procedure)
-  }
-
-  claim if left is none or (left is some(seconds) and seconds > 0) or is_last {
-    offer == meeting.next_tap(false)
-  }
-}
-
 // The topics that used time and are no longer on the agenda, in the order first taken up.
 fn removed_topics(meeting: Meeting, now: Seconds) -> List<Text> {
   claim every topic: Text {

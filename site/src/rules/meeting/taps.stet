@@ -1,0 +1,208 @@
+// What each of the chair's taps does to a meeting.
+part of meeting
+
+pub type Tap =
+  | name(Text)  // Raises this person's hand, or else starts their turn, or else ends it.
+  | toggle(person: Text, kind: Kind, topic: Text)
+  | call(Hand)
+  | lower(Hand)
+  | finish
+  | move_to(Text)
+  | bring(Text)  // Brings the hands left on this earlier topic to the current one.
+  | run_clock
+  | stop_clock
+  | replan(Plan)
+  | close
+  | reopen
+
+// The tap that pauses the clock if it's running, and starts it if not.
+pub fn Meeting.clock_tap(self) -> Tap {
+  if @clock.is_running() { :stop_clock } else { :run_clock }
+}
+
+pub fn Meeting.apply(edit self, tap: Tap, now: Moment) {
+  spec before = old self
+  spec time = before.clock.elapsed(now)
+  spec is_open = not before.is_over and before.is_consistent()
+
+  claim if is_open and tap is :name(person) and before.plan.people.has(person) {
+    effects.taps_name(before, self, person, now)
+  }
+
+  claim if is_open and tap is :toggle(person, kind, topic) and before.plan.people.has(person) {
+    can_be_up = topic == before.floor.topic or (kind == :point and before.plan.topics.has(topic))
+    if can_be_up { effects.toggles(before, self, person, kind, topic, now) }
+  }
+
+  claim if is_open and tap is :call(hand) and before.floor.hands_on(before.floor.topic).has(hand) {
+    effects.calls(before.floor, @floor, hand, time)
+  }
+
+  claim if is_open and tap is :lower(hand) { effects.lowers(before.floor, @floor, hand) }
+  claim if is_open and tap is :finish | :close { effects.finishes(before.floor, @floor, time) }
+  claim if tap is not :name(_) | :call(_) | :finish | :close {
+    effects.keeps_speeches(before.floor, @floor)
+  }
+
+  claim if tap is :move_to(_) | :replan(_) | :run_clock | :stop_clock | :reopen {
+    effects.keeps_hands(before.floor, @floor)
+  }
+
+  claim if is_open and tap is :bring(topic) { effects.brings(before, @floor, topic) }
+
+  // Bringing costs nobody their place or their turn, and no topic any of its time.
+  claim if tap is :bring(_) {
+    @floor.hands.map(it => (it.person, it.number, it.raised_at))
+        == before.floor.hands.map(it => (it.person, it.number, it.raised_at))
+      and @floor.speaker == before.floor.speaker
+      and @floor.topic == before.floor.topic
+      and (@plan, @clock, @visits) == (before.plan, before.clock, before.visits)
+  }
+
+  claim if is_open { effects.steers(before, self, tap) }
+  claim if before.is_over {
+    identical(self, Meeting { ..before, is_over: tap != :reopen })
+  }
+
+  // Whatever is tapped in between, a name keeps its five seconds until it raises another hand.
+  claim every hand: Hand {
+    raises_another = tap == :name(hand.person) and @floor.hands.size > before.floor.hands.size
+    if not raises_another and tap is not :bring(_) { @tapped_at(hand) == before.tapped_at(hand) }
+  }
+
+  // When hands are brought, the five seconds go with them.
+  claim if tap is :bring(_) { effects.keeps_marking_time(before, self) }
+
+  // No tap adds time to the clock, or takes any off.
+  claim @clock.reading(now) == before.clock.reading(now)
+
+  claim effects.keeps_topic_time(before, self, time)
+  claim effects.loses_no_hand(before.floor, @floor, tap)
+
+  if @is_over and tap is not :reopen { return }
+
+  match tap {
+    :name(person) => @tap_name(person, now)
+    :toggle(person, kind, topic) => @toggle(person, kind, topic, now)
+    :call(hand) => @call(hand, now)
+    :lower(hand) => @floor.lower(hand.number)
+    :finish => @floor.finish(@clock.elapsed(now))
+    :move_to(topic) => @move_to(topic, now)
+    :bring(topic) => @bring(topic)
+    :run_clock => @clock.start(now)
+    :stop_clock => @clock.stop(now)
+    :replan(plan) => @replan(plan, now)
+    :close => @close(now)
+    :reopen => @is_over = false
+  }
+}
+
+fn Meeting.tap_name(edit self, person: Text, now: Moment) {
+  claim if old @is_consistent() and @plan.people.has(person) {
+    effects.taps_name(old self, self, person, now)
+  }
+
+  claim effects.loses_no_hand(old @floor, @floor, :name(person))
+
+  if @floor.is_speaking(person) { return @floor.finish(@clock.elapsed(now)) }
+  if @queue().first_where(it => it.turn.hand.person == person) is some(place) {
+    return @call(place.turn.hand, now)
+  }
+
+  topic = copy @floor.topic
+  @raise(person, :point, topic, now)
+  hand = @floor.find_hand(person, :point, topic) else return
+  @tapped[person] = Unmarked { hand, raised: now }
+}
+
+fn Meeting.toggle(edit self, person: Text, kind: Kind, topic: Text, now: Moment) {
+  if @floor.find_hand(person, kind, topic) is some(hand) {
+    if hand.is_cut_off(@floor.turns()) {
+      @floor.renew(hand.number)
+    } else {
+      @floor.lower(hand.number)
+    }
+
+    return
+  }
+
+  if @hand_to_mark(person, now) is some(hand) and @plan.topics.has(topic) {
+    return @floor.mark(hand.number, kind, topic)
+  }
+
+  @raise(person, kind, topic, now)
+}
+
+// A hand that's been called, lowered or marked is no longer on the floor as it's noted here.
+fn Meeting.hand_to_mark(self, person: Text, now: Moment) -> Hand? {
+  it = try @tapped.get(person)
+  if 0s <= now - it.raised < marking_time and @floor.hands.has(it.hand) { it.hand } else { none }
+}
+
+fn Meeting.raise(edit self, person: Text, kind: Kind, topic: Text, now: Moment) {
+  if not @plan.people.has(person) or not @plan.topics.has(topic) { return }
+  @floor.raise(person, kind, topic, @clock.elapsed(now))
+}
+
+// The clock starts too, so that a speech isn't lost because the chair forgot it.
+fn Meeting.call(edit self, hand: Hand, now: Moment) {
+  claim if old @floor.hands.has(hand) and hand.topic == @floor.topic {
+    effects.calls(old @floor, @floor, hand, old @clock.elapsed(now))
+  }
+
+  @clock.start(now)
+  @floor.call(hand.number, @clock.elapsed(now))
+}
+
+fn Meeting.move_to(edit self, topic: Text, now: Moment) {
+  if topic == @floor.topic or not @plan.topics.has(topic) { return }
+  end_visit(edit @visits, @floor.topic, @clock.elapsed(now))
+  @floor.move_to(topic)
+}
+
+fn Meeting.bring(edit self, topic: Text) {
+  claim effects.keeps_marking_time(old self, self)
+
+  if not @can_bring(topic) { return }
+  @tapped = tapped_once_brought(@tapped, @floor, topic)
+  @floor.bring(topic)
+}
+
+// An unmarked hand keeps its five seconds. The rest are forgotten, or one that was parked would
+// pass for unmarked if it were brought back to the topic where it rose.
+fn tapped_once_brought(
+  tapped: Map<Text, Unmarked>,
+  floor: Floor,
+  topic: Text,
+) -> Map<Text, Unmarked> {
+  claim every name: Text {
+    result.get(name) == match tapped.get(name) {
+      some(it) if floor.hands.has(it.hand) =>
+        some(Unmarked { ..it, hand: floor.once_brought(it.hand, topic) })
+      else => none
+    }
+  }
+
+  var kept = Map<Text, Unmarked>()
+  for name, it in tapped {
+    if floor.hands.has(it.hand) {
+      kept[name] = Unmarked { ..it, hand: floor.once_brought(it.hand, topic) }
+    }
+  }
+
+  kept
+}
+
+fn Meeting.close(edit self, now: Moment) {
+  @clock.stop(now)
+  @floor.finish(@clock.elapsed(now))
+  @is_over = true
+}
+
+fn Meeting.replan(edit self, plan: Plan, now: Moment) {
+  if @missing_from(plan) is not none { return }
+  topics = plan.agenda()
+  follower = @plan.topics_after(@floor.topic).first_where(topic => topics.has(topic))
+  @plan = Plan { ..plan, topics }
+  if not topics.has(@floor.topic) { @move_to(follower else topics[topics.size - 1], now) }
+}
