@@ -3,9 +3,8 @@ import text_search { fold }
 import widgets/combobox
 import widgets/dialog
 import widgets/shortcuts { Command }
-import ../rules/plan
 import ./keyboard { Action }
-import ../rules/names
+import ../rules/names { spelling_of }
 
 // If a command is about one person, its label starts with their name.
 pub data Entry { command: Command<Action>, person: Text? = none }
@@ -20,18 +19,15 @@ fn closeness(entry: Entry, wanted: Str, key_of: fn(Str) -> Text) -> Closeness {
   if wanted.starts_with("{name} ") { :name_and_more } else { :start_of_label }
 }
 
-fn without_accents(text: Str) -> Text { fold(names.spelling_of(text)) }
+fn without_accents(text: Str) -> Text { fold(spelling_of(text)) }
 
 // Accents needn't be typed, but they settle a tie, as between Zoe and Zoë.
 fn matches(entries: [Entry], typed: Str) -> List<Entry> {
-  (folded, spelled) = (without_accents(typed), names.spelling_of(typed))
+  (folded, spelled) = (without_accents(typed), spelling_of(typed))
   entries
     .filter(entry => without_accents(entry.command.label).contains(folded))
     .sorted_by(entry => {
-      (
-        Int(closeness(entry, folded, without_accents)),
-        Int(closeness(entry, spelled, names.spelling_of)),
-      )
+      (Int(closeness(entry, folded, without_accents)), Int(closeness(entry, spelled, spelling_of)))
     })
 }
 

@@ -1,7 +1,7 @@
 // Generated names that are very alike, typed in any capitals and spacing.
 import unicode
 import ../rules/hands { Kind }
-import ../rules/names
+import ../rules/names { distinct_names }
 
 table Stem | written: Str {
   jo       | "Jo"
@@ -52,7 +52,7 @@ test "a whole name comes first, alone or before a kind of hand, and accents can 
   entered: List<(Name, Style)>,
   typing: Style,
 ) {
-  people = names.distinct_names(entered.map(((name, style)) => name.written_in(style)))
+  people = distinct_names(entered.map(((name, style)) => name.written_in(style)))
   entries = entries_for(people)
   for (name, style) in entered {
     person = name.written_in(style)

@@ -1,10 +1,10 @@
 // The fields of a plan, for setting a meeting up or changing it later.
 import widgets/combobox
+import ../rules/names { distinct_names }
 import ../rules/order { ReplyLimit }
 import ../rules/plan { Allowance, Minutes, Plan }
 import ./agenda_field { AgendaField }
 import ./number_field { NumberField, minutes_advice, replies_advice, seconds_advice }
-import ../rules/names
 
 // The children are the form's buttons.
 pub view PlanForm(edit plan: Plan, on.submit, children: view()) {
@@ -12,7 +12,7 @@ pub view PlanForm(edit plan: Plan, on.submit, children: view()) {
   var typed_topic = ""
 
   fn add_topic() {
-    @plan.set_topics(names.distinct_names(@plan.topics + [@typed_topic]))
+    @plan.set_topics(distinct_names(@plan.topics + [@typed_topic]))
     @typed_topic = ""
   }
 
@@ -33,7 +33,7 @@ pub view PlanForm(edit plan: Plan, on.submit, children: view()) {
         allows_custom={true}
         options={[]}
         chosen={@plan.people.map(name => combobox.Option { value: name, label: name })}
-        on.change={@plan.people = names.distinct_names(value.map(option => option.value))}
+        on.change={@plan.people = distinct_names(value.map(option => option.value))}
       />
       if @was_sent and @plan.people.is_empty() {
         <small class="danger" role="alert">"Add at least one name."</small>
