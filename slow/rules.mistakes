@@ -90,7 +90,7 @@ Numbers start again when no hand is up | rules/floor.stet | prove
 -   @topic = topic
 +   @topic = topic; if @hands.is_empty() { @next_number = 0 }
 
-A name has six seconds | rules/meeting.stet | prove
+A name has six seconds | rules/marking.stet | prove
 - marking_time = 5s
 + marking_time = 6s
 
@@ -195,5 +195,5 @@ Bring: parked hands can be brought | rules/meeting/lists.stet | prove
 + @plan.topics.has(topic)
 
 Bring: a parked hand that comes back is unmarked | rules/meeting/taps.stet | prove
--     if floor.hands.has(it.hand) {
-+     if floor.hands.any(hand => hand.number == it.hand.number) {
+-   @marking.end(hand)
++   if kind != :point { @marking.end(hand) }

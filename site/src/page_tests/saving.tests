@@ -1,6 +1,6 @@
 // Reloads, older saves, saves that can't be read, and storage that's full.
 import test_tabs { BrowserTab, css, open_tab, wait }
-import ./helpers/readings { places, queued, reported_topics }
+import ./helpers/readings { listed, places, queued, reported_topics }
 import ./helpers/steps { fill_in, go_to_next_form, open_meeting, tap_names }
 
 with test_tabs
@@ -64,6 +64,20 @@ test "a meeting that the second version saved opens, with a hand left behind and
   expect places(tab) == ["Ana: Reply cut off · now a point"] and tab.texts(css(".left b")) == ["Cy"]
   tab.click("Reply: Ana")
   expect places(tab) == ["Ana: Direct reply"]
+}
+
+// The second version wrote this at 0:01, on Roof. Three names were tapped at 0:00 on Rent, and then
+// Bo's hand was parked and Cy's marked as a reply.
+const saved_with_marks: Str = embed "saves/saved_by_version_2_with_marks.json"
+
+test "in a meeting that the second version saved, only an unmarked hand can still be marked" {
+  tab = open_tab("/")
+  wait(2s)
+  tab.store(:unsent, "meeting", saved_with_marks)
+  tab.reload()
+  for name in ["Ana", "Bo", "Cy"] { tab.click("Procedure: {name}") }
+  expect listed(tab) == ["Ana", "Bo", "Cy", "Bo", "Left on Rent", "Cy"]
+  expect reported_topics(tab) == ["Rent: 0:01", "Roof: 0:01"]
 }
 
 test "an older save opens untimed, with all its time counted to its current topic" {

@@ -81,13 +81,6 @@ pub spec fn brings(before: Meeting, after: Floor, topic: Text) -> Bool {
   }
 }
 
-// Every hand has what it had left of its five seconds, and one that was marked still has none.
-pub spec fn keeps_marking_time(before: Meeting, after: Meeting) -> Bool {
-  after.floor.hands.size == before.floor.hands.size and every i, hand in before.floor.hands {
-    after.tapped_at(after.floor.hands[i]) == before.tapped_at(hand)
-  }
-}
-
 // A name ends that person's turn, or else calls their first hand in the queue, or else raises a
 // point and starts its five seconds.
 pub spec fn taps_name(before: Meeting, after: Meeting, person: Text, now: Moment) -> Bool {
@@ -99,7 +92,7 @@ pub spec fn taps_name(before: Meeting, after: Meeting, person: Text, now: Moment
   } else {
     raises(before.floor, after.floor, person, :point, before.floor.topic, time)
       and after.floor.hands.last() is some(hand)
-      and after.tapped_at(hand) == now
+      and after.marking.tapped_at(hand) == now
   }
 }
 
@@ -130,7 +123,7 @@ pub spec fn toggles(
 }
 
 spec fn is_fresh(hand: Hand, meeting: Meeting, now: Moment) -> Bool {
-  meeting.tapped_at(hand) is some(tapped) and 0s <= now - tapped < 5s
+  meeting.marking.tapped_at(hand) is some(tapped) and 0s <= now - tapped < 5s
 }
 
 // The plan, the topic, the clock and the meeting's end each change at their own taps, and no
@@ -162,6 +155,28 @@ pub spec fn steers(before: Meeting, after: Meeting, tap: Tap) -> Bool {
   }
 
   is_plan_right and is_topic_right and is_clock_right and after.is_over == (tap == :close)
+}
+
+// Whatever is tapped in between, and wherever it's brought, a hand keeps its five seconds until
+// it's marked or its name raises another. One that's been marked has none.
+pub spec fn keeps_marking_time(before: Meeting, after: Meeting, tap: Tap) -> Bool {
+  every hand: Hand {
+    raises_another = tap == :name(hand.person) and after.floor.hands.size > before.floor.hands.size
+    if tap is :toggle(_, _, _) and is_marked(hand, before.floor, after.floor) {
+      after.marking.tapped_at(hand) is none
+    } else {
+      raises_another or after.marking.tapped_at(hand) == before.marking.tapped_at(hand)
+    }
+  }
+}
+
+// Whether this person's hand of this number is still up, but for something else.
+spec fn is_marked(hand: Hand, before: Floor, after: Floor) -> Bool {
+  any was in before.hands {
+    (was.person, was.number) == (hand.person, hand.number) and any it in after.hands {
+      it.number == was.number and (it.kind, it.topic) != (was.kind, was.topic)
+    }
+  }
 }
 
 // A second that has passed stays with its topic. Those to come go to the new topic if the meeting

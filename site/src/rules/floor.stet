@@ -116,8 +116,10 @@ pub fn Floor.find_hand(self, person: Str, kind: Kind, topic: Str) -> Hand? {
   @hands.first_where(hand => hand.person == person and hand.kind == kind and hand.topic == topic)
 }
 
+// Only a new point can be raised or marked for another topic.
+pub fn Floor.can_be_up(self, kind: Kind, topic: Str) -> Bool { kind == :point or topic == @topic }
+
 // Someone may have one hand of each kind up, so that asking a question doesn't cost their place.
-// Only a new point can be raised for another topic.
 pub fn Floor.raise(edit self, person: Str, kind: Kind, topic: Str, now: Seconds) {
   spec rises = not old @has_hand(person, kind, topic) and (kind == :point or topic == old @topic)
   claim @hands.starts_with(old @hands)
@@ -133,14 +135,14 @@ pub fn Floor.raise(edit self, person: Str, kind: Kind, topic: Str, now: Seconds)
       and every earlier in old @hands { earlier.number < hand.number }
   }
 
-  if kind != :point and topic != @topic { return }
+  if not @can_be_up(kind, topic) { return }
   if @find_hand(person, kind, topic) is not none { return }
   points_before = points_made(@turns())
   @hands.push(Hand { number: @next_number, person, kind, topic, raised_at: now, points_before })
   @next_number += 1
 }
 
-// Changes what a hand is up for. Here too, only a new point can be for another topic.
+// Changes what a hand is up for.
 pub fn Floor.mark(edit self, number: Int, kind: Kind, topic: Str) {
   spec makes_a_double = any hand in old @hands {
     hand.number == number and (old self).has_hand(hand.person, kind, topic)
@@ -155,7 +157,7 @@ pub fn Floor.mark(edit self, number: Int, kind: Kind, topic: Str) {
     @hands[i] == if is_marked { Hand { ..hand, kind, topic } } else { hand }
   }
 
-  if kind != :point and topic != @topic { return }
+  if not @can_be_up(kind, topic) { return }
   at = @hands.find_where(hand => hand.number == number) else return
   @hands[at] = Hand { ..@hands[at], kind, topic }
 }
@@ -180,7 +182,7 @@ pub fn Floor.has_room_for(self, hand: Hand) -> Bool {
 }
 
 // This hand as it will be once those on `topic` have been brought to the current one.
-pub fn Floor.once_brought(self, hand: Hand, topic: Str) -> Hand {
+fn Floor.once_brought(self, hand: Hand, topic: Str) -> Hand {
   if hand.topic == topic and @has_room_for(hand) { Hand { ..hand, topic: @topic } } else { hand }
 }
 

@@ -4,26 +4,21 @@ import ./effects
 import ./fairness { is_queue_for, replies_ahead_are_few }
 import ./floor { Floor }
 import ./hands { Hand, Kind, Seconds }
+import ./marking { Marking }
 import ./plan { Plan }
 import ./queue { Place, has_place_on_its_topic, is_queue_through, queue, queue_through }
 import ./stopwatch { Stopwatch }
 import ./tally { Tally, is_tally_of, tally }
 import ./visits { Visit, end_visit, seconds_on, topic_at }
 
-part meeting/lists, meeting/taps
-
-// For this long after a tap on a name raises a hand, a mark changes it and doesn't add another.
-const marking_time = 5s
-
-data Unmarked { hand: Hand, raised: Moment }
+part meeting/lists, meeting/saves, meeting/taps
 
 pub type Meeting {
   pub readonly plan: Plan,
   pub readonly floor: Floor,
   pub readonly clock: Stopwatch,
   pub readonly is_over: Bool = false,
-  // For each name, the latest hand that a tap on it raised, as it is for as long as it's unmarked.
-  tapped: Map<Text, Unmarked> = Map(),
+  pub readonly marking: Marking = Marking(),
   // An older save has none, so all its time counts to its current topic.
   pub readonly visits: List<Visit> = [],
 }
@@ -31,32 +26,9 @@ pub type Meeting {
     if old @is_consistent() { @is_consistent() }
   }
 
-pub Meeting is Json {
-  version = 2
-  fn upgrade(take old: MeetingV1) -> Meeting {
-    var tapped = Map<Text, Unmarked>()
-    if old.unmarked is some(it) { tapped[it.hand.person] = it }
-    Meeting { plan: old.plan, floor: old.floor, clock: old.clock, is_over: old.is_over, tapped }
-  }
-}
-
-// A meeting as it was saved when only the last name to be tapped could be marked.
-data MeetingV1 {
-  plan: Plan,
-  floor: Floor,
-  clock: Stopwatch,
-  is_over: Bool = false,
-  unmarked: Unmarked? = none,
-}
-
-pub MeetingV1 is Json
-
 // Each hand and turn belongs to a listed person and topic, so none can drop out of the report.
 pub spec fn Meeting.is_consistent(self) -> Bool {
-  @floor.is_consistent()
-    and @plan.topics.has(@floor.topic)
-    and @fits_in(@plan.people, @plan.topics)
-    and every name, it in @tapped { it.hand.person == name }
+  @floor.is_consistent() and @plan.topics.has(@floor.topic) and @fits_in(@plan.people, @plan.topics)
 }
 
 pub spec fn Meeting.fits_in(self, people: [Text], topics: [Text]) -> Bool {
@@ -64,12 +36,6 @@ pub spec fn Meeting.fits_in(self, people: [Text], topics: [Text]) -> Bool {
     and every turn in @floor.record() {
       people.has(turn.hand.person) and topics.has(turn.hand.topic)
     }
-}
-
-// When a tap on its name raised this hand, if it's that name's latest and is still unmarked.
-pub spec fn Meeting.tapped_at(self, hand: Hand) -> Moment? {
-  it = try @tapped.get(hand.person)
-  if it.hand == hand { it.raised } else { none }
 }
 
 // The topic that this second on the meeting's clock counts to.

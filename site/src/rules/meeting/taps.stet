@@ -64,18 +64,10 @@ pub fn Meeting.apply(edit self, tap: Tap, now: Moment) {
     identical(self, Meeting { ..before, is_over: tap != :reopen })
   }
 
-  // Whatever is tapped in between, a name keeps its five seconds until it raises another hand.
-  claim every hand: Hand {
-    raises_another = tap == :name(hand.person) and @floor.hands.size > before.floor.hands.size
-    if not raises_another and tap is not :bring(_) { @tapped_at(hand) == before.tapped_at(hand) }
-  }
-
-  // When hands are brought, the five seconds go with them.
-  claim if tap is :bring(_) { effects.keeps_marking_time(before, self) }
-
   // No tap adds time to the clock, or takes any off.
   claim @clock.reading(now) == before.clock.reading(now)
 
+  claim effects.keeps_marking_time(before, self, tap)
   claim effects.keeps_topic_time(before, self, time)
   claim effects.loses_no_hand(before.floor, @floor, tap)
 
@@ -88,7 +80,7 @@ pub fn Meeting.apply(edit self, tap: Tap, now: Moment) {
     :lower(hand) => @floor.lower(hand.number)
     :finish => @floor.finish(@clock.elapsed(now))
     :move_to(topic) => @move_to(topic, now)
-    :bring(topic) => @bring(topic)
+    :bring(topic) => if @can_bring(topic) { @floor.bring(topic) }
     :run_clock => @clock.start(now)
     :stop_clock => @clock.stop(now)
     :replan(plan) => @replan(plan, now)
@@ -112,7 +104,7 @@ fn Meeting.tap_name(edit self, person: Text, now: Moment) {
   topic = copy @floor.topic
   @raise(person, :point, topic, now)
   hand = @floor.find_hand(person, :point, topic) else return
-  @tapped[person] = Unmarked { hand, raised: now }
+  @marking.start(hand, now)
 }
 
 fn Meeting.toggle(edit self, person: Text, kind: Kind, topic: Text, now: Moment) {
@@ -126,17 +118,11 @@ fn Meeting.toggle(edit self, person: Text, kind: Kind, topic: Text, now: Moment)
     return
   }
 
-  if @hand_to_mark(person, now) is some(hand) and @plan.topics.has(topic) {
-    return @floor.mark(hand.number, kind, topic)
-  }
-
-  @raise(person, kind, topic, now)
-}
-
-// A hand that's been called, lowered or marked is no longer on the floor as it's noted here.
-fn Meeting.hand_to_mark(self, person: Text, now: Moment) -> Hand? {
-  it = try @tapped.get(person)
-  if 0s <= now - it.raised < marking_time and @floor.hands.has(it.hand) { it.hand } else { none }
+  if not @plan.topics.has(topic) or not @floor.can_be_up(kind, topic) { return }
+  hand =
+    @marking.hand_to_mark(person, @floor.hands, now) else return @raise(person, kind, topic, now)
+  @floor.mark(hand.number, kind, topic)
+  @marking.end(hand)
 }
 
 fn Meeting.raise(edit self, person: Text, kind: Kind, topic: Text, now: Moment) {
@@ -158,39 +144,6 @@ fn Meeting.move_to(edit self, topic: Text, now: Moment) {
   if topic == @floor.topic or not @plan.topics.has(topic) { return }
   end_visit(edit @visits, @floor.topic, @clock.elapsed(now))
   @floor.move_to(topic)
-}
-
-fn Meeting.bring(edit self, topic: Text) {
-  claim effects.keeps_marking_time(old self, self)
-
-  if not @can_bring(topic) { return }
-  @tapped = tapped_once_brought(@tapped, @floor, topic)
-  @floor.bring(topic)
-}
-
-// An unmarked hand keeps its five seconds. The rest are forgotten, or one that was parked would
-// pass for unmarked if it were brought back to the topic where it rose.
-fn tapped_once_brought(
-  tapped: Map<Text, Unmarked>,
-  floor: Floor,
-  topic: Text,
-) -> Map<Text, Unmarked> {
-  claim every name: Text {
-    result.get(name) == match tapped.get(name) {
-      some(it) if floor.hands.has(it.hand) =>
-        some(Unmarked { ..it, hand: floor.once_brought(it.hand, topic) })
-      else => none
-    }
-  }
-
-  var kept = Map<Text, Unmarked>()
-  for name, it in tapped {
-    if floor.hands.has(it.hand) {
-      kept[name] = Unmarked { ..it, hand: floor.once_brought(it.hand, topic) }
-    }
-  }
-
-  kept
 }
 
 fn Meeting.close(edit self, now: Moment) {
