@@ -195,5 +195,5 @@ Bring: parked hands can be brought | rules/meeting/lists.stet | prove
 + @plan.topics.has(topic)
 
 Bring: a parked hand that comes back is unmarked | rules/meeting/taps.stet | prove
--   @marking.end(hand)
-+   if kind != :point { @marking.end(hand) }
+- @marking.end(hand)
++ if kind != :point { @marking.end(hand) }

@@ -6,6 +6,29 @@ import ./hands { Hand, Kind, Seconds }
 import ./meeting { Meeting, Tap }
 import ./plan { Plan }
 
+// What each tap does to the hands and the speeches, in a meeting that isn't over.
+pub spec fn changes_floor(before: Meeting, after: Meeting, tap: Tap, now: Moment) -> Bool {
+  (plan, floor, time) = (before.plan, before.floor, before.clock.elapsed(now))
+  match tap {
+    :name(person) => if before.is_consistent() and plan.people.has(person) {
+      taps_name(before, after, person, now)
+    }
+    :toggle(person, kind, topic) => {
+      can_be_up = topic == floor.topic or (kind == :point and plan.topics.has(topic))
+      if before.is_consistent() and plan.people.has(person) and can_be_up {
+        toggles(before, after, person, kind, topic, now)
+      }
+    }
+    :call(hand) => if floor.hands_on(floor.topic).has(hand) {
+      calls(floor, after.floor, hand, time)
+    }
+    :lower(hand) => lowers(floor, after.floor, hand)
+    :finish | :close => finishes(floor, after.floor, time)
+    :bring(topic) => brings(before, after, topic)
+    :move_to(_) | :replan(_) | :run_clock | :stop_clock | :reopen => keeps_hands(floor, after.floor)
+  }
+}
+
 // One hand is added, which is later than the others and answers the latest point.
 spec fn raises(
   before: Floor,
@@ -39,7 +62,7 @@ spec fn renews(before: Floor, after: Floor, hand: Hand) -> Bool {
     and keeps_speeches(before, after)
 }
 
-pub spec fn lowers(before: Floor, after: Floor, hand: Hand) -> Bool {
+spec fn lowers(before: Floor, after: Floor, hand: Hand) -> Bool {
   after.hands == before.hands.filter(it => it.number != hand.number)
     and keeps_speeches(before, after)
 }
@@ -53,7 +76,7 @@ pub spec fn calls(before: Floor, after: Floor, hand: Hand, time: Seconds) -> Boo
     and after.hands == before.hands.filter(it => it.number != hand.number)
 }
 
-pub spec fn finishes(before: Floor, after: Floor, time: Seconds) -> Bool {
+spec fn finishes(before: Floor, after: Floor, time: Seconds) -> Bool {
   after.speaker is none and after.finished == before.speeches(time) and after.hands == before.hands
 }
 
@@ -62,7 +85,7 @@ pub spec fn keeps_speeches(before: Floor, after: Floor) -> Bool {
 }
 
 // Only procedural questions follow the meeting to another topic.
-pub spec fn keeps_hands(before: Floor, after: Floor) -> Bool {
+spec fn keeps_hands(before: Floor, after: Floor) -> Bool {
   after.hands.size == before.hands.size and every i, hand in before.hands {
     after.hands[i]
       == if hand.kind == :procedure { Hand { ..hand, topic: after.topic } } else { hand }
@@ -71,14 +94,23 @@ pub spec fn keeps_hands(before: Floor, after: Floor) -> Bool {
 
 // Each hand on this topic goes to the current one, if this is an earlier topic and its person has
 // none of that kind there. Nothing else about any hand changes.
-pub spec fn brings(before: Meeting, after: Floor, topic: Text) -> Bool {
-  here = before.floor.topic
+spec fn brings(before: Meeting, after: Meeting, topic: Text) -> Bool {
+  (hands, here) = (before.floor.hands, before.floor.topic)
   is_earlier = before.plan.topics_before(here).has(topic)
-  after.hands.size == before.floor.hands.size and every i, hand in before.floor.hands {
+  moves_just_those = after.floor.hands.size == hands.size and every i, hand in hands {
     comes =
       is_earlier and hand.topic == topic and not before.floor.has_hand(hand.person, hand.kind, here)
-    after.hands[i] == if comes { Hand { ..hand, topic: here } } else { hand }
+    after.floor.hands[i] == if comes { Hand { ..hand, topic: here } } else { hand }
   }
+
+  // It costs nobody their place or their turn, and no topic any of its time.
+  does_no_harm = after.floor.hands.map(it => (it.person, it.number, it.raised_at))
+      == hands.map(it => (it.person, it.number, it.raised_at))
+    and after.floor.speaker == before.floor.speaker
+    and after.floor.topic == here
+    and (after.plan, after.clock, after.visits) == (before.plan, before.clock, before.visits)
+
+  moves_just_those and does_no_harm
 }
 
 // A name ends that person's turn, or else calls their first hand in the queue, or else raises a
@@ -98,7 +130,7 @@ pub spec fn taps_name(before: Meeting, after: Meeting, person: Text, now: Moment
 
 // Reply, Procedure or the bookmark lowers such a hand if it's up, or renews it if it's been cut
 // off. Otherwise it marks one that's within its five seconds, or else raises another.
-pub spec fn toggles(
+spec fn toggles(
   before: Meeting,
   after: Meeting,
   person: Text,

@@ -22,54 +22,20 @@ pub fn Meeting.clock_tap(self) -> Tap {
 
 pub fn Meeting.apply(edit self, tap: Tap, now: Moment) {
   spec before = old self
-  spec time = before.clock.elapsed(now)
-  spec is_open = not before.is_over and before.is_consistent()
-
-  claim if is_open and tap is :name(person) and before.plan.people.has(person) {
-    effects.taps_name(before, self, person, now)
-  }
-
-  claim if is_open and tap is :toggle(person, kind, topic) and before.plan.people.has(person) {
-    can_be_up = topic == before.floor.topic or (kind == :point and before.plan.topics.has(topic))
-    if can_be_up { effects.toggles(before, self, person, kind, topic, now) }
-  }
-
-  claim if is_open and tap is :call(hand) and before.floor.hands_on(before.floor.topic).has(hand) {
-    effects.calls(before.floor, @floor, hand, time)
-  }
-
-  claim if is_open and tap is :lower(hand) { effects.lowers(before.floor, @floor, hand) }
-  claim if is_open and tap is :finish | :close { effects.finishes(before.floor, @floor, time) }
-  claim if tap is not :name(_) | :call(_) | :finish | :close {
-    effects.keeps_speeches(before.floor, @floor)
-  }
-
-  claim if tap is :move_to(_) | :replan(_) | :run_clock | :stop_clock | :reopen {
-    effects.keeps_hands(before.floor, @floor)
-  }
-
-  claim if is_open and tap is :bring(topic) { effects.brings(before, @floor, topic) }
-
-  // Bringing costs nobody their place or their turn, and no topic any of its time.
-  claim if tap is :bring(_) {
-    @floor.hands.map(it => (it.person, it.number, it.raised_at))
-        == before.floor.hands.map(it => (it.person, it.number, it.raised_at))
-      and @floor.speaker == before.floor.speaker
-      and @floor.topic == before.floor.topic
-      and (@plan, @clock, @visits) == (before.plan, before.clock, before.visits)
-  }
-
-  claim if is_open { effects.steers(before, self, tap) }
   claim if before.is_over {
     identical(self, Meeting { ..before, is_over: tap != :reopen })
   }
 
-  // No tap adds time to the clock, or takes any off.
-  claim @clock.reading(now) == before.clock.reading(now)
+  claim if not before.is_over { effects.changes_floor(before, self, tap, now) }
+  claim if not before.is_over and before.is_consistent() { effects.steers(before, self, tap) }
 
-  claim effects.keeps_marking_time(before, self, tap)
-  claim effects.keeps_topic_time(before, self, time)
+  // Whatever the tap, nobody loses a speech, a hand, their five seconds or any time.
+  claim tap is :name(_) | :call(_) | :finish | :close
+    or effects.keeps_speeches(before.floor, @floor)
   claim effects.loses_no_hand(before.floor, @floor, tap)
+  claim effects.keeps_marking_time(before, self, tap)
+  claim effects.keeps_topic_time(before, self, before.clock.elapsed(now))
+  claim @clock.reading(now) == before.clock.reading(now)
 
   if @is_over and tap is not :reopen { return }
 
@@ -119,10 +85,12 @@ fn Meeting.toggle(edit self, person: Text, kind: Kind, topic: Text, now: Moment)
   }
 
   if not @plan.topics.has(topic) or not @floor.can_be_up(kind, topic) { return }
-  hand =
-    @marking.hand_to_mark(person, @floor.hands, now) else return @raise(person, kind, topic, now)
-  @floor.mark(hand.number, kind, topic)
-  @marking.end(hand)
+  if @marking.hand_to_mark(person, @floor.hands, now) is some(hand) {
+    @floor.mark(hand.number, kind, topic)
+    @marking.end(hand)
+  } else {
+    @raise(person, kind, topic, now)
+  }
 }
 
 fn Meeting.raise(edit self, person: Text, kind: Kind, topic: Text, now: Moment) {
