@@ -71,20 +71,20 @@ The bookmark's menu ticks the wrong topic | views/people.stet | page_tests/parke
 + floor.find_hand(person, :point, floor.topic)
 
 A parked hand can be started | views/queue_list.stet | page_tests/parked_hands.tests
-- disabled={position is none}
+- disabled={row is not :queued(_, _)}
 + disabled={false}
 
-The queue's places are numbered from 0 | views/queue_list.stet | page_tests/queue.tests
-- { i + 1 }
-+ { i }
+The queue's places are numbered from 0 | rules/hand_list.stet | page_tests/queue.tests
+- own[i], i + 1)
++ own[i], i)
 
-A turn that's cut short is said to fit | views/queue_list.stet | page_tests/forecast_untimed.tests
+A turn that's cut short is said to fit | rules/hand_list.stet | page_tests/forecast_untimed.tests
 - slot.fit == :fits)
 + slot.fit != :too_late)
 
-The wrong rows are dimmed | views/queue_list.stet | page_tests/forecast_untimed.tests
-- it.fit != :fits
-+ it.fit == :too_late
+The wrong rows are dimmed | rules/hand_list.stet | page_tests/forecast_untimed.tests
+- and slot.fit != :fits
++ and slot.fit == :too_late
 
 The room's queue has parked hands | views/room.stet | page_tests/wiring.tests
 - min(state.queue.size, names_shown)
@@ -155,8 +155,8 @@ Another tab's change leaves Undo on | state.stet | page_tests/two_tabs.tests
 + fn load() { @session.advance(Version { meeting: @saved.value.meeting }) }
 
 Everyone is said to fit, though a parked hand won't | views/queue_list.stet | page_tests/forecast_untimed.tests
-- slots={state.slots}
-+ slots={state.slots[..state.queue.size].list()}
+- outlook(meeting, state.slots,
++ outlook(meeting, state.slots[..state.queue.size],
 
 Reply raises its hand on the first topic | views/people.stet | page_tests/wiring.tests
 - :toggle(person, kind, floor.topic)
@@ -202,11 +202,11 @@ The palette starts a reply that it should renew | views/keyboard.stet | page_tes
 - [(toggle, "renew the hand"), start]
 + [start, (toggle, "renew the hand")]
 
-Hands that are left behind aren't counted | views/queue_list.stet | page_tests/left_behind.tests
-- left={state.left_behind.size}
-+ left={0}
+Hands that are left behind aren't counted | rules/hand_list.stet | page_tests/left_behind.tests
+- left_behind: left_behind.size
++ left_behind: left_behind[..0].size
 
-A hand is listed under every earlier topic | views/queue_list.stet | page_tests/left_behind.tests
+A hand is listed under every earlier topic | rules/hand_list.stet | page_tests/left_behind.tests
 - hand => hand.topic == topic
 + hand => hand.topic <= topic
 
@@ -222,13 +222,13 @@ Timed: the marks ignore the clock | state.stet | page_tests/timeline.tests
 - timetable(it, @elapsed)
 + timetable(it, 0)
 
-Timed: the margin is the last topic's | views/queue_list.stet | page_tests/forecast_timed.tests
-- state.periods.first()
-+ state.periods.last()
+Timed: the margin is the last topic's | rules/hand_list.stet | page_tests/forecast_timed.tests
+- periods.first()
++ periods.last()
 
-Timed: an untimed meeting runs out on every topic | views/queue_list.stet | page_tests/forecast_timed.tests
-- or not @is_timed
-+ or (not @is_timed and @is_timed)
+Timed: an untimed meeting runs out on every topic | rules/hand_list.stet | page_tests/forecast_timed.tests
+- slots_within(period, slots).first_where(
++ slots_within(period, own).first_where(
 
 Timed: the form warns of a total that's just right | views/agenda_field.stet | page_tests/agenda_minutes.tests
 - @total > @plan.minutes
@@ -239,11 +239,11 @@ Timed: open settings don't show another tab's minutes | views/number_field.stet 
 + @draft = Draft.of(@draft.value())
 
 Bring: every button brings the first topic's hands | views/queue_list.stet | page_tests/bring_here.tests
-- :bring(topic)
+- :bring(group.topic)
 + :bring(meeting.plan.topics[0])
 
 Bring: the button is on with nothing to bring | views/queue_list.stet | page_tests/bring_here.tests
-- disabled={not meeting.can_bring(topic)}
+- disabled={not group.can_bring}
 + disabled={false}
 
 Settings: Save scrolls out of view | ../style.css | page_tests/layout_laptop.tests

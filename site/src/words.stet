@@ -2,6 +2,7 @@
 import ./rules/fairness { is_cut_off }
 import ./rules/floor { Floor }
 import ./rules/forecast { Slot }
+import ./rules/hand_list { Outlook, Row }
 import ./rules/hands { Kind }
 import ./rules/queue { Place }
 import ./rules/tally { Tally }
@@ -46,6 +47,48 @@ pub fn wait_for(slot: Slot, now: Int) -> Text {
     :fits => if minutes == 0 { "soon" } else { "in {minutes} min" }
     :cut_short => "cut short"
     :too_late => "won't fit"
+  }
+}
+
+pub fn reason_in(row: Row, floor: Floor) -> Text {
+  match row {
+    :queued(slot, _) | :parked(slot) => reason_for(slot.place, floor)
+    :left_behind(hand, has_room_here) => {
+      // Whether a reply is direct, held or cut off is only known once it's back in a queue.
+      label = if hand.kind == :reply { "Reply" } else { hand.kind.label }
+      if has_room_here { label } else { "{label} · already has one here" }
+    }
+  }
+}
+
+pub fn wait_in(row: Row, now: Int) -> Text? {
+  if row is :queued(slot, _) | :parked(slot) { wait_for(slot, now) } else { none }
+}
+
+// What a row's buttons call its hand.
+pub fn name_of(row: Row) -> Text {
+  hand = row.hand()
+  match row {
+    :queued(_, _) => "{hand.person}'s {hand.kind.label.lower_ascii()}"
+    :parked(_) | :left_behind(_, _) => "{hand.person}'s {hand.kind.noun} on {hand.topic}"
+  }
+}
+
+pub fn heading_for(outlook: Outlook) -> Text {
+  if outlook.ahead == 0 {
+    if outlook.left_behind > 0 { "This topic's queue is empty" } else { "The queue is empty" }
+  } else if outlook.fitting == outlook.ahead {
+    if outlook.left_behind > 0 { "The rest will fit" } else { "Everyone will fit" }
+  } else {
+    "{outlook.fitting} of {outlook.ahead.with_noun("hand", "hands")} will fit"
+  }
+}
+
+pub fn margin_for(outlook: Outlook) -> Text? {
+  scope = outlook.margin_topic.map(topic => " on {topic}") else ""
+  match try outlook.margin {
+    :to_spare(seconds) => "{minutes_and_seconds(seconds)} to spare{scope}"
+    :point_length(seconds) => "All{scope} would, at {minutes_and_seconds(seconds)} a point"
   }
 }
 
