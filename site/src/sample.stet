@@ -1,6 +1,7 @@
 // A made-up meeting that's well under way, to try the page on.
 import ./rules/meeting { Meeting, Tap }
-import ./rules/plan { Minutes, Plan }
+import ./rules/plan { Plan }
+import ./rules/ranges { Minutes }
 
 const courtyard = "The courtyard"
 const bikes = "Bike storage"

@@ -2,7 +2,7 @@
 // otherwise keep the floor between them by slipping in a new point now and then.
 import ./fairness { has_third_person, is_by_pair }
 import ./hands { Hand, Turn }
-import ./order { ReplyLimit }
+import ./ranges { ReplyLimit }
 
 // The points and replies, on every topic. Procedural questions neither lengthen a chain nor end it.
 pub fn debate_in(turns: [Turn]) -> List<Turn> { turns.filter(turn => turn.kind != :procedure) }

@@ -1,6 +1,7 @@
 // Lets a form that's open take in what another tab has saved, and keep its own changes.
 import ./names { distinct_names }
-import ./plan { Minutes, Plan }
+import ./plan { Plan }
+import ./ranges { Minutes }
 
 // Joins two sets of changes that were both made to `base`. Where they clash, ours stand.
 pub fn merged_plans(base: Plan, ours: Plan, theirs: Plan) -> Plan {

@@ -2,8 +2,7 @@
 import ./chains { chain_length, debate_ignores_questions, debate_in, replies_by_pair }
 import ./fairness { holds_in_any_order, holds_only_for_others, is_fair, is_true_of, kind_taken }
 import ./hands { Hand, Turn, has_spoken }
-
-pub type ReplyLimit = Int where 1 <= it <= 9, "Allow from 1 to 9 replies."
+import ./ranges { ReplyLimit }
 
 // Why a hand is where it is in the queue. An earlier case goes before a later one.
 pub type Standing =

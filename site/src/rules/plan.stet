@@ -1,13 +1,10 @@
 // What the chair decides beforehand, and may change as the meeting goes on.
 import json { Json }
 import ./hands { Kind }
-import ./order { ReplyLimit }
+import ./ranges { Allowance, Minutes, ReplyLimit }
 
 // A meeting with no topics is on this one.
 pub const stand_in_topic = "Open discussion"
-
-pub type Minutes = Int where 1 <= it <= 1440, "Give from 1 to 1,440 minutes."
-pub type Allowance = Int where 5 <= it <= 3600, "Give from 5 to 3,600 seconds."
 
 // People and topics are known by their names.
 pub data Plan is Json {

@@ -2,7 +2,8 @@
 import ./fairness { holds_only_for_others, is_queue_for }
 import ./floor { Floor }
 import ./hands { Hand, Turn }
-import ./order { ReplyLimit, Standing, play_out, standing }
+import ./order { Standing, play_out, standing }
+import ./ranges { ReplyLimit }
 
 pub data Place { turn: Turn, standing: Standing }
 

@@ -1,4 +1,5 @@
-import ./plan { Minutes, Plan }
+import ./plan { Plan }
+import ./ranges { Minutes }
 
 const start = Moment.epoch()
 

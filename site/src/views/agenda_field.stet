@@ -1,8 +1,9 @@
 // A plan's topics, which can be added, removed, put in order and given minutes.
 import icons { Icon }
 import extra/sortable { Sortable }
-import ../rules/plan { Minutes, Plan }
-import ./number_field { NumberField, minutes_advice }
+import ../rules/plan { Plan }
+import ../rules/ranges
+import ./number_field { NumberField }
 
 // The form keeps what's `typed`, so that it can add a topic that was never entered.
 pub view AgendaField(edit plan: Plan, edit typed: Text, on.add) {
@@ -26,8 +27,7 @@ pub view AgendaField(edit plan: Plan, edit typed: Text, on.add) {
               aria-label="Minutes for {topic}"
               placeholder={@share.map(it => "{it}")}
               number={@plan.topic_minutes.get(topic)}
-              of={n => Minutes.of(n)}
-              advice={minutes_advice}
+              range={ranges.minutes}
               may_be_blank={true}
               on.change={@plan.set_minutes(topic, value)}
               on.clear={@plan.set_minutes(topic, none)}

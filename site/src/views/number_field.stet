@@ -3,16 +3,11 @@
 import browser
 import editing { Draft }
 import unicode
+import ../rules/ranges { Range }
 
-pub const minutes_advice = "Give a whole number of minutes, from 1 to 1,440."
-pub const seconds_advice = "Give a whole number of seconds, from 5 to 3,600."
-pub const replies_advice = "Allow from 1 to 9 replies."
-
-// `of` gives none for a number that's out of range, and `advice` says what the range is.
 pub view NumberField<T: Owned + Copy>(
   number: Int?,
-  of: fn(Int) -> T?,
-  advice: Str,
+  range: Range<T>,
   may_be_blank: Bool = false,
   on.change: T,
   on.clear,
@@ -21,7 +16,7 @@ pub view NumberField<T: Owned + Copy>(
   var draft = Draft.of(number)
   var before_edit = number
   live is_right = match @draft.value() {
-    some(typed) => of(typed) is not none
+    some(typed) => range.of(typed) is not none
     none => may_be_blank and unicode.trim(@draft.text()).is_empty()
   }
 
@@ -34,11 +29,11 @@ pub view NumberField<T: Owned + Copy>(
   fn take_in(typing: EventHandle) {
     field = browser.event_of(typing)?.target?.as<HTMLInputElement>()
       else panic("only the field has this handler")
-    field.set_custom_validity(if @is_right { "" } else { advice })
+    field.set_custom_validity(if @is_right { "" } else { range.advice })
 
     // On the way to 7.5 the field reads 7, which mustn't be left in the plan.
     kept = if @is_right { @draft.value() } else { @before_edit }
-    if kept is some(whole) and of(whole) is some(it) { on.change(it) } else { on.clear() }
+    if kept is some(whole) and range.of(whole) is some(it) { on.change(it) } else { on.clear() }
   }
 
   <input

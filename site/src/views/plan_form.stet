@@ -1,10 +1,10 @@
 // The fields of a plan, for setting a meeting up or changing it later.
 import widgets/combobox
 import ../rules/names { distinct_names }
-import ../rules/order { ReplyLimit }
-import ../rules/plan { Allowance, Minutes, Plan }
+import ../rules/plan { Plan }
+import ../rules/ranges
 import ./agenda_field { AgendaField }
-import ./number_field { NumberField, minutes_advice, replies_advice, seconds_advice }
+import ./number_field { NumberField }
 
 // The children are the form's buttons.
 pub view PlanForm(edit plan: Plan, on.submit, children: view()) {
@@ -47,8 +47,7 @@ pub view PlanForm(edit plan: Plan, on.submit, children: view()) {
         "Minutes in all"
         <NumberField
           number={@plan.minutes}
-          of={n => Minutes.of(n)}
-          advice={minutes_advice}
+          range={ranges.minutes}
           on.change={@plan.minutes = value}
         />
       </label>
@@ -56,8 +55,7 @@ pub view PlanForm(edit plan: Plan, on.submit, children: view()) {
         "Replies in a row"
         <NumberField
           number={@plan.reply_limit}
-          of={n => ReplyLimit.of(n)}
-          advice={replies_advice}
+          range={ranges.reply_limit}
           on.change={@plan.reply_limit = value}
         />
       </label>
@@ -65,8 +63,7 @@ pub view PlanForm(edit plan: Plan, on.submit, children: view()) {
         "Seconds for a point"
         <NumberField
           number={@plan.point_seconds}
-          of={n => Allowance.of(n)}
-          advice={seconds_advice}
+          range={ranges.allowance}
           on.change={@plan.point_seconds = value}
         />
       </label>
@@ -74,8 +71,7 @@ pub view PlanForm(edit plan: Plan, on.submit, children: view()) {
         "Seconds for a reply"
         <NumberField
           number={@plan.reply_seconds}
-          of={n => Allowance.of(n)}
-          advice={seconds_advice}
+          range={ranges.allowance}
           on.change={@plan.reply_seconds = value}
         />
       </label>
