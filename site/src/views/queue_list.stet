@@ -1,7 +1,6 @@
 // Every hand that's up: the queue and the parked hands, with the reason for each place and
 // where time runs out, and then those left behind.
 import icons { Icon }
-import ../rules/floor { Floor }
 import ../rules/hand_list { Outlook, Row, outlook, topics_ahead, topics_behind }
 import ../rules/meeting { Meeting }
 import ../state
@@ -23,7 +22,7 @@ pub view QueueList(meeting: Meeting) {
       <ol class={if group.is_current { "queue" } else { "parked" }}>
         for i, row in group.rows key row.hand().number {
           if i == group.runs_out_at { <li class="runs-out eyebrow">"Time runs out"</li> }
-          <HandRow row={row} floor={meeting.floor}/>
+          <HandRow row={row} reason={reason_in(row, meeting.floor)}/>
         }
       </ol>
     }
@@ -40,7 +39,9 @@ pub view QueueList(meeting: Meeting) {
         </button>
       </div>
       <ol class="left">
-        for row in group.rows key row.hand().number { <HandRow row={row} floor={meeting.floor}/> }
+        for row in group.rows key row.hand().number {
+          <HandRow row={row} reason={reason_in(row, meeting.floor)}/>
+        }
       </ol>
     }
   </section>
@@ -56,10 +57,9 @@ view Heading(outlook: Outlook) {
   </div>
 }
 
-view HandRow(row: Row, floor: Floor) {
+view HandRow(row: Row, reason: Text) {
   live hand = row.hand()
   live name = name_of(row)
-  live reason = reason_in(row, floor)
   live wait = wait_in(row, state.elapsed)
 
   <li class="kind-{row.kind().name}" class.misfit={row.is_misfit()}>
@@ -67,7 +67,7 @@ view HandRow(row: Row, floor: Floor) {
       class="plain call"
       disabled={row is not :queued(_, _)}
       aria-label="Start {@name}"
-      aria-description={if @wait is some(wait) { "{@reason}, {wait}" } else { @reason }}
+      aria-description={if @wait is some(wait) { "{reason}, {wait}" } else { reason }}
       on.click={state.click(event, :call(@hand))}
     >
       <span class="position">
@@ -75,7 +75,7 @@ view HandRow(row: Row, floor: Floor) {
       </span>
       <span class="who">
         <b>{@hand.person}</b>
-        <small class="reason"><KindIcon kind={row.kind()}/>{@reason}</small>
+        <small class="reason"><KindIcon kind={row.kind()}/>{reason}</small>
       </span>
       if @wait is some(wait) { <small class="wait">{wait}</small> }
     </button>
