@@ -134,7 +134,7 @@ A parked hand isn't more to say | views/report.stet | page_tests/report.tests
 - hand => hand.person == person)
 + hand => hand.person == person and hand.topic == meeting.floor.topic)
 
-The report ignores the meeting's length | views/report.stet | page_tests/report.tests
+The report ignores the meeting's length | views/report.stet | page_tests/next_form.tests
 - {meeting.plan.minutes} min
 + 40 min
 
