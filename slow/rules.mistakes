@@ -197,7 +197,3 @@ Bring: parked hands can be brought | rules/meeting/lists.stet | prove
 Bring: a parked hand that comes back is unmarked | rules/meeting/taps.stet | prove
 - @marking.end(hand)
 + if kind != :point { @marking.end(hand) }
-
-An older save's marked hand can be marked again | rules/meeting/saves.stet | page_tests/saving.tests
-- old.floor.hands.has(it.hand)
-+ old.floor.hands.any(hand => hand.number == it.hand.number)
