@@ -24,6 +24,7 @@ fn left_on_rent(names: Str) -> BrowserTab {
 }
 
 test "hands that are brought belong to this topic for Next, the forecast and the tabs" {
+  set_time_limit(120s)
   tab = left_on_rent("Ana Bo")
   wait(2m)
   expect tab.is_disabled("Nobody on this topic") and listed(tab) == ["Left on Rent", "Ana", "Bo"]
